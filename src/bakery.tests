@@ -1,0 +1,24 @@
+// Helpers for the tests that run the real server beside an empty database. The simulated clock
+// starts on 2027-03-01, just after 09:00 UTC.
+import json
+import server/db { Schema }
+import server/scenarios { TestClient, as_user }
+import server/test_db
+import ./database
+import ./main
+
+const admin_token: Str = "the admin's token for tests"
+
+pub fn with_server(scene: fn()) {
+  test_db.run(main.main, database.Migrations.steps, settings: ["ADMIN_TOKEN={admin_token}"], scene)
+}
+
+pub fn with_token(name: Str, token: Str) -> TestClient {
+  as_user(name).with_header("authorization", "Bearer {token}")
+}
+
+pub fn admin() -> TestClient { with_token("admin", admin_token) }
+
+pub fn branch_json(name: Str, time_zone: Str = "Europe/London") -> Text {
+  json.object().put("name", name).put("time_zone", time_zone).finish()
+}

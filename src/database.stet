@@ -1,0 +1,24 @@
+// The tables. Every statement in the program is checked against them.
+import server/db
+import server/idempotency_sql
+
+pub type Migrations {}
+
+// At startup the server runs any of these that it hasn't run before. To change a table, add a step
+// at the end, and never edit one that has run.
+pub Migrations is db.Schema {
+  steps = [
+    // Another app has another id, so neither starts on the other's database.
+    db.app_id("f906ae375dcc838d"),
+    idempotency_sql.create_table,
+    db.step(
+      "create_branch",
+      """
+        create table branch (
+          id bigserial primary key,
+          name text not null unique,
+          time_zone text not null)
+        """,
+    ),
+  ]
+}
