@@ -1,31 +1,61 @@
 // Who is calling, and which rows they may reach. A statement takes each table from one of these
 // functions, so a handler can't forget the rule.
 
+import json { Json }
 import keys
-import sql
+import sql { Row }
 import server/auth
 import server/http { Staff }
 import server/tables
 
 // ## Callers
 
-pub type Role = counter | manager
+// The library knows a role by its position, and takes the last for its `Staff`.
+pub table Role | has_branch: Bool {
+  counter      | true
+  baker        | true
+  buyer        | false
+  manager      | false
+}
 
+pub Role is Json
+pub Role is Row
+
+// A migration adds this account, which is a manager's.
+const admin_id: Str = "1"
+
+data Account is Row { id: Int, role: Role, branch_id: Int? }
+
+// The admin's token is a setting. Every other is stored, as its hash.
 pub fn sign_in(request: http.SignInRequest, admin_token: keys.Key) -> auth.SignIn<Text> {
   proof = auth.verify_key("ADMIN_TOKEN", request.bearer(), admin_token) catch e {
     return auth.key_unavailable(e)
   }
 
-  auth.by_proof_lookup(proof, _ => :found("1", Int(Role.manager)))
+  if proof is not none {
+    return auth.by_proof_lookup(proof, _ => :found(copy admin_id, Int(Role.manager)))
+  }
+
+  auth.by_hash(request.bearer(), hash => {
+    account = Accounts.whole().find_by_token<Account>("token_hash", hash) else return :unknown
+    :found("{account.id}", Int(account.role))
+  })
 }
 
 pub type Manager = Staff<Text>
 
 // ## Tables
+// It's one business, so anyone who's signed in may read everything but the accounts.
 
 pub type Writable<T> = sql.Writable<T, sql.Everyone>
+
+pub type Accounts {}
+Accounts is tables.Shared { name = "account" }
+
+pub fn accounts(_: Manager) -> Writable<Accounts> { Accounts.rows() }
 
 pub type Branches {}
 Branches is tables.Shared { name = "branch" }
 
+pub fn branches() -> sql.Rows<Branches> { Branches.rows().read_only() }
 pub fn editable_branches(_: Manager) -> Writable<Branches> { Branches.rows() }

@@ -22,3 +22,16 @@ pub fn admin() -> TestClient { with_token("admin", admin_token) }
 pub fn branch_json(name: Str, time_zone: Str = "Europe/London") -> Text {
   json.object().put("name", name).put("time_zone", time_zone).finish()
 }
+
+pub fn add_branch(name: Str, time_zone: Str = "Europe/London") -> Int {
+  admin().post("/branches", branch_json(name, time_zone)).int_at("id")
+}
+
+pub fn account_json(role: Str, branch: Int? = none) -> Text {
+  json.object().put("name", "a {role}").put("role", role).put("branch_id", branch).finish()
+}
+
+pub fn hire(role: Str, branch: Int? = none) -> TestClient {
+  id = admin().post("/accounts", account_json(role, branch)).int_at("id")
+  with_token("{role} {id}", admin().post("/accounts/{id}/token", "").text_at("token"))
+}

@@ -1,14 +1,26 @@
 // The bakery's shops.
 import error
 import json { Json }
+import sql { Row }
 import tzdata
-import server/db { Tx }
-import server/http { Created }
+import server/db { Page, Tx }
+import server/http { Created, SignedIn }
 import server/verbs { Verbs }
 import ./access { Manager }
-import ./api { Added, Name }
+import ./api { Added, Name, Paging }
 
-pub fn add_routes(edit router: http.Router<Text>) { router.change("POST /branches", add_branch) }
+pub fn add_routes(edit router: http.Router<Text>) {
+  router.read("GET /branches", list_branches)
+  router.change("POST /branches", add_branch)
+}
+
+pub data Branch is Json, Row { id: Int, name: Text, time_zone: Text }
+
+pub fn find(edit tx: Tx, id: Int) -> Branch? { tx.find<Branch>(access.branches(), id) }
+
+fn list_branches(_: SignedIn<Text>, paging: Paging) -> Page<Branch> {
+  db.page<Branch>(access.branches(), "id", paging.page())
+}
 
 data NewBranch is Json { name: Name, time_zone: Text }
 
@@ -18,5 +30,5 @@ fn add_branch(manager: Manager, edit tx: Tx, new: NewBranch) -> Created<Added> {
     insert into {access.editable_branches(manager)} (name, time_zone)
     values ({new.name}, {new.time_zone}) on conflict (name) do nothing returning id
     """)
-  Created(added else fail error.conflict("That name is taken.", code: "name_taken"))
+  Created(added else fail api.name_taken())
 }

@@ -20,5 +20,17 @@ pub Migrations is db.Schema {
           time_zone text not null)
         """,
     ),
+    db.step(
+      "create_account",
+      """
+        create table account (
+          id bigserial primary key,
+          name text not null,
+          role text not null,
+          branch_id bigint references branch,
+          token_hash bytea unique);
+        insert into account (name, role) values ('admin', 'manager')
+        """,
+    ),
   ]
 }

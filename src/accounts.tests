@@ -1,0 +1,40 @@
+import server/scenarios { anonymous }
+import ./bakery { account_json, add_branch, admin, branch_json, hire, with_server, with_token }
+
+with scenarios
+
+test "only a manager adds accounts and branches, or hands out tokens" {
+  with_server(() => {
+    quay = add_branch("Quay")
+    for client in [hire("counter", quay), hire("baker", quay), hire("buyer")] {
+      expect client.get("/branches").text_at("items.0.name") == "Quay"
+      expect client.get("/accounts").status() == 403
+      expect client.post("/accounts", account_json("manager")).status() == 403
+      expect client.post("/accounts/1/token", "").status() == 403
+      expect client.delete("/accounts/2/token").status() == 403
+      expect client.post("/branches", branch_json("Hill")).status() == 403
+    }
+
+    expect hire("manager").get("/accounts").int_at("items.size") == 5
+    expect anonymous().get("/branches").status() == 401
+  })
+}
+
+test "a token ends when it's replaced or revoked" {
+  with_server(() => {
+    first = hire("buyer")
+    second = with_token("buyer", admin().post("/accounts/2/token", "").text_at("token"))
+    expect first.get("/branches").status() == 401 and second.get("/branches").status() == 200
+    expect admin().delete("/accounts/2/token").status() == 204
+    expect second.get("/branches").status() == 401
+  })
+}
+
+test "bakers and counter staff belong to a branch, and nobody else does" {
+  with_server(() => {
+    quay = add_branch("Quay")
+    for body in [account_json("baker"), account_json("counter", 99), account_json("buyer", quay)] {
+      expect admin().post("/accounts", body).text_at("field") == "branch_id"
+    }
+  })
+}
