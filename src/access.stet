@@ -1,12 +1,16 @@
 // Who is calling, and which rows they may reach. A statement takes each table from one of these
 // functions, so a handler can't forget the rule.
 
+import error
 import json { Json }
 import keys
 import sql { Row }
 import server/auth
-import server/http { Staff }
+import server/db { Tx }
+import server/http { SignedIn, Staff }
+import server/row
 import server/tables
+import server/verbs
 
 // ## Callers
 
@@ -44,6 +48,23 @@ pub fn sign_in(request: http.SignInRequest, admin_token: keys.Key) -> auth.SignI
 
 pub type Manager = Staff<Text>
 
+fn account_of(caller: SignedIn<Text>, edit tx: Tx) -> Account {
+  id = caller.id.to_int() else panic("sign_in gives an account's id")
+  row.required(tx.find<Account>(Accounts.rows(), id))
+}
+
+// A buyer, or a manager.
+pub check Buyer { pub readonly account_id: Int }
+
+pub Buyer is verbs.Caller<Text> {
+  checks = ["buyer"]
+  fn admit(take by: SignedIn<Text>, _given: (), edit tx: Tx) -> Buyer {
+    account = account_of(by, edit tx)
+    if account.role is not (:buyer | :manager) { fail error.forbidden() }
+    Buyer { account_id: account.id }
+  }
+}
+
 // ## Tables
 // It's one business, so anyone who's signed in may read everything but the accounts.
 
@@ -59,3 +80,15 @@ Branches is tables.Shared { name = "branch" }
 
 pub fn branches() -> sql.Rows<Branches> { Branches.rows().read_only() }
 pub fn editable_branches(_: Manager) -> Writable<Branches> { Branches.rows() }
+
+pub type Ingredients {}
+Ingredients is tables.Shared { name = "ingredient" }
+
+pub fn ingredients() -> sql.Rows<Ingredients> { Ingredients.rows().read_only() }
+pub fn editable_ingredients(_: Buyer) -> Writable<Ingredients> { Ingredients.rows() }
+
+pub type Declarations {}
+Declarations is tables.Shared { name = "declaration" }
+
+pub fn declarations() -> sql.Rows<Declarations> { Declarations.rows().read_only() }
+pub fn editable_declarations(_: Buyer) -> Writable<Declarations> { Declarations.rows() }

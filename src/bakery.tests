@@ -35,3 +35,23 @@ pub fn hire(role: Str, branch: Int? = none) -> TestClient {
   id = admin().post("/accounts", account_json(role, branch)).int_at("id")
   with_token("{role} {id}", admin().post("/accounts/{id}/token", "").text_at("token"))
 }
+
+pub fn ingredient_json(name: Str, supplier: Str = "Mill & Co") -> Text {
+  json.object().put("name", name).put("supplier", supplier).finish()
+}
+
+pub fn declaration_json(
+  contains: [Str],
+  may_contain: [Str] = [],
+  from: Str = "2020-01-01",
+) -> Text {
+  json.object()
+    .put("effective_from", from)
+    .put("contains", contains)
+    .put("may_contain", may_contain)
+    .finish()
+}
+
+pub fn add_undeclared(name: Str) -> Int {
+  admin().post("/ingredients", ingredient_json(name)).int_at("id")
+}

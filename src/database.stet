@@ -32,5 +32,24 @@ pub Migrations is db.Schema {
         insert into account (name, role) values ('admin', 'manager')
         """,
     ),
+    db.step(
+      "create_ingredient",
+      """
+        create table ingredient (
+          id bigserial primary key,
+          name text not null,
+          supplier text not null,
+          unique (supplier, name));
+        create table declaration (
+          id bigserial primary key,
+          ingredient_id bigint not null references ingredient,
+          effective_from date not null,
+          contains text[] not null,
+          may_contain text[] not null,
+          recorded_by bigint not null references account,
+          recorded_at timestamptz not null default now());
+        create index declaration_by_ingredient on declaration (ingredient_id, id)
+        """,
+    ),
   ]
 }
