@@ -65,6 +65,28 @@ pub Buyer is verbs.Caller<Text> {
   }
 }
 
+data InBranch { branch_id: Int }
+
+// Lets in the branch's own staff in one of these roles, and any manager.
+fn admit_at_branch(caller: SignedIn<Text>, edit tx: Tx, branch_id: Int, roles: [Role]) -> Account {
+  _ = error.found(tx.one<Int>("select id from {branches()} where id = {branch_id}"))
+  account = account_of(caller, edit tx)
+  is_own = account.branch_id == branch_id and roles.has(account.role)
+  if not is_own and account.role is not :manager { fail error.forbidden() }
+  account
+}
+
+// A baker of the branch in the path, or a manager.
+pub check Baker { pub readonly account_id: Int, pub readonly branch_id: Int }
+
+pub Baker is verbs.Caller<Text> {
+  checks = ["baker", "own branch"]
+  fn admit(take by: SignedIn<Text>, given: InBranch, edit tx: Tx) -> Baker {
+    account = admit_at_branch(by, edit tx, given.branch_id, [:baker])
+    Baker { account_id: account.id, branch_id: given.branch_id }
+  }
+}
+
 // ## Tables
 // It's one business, so anyone who's signed in may read everything but the accounts.
 
@@ -92,3 +114,34 @@ Declarations is tables.Shared { name = "declaration" }
 
 pub fn declarations() -> sql.Rows<Declarations> { Declarations.rows().read_only() }
 pub fn editable_declarations(_: Buyer) -> Writable<Declarations> { Declarations.rows() }
+
+pub type Equipment {}
+
+Equipment is tables.Shared {
+  name = "equipment"
+  fixed = ["branch_id"]
+}
+
+pub fn equipment(branch_id: Int) -> sql.Rows<Equipment> {
+  Equipment.rows().where("branch_id = {branch_id}").read_only()
+}
+
+pub fn editable_equipment(baker: Baker) -> Writable<Equipment> {
+  Equipment.rows().restrict_to("branch_id = {baker.branch_id}")
+}
+
+pub type Cleanings {}
+
+Cleanings is tables.Shared {
+  name = "cleaning"
+  fixed = ["branch_id", "equipment_id", "kind", "finished_at"]
+}
+
+// This includes the ones that were retracted.
+pub fn logged_cleanings(branch_id: Int) -> sql.Rows<Cleanings> {
+  Cleanings.rows().where("branch_id = {branch_id}").read_only()
+}
+
+pub fn editable_cleanings(baker: Baker) -> Writable<Cleanings> {
+  Cleanings.rows().restrict_to("branch_id = {baker.branch_id}")
+}

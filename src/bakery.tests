@@ -2,7 +2,7 @@
 // starts on 2027-03-01, just after 09:00 UTC.
 import json
 import server/db { Schema }
-import server/scenarios { TestClient, as_user }
+import server/scenarios { Reply, TestClient, as_user }
 import server/test_db
 import ./database
 import ./main
@@ -54,4 +54,36 @@ pub fn declaration_json(
 
 pub fn add_undeclared(name: Str) -> Int {
   admin().post("/ingredients", ingredient_json(name)).int_at("id")
+}
+
+pub fn name_json(name: Str) -> Text { json.object().put("name", name).finish() }
+
+// A branch with a baker, someone at the counter, a mixer and an oven.
+pub data Shop { id: Int, baker: TestClient, counter: TestClient, mixer: Int, oven: Int }
+
+pub fn open_shop(name: Str, time_zone: Str = "Europe/London") -> Shop {
+  id = add_branch(name, time_zone)
+  baker = hire("baker", id)
+  mixer = baker.post("/branches/{id}/equipment", name_json("mixer")).int_at("id")
+  oven = baker.post("/branches/{id}/equipment", name_json("oven")).int_at("id")
+  Shop { id, baker, counter: hire("counter", id), mixer, oven }
+}
+
+pub const today: Str = "2027-03-01"
+
+// Takes "05:30" for today, or a whole time.
+fn moment(time: Str) -> Text {
+  if time.size == 5 { "{today}T{time}:00Z" } else { time }
+}
+
+pub fn cleaning_json(equipment: Int, time: Str, kind: Str = "full") -> Text {
+  json.object()
+    .put("equipment_id", equipment)
+    .put("kind", kind)
+    .put("finished_at", moment(time))
+    .finish()
+}
+
+pub fn Shop.clean(self, equipment: Int, time: Str, kind: Str = "full") -> Reply {
+  @baker.post("/branches/{@id}/cleanings", cleaning_json(equipment, time, kind))
 }

@@ -51,5 +51,28 @@ pub Migrations is db.Schema {
         create index declaration_by_ingredient on declaration (ingredient_id, id)
         """,
     ),
+    db.step(
+      "create_equipment",
+      """
+        create table equipment (
+          id bigserial primary key,
+          branch_id bigint not null references branch,
+          name text not null,
+          unique (branch_id, name),
+          unique (branch_id, id));
+        create table cleaning (
+          id bigserial primary key,
+          branch_id bigint not null,
+          equipment_id bigint not null,
+          kind text not null,
+          finished_at timestamptz not null,
+          logged_by bigint not null references account,
+          logged_at timestamptz not null default now(),
+          retracted_by bigint references account,
+          foreign key (branch_id, equipment_id) references equipment (branch_id, id));
+        create index cleaning_by_branch on cleaning (branch_id, id);
+        create index cleaning_by_time on cleaning (branch_id, finished_at)
+        """,
+    ),
   ]
 }

@@ -12,12 +12,14 @@ import ./access { Role }
 import ./accounts
 import ./branches
 import ./database
+import ./equipment
 import ./ingredients
 
 fn add_routes(edit router: http.Router<Text>) {
   branches.add_routes(edit router)
   accounts.add_routes(edit router)
   ingredients.add_routes(edit router)
+  equipment.add_routes(edit router)
   router.health("/healthz", () => true)
 }
 
