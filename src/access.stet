@@ -145,3 +145,9 @@ pub fn logged_cleanings(branch_id: Int) -> sql.Rows<Cleanings> {
 pub fn editable_cleanings(baker: Baker) -> Writable<Cleanings> {
   Cleanings.rows().restrict_to("branch_id = {baker.branch_id}")
 }
+
+pub type Products {}
+Products is tables.Shared { name = "product" }
+
+pub fn products() -> sql.Rows<Products> { Products.rows().read_only() }
+pub fn editable_products(_: Manager) -> Writable<Products> { Products.rows() }

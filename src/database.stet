@@ -74,5 +74,11 @@ pub Migrations is db.Schema {
         create index cleaning_by_time on cleaning (branch_id, finished_at)
         """,
     ),
+    db.step(
+      "create_product",
+      """
+        create table product (id bigserial primary key, name text not null unique)
+        """,
+    ),
   ]
 }

@@ -14,12 +14,14 @@ import ./branches
 import ./database
 import ./equipment
 import ./ingredients
+import ./products
 
 fn add_routes(edit router: http.Router<Text>) {
   branches.add_routes(edit router)
   accounts.add_routes(edit router)
   ingredients.add_routes(edit router)
   equipment.add_routes(edit router)
+  products.add_routes(edit router)
   router.health("/healthz", () => true)
 }
 
