@@ -151,3 +151,36 @@ Products is tables.Shared { name = "product" }
 
 pub fn products() -> sql.Rows<Products> { Products.rows().read_only() }
 pub fn editable_products(_: Manager) -> Writable<Products> { Products.rows() }
+
+pub type Batches {}
+Batches is tables.Shared { name = "batch" }
+
+pub fn batches(branch_id: Int) -> sql.Rows<Batches> {
+  Batches.rows().where("branch_id = {branch_id}").read_only()
+}
+
+pub fn editable_batches(baker: Baker) -> Writable<Batches> {
+  Batches.rows().restrict_to("branch_id = {baker.branch_id}")
+}
+
+pub type BatchIngredients {}
+BatchIngredients is tables.Shared { name = "batch_ingredient" }
+
+pub fn batch_ingredients(branch_id: Int) -> sql.Rows<BatchIngredients> {
+  BatchIngredients.rows().where("branch_id = {branch_id}").read_only()
+}
+
+pub fn editable_batch_ingredients(baker: Baker) -> Writable<BatchIngredients> {
+  BatchIngredients.rows().restrict_to("branch_id = {baker.branch_id}")
+}
+
+pub type Steps {}
+Steps is tables.Shared { name = "step" }
+
+pub fn steps(branch_id: Int) -> sql.Rows<Steps> {
+  Steps.rows().where("branch_id = {branch_id}").read_only()
+}
+
+pub fn editable_steps(baker: Baker) -> Writable<Steps> {
+  Steps.rows().restrict_to("branch_id = {baker.branch_id}")
+}

@@ -1,6 +1,6 @@
 // Helpers for the tests that run the real server beside an empty database. The simulated clock
 // starts on 2027-03-01, just after 09:00 UTC.
-import json
+import json { Json }
 import server/db { Schema }
 import server/scenarios { Reply, TestClient, as_user }
 import server/test_db
@@ -86,4 +86,26 @@ pub fn cleaning_json(equipment: Int, time: Str, kind: Str = "full") -> Text {
 
 pub fn Shop.clean(self, equipment: Int, time: Str, kind: Str = "full") -> Reply {
   @baker.post("/branches/{@id}/cleanings", cleaning_json(equipment, time, kind))
+}
+
+pub fn add_product(name: Str) -> Int { admin().post("/products", name_json(name)).int_at("id") }
+
+pub data Step is Json { equipment_id: Int, started_at: Text, ended_at: Text }
+
+pub fn step(equipment_id: Int, from: Str, until: Str) -> Step {
+  Step { equipment_id, started_at: moment(from), ended_at: moment(until) }
+}
+
+pub fn batch_json(product: Int, ingredients: [Int], steps: [Step], day: Str = today) -> Text {
+  json.object()
+    .put("product_id", product)
+    .put("day", day)
+    .put("ingredient_ids", ingredients)
+    .put("steps", steps)
+    .finish()
+}
+
+// Logs a batch, and returns its id.
+pub fn Shop.bake(self, product: Int, ingredients: [Int], steps: [Step], day: Str = today) -> Int {
+  @baker.post("/branches/{@id}/batches", batch_json(product, ingredients, steps, day)).int_at("id")
 }

@@ -80,5 +80,40 @@ pub Migrations is db.Schema {
         create table product (id bigserial primary key, name text not null unique)
         """,
     ),
+    db.step(
+      "create_batch",
+      """
+        create table batch (
+          id bigserial primary key,
+          branch_id bigint not null references branch,
+          product_id bigint not null references product,
+          day date not null,
+          first_day date not null,
+          last_day date not null,
+          logged_by bigint not null references account,
+          logged_at timestamptz not null default now(),
+          unique (branch_id, id),
+          check (first_day <= last_day and first_day <= day));
+        create index batch_by_day on batch (branch_id, day);
+        create table batch_ingredient (
+          branch_id bigint not null,
+          batch_id bigint not null,
+          ingredient_id bigint not null references ingredient,
+          primary key (batch_id, ingredient_id),
+          foreign key (branch_id, batch_id) references batch (branch_id, id));
+        create table step (
+          id bigserial primary key,
+          branch_id bigint not null,
+          batch_id bigint not null,
+          equipment_id bigint not null,
+          started_at timestamptz not null,
+          ended_at timestamptz not null,
+          check (started_at <= ended_at),
+          foreign key (branch_id, batch_id) references batch (branch_id, id),
+          foreign key (branch_id, equipment_id) references equipment (branch_id, id));
+        create index step_by_batch on step (batch_id);
+        create index step_by_time on step (branch_id, ended_at)
+        """,
+    ),
   ]
 }

@@ -1,0 +1,123 @@
+// Bakers log each batch: what went into it, and when it was on which equipment.
+import error
+import json { Json }
+import sql { Row }
+import time { Date }
+import server/db { Page, Tx }
+import server/http { Created, SignedIn }
+import server/row
+import server/verbs { Verbs }
+import ./access { Baker }
+import ./api { Added, Paging }
+import ./branches
+import ./hazards { Days }
+import ./ingredients { Ingredient }
+import ./products
+
+pub fn add_routes(edit router: http.Router<Text>) {
+  router.query("GET /branches/:branch_id/batches", list_batches)
+  router.query("GET /branches/:branch_id/batches/:id", show_batch)
+  router.change("POST /branches/:branch_id/batches", log_batch)
+}
+
+// ## Reading the log
+
+data Batch is Json, Row { id: Int, product_id: Int, day: Date, logged_by: Int }
+data OnDay is http.Query { day: Date? = none }
+
+fn list_batches(
+  _: SignedIn<Text>,
+  edit tx: Tx,
+  branch_id: Int,
+  on: OnDay,
+  paging: Paging,
+) -> Page<Batch> {
+  _ = error.found(branches.find(edit tx, branch_id))
+  var rows = access.batches(branch_id)
+  if on.day is some(day) { rows = rows.where("day = {day}") }
+  tx.page<Batch>(rows, "id desc", paging.page())
+}
+
+data BatchStep is Json, Row { equipment_id: Int, started_at: Moment, ended_at: Moment }
+
+data WholeBatch is Json { batch: Batch, ingredients: List<Ingredient>, steps: List<BatchStep> }
+
+fn show_batch(_: SignedIn<Text>, edit tx: Tx, branch_id: Int, id: Int) -> WholeBatch {
+  WholeBatch {
+    batch: error.found(tx.find<Batch>(access.batches(branch_id), id)),
+    ingredients: tx.all<Ingredient>("""
+      select ingredient.* from {access.ingredients()}
+      join {access.batch_ingredients(branch_id)} on ingredient_id = ingredient.id
+      where batch_id = {id} order by ingredient.id
+      """),
+    steps: tx.all<BatchStep>(
+      "select * from {access.steps(branch_id)} where batch_id = {id} order by started_at, id"
+    ),
+  }
+}
+
+// ## Writing it
+
+// An empty list would pass for "no recorded contact", so a batch needs something in each.
+type IngredientIds = List<Int> where not it.is_empty(), "can't be empty"
+type Steps = List<BatchStep> where not it.is_empty(), "can't be empty"
+
+// `day` is the day that it's for sale.
+data NewBatch is Json { product_id: Int, day: Date, ingredient_ids: IngredientIds, steps: Steps }
+
+fn log_batch(baker: Baker, edit tx: Tx, new: NewBatch) -> Created<Added> {
+  _ = error.check_field("product_id", products.find(edit tx, new.product_id), "isn't a product")
+  days = days_of(edit tx, baker, new.steps)
+  if new.day < days.first_day { fail api.invalid("day", "is before the batch was started") }
+
+  added = row.required(tx.execute_one<Added>("""
+    insert into {access.editable_batches(baker)}
+      (branch_id, product_id, day, first_day, last_day, logged_by)
+    values ({baker.branch_id}, {new.product_id}, {new.day}, {days.first_day}, {days.last_day},
+      {baker.account_id})
+    returning id
+    """))
+  save_ingredients(edit tx, baker, added.id, new.ingredient_ids)
+  save_steps(edit tx, baker, added.id, new.steps)
+  Created(added)
+}
+
+// Checks the steps' times, and returns the days that they cover by the branch's clock.
+fn days_of(edit tx: Tx, baker: Baker, steps: Steps) -> Days {
+  now = Clock.now()
+  var first = steps[0].started_at, last = steps[0].ended_at
+  for step in steps {
+    if step.ended_at < step.started_at { fail api.invalid("steps", "one ends before it starts") }
+    if step.ended_at > now { fail api.invalid("steps", "one ends in the future") }
+    first = min(first, step.started_at)
+    last = max(last, step.ended_at)
+  }
+
+  branch = row.required(branches.find(edit tx, baker.branch_id))
+  Days { first_day: branch.day_at(first), last_day: branch.day_at(last) }
+}
+
+data BatchIngredient is Row { branch_id: Int, batch_id: Int, ingredient_id: Int }
+
+fn save_ingredients(edit tx: Tx, baker: Baker, batch_id: Int, ids: [Int]) {
+  known = tx.all<Int>("select id from {access.ingredients()} where id = any({ids})")
+  if known.size != Set.of(ids).size {
+    fail api.invalid("ingredient_ids", "one isn't an ingredient")
+  }
+
+  rows =
+    known.map(id => BatchIngredient { branch_id: baker.branch_id, batch_id, ingredient_id: id })
+  _ = tx.insert_all(access.editable_batch_ingredients(baker), rows)
+}
+
+data StepRow is Row { branch_id: Int, batch_id: Int, step: BatchStep }
+
+fn save_steps(edit tx: Tx, baker: Baker, batch_id: Int, steps: [BatchStep]) {
+  known = Set.of(tx.all<Int>("select id from {access.equipment(baker.branch_id)}"))
+  if not steps.all(step => known.has(step.equipment_id)) {
+    fail api.invalid("steps", "one isn't on this branch's equipment")
+  }
+
+  rows = steps.map(step => StepRow { branch_id: baker.branch_id, batch_id, step })
+  _ = tx.insert_all(access.editable_steps(baker), rows)
+}

@@ -1,0 +1,64 @@
+import server/scenarios
+import server/test_db
+import ./bakery { add_product, add_undeclared, batch_json, hire, open_shop, step, with_server }
+
+with scenarios
+
+test "a branch's own baker logs a batch, and anyone can look it up" {
+  with_server(() => {
+    (quay, hill) = (open_shop("Quay"), open_shop("Hill"))
+    (bun, flour) = (add_product("bun"), add_undeclared("flour"))
+    steps = [step(quay.oven, "07:00", "07:20"), step(quay.mixer, "05:00", "05:10")]
+    path = "/branches/{quay.id}/batches"
+    for client in [hill.baker, quay.counter, hire("buyer")] {
+      expect client.post(path, batch_json(bun, [flour], steps)).status() == 403
+    }
+
+    id = quay.bake(bun, [flour, flour], steps)
+    shown = hill.counter.get("{path}/{id}")
+    expect shown.json_at("ingredients") == `[{"id":1,"name":"flour","supplier":"Mill & Co"}]`
+    expect shown.int_at("steps.size") == 2 and shown.int_at("steps.0.equipment_id") == quay.mixer
+    expect quay.counter.get("{path}?day=2027-03-01").int_at("items.size") == 1
+    expect quay.counter.get("{path}?day=2027-03-02").int_at("items.size") == 0
+    expect quay.counter.get("/branches/{hill.id}/batches/{id}").status() == 404
+  })
+}
+
+test "a batch with a gap or a mistake in it is refused whole" {
+  with_server(() => {
+    (quay, hill) = (open_shop("Quay"), open_shop("Hill"))
+    (bun, flour, mixed) =
+      (add_product("bun"), add_undeclared("flour"), step(quay.mixer, "05:00", "05:10"))
+    for (field, body) in [
+      ("product_id", batch_json(99, [flour], [mixed])),
+      ("ingredient_ids", batch_json(bun, [], [mixed])),
+      ("ingredient_ids", batch_json(bun, [flour, 99], [mixed])),
+      ("steps", batch_json(bun, [flour], [])),
+      ("steps", batch_json(bun, [flour], [mixed, step(hill.oven, "06:00", "06:10")])),
+      ("steps", batch_json(bun, [flour], [mixed, step(quay.oven, "06:10", "06:00")])),
+      ("steps", batch_json(bun, [flour], [mixed, step(quay.oven, "08:50", "09:30")])),
+      ("day", batch_json(bun, [flour], [mixed], day: "2027-02-28")),
+    ] {
+      expect quay.baker.post("/branches/{quay.id}/batches", body).text_at("field") == field
+    }
+
+    ancient = batch_json(bun, [flour], [step(quay.oven, "0000-01-01T00:00:00Z", "06:00")])
+    expect quay.baker.post("/branches/{quay.id}/batches", ancient).status() == 400
+    expect test_db.rows("select id from batch").is_empty()
+  })
+}
+
+test "a retry doesn't log a batch twice, even if a reply is lost" {
+  with_server(() => {
+    quay = open_shop("Quay")
+    (baker, path) = (quay.baker.with_header("idempotency-key", "k"), "/branches/{quay.id}/batches")
+    body = batch_json(
+      add_product("bun"),
+      [add_undeclared("flour")],
+      [step(quay.mixer, "05:00", "05:10")],
+    )
+    _ = simulate(only: [:lost_reply], () => baker.post(path, body))
+    expect baker.post(path, body).status() == 201
+    expect baker.get(path).int_at("items.size") == 1
+  })
+}
