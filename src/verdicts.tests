@@ -1,0 +1,67 @@
+import time { Date }
+
+const flour = 1
+const seeds = 2
+const chocolate = 3
+const mystery = 4
+
+fn monday() -> Date { Date.of(2027, 3, 1) else panic("it's a date") }
+
+fn declared(contains: List<Allergen>, may_contain: List<Allergen> = []) -> List<Declaration> {
+  [Declaration { id: 1, effective_from: monday(), contains, may_contain }]
+}
+
+fn batch_of(id: Int, ingredient_ids: List<Int>) -> Batch {
+  Batch {
+    id,
+    product_id: 1,
+    days: Days { first_day: monday(), last_day: monday() },
+    ingredient_ids,
+  }
+}
+
+fn history_of(batches: [Batch], steps: List<Step>, cleanings: List<Cleaning> = []) -> History {
+  declarations = Map.of_pairs([
+    (flour, declared([:gluten])),
+    (seeds, declared([:sesame])),
+    (chocolate, declared([:milk], may_contain: [:sesame])),
+  ])
+  History { batches: Map.of(batches, batch => (batch.id, batch)), steps, cleanings, declarations }
+}
+
+// Puts the recipes through one mixer in turn. Their batches are numbered from 0.
+fn in_turn(recipes: [List<Int>], avoided: [Allergen]) -> List<Judged> {
+  batches = List.filled_by(recipes.size, id => batch_of(id, recipes[id]))
+  steps = batches.map(batch => {
+    at = Moment.from_seconds(batch.id)
+    Step { batch_id: batch.id, equipment_id: 1, started_at: at, ended_at: at }
+  })
+
+  judge(history_of(batches, steps), batches, avoided)
+}
+
+test "batches are sorted by what the customer avoids" {
+  judged = in_turn([[flour], [flour, seeds], [flour]], [:sesame])
+  expect judged.map(each => each.verdict()) == [:no_recorded_contact, :contains, :possibly_exposed]
+  expect judged[1].warnings == [Warning { hazard: :contains(:sesame), ingredient_id: seeds }]
+  expect judged[2].warnings is [Warning { ingredient_id, trace: some(trace), .. }]
+    and ingredient_id == seeds
+    and trace.source == 1
+
+  expect worst(judged) == :contains and worst([judged[0], judged[2]]) == :possibly_exposed
+  expect worst(in_turn([[flour], [flour, seeds], [flour]], [:eggs])) == :no_recorded_contact
+}
+
+test "a supplier's trace warning, or no declaration, reaches its batch and the next" {
+  doubtful = each(chocolate, mystery)
+  for one in in_turn([[flour, doubtful], [flour]], [:sesame]) {
+    expect one.verdict() == :possibly_exposed
+    expect one.warnings.map(warning => warning.ingredient_id) == [doubtful]
+  }
+}
+
+test "a doubt doesn't hide a certainty, and one allergen doesn't hide another" {
+  judged = in_turn([[chocolate], [seeds], [mystery]], [:sesame, :milk])
+  expect judged[2].warnings.map(warning => warning.hazard)
+    == [:contains(:milk), :contains(:sesame), :may_contain(:sesame), :undeclared]
+}
