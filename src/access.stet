@@ -142,6 +142,10 @@ pub fn logged_cleanings(branch_id: Int) -> sql.Rows<Cleanings> {
   Cleanings.rows().where("branch_id = {branch_id}").read_only()
 }
 
+pub fn cleanings(branch_id: Int) -> sql.Rows<Cleanings> {
+  logged_cleanings(branch_id).where("retracted_by is null")
+}
+
 pub fn editable_cleanings(baker: Baker) -> Writable<Cleanings> {
   Cleanings.rows().restrict_to("branch_id = {baker.branch_id}")
 }

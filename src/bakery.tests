@@ -109,3 +109,41 @@ pub fn batch_json(product: Int, ingredients: [Int], steps: [Step], day: Str = to
 pub fn Shop.bake(self, product: Int, ingredients: [Int], steps: [Step], day: Str = today) -> Int {
   @baker.post("/branches/{@id}/batches", batch_json(product, ingredients, steps, day)).int_at("id")
 }
+
+// The products, and ingredients of which only the seeds have sesame.
+pub data Pantry { bun: Int, bagel: Int, loaf: Int, flour: Int, seeds: Int }
+
+pub fn declare(ingredient: Int, contains: [Str], from: Str = "2020-01-01") {
+  path = "/ingredients/{ingredient}/declarations"
+  expect admin().post(path, declaration_json(contains, [], from)).status() == 201
+}
+
+pub fn stock_pantry() -> Pantry {
+  (flour, seeds) = (add_undeclared("flour"), add_undeclared("seeds"))
+  declare(flour, ["gluten"])
+  declare(seeds, ["sesame"])
+  Pantry {
+    bun: add_product("bun"),
+    bagel: add_product("bagel"),
+    loaf: add_product("loaf"),
+    flour,
+    seeds,
+  }
+}
+
+pub fn Shop.search(self, query: Str = "avoid=sesame") -> Reply {
+  @counter.get("/branches/{@id}/search?{query}")
+}
+
+// The products' names, as "those that contain it | those possibly exposed | the rest".
+pub fn Shop.sorted(self, query: Str = "avoid=sesame") -> Text {
+  reply = @search(query)
+  ["contains", "possibly_exposed", "no_recorded_contact"]
+    .map(
+      group => List
+        .filled_by(reply.int_at("{group}.size"), i => reply.text_at("{group}.{i}.product.name"))
+        .join(" ")
+    )
+    .map(names => if names.is_empty() { "-" } else { names })
+    .join(" | ")
+}

@@ -16,6 +16,7 @@ import ./database
 import ./equipment
 import ./ingredients
 import ./products
+import ./search
 
 fn add_routes(edit router: http.Router<Text>) {
   branches.add_routes(edit router)
@@ -24,6 +25,7 @@ fn add_routes(edit router: http.Router<Text>) {
   equipment.add_routes(edit router)
   products.add_routes(edit router)
   batches.add_routes(edit router)
+  search.add_routes(edit router)
   router.health("/healthz", () => true)
 }
 

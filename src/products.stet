@@ -16,6 +16,10 @@ pub data Product is Json, Row { id: Int, name: Text }
 
 pub fn find(edit tx: Tx, id: Int) -> Product? { tx.find<Product>(access.products(), id) }
 
+pub fn by_name(edit tx: Tx) -> List<Product> {
+  tx.all<Product>("select * from {access.products()} order by name")
+}
+
 fn list_products(_: SignedIn<Text>, paging: Paging) -> Page<Product> {
   db.page<Product>(access.products(), "id", paging.page())
 }

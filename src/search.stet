@@ -1,0 +1,65 @@
+// The counter's question: what can this customer have?
+import error
+import json { Json }
+import time { Date }
+import server/db { Tx }
+import server/http { SignedIn }
+import server/verbs { Verbs }
+import ./branches { Branch }
+import ./hazards { Allergen }
+import ./products { Product }
+import ./records
+import ./verdicts { Verdict }
+import ./wording { WordedWarning }
+
+pub fn add_routes(edit router: http.Router<Text>) {
+  router.query("GET /branches/:branch_id/search", search)
+}
+
+// An empty list would pass everything, and it's more likely a slip than a question.
+type Avoided = List<Allergen> where not it.is_empty(), "needs at least one allergen"
+
+// The day is today at the branch, unless it's given.
+data Question is http.Query { avoid: Avoided, day: Date? = none }
+
+data ShownBatch { id: Int, verdict: Verdict, warnings: List<WordedWarning> }
+data ShownProduct { product: Product, batches: List<ShownBatch> }
+
+data Sorted is Json {
+  branch: Branch,
+  day: Date,
+  avoid: List<Allergen>,
+  contains: List<ShownProduct> = [],
+  possibly_exposed: List<ShownProduct> = [],
+  no_recorded_contact: List<ShownProduct> = [],
+}
+
+fn search(_: SignedIn<Text>, edit tx: Tx, branch_id: Int, question: Question) -> Sorted {
+  branch = error.found(branches.find(edit tx, branch_id))
+  day = question.day else branch.day_at(Clock.now())
+  batches = records.for_sale(edit tx, branch_id, day)
+  judged = records.judge(edit tx, branch_id, batches, question.avoid)
+  names = wording.names_in(edit tx, branch_id, judged.flat_map(each => each.warnings))
+  by_product = judged.group_by(each => each.batch.product_id)
+
+  var sorted = Sorted { branch, day, avoid: question.avoid }
+  for product in products.by_name(edit tx) {
+    its_batches = by_product.get(product.id) else continue
+    shown = ShownProduct {
+      product,
+      batches: its_batches.map(each => ShownBatch {
+        id: each.batch.id,
+        verdict: each.verdict(),
+        warnings: each.warnings.map(warning => names.word(warning)),
+      }),
+    }
+
+    match verdicts.worst(its_batches) {
+      :contains => sorted.contains.push(shown)
+      :possibly_exposed => sorted.possibly_exposed.push(shown)
+      :no_recorded_contact => sorted.no_recorded_contact.push(shown)
+    }
+  }
+
+  sorted
+}

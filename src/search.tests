@@ -1,0 +1,128 @@
+import tasks
+import server/scenarios { anonymous, checkpoint, move_clock }
+import ./bakery { add_undeclared, declare, open_shop, step, stock_pantry, with_server }
+
+with scenarios
+
+test "the same bun differs between two branches, by the order of work" {
+  with_server(() => {
+    (quay, hill, has) = (open_shop("Quay"), open_shop("Hill"), stock_pantry())
+    bagels = quay.bake(has.bagel, [has.flour, has.seeds], [step(quay.mixer, "05:00", "05:10")])
+    _ = quay.bake(has.bun, [has.flour], [step(quay.mixer, "06:00", "06:10")])
+    _ = hill.bake(has.bagel, [has.flour, has.seeds], [step(hill.mixer, "06:00", "06:10")])
+    _ = hill.bake(has.bun, [has.flour], [step(hill.mixer, "05:00", "05:10")])
+    expect quay.sorted() == "bagel | bun | -" and hill.sorted() == "bagel | - | bun"
+    expect quay.sorted("avoid=milk") == "- | - | bagel bun"
+    expect quay.sorted("avoid=milk&avoid=gluten") == "bagel bun | - | -"
+
+    reply = quay.search()
+    expect reply.text_at("contains.0.batches.0.warnings.0.message")
+      == "Made with seeds from Mill & Co, which contains sesame."
+    warning = "possibly_exposed.0.batches.0.warnings.0"
+    expect reply.int_at("{warning}.via.earlier_batch.id") == bagels
+    expect reply.text_at("{warning}.message")
+      == "Shared the mixer with batch 1 (bagel), made with seeds from Mill & Co, which contains sesame."
+  })
+}
+
+test "last year's sesame stays until a full cleaning is logged, and returns if that's retracted" {
+  with_server(() => {
+    (quay, has) = (open_shop("Quay"), stock_pantry())
+    last_year = step(quay.mixer, "2026-03-01T05:00:00Z", "2026-03-01T05:10:00Z")
+    _ = quay.bake(has.bagel, [has.seeds], [last_year], day: "2026-03-01")
+    _ = quay.bake(has.bun, [has.flour], [step(quay.mixer, "06:00", "06:10")])
+    _ = (quay.clean(quay.mixer, "05:00", "partial"), quay.clean(quay.oven, "05:00"))
+    expect quay.sorted() == "- | bun | -"
+
+    id = quay.clean(quay.mixer, "2026-06-01T12:00:00Z").int_at("id")
+    expect quay.sorted() == "- | - | bun"
+    _ = quay.baker.post("/branches/{quay.id}/cleanings/{id}/retract", "")
+    expect quay.sorted() == "- | bun | -"
+  })
+}
+
+test "a second-hand warning names both batches" {
+  with_server(() => {
+    (quay, has) = (open_shop("Quay"), stock_pantry())
+    _ = quay.bake(has.bagel, [has.seeds], [step(quay.mixer, "05:00", "05:10")])
+    _ = quay.bake(
+      has.loaf,
+      [has.flour],
+      [step(quay.mixer, "05:20", "05:30"), step(quay.oven, "06:00", "06:30")],
+    )
+    _ = quay.bake(has.bun, [has.flour], [step(quay.oven, "07:00", "07:10")])
+    expect quay.search().text_at("possibly_exposed.0.batches.0.warnings.0.message")
+      == "Shared the oven with batch 2 (loaf), which was exposed to batch 1 (bagel), "
+        + "made with seeds from Mill & Co, which contains sesame."
+  })
+}
+
+test "a batch is unsuitable until its ingredient is declared, and follows corrections" {
+  with_server(() => {
+    (quay, has, glaze) = (open_shop("Quay"), stock_pantry(), add_undeclared("glaze"))
+    _ = quay.bake(has.bun, [has.flour, glaze], [step(quay.mixer, "06:00", "06:10")])
+    expect quay.search().text_at("possibly_exposed.0.batches.0.warnings.0.message")
+      == "Made with glaze from Mill & Co, which has no declaration."
+    declare(glaze, [], from: "2027-03-02")
+    expect quay.sorted() == "- | bun | -"
+    declare(glaze, [], from: "2027-03-01")
+    expect quay.sorted() == "- | - | bun"
+    declare(glaze, ["sesame"], from: "2027-03-01")
+    expect quay.sorted() == "bun | - | -"
+  })
+}
+
+test "a product goes with its worst batch, and each batch keeps its own verdict" {
+  with_server(() => {
+    (quay, has) = (open_shop("Quay"), stock_pantry())
+    _ = quay.bake(has.bun, [has.flour], [step(quay.mixer, "05:00", "05:10")])
+    _ = quay.bake(has.bun, [has.flour, has.seeds], [step(quay.mixer, "06:00", "06:10")])
+    expect quay.sorted() == "bun | - | -"
+    expect quay.search().text_at("contains.0.batches.0.verdict") == "no_recorded_contact"
+  })
+}
+
+test "days go by the branch's own clock" {
+  with_server(() => {
+    (tokyo, has) = (open_shop("Ginza", "Asia/Tokyo"), stock_pantry())
+    declare(has.flour, ["sesame"], from: "2027-03-01")
+    dawn = step(tokyo.mixer, "2027-02-28T20:00:00Z", "2027-02-28T20:10:00Z")
+    _ = tokyo.bake(has.bun, [has.flour], [dawn])
+    expect tokyo.sorted() == "bun | - | -"
+    move_clock(7h)
+    expect tokyo.sorted() == "- | - | -"
+      and tokyo.sorted("avoid=sesame&day=2027-03-01") == "bun | - | -"
+  })
+}
+
+test "bakers who log at the same time all count, whoever is first" {
+  with_server(() => {
+    (quay, has) = (open_shop("Quay"), stock_pantry())
+    _ = simulate(
+      only: [],
+      () => tasks.all(
+        () => quay.bake(has.bagel, [has.seeds], [step(quay.mixer, "05:00", "05:10")]),
+        () => quay.bake(has.bun, [has.flour], [step(quay.mixer, "06:00", "06:10")]),
+        () => quay.clean(quay.mixer, "06:30").int_at("id"),
+        () => quay.bake(has.loaf, [has.flour], [step(quay.mixer, "07:00", "07:10")]),
+      ),
+    )
+    expect quay.sorted() == "bagel | bun | loaf"
+  })
+}
+
+test "a question that can't be read is refused, and one that can isn't logged" {
+  with_server(() => {
+    (quay, since) = (open_shop("Quay"), checkpoint())
+    for query in [
+      "", "avoid=", "avoid=nuts", "avoid=milk,eggs", "avoid=milk&avoid=egg", "avoid=milk&day=soon",
+      "avoid=milk&day=0000-01-01",
+    ] {
+      expect quay.search(query).status() == 400
+    }
+
+    expect quay.search("avoid=lupin").status() == 200 and since.places_reached("lupin") == []
+    expect quay.counter.get("/branches/99/search?avoid=milk").status() == 404
+    expect anonymous().get("/branches/{quay.id}/search?avoid=milk").status() == 401
+  })
+}
