@@ -115,5 +115,6 @@ pub Migrations is db.Schema {
         create index step_by_time on step (branch_id, ended_at)
         """,
     ),
+    db.step("index_step_by_equipment", "create index on step (equipment_id, ended_at)"),
   ]
 }

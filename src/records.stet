@@ -2,8 +2,10 @@
 import sql { Row }
 import time { Date }
 import server/db { Tx }
+import server/row
 import ./access
 import ./hazards { Allergen, Declaration }
+import ./lookback { LastUse, Unread }
 import ./residue { Cleaning, Step }
 import ./verdicts { Batch, History, Judged }
 
@@ -13,7 +15,9 @@ pub fn for_sale(edit tx: Tx, branch_id: Int, day: Date) -> List<Batch> {
 }
 
 pub fn judge(edit tx: Tx, branch_id: Int, batches: [Batch], avoided: [Allergen]) -> List<Judged> {
-  verdicts.judge(load_history(edit tx, branch_id), batches, avoided)
+  if batches.is_empty() { return [] }
+  history = load_history(edit tx, branch_id, batches.map(batch => batch.id))
+  verdicts.judge(history, batches, avoided)
 }
 
 fn load_batches(edit tx: Tx, branch_id: Int, wanted: sql.Fragment<Batch>) -> List<Batch> {
@@ -25,23 +29,67 @@ fn load_batches(edit tx: Tx, branch_id: Int, wanted: sql.Fragment<Batch>) -> Lis
     """)
 }
 
+data Work { steps: List<Step>, cleanings: List<Cleaning> }
+data Span is Row { started_at: Moment, ended_at: Moment }
+
+// Reads back from the wanted batches' own steps until nothing earlier could reach them. If the
+// equipment is cleaned every night, the first round is enough.
+fn load_work(edit tx: Tx, branch_id: Int, wanted: [Int]) -> Work {
+  span = row.required(tx.one<Span>("""
+    select min(started_at) as started_at, max(ended_at) as ended_at from {access.steps(branch_id)}
+    where batch_id = any({wanted}) having count(*) > 0
+    """))
+  oldest = row.required(
+    tx.one<Moment>("select ended_at from {access.steps(branch_id)} order by ended_at limit 1")
+  )
+
+  var reach = 0h
+  loop {
+    cut = max(span.started_at - reach, oldest)
+    steps = tx.all<Step>("""
+      select batch_id, equipment_id, started_at, ended_at from {access.steps(branch_id)}
+      where ended_at >= {cut} and started_at <= {span.ended_at} order by id
+      """)
+    unread = load_unread(edit tx, branch_id, steps, cut)
+    since = unread.last_uses.map(last => last.ended_at).min() else cut
+    cleanings = tx.all<Cleaning>("""
+      select equipment_id, kind, finished_at from {access.cleanings(branch_id)}
+      where finished_at between {since} and {span.ended_at}
+      """)
+    if lookback.is_far_enough(steps, cleanings, unread, wanted) { return Work { steps, cleanings } }
+    reach = max(reach * 8, 48h)
+  }
+}
+
+fn load_unread(edit tx: Tx, branch_id: Int, steps: [Step], cut: Moment) -> Unread {
+  equipment_ids = Set.of(steps.map(step => step.equipment_id)).keys()
+  batch_ids = Set.of(steps.map(step => step.batch_id)).keys()
+  earlier = access.steps(branch_id).where("ended_at < {cut}")
+  Unread {
+    last_uses: tx.all<LastUse>("""
+      select last.* from unnest({equipment_ids}::bigint[]) as used (id), lateral (
+        select equipment_id, ended_at from {earlier} where equipment_id = used.id
+        order by ended_at desc limit 1) as last
+      """),
+    batch_ids: tx.all<Int>(
+      "select distinct batch_id from {earlier} where batch_id = any({batch_ids})"
+    ),
+  }
+}
+
 data Declared is Row { ingredient_id: Int, declaration: Declaration }
 
-fn load_history(edit tx: Tx, branch_id: Int) -> History {
-  steps = tx.all<Step>("""
-    select batch_id, equipment_id, started_at, ended_at from {access.steps(branch_id)} order by id
-    """)
-  cleanings =
-    tx.all<Cleaning>("select equipment_id, kind, finished_at from {access.cleanings(branch_id)}")
+fn load_history(edit tx: Tx, branch_id: Int, wanted: [Int]) -> History {
+  Work { steps, cleanings } = load_work(edit tx, branch_id, wanted)
   batch_ids = Set.of(steps.map(step => step.batch_id)).keys()
   batches = load_batches(edit tx, branch_id, "id = any({batch_ids})")
 
   ingredient_ids = Set.of(batches.flat_map(batch => batch.ingredient_ids)).keys()
   var declarations = Map<Int, List<Declaration>>()
-  for row in tx.all<Declared>(
+  for found in tx.all<Declared>(
     "select * from {access.declarations()} where ingredient_id = any({ingredient_ids})"
   ) {
-    declarations.get_or_insert(row.ingredient_id, []).push(row.declaration)
+    declarations.get_or_insert(found.ingredient_id, []).push(found.declaration)
   }
 
   History { batches: Map.of(batches, batch => (batch.id, batch)), steps, cleanings, declarations }

@@ -1,15 +1,7 @@
+import ./model { Logged, cleaned, minute, played, step, work_in }
+
 const mixer = 1
 const oven = 2
-
-fn minute(n: Int) -> Moment { Moment.from_seconds(n * 60) }
-
-fn step(batch_id: Int, equipment_id: Int, from: Int, until: Int) -> Step {
-  Step { batch_id, equipment_id, started_at: minute(from), ended_at: minute(until) }
-}
-
-fn cleaned(equipment_id: Int, at: Int, kind: CleaningKind = :full) -> Cleaning {
-  Cleaning { equipment_id, kind, finished_at: minute(at) }
-}
 
 // Batch 1 has the hazard.
 fn exposed(steps: [Step], cleanings: [Cleaning] = []) -> List<Int> {
@@ -56,54 +48,8 @@ test "a batch carries it to the next piece of equipment, but not to the last" {
   ]) == [2]
 }
 
-// ## A plain model
-// The world is small, so that steps often tie and overlap.
-
-type SmallBatch = Int where 1 <= it <= 6
-type SmallEquipment = Int where 1 <= it <= 3
-type SmallMinute = Int where 0 <= it <= 15
-type SmallLength = Int where 0 <= it <= 3
-
-type Logged =
-  | worked(SmallBatch, SmallEquipment, SmallMinute, SmallLength)
-  | washed(SmallEquipment, SmallMinute, CleaningKind)
-
-// Plays the day a minute at a time, and returns when each batch first picks the hazard up.
-fn played(steps: [Step], cleanings: [Cleaning], sources: Set<Int>) -> Map<Int, Moment> {
-  var dirty = Set<Int>(), since = Map<Int, Moment>()
-  for n in 0..20 {
-    now = minute(n)
-    going = steps.filter(each => each.started_at <= now <= each.ended_at)
-    for _ in 0..10 {
-      for one in going {
-        if sources.has(one.batch_id) or since.has(one.batch_id) {
-          _ = dirty.add(one.equipment_id)
-        } else if dirty.has(one.equipment_id) {
-          since[one.batch_id] = now
-        }
-      }
-    }
-
-    for cleaning in cleanings {
-      is_empty = going.all(each => each.equipment_id != cleaning.equipment_id)
-      if cleaning.finished_at == now and cleaning.kind is :full and is_empty {
-        _ = dirty.swap_remove(cleaning.equipment_id)
-      }
-    }
-  }
-
-  since
-}
-
 test "it agrees with playing the day through, and blames the right batches" (log: List<Logged>) {
-  var steps = List<Step>(), cleanings = List<Cleaning>()
-  for entry in log {
-    match entry {
-      :worked(batch, equipment, at, length) => steps.push(step(batch, equipment, at, at + length))
-      :washed(equipment, at, kind) => cleanings.push(cleaned(equipment, at, kind))
-    }
-  }
-
+  (steps, cleanings) = work_in(log)
   sources = Set.of([1, 2])
   traces = spread(arrange(steps, cleanings), sources)
   expected = played(steps, cleanings, sources)

@@ -126,3 +126,25 @@ test "a question that can't be read is refused, and one that can isn't logged" {
     expect anonymous().get("/branches/{quay.id}/search?avoid=milk").status() == 401
   })
 }
+
+test "sesame is followed across the days, through a dough that rested and a cleaned mixer" {
+  with_server(() => {
+    (quay, has) = (open_shop("Quay"), stock_pantry())
+    _ = quay.bake(
+      has.bagel,
+      [has.seeds],
+      [step(quay.mixer, "2027-01-05T05:00:00Z", "2027-01-05T05:10:00Z")],
+      day: "2027-01-05",
+    )
+    mixed = step(quay.mixer, "2027-02-26T18:00:00Z", "2027-02-26T18:10:00Z")
+    _ = quay.bake(
+      has.loaf,
+      [has.flour],
+      [mixed, step(quay.oven, "06:00", "06:40")],
+      day: "2027-03-02",
+    )
+    _ = (quay.clean(quay.mixer, "2027-02-26T19:00:00Z"), quay.clean(quay.oven, "04:00"))
+    _ = quay.bake(has.bun, [has.flour], [step(quay.oven, "06:30", "06:50")])
+    expect quay.sorted() == "- | bun | -"
+  })
+}

@@ -1,0 +1,41 @@
+import ./model { Logged, SmallBatch, SmallMinute, cleaned, minute, played, step, work_in }
+
+test "a cleaning since the equipment's last use ends the search, and only that" {
+  (steps, unread) = (
+    [step(5, 1, 10, 12)],
+    Unread { last_uses: [LastUse { equipment_id: 1, ended_at: minute(3) }], batch_ids: [] },
+  )
+  expect is_far_enough(steps, [cleaned(1, 4)], unread, [5])
+  expect not is_far_enough(steps, [cleaned(1, 4, :partial), cleaned(1, 3)], unread, [5])
+}
+
+test "a dough that was started before the cut could bring anything with it" {
+  steps = [step(4, 1, 10, 11), step(5, 1, 12, 13)]
+  expect not is_far_enough(steps, [], Unread { last_uses: [], batch_ids: [4] }, [5])
+}
+
+test "when it's far enough, what was left out makes no difference" (
+  log: List<Logged>,
+  wanted: SmallBatch,
+  at: SmallMinute,
+) {
+  (steps, cleanings) = work_in(log)
+  cut = (
+    steps.filter(each => each.batch_id == wanted).map(each => each.started_at) + [minute(at)]
+  ).min() else return
+  (before, after) =
+    (steps.filter(each => each.ended_at < cut), steps.filter(each => each.ended_at >= cut))
+  last_uses = [1, 2, 3].filter_map(id => {
+    last = try before.filter(each => each.equipment_id == id).max_by(each => each.ended_at)
+    LastUse { equipment_id: id, ended_at: last.ended_at }
+  })
+
+  unread = Unread { last_uses, batch_ids: before.map(each => each.batch_id) }
+  if not is_far_enough(after, cleanings, unread, [wanted]) { return }
+
+  for source in 1..=6 {
+    sources = Set.of([source])
+    expect played(after, cleanings, sources).get(wanted)
+      == played(steps, cleanings, sources).get(wanted)
+  }
+}
