@@ -25,6 +25,10 @@ pub fn Branch.day_at(self, moment: Moment) -> Date {
 
 pub fn find(edit tx: Tx, id: Int) -> Branch? { tx.find<Branch>(access.branches(), id) }
 
+pub fn other_than(edit tx: Tx, branch: Branch) -> List<Branch> {
+  tx.all<Branch>("select * from {access.branches()} where id <> {branch.id} order by name")
+}
+
 fn list_branches(_: SignedIn<Text>, paging: Paging) -> Page<Branch> {
   db.page<Branch>(access.branches(), "id", paging.page())
 }

@@ -148,3 +148,34 @@ test "sesame is followed across the days, through a dough that rested and a clea
     expect quay.sorted() == "- | bun | -"
   })
 }
+
+test "other branches are offered only for their suitable batches" {
+  with_server(() => {
+    (quay, hill, park, has) =
+      (open_shop("Quay"), open_shop("Hill"), open_shop("Park"), stock_pantry())
+    _ = quay.bake(has.bun, [has.flour], [step(quay.mixer, "05:00", "05:10")])
+    early = hill.bake(has.bun, [has.flour], [step(hill.mixer, "05:00", "05:10")])
+    _ = hill.bake(has.bagel, [has.seeds], [step(hill.mixer, "06:00", "06:10")])
+    _ = hill.bake(has.bun, [has.flour], [step(hill.mixer, "07:00", "07:10")])
+    _ = park.bake(has.loaf, [has.flour], [step(park.oven, "05:00", "05:10")])
+    _ = park.bake(has.bun, [has.flour], [step(park.oven, "05:20", "05:30")], day: "2027-03-02")
+    _ = park.bake(has.bagel, [has.seeds], [step(park.mixer, "05:00", "05:10")])
+    _ = park.bake(has.bun, [has.flour], [step(park.mixer, "06:00", "06:10")])
+
+    path = "/branches/{quay.id}/alternatives?avoid=sesame"
+    buns = quay.counter.get("{path}&product_id={has.bun}")
+    expect buns.int_at("branches.size") == 1 and buns.text_at("branches.0.branch.name") == "Hill"
+    expect buns.json_at("branches.0.products.0.batch_ids") == "[{early}]"
+    expect buns.json_at("branches.0.products.0.has_unsuitable_batches") == "true"
+
+    anything = quay.counter.get(path)
+    expect anything.int_at("branches.size") == 2
+    expect anything.json_at("branches.1.products")
+      == `[{"product":{"id":3,"name":"loaf"},"batch_ids":[5],"has_unsuitable_batches":false}]`
+
+    expect quay.counter.get("{path}&avoid=gluten").int_at("branches.size") == 0
+    expect quay.counter.get("{path}&day=2027-03-02").json_at("branches.0.products.0.batch_ids")
+      == "[6]"
+    expect quay.counter.get("{path}&product_id=99").text_at("field") == "product_id"
+  })
+}

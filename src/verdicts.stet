@@ -78,3 +78,7 @@ pub fn worst(batches: [Judged]) -> Verdict {
   if batches.any(each => each.verdict() is :possibly_exposed) { return :possibly_exposed }
   :no_recorded_contact
 }
+
+pub fn suitable_ids(batches: [Judged]) -> List<Int> {
+  batches.filter(each => each.verdict() is :no_recorded_contact).map(each => each.batch.id)
+}
