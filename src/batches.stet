@@ -18,6 +18,7 @@ pub fn add_routes(edit router: http.Router<Text>) {
   router.query("GET /branches/:branch_id/batches", list_batches)
   router.query("GET /branches/:branch_id/batches/:id", show_batch)
   router.change("POST /branches/:branch_id/batches", log_batch)
+  router.change("POST /branches/:branch_id/batches/:id/additions", add_to_batch)
 }
 
 // ## Reading the log
@@ -82,6 +83,23 @@ fn log_batch(baker: Baker, edit tx: Tx, new: NewBatch) -> Created<Added> {
   Created(added)
 }
 
+data Additions is Json { ingredient_ids: List<Int> = [], steps: List<BatchStep> = [] }
+
+// For later work, such as slicing or glazing, and for what was forgotten. Nothing can be taken out.
+fn add_to_batch(baker: Baker, edit tx: Tx, id: Int, more: Additions) {
+  _ = error.found(tx.find<Batch>(access.batches(baker.branch_id), id))
+  save_ingredients(edit tx, baker, id, more.ingredient_ids)
+  if more.steps.is_empty() { return }
+
+  days = days_of(edit tx, baker, more.steps)
+  tx.must_change("""
+    update {access.editable_batches(baker)}
+    set first_day = least(first_day, {days.first_day}), last_day = greatest(last_day, {days.last_day})
+    where id = {id}
+    """)
+  save_steps(edit tx, baker, id, more.steps)
+}
+
 // Checks the steps' times, and returns the days that they cover by the branch's clock.
 fn days_of(edit tx: Tx, baker: Baker, steps: Steps) -> Days {
   now = Clock.now()
@@ -107,7 +125,11 @@ fn save_ingredients(edit tx: Tx, baker: Baker, batch_id: Int, ids: [Int]) {
 
   rows =
     known.map(id => BatchIngredient { branch_id: baker.branch_id, batch_id, ingredient_id: id })
-  _ = tx.insert_all(access.editable_batch_ingredients(baker), rows)
+  _ = tx.insert_all(
+    access.editable_batch_ingredients(baker),
+    rows,
+    on_conflict: "(batch_id, ingredient_id) do nothing",
+  )
 }
 
 data StepRow is Row { branch_id: Int, batch_id: Int, step: BatchStep }

@@ -1,6 +1,10 @@
+import json
 import server/scenarios
 import server/test_db
-import ./bakery { add_product, add_undeclared, batch_json, hire, open_shop, step, with_server }
+import ./bakery {
+  Step, declare, stock_pantry, add_product, add_undeclared, batch_json, hire, open_shop, step,
+  with_server,
+}
 
 with scenarios
 
@@ -60,5 +64,47 @@ test "a retry doesn't log a batch twice, even if a reply is lost" {
     _ = simulate(only: [:lost_reply], () => baker.post(path, body))
     expect baker.post(path, body).status() == 201
     expect baker.get(path).int_at("items.size") == 1
+  })
+}
+
+fn additions(ingredients: [Int], steps: [Step] = []) -> Text {
+  json.object().put("ingredient_ids", ingredients).put("steps", steps).finish()
+}
+
+test "a step or an ingredient that's added later counts like any other" {
+  with_server(() => {
+    (quay, hill, has) = (open_shop("Quay"), open_shop("Hill"), stock_pantry())
+    bagels = quay.bake(has.bagel, [has.flour], [step(quay.mixer, "05:00", "05:10")])
+    _ = quay.bake(has.bun, [has.flour], [step(quay.oven, "07:00", "07:10")])
+    path = "/branches/{quay.id}/batches/{bagels}/additions"
+    expect hill.baker.post(path, additions([has.seeds])).status() == 403
+    expect hill.baker.post("/branches/{hill.id}/batches/{bagels}/additions", "\{}").status() == 404
+
+    expect quay.baker.post(path, additions([has.flour, has.seeds])).status() == 204
+    expect quay.sorted() == "bagel | - | bun"
+    expect quay.baker.post(path, additions([], [step(quay.oven, "06:00", "06:30")])).status() == 204
+    expect quay.sorted() == "bagel | bun | -"
+  })
+}
+
+test "a step on another day brings in that day's declarations" {
+  with_server(() => {
+    (quay, has) = (open_shop("Quay"), stock_pantry())
+    declare(has.flour, ["milk"], from: "2027-02-27")
+    declare(has.flour, [], from: "2027-02-28")
+    declare(has.flour, ["eggs"], from: "2027-03-01")
+    id = quay.bake(
+      has.bun,
+      [has.flour],
+      [step(quay.mixer, "2027-02-28T18:00:00Z", "2027-02-28T18:10:00Z")],
+    )
+    expect quay.sorted("avoid=milk&avoid=eggs") == "- | - | bun"
+
+    steps = [
+      step(quay.mixer, "2027-02-27T18:00:00Z", "2027-02-27T18:10:00Z"),
+      step(quay.oven, "06:00", "06:30"),
+    ]
+    _ = quay.baker.post("/branches/{quay.id}/batches/{id}/additions", additions([], steps))
+    expect quay.sorted("avoid=milk") == "bun | - | -" and quay.sorted("avoid=eggs") == "bun | - | -"
   })
 }
