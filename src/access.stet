@@ -87,6 +87,17 @@ pub Baker is verbs.Caller<Text> {
   }
 }
 
+// A baker or counter staff of the branch in the path, or a manager.
+pub check Seller { branch_id: Int }
+
+pub Seller is verbs.Caller<Text> {
+  checks = ["baker or counter", "own branch"]
+  fn admit(take by: SignedIn<Text>, given: InBranch, edit tx: Tx) -> Seller {
+    _ = admit_at_branch(by, edit tx, given.branch_id, [:baker, :counter])
+    Seller { branch_id: given.branch_id }
+  }
+}
+
 // ## Tables
 // It's one business, so anyone who's signed in may read everything but the accounts.
 
@@ -165,6 +176,10 @@ pub fn batches(branch_id: Int) -> sql.Rows<Batches> {
 
 pub fn editable_batches(baker: Baker) -> Writable<Batches> {
   Batches.rows().restrict_to("branch_id = {baker.branch_id}")
+}
+
+pub fn batches_to_sell(seller: Seller) -> Writable<Batches> {
+  Batches.rows().restrict_to("branch_id = {seller.branch_id}")
 }
 
 pub type BatchIngredients {}

@@ -7,7 +7,7 @@ import server/db { Page, Tx }
 import server/http { Created, SignedIn }
 import server/row
 import server/verbs { Verbs }
-import ./access { Baker }
+import ./access { Baker, Seller }
 import ./api { Added, Paging }
 import ./branches
 import ./hazards { Days }
@@ -19,11 +19,16 @@ pub fn add_routes(edit router: http.Router<Text>) {
   router.query("GET /branches/:branch_id/batches/:id", show_batch)
   router.change("POST /branches/:branch_id/batches", log_batch)
   router.change("POST /branches/:branch_id/batches/:id/additions", add_to_batch)
+  router.change("PUT /branches/:branch_id/batches/:id/status", set_status)
 }
 
 // ## Reading the log
 
-data Batch is Json, Row { id: Int, product_id: Int, day: Date, logged_by: Int }
+type Status = on_sale | withdrawn
+Status is Json
+Status is Row
+
+data Batch is Json, Row { id: Int, product_id: Int, day: Date, status: Status, logged_by: Int }
 data OnDay is http.Query { day: Date? = none }
 
 fn list_batches(
@@ -98,6 +103,15 @@ fn add_to_batch(baker: Baker, edit tx: Tx, id: Int, more: Additions) {
     where id = {id}
     """)
   save_steps(edit tx, baker, id, more.steps)
+}
+
+data NewStatus is Json { status: Status }
+
+// A batch that's sold out or thrown away leaves the lists, but its residue stays on the equipment.
+fn set_status(seller: Seller, edit tx: Tx, id: Int, new: NewStatus) {
+  tx.must_change(
+    "update {access.batches_to_sell(seller)} set status = {new.status} where id = {id}"
+  )
 }
 
 // Checks the steps' times, and returns the days that they cover by the branch's clock.

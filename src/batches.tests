@@ -108,3 +108,25 @@ test "a step on another day brings in that day's declarations" {
     expect quay.sorted("avoid=milk") == "bun | - | -" and quay.sorted("avoid=eggs") == "bun | - | -"
   })
 }
+
+test "a withdrawn batch isn't offered anywhere, but its residue stays" {
+  with_server(() => {
+    (quay, hill, has) = (open_shop("Quay"), open_shop("Hill"), stock_pantry())
+    bagels = quay.bake(has.bagel, [has.seeds], [step(quay.mixer, "05:00", "05:10")])
+    _ = quay.bake(has.bun, [has.flour], [step(quay.mixer, "06:00", "06:10")])
+    (path, withdrawn) = ("/branches/{quay.id}/batches/{bagels}/status", `{"status":"withdrawn"}`)
+    for client in [hill.counter, hill.baker, hire("buyer")] {
+      expect client.put(path, withdrawn).status() == 403
+    }
+
+    expect hill.counter.put("/branches/{hill.id}/batches/{bagels}/status", withdrawn).status()
+      == 404
+    expect quay.counter.put(path, withdrawn).status() == 204
+    expect quay.sorted() == "- | bun | -"
+    elsewhere = "/branches/{hill.id}/alternatives?avoid=gluten&product_id={has.bagel}"
+    expect hill.counter.get(elsewhere).int_at("branches.size") == 0
+
+    expect quay.baker.put(path, `{"status":"on_sale"}`).status() == 204
+    expect hill.counter.get(elsewhere).int_at("branches.size") == 1
+  })
+}

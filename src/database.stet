@@ -116,5 +116,6 @@ pub Migrations is db.Schema {
         """,
     ),
     db.step("index_step_by_equipment", "create index on step (equipment_id, ended_at)"),
+    db.step("add_batch_status", "alter table batch add status text not null default 'on_sale'"),
   ]
 }

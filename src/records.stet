@@ -11,7 +11,7 @@ import ./verdicts { Batch, History, Judged }
 
 // What a branch has for sale on a day, in the order of logging.
 pub fn for_sale(edit tx: Tx, branch_id: Int, day: Date) -> List<Batch> {
-  load_batches(edit tx, branch_id, "day = {day}")
+  load_batches(edit tx, branch_id, "day = {day} and status = 'on_sale'")
 }
 
 pub fn judge(edit tx: Tx, branch_id: Int, batches: [Batch], avoided: [Allergen]) -> List<Judged> {
