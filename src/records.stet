@@ -1,4 +1,6 @@
 // Reads from the database what's needed to judge a branch's batches.
+import cores
+import error
 import sql { Row }
 import time { Date }
 import server/db { Tx }
@@ -17,7 +19,11 @@ pub fn for_sale(edit tx: Tx, branch_id: Int, day: Date) -> List<Batch> {
 pub fn judge(edit tx: Tx, branch_id: Int, batches: [Batch], avoided: [Allergen]) -> List<Judged> {
   if batches.is_empty() { return [] }
   history = load_history(edit tx, branch_id, batches.map(batch => batch.id))
-  verdicts.judge(history, batches, avoided)
+  cores.compute(() => verdicts.judge(history, batches, avoided)) else fail too_busy()
+}
+
+fn too_busy() -> error.Error {
+  error.unavailable("the search was given up, or too many are waiting")
 }
 
 fn load_batches(edit tx: Tx, branch_id: Int, wanted: sql.Fragment<Batch>) -> List<Batch> {
@@ -56,7 +62,9 @@ fn load_work(edit tx: Tx, branch_id: Int, wanted: [Int]) -> Work {
       select equipment_id, kind, finished_at from {access.cleanings(branch_id)}
       where finished_at between {since} and {span.ended_at}
       """)
-    if lookback.is_far_enough(steps, cleanings, unread, wanted) { return Work { steps, cleanings } }
+    is_far_enough = cores.compute(() => lookback.is_far_enough(steps, cleanings, unread, wanted))
+      else fail too_busy()
+    if is_far_enough { return Work { steps, cleanings } }
     reach = max(reach * 8, 48h)
   }
 }

@@ -69,6 +69,7 @@ pub data Trace { since: Moment, equipment_id: Int, left_by: Int, source: Int }
 // batch that has picked it up passes it on to the equipment that it touches from then on.
 pub fn spread(contacts: [Contact], sources: Set<Int>) -> Map<Int, Trace> {
   var in_batch = Map<Int, Trace>(), on_run = Map<Run, Trace>()
+  if sources.is_empty() { return in_batch }
 
   // Where steps overlap, a later one can affect an earlier one, so one pass may not be enough.
   loop {

@@ -13,8 +13,11 @@ import ./verdicts { Judged, Verdict }
 import ./wording { WordedWarning }
 
 pub fn add_routes(edit router: http.Router<Text>) {
-  router.query("GET /branches/:branch_id/search", search)
-  router.query("GET /branches/:branch_id/alternatives", find_alternatives)
+  // Where some equipment is never fully cleaned, a search has to go through years of records.
+  router.with(http.Options { cpu: 10s, time_limit: 60s }, group => {
+    group.query("GET /branches/:branch_id/search", search)
+    group.query("GET /branches/:branch_id/alternatives", find_alternatives)
+  })
 }
 
 // An empty list would pass everything, and it's more likely a slip than a question.

@@ -1,0 +1,114 @@
+#!/usr/bin/env python3
+"""Runs the built server on years of records, and on the largest batch that a request can hold.
+
+One branch cleans everything every night. The others never clean their ovens, so a search has to
+read all of their records. YEARS and BRANCHES set the size.
+"""
+import datetime, json, os, subprocess, time, urllib.error, urllib.request
+
+YEARS, BRANCHES = int(os.environ.get("YEARS", 1)), int(os.environ.get("BRANCHES", 3))
+TOKEN = "a token for this script only"
+DAY = datetime.date.today() - datetime.timedelta(days=2)
+FIRST_DAY = DAY - datetime.timedelta(days=365 * YEARS)
+
+
+def call(path, body=None):
+    headers = {"authorization": f"Bearer {TOKEN}", "content-type": "application/json"}
+    data = None if body is None else json.dumps(body, separators=(",", ":")).encode()
+    with urllib.request.urlopen(urllib.request.Request(os.environ["URL"] + path, data, headers)) as reply:
+        return json.load(reply)
+
+
+def timed(label, path):
+    start = time.monotonic()
+    reply = call(path)
+    print(f"{label}: {time.monotonic() - start:.2f} s", flush=True)
+    return reply
+
+
+def wait_until_up():
+    for _ in range(600):
+        try:
+            return call("/branches")
+        except OSError:
+            time.sleep(0.1)
+    raise SystemExit("the server didn't start")
+
+
+def fill():
+    # A branch makes 60 batches a day, each with 8 ingredients and 4 steps. Its 12 pieces of
+    # equipment are 3 each of mixers, benches, racks and ovens. Only its very first batch has
+    # ingredient 201, which is the only one with peanuts.
+    subprocess.run(["psql", "-q", "-v", "ON_ERROR_STOP=1", os.environ["DATABASE_URL"]], check=True, text=True, input=f"""
+        set time zone 'UTC';
+        insert into branch (name, time_zone) select 'branch ' || n, 'UTC' from generate_series(1, {BRANCHES}) n;
+        insert into product (name) select 'product ' || n from generate_series(1, 40) n;
+        insert into ingredient (name, supplier) select 'ingredient ' || n, 'mill' from generate_series(1, 201) n;
+        insert into declaration (ingredient_id, effective_from, contains, may_contain, recorded_by)
+          select id, date '{FIRST_DAY}' + 365 * year,
+            case when id = 201 then '{{peanuts}}' when id % 20 = 0 then '{{gluten,milk}}'
+              when id % 33 = 0 then '{{eggs,sesame,soya}}' else '{{}}' end::text[],
+            case when id % 47 = 0 then '{{tree_nuts,mustard}}' else '{{}}' end::text[], 1
+          from ingredient, generate_series(0, {YEARS}) year;
+        insert into equipment (branch_id, name)
+          select id, n from branch, generate_series(0, 11) n order by id, n;
+        insert into batch (branch_id, product_id, day, first_day, last_day, logged_by)
+          select branch.id, 1 + n % 40, day, day, day, 1
+          from generate_series(date '{FIRST_DAY}', '{DAY}', '1 day') day, branch, generate_series(0, 59) n
+          order by day, branch.id, n;
+        insert into batch_ingredient
+          select branch_id, id, 1 + (id * 7 + n * 13) % 200 from batch, generate_series(0, 7) n;
+        insert into batch_ingredient select branch_id, min(id), 201 from batch group by branch_id;
+        insert into step (branch_id, batch_id, equipment_id, started_at, ended_at)
+          select branch_id, id, branch_id * 12 - 11 + stage * 3 + (id / (stage + 1)) % 3, at, at + '25 min'
+          from batch, generate_series(0, 3) stage,
+            lateral (select day + interval '1 min' * (180 + (id - 1) % 60 * 10 + stage * 30) as at) start
+          order by id, stage;
+        insert into cleaning (branch_id, equipment_id, kind, finished_at, logged_by)
+          select branch_id, id, 'full', day + '20 hours', 1
+          from generate_series(date '{FIRST_DAY}', '{DAY}', '1 day') day, equipment
+          where branch_id = 1 or name::int < 9;
+        analyze batch, batch_ingredient, step, cleaning""")
+
+
+def check_searches():
+    everything = "&".join(f"avoid={name}" for name in call("/allergens")["items"])
+    clean = timed("cleaned nightly", f"/branches/1/search?day={DAY}&avoid=peanuts")
+    assert len(clean["no_recorded_contact"]) == 40
+    timed("cleaned nightly, 14 allergens", f"/branches/1/search?day={DAY}&{everything}")
+
+    dirty = timed("ovens never cleaned", f"/branches/2/search?day={DAY}&avoid=peanuts")
+    assert dirty["possibly_exposed"]
+    for product in dirty["possibly_exposed"]:
+        for batch in product["batches"]:
+            assert all(warning["via"]["source_batch"]["id"] == 61 for warning in batch["warnings"])
+    timed("ovens never cleaned, 14 allergens", f"/branches/2/search?day={DAY}&{everything}")
+
+    others = timed("other branches", f"/branches/2/alternatives?day={DAY}&avoid=peanuts")
+    assert len(others["branches"][0]["products"]) == 40
+    timed("other branches, 14 allergens", f"/branches/1/alternatives?day={DAY}&{everything}")
+
+
+def check_largest_batch():
+    day = DAY + datetime.timedelta(days=1)
+    step = {"equipment_id": 1, "started_at": f"{day}T05:00:00Z", "ended_at": f"{day}T06:00:00Z"}
+    batch = {"product_id": 1, "day": str(day), "ingredient_ids": list(range(1, 202)), "steps": [step] * 720}
+    added = call("/branches/1/batches", batch)
+    assert len(call(f"/branches/1/batches/{added['id']}")["steps"]) == 720
+    assert len(timed("largest batch", f"/branches/1/search?day={day}&avoid=peanuts")["contains"]) == 1
+    try:
+        call("/branches/1/batches", batch | {"steps": [step] * 800})
+        raise SystemExit("a body of over 64 KiB was accepted")
+    except urllib.error.HTTPError as refusal:
+        assert refusal.code == 413
+
+
+server = subprocess.Popen([os.environ["PROGRAM"]], env=os.environ | {"ADMIN_TOKEN": TOKEN})
+try:
+    wait_until_up()
+    fill()
+    check_searches()
+    check_largest_batch()
+finally:
+    server.terminate()
+    server.wait()
