@@ -48,11 +48,48 @@ fn Declaration.lists(self, hazard: Hazard) -> Bool {
   }
 }
 
+// Of those that have begun by `day`, it began last, and was the last recorded for its date.
+spec fn is_in_force(declaration: Declaration, all: [Declaration], day: Date) -> Bool {
+  declaration.effective_from <= day and every other in all {
+    if other.effective_from <= day {
+      other.effective_from <= declaration.effective_from
+        and (other.effective_from != declaration.effective_from or other.id <= declaration.id)
+    }
+  }
+}
+
+spec fn is_listed(hazard: Hazard, declaration: Declaration) -> Bool {
+  (hazard is :contains(allergen) and declaration.contains.has(allergen))
+    or (hazard is :may_contain(trace) and declaration.may_contain.has(trace))
+}
+
 // The days on which a batch was worked on.
 pub data Days is Row { first_day: Date, last_day: Date }
 
 // We don't know on which of its days an ingredient went into a batch, so each of them counts.
 pub fn brings(declarations: [Declaration], days: Days, hazard: Hazard) -> Bool {
+  // It's undeclared exactly when no declaration had begun by the batch's first day.
+  claim if hazard is :undeclared {
+    result == every each in declarations { each.effective_from > days.first_day }
+  }
+
+  // Whatever was declared on any of the batch's days counts.
+  claim every day: Date {
+    every each in declarations {
+      if days.first_day <= day <= days.last_day and is_in_force(each, declarations, day) {
+        if is_listed(hazard, each) { result }
+      }
+    }
+  }
+
+  // Nothing else does.
+  claim if result and hazard is not :undeclared {
+    any each in declarations {
+      spec day = max(each.effective_from, days.first_day)
+      is_listed(hazard, each) and day <= days.last_day and is_in_force(each, declarations, day)
+    }
+  }
+
   if hazard is :undeclared {
     return not declarations.any(each => each.effective_from <= days.first_day)
   }
@@ -68,6 +105,12 @@ fn applies(declaration: Declaration, declarations: [Declaration], days: Days) ->
 
 // The hazards that matter to someone who avoids these allergens, worst first.
 pub fn for_customer(avoided: [Allergen]) -> List<Hazard> {
+  claim result.has(:undeclared)
+  claim every allergen: Allergen {
+    result.has(:contains(allergen)) == avoided.has(allergen)
+      and result.has(:may_contain(allergen)) == avoided.has(allergen)
+  }
+
   allergens = Allergen.all.filter(allergen => avoided.has(allergen))
   allergens.map(allergen => Hazard.contains(allergen))
     + allergens.map(allergen => Hazard.may_contain(allergen))

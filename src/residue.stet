@@ -19,15 +19,50 @@ pub data Contact { step: Step, run: Run }
 // The run that a piece of equipment is in, and when its last batch so far leaves it.
 data Occupied { cleaned_at: Moment?, until: Moment }
 
+// The steps are on the same equipment, and it had no full cleaning in the gap between them.
+pub spec fn share_residue(a: Step, b: Step, cleanings: [Cleaning]) -> Bool {
+  a.equipment_id == b.equipment_id and not any cleaning in cleanings {
+    cleaning.kind is :full
+      and cleaning.equipment_id == a.equipment_id
+      and (a.ended_at < cleaning.finished_at < b.started_at
+        or b.ended_at < cleaning.finished_at < a.started_at)
+  }
+}
+
 // Sorts the steps by their start, and puts each in its run. A cleaning only starts a new run if
 // every earlier step ended before it, and the next starts after it. A tie doesn't say which came
 // first, so it doesn't count.
 pub fn arrange(steps: [Step], cleanings: [Cleaning]) -> List<Contact> {
+  claim every step in steps {
+    any contact in result { contact.step == step }
+  }
+
+  claim every a in result, b in result {
+    if share_residue(a.step, b.step, cleanings) { a.run == b.run }
+  }
+
   full = cleanings
     .filter(each => each.kind is :full)
     .sorted_by(each => (each.equipment_id, each.finished_at))
   var contacts = List<Contact>(), occupied = Map<Int, Occupied>()
-  for step in steps.sorted_by(each => each.started_at) {
+  ordered = steps.sorted_by(each => each.started_at)
+  for at, step in ordered {
+    invariant contacts.size == at and every i in 0..at { contacts[i].step == ordered[i] }
+    invariant every a in contacts {
+      a.run.equipment_id == a.step.equipment_id
+        and occupied.get(a.step.equipment_id) is some(state)
+        and a.step.ended_at <= state.until
+        and (a.run.cleaned_at == state.cleaned_at
+          or (state.cleaned_at is some(time)
+            and a.step.ended_at < time
+            and was_cleaned(cleanings, a.step.equipment_id, time)
+            and every later in ordered[at..] { time < later.started_at }))
+    }
+
+    invariant every a in contacts, b in contacts {
+      if share_residue(a.step, b.step, cleanings) { a.run == b.run }
+    }
+
     var now = Occupied { cleaned_at: none, until: step.ended_at }
     if occupied.get(step.equipment_id) is some(before) {
       cleaned_at = cleaning_between(full, step.equipment_id, before.until, step.started_at)
@@ -43,6 +78,12 @@ pub fn arrange(steps: [Step], cleanings: [Cleaning]) -> List<Contact> {
   contacts
 }
 
+spec fn was_cleaned(cleanings: [Cleaning], equipment_id: Int, time: Moment) -> Bool {
+  any each in cleanings {
+    each.kind is :full and each.equipment_id == equipment_id and each.finished_at == time
+  }
+}
+
 // The cleanings are sorted by equipment, and then by time.
 fn cleaning_between(
   sorted: [Cleaning],
@@ -50,6 +91,12 @@ fn cleaning_between(
   after: Moment,
   before: Moment,
 ) -> Moment? {
+  claim if result is some(time) {
+    after < time < before and any each in sorted {
+      each.equipment_id == equipment_id and each.finished_at == time
+    }
+  }
+
   at = sorted.partition_point(
     each => (each.equipment_id, each.finished_at) <= (equipment_id, after)
   )
@@ -65,16 +112,51 @@ fn cleaning_between(
 // from an ingredient of `source`, which is that batch or one before it.
 pub data Trace { since: Moment, equipment_id: Int, left_by: Int, source: Int }
 
+pub spec fn has_it_by(
+  time: Moment,
+  batch_id: Int,
+  sources: Set<Int>,
+  traces: Map<Int, Trace>,
+) -> Bool {
+  sources.has(batch_id) or (traces.get(batch_id) is some(trace) and trace.since <= time)
+}
+
+// If a's batch has the hazard at some time during its step, and b hasn't ended by then, b's batch
+// has it from that time, or from b's start if that's later.
+pub spec fn passes_on(a: Step, b: Step, sources: Set<Int>, traces: Map<Int, Trace>) -> Bool {
+  every time: Moment {
+    if a.started_at <= time <= a.ended_at
+        and time <= b.ended_at
+        and has_it_by(time, a.batch_id, sources, traces) {
+      has_it_by(max(time, b.started_at), b.batch_id, sources, traces)
+    }
+  }
+}
+
 // Returns the batches that pick a hazard up, given the `sources` that have it as an ingredient. A
 // batch that has picked it up passes it on to the equipment that it touches from then on.
 pub fn spread(contacts: [Contact], sources: Set<Int>) -> Map<Int, Trace> {
+  claim every a in contacts, b in contacts {
+    if a.run == b.run { passes_on(a.step, b.step, sources, result) }
+  }
+
+  claim every _, trace in result { sources.has(trace.source) }
+
   var in_batch = Map<Int, Trace>(), on_run = Map<Run, Trace>()
   if sources.is_empty() { return in_batch }
 
   // Where steps overlap, a later one can affect an earlier one, so one pass may not be enough.
   loop {
+    invariant every _, trace in in_batch { sources.has(trace.source) }
+    invariant every _, trace in on_run { sources.has(trace.source) }
+
     var has_changed = false
-    for contact in contacts {
+    for at, contact in contacts {
+      invariant every _, trace in in_batch { sources.has(trace.source) }
+      invariant every _, trace in on_run { sources.has(trace.source) }
+      invariant has_changed
+        or every done in contacts[..at] { is_settled(done, sources, in_batch, on_run) }
+
       step = contact.step
       if left_on_equipment(step, sources, in_batch) is some(trace) {
         if keep_earliest(edit on_run, contact.run, trace) { has_changed = true }
@@ -87,6 +169,29 @@ pub fn spread(contacts: [Contact], sources: Set<Int>) -> Map<Int, Trace> {
 
     if not has_changed { return in_batch }
   }
+}
+
+// Neither the batch nor the equipment has anything more to give the other.
+spec fn is_settled(
+  contact: Contact,
+  sources: Set<Int>,
+  in_batch: Map<Int, Trace>,
+  on_run: Map<Run, Trace>,
+) -> Bool {
+  step = contact.step
+  gives = if left_on_equipment(step, sources, in_batch) is some(left) {
+    on_run.get(contact.run) is some(known) and known.since <= left.since
+  } else {
+    true
+  }
+
+  takes = if picked_up(contact, on_run) is some(taken) {
+    has_it_by(taken.since, step.batch_id, sources, in_batch)
+  } else {
+    true
+  }
+
+  gives and takes
 }
 
 fn left_on_equipment(step: Step, sources: Set<Int>, in_batch: Map<Int, Trace>) -> Trace? {
@@ -116,4 +221,16 @@ fn keep_earliest<K: Key + Plain>(edit traces: Map<K, Trace>, key: K, trace: Trac
   if traces.get(key) is some(known) and known.since <= trace.since { return false }
   traces[key] = trace
   true
+}
+
+// No contact is missed, at first hand or at any remove, in whatever order the records come.
+pub proof fn nothing_is_missed(
+  steps: [Step],
+  cleanings: [Cleaning],
+  sources: Set<Int>,
+  a: Step,
+  b: Step,
+) {
+  require steps.has(a), steps.has(b), share_residue(a, b, cleanings)
+  claim passes_on(a, b, sources, spread(arrange(steps, cleanings), sources))
 }
