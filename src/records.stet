@@ -18,8 +18,9 @@ pub fn for_sale(edit tx: Tx, branch_id: Int, day: Date) -> List<Batch> {
 
 pub fn judge(edit tx: Tx, branch_id: Int, batches: [Batch], avoided: [Allergen]) -> List<Judged> {
   if batches.is_empty() { return [] }
-  history = load_history(edit tx, branch_id, batches.map(batch => batch.id))
-  cores.compute(() => verdicts.judge(history, batches, avoided)) else fail too_busy()
+  ids = batches.map(batch => batch.id)
+  history = load_history(edit tx, branch_id, ids)
+  cores.compute(() => verdicts.judge(history, ids, avoided)) else fail too_busy()
 }
 
 fn too_busy() -> error.Error {

@@ -29,17 +29,22 @@ pub spec fn share_residue(a: Step, b: Step, cleanings: [Cleaning]) -> Bool {
   }
 }
 
+// No step is left out, and steps that share residue are in the same run.
+pub spec fn is_arranged(contacts: [Contact], steps: [Step], cleanings: [Cleaning]) -> Bool {
+  has_all = every step in steps {
+    any contact in contacts { contact.step == step }
+  }
+
+  has_all and every a in contacts, b in contacts {
+    if share_residue(a.step, b.step, cleanings) { a.run == b.run }
+  }
+}
+
 // Sorts the steps by their start, and puts each in its run. A cleaning only starts a new run if
 // every earlier step ended before it, and the next starts after it. A tie doesn't say which came
 // first, so it doesn't count.
 pub fn arrange(steps: [Step], cleanings: [Cleaning]) -> List<Contact> {
-  claim every step in steps {
-    any contact in result { contact.step == step }
-  }
-
-  claim every a in result, b in result {
-    if share_residue(a.step, b.step, cleanings) { a.run == b.run }
-  }
+  claim is_arranged(result, steps, cleanings)
 
   full = cleanings
     .filter(each => each.kind is :full)

@@ -46,7 +46,7 @@ fn search(_: SignedIn<Text>, edit tx: Tx, branch_id: Int, question: Question) ->
   batches = records.for_sale(edit tx, branch_id, day)
   judged = records.judge(edit tx, branch_id, batches, question.avoid)
   names = wording.names_in(edit tx, branch_id, judged.flat_map(each => each.warnings))
-  by_product = judged.group_by(each => each.batch.product_id)
+  by_product = judged.group_by(each => each.product_id)
 
   var sorted = Sorted { branch, day, avoid: question.avoid }
   for product in products.by_name(edit tx) {
@@ -54,7 +54,7 @@ fn search(_: SignedIn<Text>, edit tx: Tx, branch_id: Int, question: Question) ->
     shown = ShownProduct {
       product,
       batches: its_batches.map(each => ShownBatch {
-        id: each.batch.id,
+        id: each.batch_id,
         verdict: each.verdict(),
         warnings: each.warnings.map(warning => names.word(warning)),
       }),
@@ -105,7 +105,7 @@ fn find_alternatives(
 }
 
 fn offers_of(range: [Product], judged: [Judged]) -> List<Offer> {
-  by_product = judged.group_by(each => each.batch.product_id)
+  by_product = judged.group_by(each => each.product_id)
   range.filter_map(product => {
     batches = try by_product.get(product.id)
     batch_ids = verdicts.suitable_ids(batches)

@@ -15,12 +15,24 @@ pub data History {
 }
 
 fn History.brings(self, batch: Batch, ingredient_id: Int, hazard: Hazard) -> Bool {
+  claim if not @declarations.has(ingredient_id) { result == (hazard is :undeclared) }
+  claim if @declarations.get(ingredient_id) is some(all) {
+    result == hazards.brings(all, batch.days, hazard)
+  }
+
   declarations = @declarations.get(ingredient_id) else return hazard is :undeclared
   hazards.brings(declarations, batch.days, hazard)
 }
 
+spec fn History.is_source(self, batch_id: Int, hazard: Hazard) -> Bool {
+  @batches.get(batch_id) is some(batch)
+    and any id in batch.ingredient_ids { @brings(batch, id, hazard) }
+}
+
 // The batches that have the hazard in their own ingredients.
 fn History.sources(self, hazard: Hazard) -> Set<Int> {
+  claim every id: Int { result.has(id) == @is_source(id, hazard) }
+
   var sources = Set<Int>()
   for id, batch in @batches {
     if batch.ingredient_ids.any(each => @brings(batch, each, hazard)) { _ = sources.add(id) }
@@ -32,12 +44,29 @@ fn History.sources(self, hazard: Hazard) -> Set<Int> {
 // With no `trace`, the ingredient is the batch's own. With one, it's the source batch's.
 pub data Warning { hazard: Hazard, ingredient_id: Int, trace: Trace? = none }
 
-fn History.warnings(self, batch: Batch, hazard: Hazard, trace: Trace?) -> List<Warning> {
+// The ingredient that it names is in the batch that it names, and does bring the hazard.
+spec fn History.bears_out(self, warning: Warning, batch_id: Int) -> Bool {
+  blamed = if warning.trace is some(trace) { trace.source } else { batch_id }
+  @batches.get(blamed) is some(batch)
+    and batch.ingredient_ids.has(warning.ingredient_id)
+    and @brings(batch, warning.ingredient_id, warning.hazard)
+}
+
+fn History.batch(self, id: Int) -> read Batch {
+  @batches.get(id) else panic("a history has the wanted batches, and all that its steps name")
+}
+
+fn History.warnings(self, batch_id: Int, hazard: Hazard, trace: Trace?) -> List<Warning> {
+  claim every warning in result { warning.hazard == hazard and @bears_out(warning, batch_id) }
+  claim @is_source(batch_id, hazard) == any warning in result { warning.trace is none }
+  claim (trace is not none) == any warning in result { warning.trace is not none }
+
+  batch = @batch(batch_id)
   var warnings = batch.ingredient_ids
     .filter(id => @brings(batch, id, hazard))
     .map(id => Warning { hazard, ingredient_id: id })
   if trace is some(found) {
-    source = @batches.get(found.source) else panic("a trace starts at one of the sources")
+    source = @batch(found.source)
     ingredient_id = source.ingredient_ids.first_where(id => @brings(source, id, hazard))
       else panic("a source has an ingredient that brings the hazard")
     warnings.push(Warning { hazard, ingredient_id, trace })
@@ -49,9 +78,13 @@ fn History.warnings(self, batch: Batch, hazard: Hazard, trace: Trace?) -> List<W
 pub type Verdict = contains | possibly_exposed | no_recorded_contact
 pub Verdict is Json
 
-pub data Judged { batch: Batch, warnings: List<Warning> }
+pub data Judged { batch_id: Int, product_id: Int, warnings: List<Warning> }
 
 pub fn Judged.verdict(self) -> Verdict {
+  claim (result is :no_recorded_contact) == @warnings.is_empty()
+  claim (result is :contains)
+    == any warning in @warnings { warning.hazard is :contains(_) and warning.trace is none }
+
   if @warnings.any(warning => warning.hazard is :contains(_) and warning.trace is none) {
     return :contains
   }
@@ -59,14 +92,90 @@ pub fn Judged.verdict(self) -> Verdict {
   if @warnings.is_empty() { :no_recorded_contact } else { :possibly_exposed }
 }
 
-pub fn judge(history: History, batches: [Batch], avoided: [Allergen]) -> List<Judged> {
-  contacts = residue.arrange(history.steps, history.cleanings)
-  var judged = batches.map(batch => Judged { batch, warnings: [] })
-  for hazard in hazards.for_customer(avoided) {
-    traces = residue.spread(contacts, history.sources(hazard))
-    for edit each in judged {
-      each.warnings.append(history.warnings(each.batch, hazard, traces.get(each.batch.id)))
+spec fn Judged.warns_of(self, hazard: Hazard) -> Bool {
+  any warning in @warnings { warning.hazard == hazard }
+}
+
+// A batch with the hazard in its ingredients was on some equipment before this one or beside it,
+// and there was no full cleaning in between.
+spec fn History.follows_source(self, batch_id: Int, hazard: Hazard) -> Bool {
+  any earlier in @steps, later in @steps {
+    later.batch_id == batch_id
+      and @is_source(earlier.batch_id, hazard)
+      and earlier.started_at <= earlier.ended_at
+      and earlier.started_at <= later.ended_at
+      and residue.share_residue(earlier, later, @cleanings)
+  }
+}
+
+// The batches that pick the hazard up from the equipment, at first hand or at any remove.
+fn History.exposed(self, contacts: [Contact], hazard: Hazard) -> Map<Int, Trace> {
+  proved require residue.is_arranged(contacts, @steps, @cleanings)
+  claim every id: Int {
+    if @follows_source(id, hazard) { @is_source(id, hazard) or result.has(id) }
+  }
+
+  residue.spread(contacts, @sources(hazard))
+}
+
+// Adds the warnings about one more hazard, and keeps those that there are.
+fn Judged.warned(self, history: History, hazard: Hazard, exposed: Map<Int, Trace>) -> Judged {
+  claim result.batch_id == @batch_id
+  claim every other: Hazard {
+    if @warns_of(other) { result.warns_of(other) }
+  }
+
+  claim if history.is_source(@batch_id, hazard) or exposed.has(@batch_id) {
+    result.warns_of(hazard)
+  }
+
+  claim every warning in result.warnings {
+    @warnings.has(warning) or (warning.hazard == hazard and history.bears_out(warning, @batch_id))
+  }
+
+  more = history.warnings(@batch_id, hazard, exposed.get(@batch_id))
+  Judged { ..self, warnings: @warnings + more }
+}
+
+pub fn judge(history: History, batch_ids: [Int], avoided: [Allergen]) -> List<Judged> {
+  claim result.size == batch_ids.size and every i, one in result { one.batch_id == batch_ids[i] }
+
+  // The harm that must never happen: a customer isn't warned of something that's in a batch, or in
+  // one that it followed.
+  claim every one in result, hazard in hazards.for_customer(avoided) {
+    if history.is_source(one.batch_id, hazard) or history.follows_source(one.batch_id, hazard) {
+      one.warns_of(hazard)
     }
+  }
+
+  // Each warning names a real cause, and is about something that the customer avoids.
+  claim every one in result, warning in one.warnings {
+    history.bears_out(warning, one.batch_id) and hazards.for_customer(avoided).has(warning.hazard)
+  }
+
+  contacts = residue.arrange(history.steps, history.cleanings)
+  var judged = batch_ids.map(id => Judged {
+    batch_id: id,
+    product_id: history.batch(id).product_id,
+    warnings: [],
+  })
+
+  feared = hazards.for_customer(avoided)
+  for at, hazard in feared {
+    invariant judged.size == batch_ids.size
+      and every i, one in judged { one.batch_id == batch_ids[i] }
+    invariant every one in judged, done in feared[..at] {
+      if history.is_source(one.batch_id, done) or history.follows_source(one.batch_id, done) {
+        one.warns_of(done)
+      }
+    }
+
+    invariant every one in judged, warning in one.warnings {
+      history.bears_out(warning, one.batch_id) and feared.has(warning.hazard)
+    }
+
+    exposed = history.exposed(contacts, hazard)
+    judged = judged.map(one => one.warned(history, hazard, exposed))
   }
 
   judged
@@ -74,11 +183,18 @@ pub fn judge(history: History, batches: [Batch], avoided: [Allergen]) -> List<Ju
 
 // A product is only as safe as its worst batch, since its batches may share a shelf.
 pub fn worst(batches: [Judged]) -> Verdict {
+  claim (result is :no_recorded_contact) == every each in batches { each.warnings.is_empty() }
+  claim (result is :contains) == any each in batches { each.verdict() is :contains }
+
   if batches.any(each => each.verdict() is :contains) { return :contains }
   if batches.any(each => each.verdict() is :possibly_exposed) { return :possibly_exposed }
   :no_recorded_contact
 }
 
 pub fn suitable_ids(batches: [Judged]) -> List<Int> {
-  batches.filter(each => each.verdict() is :no_recorded_contact).map(each => each.batch.id)
+  claim every id: Int {
+    result.has(id) == any each in batches { each.batch_id == id and each.warnings.is_empty() }
+  }
+
+  batches.filter(each => each.verdict() is :no_recorded_contact).map(each => each.batch_id)
 }

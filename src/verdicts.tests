@@ -37,7 +37,7 @@ fn in_turn(recipes: [List<Int>], avoided: [Allergen]) -> List<Judged> {
     Step { batch_id: batch.id, equipment_id: 1, started_at: at, ended_at: at }
   })
 
-  judge(history_of(batches, steps), batches, avoided)
+  judge(history_of(batches, steps), batches.map(batch => batch.id), avoided)
 }
 
 test "batches are sorted by what the customer avoids" {
