@@ -130,3 +130,16 @@ test "a withdrawn batch isn't offered anywhere, but its residue stays" {
     expect hill.counter.get(elsewhere).int_at("branches.size") == 1
   })
 }
+
+test "whatever fails, a batch is saved with its ingredients and steps, or not at all" {
+  set_time_limit(120s)
+  with_server(() => {
+    (quay, has) = (open_shop("Quay"), stock_pantry())
+    body = batch_json(has.bagel, [has.flour, has.seeds], [step(quay.mixer, "05:00", "05:10")])
+    reply = simulate(() => quay.baker.post("/branches/{quay.id}/batches", body))
+    batches = test_db.rows("select id from batch").size
+    expect batches == 1 or (batches == 0 and reply.end is not :status(201))
+    expect test_db.rows("select batch_id from batch_ingredient").size == batches * 2
+    expect test_db.rows("select batch_id from step").size == batches
+  })
+}

@@ -1,0 +1,81 @@
+// The statements and the look-back together, against the plain model. Each of the model's minutes
+// is a day of January here, so that a search often has to go back for more.
+import random
+import server/scenarios
+import ./bakery { Pantry, Shop, name_json, open_shop, stock_pantry, with_server }
+import ./model { cleaned, played }
+
+with scenarios
+
+fn day_for(moment: Moment) -> Text { "2027-01-{(moment.seconds() / 60 + 1).zero_pad(2)}" }
+fn time_for(moment: Moment) -> Text { "{day_for(moment)}T06:00:00Z" }
+
+// Logs some random work at a new branch, and returns each batch's verdict and the model's.
+fn try_branch(seed: Int, has: Pantry) -> List<(Text, Str)> {
+  var rng = random.new(u64(seed))
+  shop = open_shop("branch {seed}")
+  tray = shop.baker.post("/branches/{shop.id}/equipment", name_json("tray")).int_at("id")
+  equipment = [shop.mixer, shop.oven, tray]
+
+  var steps = List<Step>(), days = Map<Int, Text>(), sources = Set<Int>()
+  for n in 0..8 {
+    start = rng.below(15)
+    own = List.filled_by(1 + rng.below(2), i => {
+      from = start + i * rng.below(4)
+      model.step(0, equipment[rng.below(3)], from, from + rng.below(2))
+    })
+
+    sent = own.map(
+      each => bakery.step(each.equipment_id, time_for(each.started_at), time_for(each.ended_at))
+    )
+    day = day_for(own[own.size - 1].ended_at)
+    id = shop.bake(has.bun, [if n < 2 { has.seeds } else { has.flour }], sent, day)
+    if n < 2 { _ = sources.add(id) } else { days[id] = day }
+    steps.append(own.map(each => Step { ..each, batch_id: id }))
+  }
+
+  cleanings = List.filled_by(rng.below(12), _ => {
+    cleaned(
+      equipment[rng.below(3)],
+      rng.below(19),
+      if rng.below(4) == 0 { :partial } else { :full },
+    )
+  })
+
+  for each in cleanings {
+    expect shop.clean(each.equipment_id, time_for(each.finished_at), each.kind.name).status() == 201
+  }
+
+  exposed = played(steps, cleanings, sources)
+  days.map((id, day) => {
+    (
+      verdict_of(shop, id, day),
+      if exposed.has(id) { "possibly_exposed" } else { "no_recorded_contact" },
+    )
+  })
+}
+
+fn verdict_of(shop: Shop, batch_id: Int, day: Str) -> Text {
+  reply = shop.search("avoid=sesame&day={day}")
+  for group in ["contains", "possibly_exposed", "no_recorded_contact"] {
+    if reply.int_at("{group}.size") == 0 { continue }
+    for i in 0..reply.int_at("{group}.0.batches.size") {
+      batch = "{group}.0.batches.{i}"
+      if reply.int_at("{batch}.id") == batch_id { return reply.text_at("{batch}.verdict") }
+    }
+  }
+
+  "missing"
+}
+
+test "the server's verdicts agree with the model's" {
+  set_time_limit(120s)
+  with_server(() => {
+    has = stock_pantry()
+    verdicts = List.filled_by(25, seed => try_branch(seed, has)).flat_map(each => each)
+    for (actual, expected) in verdicts { expect actual == expected }
+
+    // It would show little if nearly all went one way.
+    expect 40 < verdicts.count(((actual, _)) => actual == "possibly_exposed") < 110
+  })
+}
