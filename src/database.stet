@@ -117,5 +117,11 @@ pub Migrations is db.Schema {
     ),
     db.step("index_step_by_equipment", "create index on step (equipment_id, ended_at)"),
     db.step("add_batch_status", "alter table batch add status text not null default 'on_sale'"),
+
+    // One mixer under two spellings would hide the contact between its batches.
+    db.step(
+      "ignore_case_in_equipment_names",
+      "create unique index equipment_name on equipment (branch_id, lower(btrim(name)))",
+    ),
   ]
 }

@@ -36,7 +36,7 @@ data NewEquipment is Json { name: Name }
 fn add_equipment(baker: Baker, edit tx: Tx, new: NewEquipment) -> Created<Added> {
   added = tx.execute_one<Added>("""
     insert into {access.editable_equipment(baker)} (branch_id, name)
-    values ({baker.branch_id}, {new.name}) on conflict (branch_id, name) do nothing returning id
+    values ({baker.branch_id}, {new.name}) on conflict do nothing returning id
     """)
   Created(added else fail api.name_taken())
 }

@@ -22,6 +22,7 @@ test "only a branch's own bakers, or a manager, log its equipment and cleanings"
     expect admin().post("{path}/cleanings", cleaning).status() == 201
     expect admin().post("/branches/99/cleanings", cleaning).status() == 404
     expect admin().post("{path}/equipment", name_json("oven")).status() == 409
+    expect admin().post("{path}/equipment", name_json("Oven ")).status() == 409
   })
 }
 
