@@ -24,3 +24,24 @@
 5. I'm only sent to another branch for a batch that suits me by that branch's own records.
 6. Only buyers record declarations, and only a branch's own bakers log its work. A manager may do
    either.
+
+## Other rules
+- The order of work comes from the times that bakers give. A time needs its UTC offset, and can't be
+  in the future, so work is logged once it's done.
+- A cleaning only counts if it finished after one step ended and before the next began. One that ties
+  with a step, or falls inside one, doesn't. Batches that are on a piece of equipment together, even
+  for an instant, expose each other. A partial cleaning is logged, and removes nothing.
+- A supplier's "may contain" and a missing declaration both put a batch in `possibly_exposed`.
+- A declaration is in force from its date until the next one's. It may be backdated, and then changes
+  the answers for batches already made. A later one for the same date replaces it. While old stock
+  is in use beside a new recipe, the buyer has to record the two as separate ingredients.
+- A batch that's worked on over several days gets the declarations of all of them.
+- A batch needs at least one ingredient and one step, and can't be for sale before it was started.
+- Nothing can be taken out of a batch. To correct one, withdraw it and log it again. A withdrawn
+  batch isn't listed or offered, but what it left on the equipment stays until a full cleaning.
+- A retracted cleaning stays in the log, and doesn't count.
+- If several earlier batches brought the same hazard, the warning names the first to reach the batch.
+- Another branch is offered even if only some of a product's batches suit, and the reply says so.
+- A search needs at least one allergen. What a customer avoids isn't saved or logged.
+- Names are unique among branches, among products, and among one supplier's ingredients. Within a
+  branch, equipment's names have to differ by more than case or outer spaces.
