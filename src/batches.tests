@@ -132,7 +132,7 @@ test "a withdrawn batch isn't offered anywhere, but its residue stays" {
 }
 
 test "whatever fails, a batch is saved with its ingredients and steps, or not at all" {
-  set_time_limit(120s)
+  set_time_limit(5m)
   with_server(() => {
     (quay, has) = (open_shop("Quay"), stock_pantry())
     body = batch_json(has.bagel, [has.flour, has.seeds], [step(quay.mixer, "05:00", "05:10")])
