@@ -1,0 +1,116 @@
+// A plain model of the whole business. It keeps everything that was logged in lists, and answers by
+// going through all of it. It shares only its types with the code.
+import ./hazards { Allergen, Hazard }
+import ./model { played }
+import ./residue { Cleaning, Step }
+
+// Each of the plain model's minutes stands for 18 hours here, from the 4th of January. So a search
+// often has to go back for more, and a moment's date often depends on the branch.
+fn hours_into_january(moment: Moment) -> Int { 3 * 24 + moment.seconds() / 60 * 18 }
+
+pub fn january(day: Int) -> Text { "2027-01-{day.zero_pad(2)}" }
+
+pub fn time_for(moment: Moment) -> Text {
+  hours = hours_into_january(moment)
+  "{january(1 + hours / 24)}T{(hours % 24).zero_pad(2)}:00:00.000Z"
+}
+
+// The ids are in this order, from 1.
+pub table Town | time_zone: Str     | hours_ahead: Int {
+  ginza        | "Asia/Tokyo"       | 9
+  quay         | "Europe/London"    | 0
+  waikiki      | "Pacific/Honolulu" | -10
+}
+
+pub fn Town.id(self) -> Int { Int(self) + 1 }
+
+// Days are those of January.
+pub fn Town.day_at(self, moment: Moment) -> Int {
+  1 + (hours_into_january(moment) + @hours_ahead) / 24
+}
+
+pub data Declared {
+  ingredient_id: Int,
+  day: Int,
+  contains: List<Allergen>,
+  may_contain: List<Allergen>,
+}
+
+pub data Baked {
+  id: Int,
+  town: Town,
+  product_id: Int,
+  day: Int,
+  ingredient_ids: Set<Int>,
+  steps: List<Step>,
+  is_on_sale: Bool = true,
+}
+
+pub data Cleaned { id: Int, town: Town, cleaning: Cleaning, is_retracted: Bool = false }
+
+// Each list is in the order of logging.
+pub data Ledger {
+  declared: List<Declared> = [],
+  baked: List<Baked> = [],
+  cleaned: List<Cleaned> = [],
+}
+
+fn Ledger.in_force(self, ingredient_id: Int, day: Int) -> Declared? {
+  for since in reverse 0..=day {
+    found = @declared.last_where(each => each.ingredient_id == ingredient_id and each.day == since)
+    if found is some(declared) { return declared }
+  }
+
+  none
+}
+
+// The batch's ingredients that bring the hazard on any day that it was worked on.
+pub fn Ledger.culprits(self, batch: Baked, hazard: Hazard) -> List<Int> {
+  moments = batch.steps.flat_map(step => [step.started_at, step.ended_at])
+  days = moments.map(moment => batch.town.day_at(moment)).sorted()
+  batch.ingredient_ids.keys().sorted().filter(id => {
+    for day in days[0]..=days[days.size - 1] {
+      declared = @in_force(id, day)
+      brings = match hazard {
+        :contains(allergen) => declared is some(it) and it.contains.has(allergen)
+        :may_contain(allergen) => declared is some(it) and it.may_contain.has(allergen)
+        :undeclared => declared is none
+      }
+
+      if brings { return true }
+    }
+
+    false
+  })
+}
+
+pub fn Ledger.for_sale(self, town: Town, day: Int) -> List<Baked> {
+  @baked.filter(batch => batch.town == town and batch.day == day and batch.is_on_sale)
+}
+
+pub fn Ledger.steps(self, town: Town) -> List<Step> {
+  @baked.filter(batch => batch.town == town).flat_map(batch => batch.steps)
+}
+
+pub fn Ledger.cleanings(self, town: Town) -> List<Cleaning> {
+  @cleaned.filter(each => each.town == town and not each.is_retracted).map(each => each.cleaning)
+}
+
+// When each of a branch's batches first picks the hazard up from the equipment.
+pub fn Ledger.exposed(self, town: Town, hazard: Hazard) -> Map<Int, Moment> {
+  sources = @baked.filter(batch => batch.town == town and not @culprits(batch, hazard).is_empty())
+  played(@steps(town), @cleanings(town), Set.of(sources.map(batch => batch.id)))
+}
+
+pub fn feared(avoided: [Allergen]) -> List<Hazard> {
+  avoided.flat_map(each => [Hazard.contains(each), Hazard.may_contain(each)]) + [Hazard.undeclared]
+}
+
+pub fn Ledger.verdict(self, batch: Baked, avoided: [Allergen]) -> Text {
+  if avoided.any(each => not @culprits(batch, :contains(each)).is_empty()) { return "contains" }
+  is_doubtful = feared(avoided).any(hazard => {
+    not @culprits(batch, hazard).is_empty() or @exposed(batch.town, hazard).has(batch.id)
+  })
+
+  if is_doubtful { "possibly_exposed" } else { "no_recorded_contact" }
+}
