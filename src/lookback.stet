@@ -1,7 +1,7 @@
 // Residue can be any age, but a search shouldn't read years of records. So it reads the steps that
 // ended after some cut, and asks here whether anything before the cut could still matter.
 import sql { Row }
-import ./residue { Cleaning, Step }
+import ./residue { Cleaning, Step, Work }
 
 // When a piece of equipment was last used before the cut.
 pub data LastUse is Row { equipment_id: Int, ended_at: Moment }
@@ -23,6 +23,6 @@ pub fn is_far_enough(steps: [Step], cleanings: [Cleaning], unread: Unread, wante
   })
 
   sources = Set.of(unread.batch_ids + [unread_batch])
-  reached = residue.spread(residue.arrange(stand_ins + steps, cleanings), sources)
+  reached = residue.spread(residue.arrange(Work { steps: stand_ins + steps, cleanings }), sources)
   not wanted.any(id => reached.has(id))
 }

@@ -8,7 +8,7 @@ import server/row
 import ./access
 import ./hazards { Allergen, Declaration }
 import ./lookback { LastUse, Unread }
-import ./residue { Cleaning, Step }
+import ./residue { Cleaning, Step, Work }
 import ./verdicts { Batch, History, Judged }
 
 // What a branch has for sale on a day, in the order of logging.
@@ -36,7 +36,6 @@ fn load_batches(edit tx: Tx, branch_id: Int, wanted: sql.Fragment<Batch>) -> Lis
     """)
 }
 
-data Work { steps: List<Step>, cleanings: List<Cleaning> }
 data Span is Row { started_at: Moment, ended_at: Moment }
 
 // Reads back from the wanted batches' own steps until nothing earlier could reach them. If the
@@ -89,8 +88,8 @@ fn load_unread(edit tx: Tx, branch_id: Int, steps: [Step], cut: Moment) -> Unrea
 data Declared is Row { ingredient_id: Int, declaration: Declaration }
 
 fn load_history(edit tx: Tx, branch_id: Int, wanted: [Int]) -> History {
-  Work { steps, cleanings } = load_work(edit tx, branch_id, wanted)
-  batch_ids = Set.of(steps.map(step => step.batch_id)).keys()
+  work = load_work(edit tx, branch_id, wanted)
+  batch_ids = Set.of(work.steps.map(step => step.batch_id)).keys()
   batches = load_batches(edit tx, branch_id, "id = any({batch_ids})")
 
   ingredient_ids = Set.of(batches.flat_map(batch => batch.ingredient_ids)).keys()
@@ -101,5 +100,5 @@ fn load_history(edit tx: Tx, branch_id: Int, wanted: [Int]) -> History {
     declarations.get_or_insert(found.ingredient_id, []).push(found.declaration)
   }
 
-  History { batches: Map.of(batches, batch => (batch.id, batch)), steps, cleanings, declarations }
+  History { batches: Map.of(batches, batch => (batch.id, batch)), work, declarations }
 }

@@ -4,12 +4,16 @@ import sql { Row }
 
 // A batch's time on one piece of equipment.
 pub data Step is Row { batch_id: Int, equipment_id: Int, started_at: Moment, ended_at: Moment }
+  where started_at <= ended_at
 
 pub type CleaningKind = full | partial
 pub CleaningKind is Json
 pub CleaningKind is Row
 
 pub data Cleaning is Row { equipment_id: Int, kind: CleaningKind, finished_at: Moment }
+
+// What was done at a branch, in any order.
+pub data Work { steps: List<Step>, cleanings: List<Cleaning> }
 
 // A piece of equipment from one full cleaning to the next. The steps of a run share its residue.
 pub data Run { equipment_id: Int, cleaned_at: Moment? }
@@ -19,86 +23,142 @@ pub data Contact { step: Step, run: Run }
 // The run that a piece of equipment is in, and when its last batch so far leaves it.
 data Occupied { cleaned_at: Moment?, until: Moment }
 
-// The steps are on the same equipment, and it had no full cleaning in the gap between them.
-pub spec fn share_residue(a: Step, b: Step, cleanings: [Cleaning]) -> Bool {
-  a.equipment_id == b.equipment_id and not any cleaning in cleanings {
-    cleaning.kind is :full
-      and cleaning.equipment_id == a.equipment_id
-      and (a.ended_at < cleaning.finished_at < b.started_at
-        or b.ended_at < cleaning.finished_at < a.started_at)
+// The equipment had a full cleaning that finished at this time, and no batch was on it then. A tie
+// with a step doesn't say which came first, so it doesn't count.
+pub spec fn Work.is_cleared(self, equipment_id: Int, time: Moment) -> Bool {
+  was_cleaned = any each in @cleanings {
+    each.kind is :full and each.equipment_id == equipment_id and each.finished_at == time
+  }
+
+  was_cleaned and every step in @steps {
+    step.equipment_id != equipment_id or time < step.started_at or step.ended_at < time
   }
 }
 
-// No step is left out, and steps that share residue are in the same run.
-pub spec fn is_arranged(contacts: [Contact], steps: [Step], cleanings: [Cleaning]) -> Bool {
-  has_all = every step in steps {
+// The steps are on the same equipment, and it wasn't cleared in the gap between them.
+pub spec fn Work.share_residue(self, a: Step, b: Step) -> Bool {
+  a.equipment_id == b.equipment_id and every time: Moment {
+    if @is_cleared(a.equipment_id, time) {
+      not (a.ended_at < time < b.started_at or b.ended_at < time < a.started_at)
+    }
+  }
+}
+
+// It has all of the steps and no others, and two are in the same run exactly if they share residue.
+pub spec fn is_arranged(contacts: [Contact], work: Work) -> Bool {
+  has_all = every step in work.steps {
     any contact in contacts { contact.step == step }
   }
 
-  has_all and every a in contacts, b in contacts {
-    if share_residue(a.step, b.step, cleanings) { a.run == b.run }
-  }
+  has_all
+    and every contact in contacts { work.steps.has(contact.step) }
+    and every a in contacts, b in contacts {
+      work.share_residue(a.step, b.step) == (a.run == b.run)
+    }
 }
 
 // Sorts the steps by their start, and puts each in its run. A cleaning only starts a new run if
-// every earlier step ended before it, and the next starts after it. A tie doesn't say which came
-// first, so it doesn't count.
-pub fn arrange(steps: [Step], cleanings: [Cleaning]) -> List<Contact> {
-  claim is_arranged(result, steps, cleanings)
+// every earlier step ended before it, and the next starts after it.
+pub fn arrange(work: Work) -> List<Contact> {
+  claim is_arranged(result, work)
 
-  full = cleanings
+  full = work.cleanings
     .filter(each => each.kind is :full)
     .sorted_by(each => (each.equipment_id, each.finished_at))
   var contacts = List<Contact>(), occupied = Map<Int, Occupied>()
-  ordered = steps.sorted_by(each => each.started_at)
+  ordered = work.steps.sorted_by(each => each.started_at)
   for at, step in ordered {
     invariant contacts.size == at and every i in 0..at { contacts[i].step == ordered[i] }
     invariant every a in contacts {
-      a.run.equipment_id == a.step.equipment_id
-        and occupied.get(a.step.equipment_id) is some(state)
-        and a.step.ended_at <= state.until
-        and (a.run.cleaned_at == state.cleaned_at
-          or (state.cleaned_at is some(time)
-            and a.step.ended_at < time
-            and was_cleaned(cleanings, a.step.equipment_id, time)
-            and every later in ordered[at..] { time < later.started_at }))
+      occupied.get(a.step.equipment_id) is some(state) and state.follows(a, work)
+    }
+
+    invariant every id, state in occupied {
+      (state.cleaned_at is none or (state.cleaned_at is some(time) and time < state.until))
+    }
+
+    invariant every id, state in occupied, later in ordered[at..], time: Moment {
+      if later.started_at <= time <= state.until { not work.is_cleared(id, time) }
+    }
+
+    invariant every id, state in occupied, later in ordered[at..] {
+      if state.cleaned_at is some(time) { time < later.started_at }
     }
 
     invariant every a in contacts, b in contacts {
-      if share_residue(a.step, b.step, cleanings) { a.run == b.run }
+      work.share_residue(a.step, b.step) == (a.run == b.run)
     }
 
     var now = Occupied { cleaned_at: none, until: step.ended_at }
     if occupied.get(step.equipment_id) is some(before) {
       cleaned_at = cleaning_between(full, step.equipment_id, before.until, step.started_at)
+      prove if cleaned_at is some(time) { work.is_cleared(step.equipment_id, time) }
+      prove every time: Moment {
+        if before.until < time < step.started_at and cleaned_at is none {
+          not work.is_cleared(step.equipment_id, time)
+        }
+      }
+
       now.cleaned_at = cleaned_at else before.cleaned_at
       now.until = max(before.until, step.ended_at)
     }
 
-    occupied[step.equipment_id] = now
     run = Run { equipment_id: step.equipment_id, cleaned_at: now.cleaned_at }
+    prove now.follows(Contact { step, run }, work)
+    prove every a in contacts {
+      if a.step.equipment_id == step.equipment_id { now.follows(a, work) }
+    }
+
+    prove every a in contacts {
+      work.share_residue(a.step, step) == (a.run == run)
+        and work.share_residue(step, a.step) == (a.run == run)
+    }
+
+    occupied[step.equipment_id] = now
     contacts.push(Contact { step, run })
   }
 
   contacts
 }
 
-spec fn was_cleaned(cleanings: [Cleaning], equipment_id: Int, time: Moment) -> Bool {
-  any each in cleanings {
-    each.kind is :full and each.equipment_id == equipment_id and each.finished_at == time
+// An earlier contact with this equipment is in its present run if it hasn't been cleared since, and
+// otherwise in an older one.
+spec fn Occupied.follows(self, earlier: Contact, work: Work) -> Bool {
+  (id, ended_at) = (earlier.step.equipment_id, earlier.step.ended_at)
+  is_in_its_run = if earlier.run.cleaned_at == @cleaned_at {
+    every time: Moment {
+      if ended_at < time <= @until { not work.is_cleared(id, time) }
+    }
+  } else {
+    @cleaned_at is some(time) and ended_at < time and work.is_cleared(id, time)
   }
+
+  is_in_its_run
+    and earlier.run.equipment_id == id
+    and ended_at <= @until
+    and (if earlier.run.cleaned_at is some(began) { began < @until } else { true })
 }
 
-// The cleanings are sorted by equipment, and then by time.
 fn cleaning_between(
   sorted: [Cleaning],
   equipment_id: Int,
   after: Moment,
   before: Moment,
 ) -> Moment? {
+  proved require every j in 0..sorted.size, i in 0..j {
+    (sorted[i].equipment_id, sorted[i].finished_at)
+      <= (sorted[j].equipment_id, sorted[j].finished_at)
+  }
+
   claim if result is some(time) {
     after < time < before and any each in sorted {
       each.equipment_id == equipment_id and each.finished_at == time
+    }
+  }
+
+  claim every each in sorted {
+    if each.equipment_id == equipment_id and after < each.finished_at < before {
+      result is not none
     }
   }
 
@@ -229,13 +289,7 @@ fn keep_earliest<K: Key + Plain>(edit traces: Map<K, Trace>, key: K, trace: Trac
 }
 
 // No contact is missed, at first hand or at any remove, in whatever order the records come.
-pub proof fn nothing_is_missed(
-  steps: [Step],
-  cleanings: [Cleaning],
-  sources: Set<Int>,
-  a: Step,
-  b: Step,
-) {
-  require steps.has(a), steps.has(b), share_residue(a, b, cleanings)
-  claim passes_on(a, b, sources, spread(arrange(steps, cleanings), sources))
+pub proof fn nothing_is_missed(work: Work, sources: Set<Int>, a: Step, b: Step) {
+  require work.steps.has(a), work.steps.has(b), work.share_residue(a, b)
+  claim passes_on(a, b, sources, spread(arrange(work), sources))
 }

@@ -5,7 +5,7 @@ const oven = 2
 
 // Batch 1 has the hazard.
 fn exposed(steps: [Step], cleanings: [Cleaning] = []) -> List<Int> {
-  spread(arrange(steps, cleanings), Set.of([1])).keys().sorted()
+  spread(arrange(Work { steps, cleanings }), Set.of([1])).keys().sorted()
 }
 
 test "it stays for every later batch, until a full cleaning of that equipment" {
@@ -38,7 +38,7 @@ test "a batch carries it to the next piece of equipment, but not to the last" {
     step(2, oven, 20, 25),
     step(3, oven, 30, 35),
   ]
-  expect spread(arrange(steps, []), Set.of([1])).get(3)
+  expect spread(arrange(Work { steps, cleanings: [] }), Set.of([1])).get(3)
     == Trace { since: minute(30), equipment_id: oven, left_by: 2, source: 1 }
   expect exposed([
     step(1, mixer, 0, 5),
@@ -51,7 +51,7 @@ test "a batch carries it to the next piece of equipment, but not to the last" {
 test "it agrees with playing the day through, and blames the right batches" (log: List<Logged>) {
   (steps, cleanings) = work_in(log)
   sources = Set.of([1, 2])
-  traces = spread(arrange(steps, cleanings), sources)
+  traces = spread(arrange(Work { steps, cleanings }), sources)
   expected = played(steps, cleanings, sources)
   expect traces.size == expected.size
   for batch, trace in traces {

@@ -2,17 +2,12 @@
 import json { Json }
 import sql { Row }
 import ./hazards { Allergen, Days, Declaration, Hazard }
-import ./residue { Cleaning, Contact, Step, Trace }
+import ./residue { Contact, Trace, Work }
 
 pub data Batch is Row { id: Int, product_id: Int, days: Days, ingredient_ids: List<Int> }
 
 // A branch's records. `declarations` has them by ingredient, and lacks one that has none.
-pub data History {
-  batches: Map<Int, Batch>,
-  steps: List<Step>,
-  cleanings: List<Cleaning>,
-  declarations: Map<Int, List<Declaration>>,
-}
+pub data History { batches: Map<Int, Batch>, work: Work, declarations: Map<Int, List<Declaration>> }
 
 fn History.brings(self, batch: Batch, ingredient_id: Int, hazard: Hazard) -> Bool {
   claim if not @declarations.has(ingredient_id) { result == (hazard is :undeclared) }
@@ -99,18 +94,17 @@ spec fn Judged.warns_of(self, hazard: Hazard) -> Bool {
 // A batch with the hazard in its ingredients was on some equipment before this one or beside it,
 // and there was no full cleaning in between.
 spec fn History.follows_source(self, batch_id: Int, hazard: Hazard) -> Bool {
-  any earlier in @steps, later in @steps {
+  any earlier in @work.steps, later in @work.steps {
     later.batch_id == batch_id
       and @is_source(earlier.batch_id, hazard)
-      and earlier.started_at <= earlier.ended_at
       and earlier.started_at <= later.ended_at
-      and residue.share_residue(earlier, later, @cleanings)
+      and @work.share_residue(earlier, later)
   }
 }
 
 // The batches that pick the hazard up from the equipment, at first hand or at any remove.
 fn History.exposed(self, contacts: [Contact], hazard: Hazard) -> Map<Int, Trace> {
-  proved require residue.is_arranged(contacts, @steps, @cleanings)
+  proved require residue.is_arranged(contacts, @work)
   claim every id: Int {
     if @follows_source(id, hazard) { @is_source(id, hazard) or result.has(id) }
   }
@@ -153,7 +147,7 @@ pub fn judge(history: History, batch_ids: [Int], avoided: [Allergen]) -> List<Ju
     history.bears_out(warning, one.batch_id) and hazards.for_customer(avoided).has(warning.hazard)
   }
 
-  contacts = residue.arrange(history.steps, history.cleanings)
+  contacts = residue.arrange(history.work)
   var judged = batch_ids.map(id => Judged {
     batch_id: id,
     product_id: history.batch(id).product_id,

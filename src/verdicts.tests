@@ -1,4 +1,5 @@
 import time { Date }
+import ./residue { Cleaning, Step }
 
 const flour = 1
 const seeds = 2
@@ -26,7 +27,11 @@ fn history_of(batches: [Batch], steps: List<Step>, cleanings: List<Cleaning> = [
     (seeds, declared([:sesame])),
     (chocolate, declared([:milk], may_contain: [:sesame])),
   ])
-  History { batches: Map.of(batches, batch => (batch.id, batch)), steps, cleanings, declarations }
+  History {
+    batches: Map.of(batches, batch => (batch.id, batch)),
+    work: Work { steps, cleanings },
+    declarations,
+  }
 }
 
 // Puts the recipes through one mixer in turn. Their batches are numbered from 0.
