@@ -1,4 +1,6 @@
 // Follows one hazard through a branch's equipment, in the order in which the work was done.
+part proofs/residue
+
 import json { Json }
 import sql { Row }
 
@@ -16,9 +18,9 @@ pub data Cleaning is Row { equipment_id: Int, kind: CleaningKind, finished_at: M
 pub data Work { steps: List<Step>, cleanings: List<Cleaning> }
 
 // A piece of equipment from one full cleaning to the next. The steps of a run share its residue.
-pub data Run { equipment_id: Int, cleaned_at: Moment? }
+data Run { equipment_id: Int, cleaned_at: Moment? }
 
-pub data Contact { step: Step, run: Run }
+data Contact { step: Step, run: Run }
 
 // The run that a piece of equipment is in, and when its last batch so far leaves it.
 data Occupied { cleaned_at: Moment?, until: Moment }
@@ -44,23 +46,51 @@ pub spec fn Work.share_residue(self, a: Step, b: Step) -> Bool {
   }
 }
 
-// It has all of the steps and no others, and two are in the same run exactly if they share residue.
-pub spec fn is_arranged(contacts: [Contact], work: Work) -> Bool {
-  has_all = every step in work.steps {
-    any contact in contacts { contact.step == step }
-  }
+// A hazard passes from one batch to another on a piece of equipment. The first batch has it there
+// at `left_at`, and the second is there then or later.
+pub data Hop { from: Step, to: Step, left_at: Moment }
 
-  has_all
-    and every contact in contacts { work.steps.has(contact.step) }
-    and every a in contacts, b in contacts {
-      work.share_residue(a.step, b.step) == (a.run == b.run)
+pub spec fn Hop.arrives_at(self) -> Moment { max(@left_at, @to.started_at) }
+
+pub spec fn Work.allows(self, hop: Hop) -> Bool {
+  @steps.has(hop.from)
+    and @steps.has(hop.to)
+    and @share_residue(hop.from, hop.to)
+    and hop.from.started_at <= hop.left_at <= hop.from.ended_at
+    and hop.left_at <= hop.to.ended_at
+}
+
+// First-hand contact is a path of one hop, and second-hand contact has two. There's no limit.
+pub spec data Path { hops: List<Hop> }
+
+// Each batch on the path passes the hazard on only once it has it.
+pub spec fn Work.leads(self, path: Path, source: Int, batch_id: Int, arrives_at: Moment) -> Bool {
+  hops = path.hops
+  hops.size > 0
+    and hops[0].from.batch_id == source
+    and hops[hops.size - 1].to.batch_id == batch_id
+    and hops[hops.size - 1].arrives_at() == arrives_at
+    and every hop in hops { @allows(hop) }
+    and every i in 1..hops.size {
+      hops[i - 1].to.batch_id == hops[i].from.batch_id
+        and hops[i - 1].arrives_at() <= hops[i].left_at
     }
 }
 
+// All of the work's steps and no others. Two are in the same run exactly if they share residue.
+pub type Arranged { contacts: List<Contact>, pub readonly work: ProofOnly<Work> }
+  claim every step in @work.steps {
+    any contact in @contacts { contact.step == step }
+  }
+  claim every contact in @contacts { @work.steps.has(contact.step) }
+  claim every a in @contacts, b in @contacts {
+    @work.share_residue(a.step, b.step) == (a.run == b.run)
+  }
+
 // Sorts the steps by their start, and puts each in its run. A cleaning only starts a new run if
 // every earlier step ended before it, and the next starts after it.
-pub fn arrange(work: Work) -> List<Contact> {
-  claim is_arranged(result, work)
+pub fn arrange(work: Work) -> Arranged {
+  claim result.work == work
 
   full = work.cleanings
     .filter(each => each.kind is :full)
@@ -73,7 +103,7 @@ pub fn arrange(work: Work) -> List<Contact> {
       occupied.get(a.step.equipment_id) is some(state) and state.follows(a, work)
     }
 
-    invariant every id, state in occupied {
+    invariant every _, state in occupied {
       (state.cleaned_at is none or (state.cleaned_at is some(time) and time < state.until))
     }
 
@@ -81,7 +111,7 @@ pub fn arrange(work: Work) -> List<Contact> {
       if later.started_at <= time <= state.until { not work.is_cleared(id, time) }
     }
 
-    invariant every id, state in occupied, later in ordered[at..] {
+    invariant every _, state in occupied, later in ordered[at..] {
       if state.cleaned_at is some(time) { time < later.started_at }
     }
 
@@ -118,7 +148,7 @@ pub fn arrange(work: Work) -> List<Contact> {
     contacts.push(Contact { step, run })
   }
 
-  contacts
+  Arranged { contacts, work: proof_only(work) }
 }
 
 // An earlier contact with this equipment is in its present run if it hasn't been cleared since, and
@@ -177,6 +207,15 @@ fn cleaning_between(
 // from an ingredient of `source`, which is that batch or one before it.
 pub data Trace { since: Moment, equipment_id: Int, left_by: Int, source: Int }
 
+// No contact is missed, at first hand or at any remove, and each batch's trace is of the earliest.
+pub spec fn Work.is_covered_by(self, traces: Map<Int, Trace>, sources: Set<Int>) -> Bool {
+  every path: Path, source: Int, batch_id: Int, time: Moment {
+    if sources.has(source) and @leads(path, source, batch_id, time) {
+      has_it_by(time, batch_id, sources, traces)
+    }
+  }
+}
+
 pub spec fn has_it_by(
   time: Moment,
   batch_id: Int,
@@ -186,27 +225,13 @@ pub spec fn has_it_by(
   sources.has(batch_id) or (traces.get(batch_id) is some(trace) and trace.since <= time)
 }
 
-// If a's batch has the hazard at some time during its step, and b hasn't ended by then, b's batch
-// has it from that time, or from b's start if that's later.
-pub spec fn passes_on(a: Step, b: Step, sources: Set<Int>, traces: Map<Int, Trace>) -> Bool {
-  every time: Moment {
-    if a.started_at <= time <= a.ended_at
-        and time <= b.ended_at
-        and has_it_by(time, a.batch_id, sources, traces) {
-      has_it_by(max(time, b.started_at), b.batch_id, sources, traces)
-    }
-  }
-}
-
 // Returns the batches that pick a hazard up, given the `sources` that have it as an ingredient. A
 // batch that has picked it up passes it on to the equipment that it touches from then on.
-pub fn spread(contacts: [Contact], sources: Set<Int>) -> Map<Int, Trace> {
-  claim every a in contacts, b in contacts {
-    if a.run == b.run { passes_on(a.step, b.step, sources, result) }
-  }
-
+pub fn spread(arranged: Arranged, sources: Set<Int>) -> Map<Int, Trace> {
+  claim arranged.work.is_covered_by(result, sources)
   claim every _, trace in result { sources.has(trace.source) }
 
+  contacts = arranged.contacts
   var in_batch = Map<Int, Trace>(), on_run = Map<Run, Trace>()
   if sources.is_empty() { return in_batch }
 
@@ -232,31 +257,11 @@ pub fn spread(contacts: [Contact], sources: Set<Int>) -> Map<Int, Trace> {
       }
     }
 
-    if not has_changed { return in_batch }
+    if not has_changed {
+      proof settled_covers_all(arranged, sources, in_batch, on_run)
+      return in_batch
+    }
   }
-}
-
-// Neither the batch nor the equipment has anything more to give the other.
-spec fn is_settled(
-  contact: Contact,
-  sources: Set<Int>,
-  in_batch: Map<Int, Trace>,
-  on_run: Map<Run, Trace>,
-) -> Bool {
-  step = contact.step
-  gives = if left_on_equipment(step, sources, in_batch) is some(left) {
-    on_run.get(contact.run) is some(known) and known.since <= left.since
-  } else {
-    true
-  }
-
-  takes = if picked_up(contact, on_run) is some(taken) {
-    has_it_by(taken.since, step.batch_id, sources, in_batch)
-  } else {
-    true
-  }
-
-  gives and takes
 }
 
 fn left_on_equipment(step: Step, sources: Set<Int>, in_batch: Map<Int, Trace>) -> Trace? {
@@ -286,10 +291,4 @@ fn keep_earliest<K: Key + Plain>(edit traces: Map<K, Trace>, key: K, trace: Trac
   if traces.get(key) is some(known) and known.since <= trace.since { return false }
   traces[key] = trace
   true
-}
-
-// No contact is missed, at first hand or at any remove, in whatever order the records come.
-pub proof fn nothing_is_missed(work: Work, sources: Set<Int>, a: Step, b: Step) {
-  require work.steps.has(a), work.steps.has(b), work.share_residue(a, b)
-  claim passes_on(a, b, sources, spread(arrange(work), sources))
 }

@@ -2,7 +2,7 @@
 import json { Json }
 import sql { Row }
 import ./hazards { Allergen, Days, Declaration, Hazard }
-import ./residue { Contact, Trace, Work }
+import ./residue { Arranged, Path, Trace, Work }
 
 pub data Batch is Row { id: Int, product_id: Int, days: Days, ingredient_ids: List<Int> }
 
@@ -91,25 +91,21 @@ spec fn Judged.warns_of(self, hazard: Hazard) -> Bool {
   any warning in @warnings { warning.hazard == hazard }
 }
 
-// A batch with the hazard in its ingredients was on some equipment before this one or beside it,
-// and there was no full cleaning in between.
+// Some path leads to the batch from one that has the hazard in its ingredients.
 spec fn History.follows_source(self, batch_id: Int, hazard: Hazard) -> Bool {
-  any earlier in @work.steps, later in @work.steps {
-    later.batch_id == batch_id
-      and @is_source(earlier.batch_id, hazard)
-      and earlier.started_at <= later.ended_at
-      and @work.share_residue(earlier, later)
+  any path: Path, source: Int, time: Moment {
+    @is_source(source, hazard) and @work.leads(path, source, batch_id, time)
   }
 }
 
 // The batches that pick the hazard up from the equipment, at first hand or at any remove.
-fn History.exposed(self, contacts: [Contact], hazard: Hazard) -> Map<Int, Trace> {
-  proved require residue.is_arranged(contacts, @work)
+fn History.exposed(self, arranged: Arranged, hazard: Hazard) -> Map<Int, Trace> {
+  proved require arranged.work == @work
   claim every id: Int {
     if @follows_source(id, hazard) { @is_source(id, hazard) or result.has(id) }
   }
 
-  residue.spread(contacts, @sources(hazard))
+  residue.spread(arranged, @sources(hazard))
 }
 
 // Adds the warnings about one more hazard, and keeps those that there are.
@@ -134,8 +130,8 @@ fn Judged.warned(self, history: History, hazard: Hazard, exposed: Map<Int, Trace
 pub fn judge(history: History, batch_ids: [Int], avoided: [Allergen]) -> List<Judged> {
   claim result.size == batch_ids.size and every i, one in result { one.batch_id == batch_ids[i] }
 
-  // The harm that must never happen: a customer isn't warned of something that's in a batch, or in
-  // one that it followed.
+  // The harm that must never happen: a customer isn't warned of something that's in a batch, or
+  // that could have reached it from another, through any number of batches in between.
   claim every one in result, hazard in hazards.for_customer(avoided) {
     if history.is_source(one.batch_id, hazard) or history.follows_source(one.batch_id, hazard) {
       one.warns_of(hazard)
@@ -147,7 +143,7 @@ pub fn judge(history: History, batch_ids: [Int], avoided: [Allergen]) -> List<Ju
     history.bears_out(warning, one.batch_id) and hazards.for_customer(avoided).has(warning.hazard)
   }
 
-  contacts = residue.arrange(history.work)
+  arranged = residue.arrange(history.work)
   var judged = batch_ids.map(id => Judged {
     batch_id: id,
     product_id: history.batch(id).product_id,
@@ -168,7 +164,7 @@ pub fn judge(history: History, batch_ids: [Int], avoided: [Allergen]) -> List<Ju
       history.bears_out(warning, one.batch_id) and feared.has(warning.hazard)
     }
 
-    exposed = history.exposed(contacts, hazard)
+    exposed = history.exposed(arranged, hazard)
     judged = judged.map(one => one.warned(history, hazard, exposed))
   }
 
