@@ -207,6 +207,17 @@ fn cleaning_between(
 // from an ingredient of `source`, which is that batch or one before it.
 pub data Trace { since: Moment, equipment_id: Int, left_by: Int, source: Int }
 
+// The trace tells of a real path from its source to the batch, and names that path's last hop.
+pub spec fn Work.bears_out(self, trace: Trace, batch_id: Int) -> Bool {
+  trace.left_by != batch_id and any path: Path { @is_shown_by(path, trace, batch_id) }
+}
+
+spec fn Work.is_shown_by(self, path: Path, trace: Trace, batch_id: Int) -> Bool {
+  @leads(path, trace.source, batch_id, trace.since)
+    and path.hops[path.hops.size - 1].from.batch_id == trace.left_by
+    and path.hops[path.hops.size - 1].from.equipment_id == trace.equipment_id
+}
+
 // No contact is missed, at first hand or at any remove, and each batch's trace is of the earliest.
 pub spec fn Work.is_covered_by(self, traces: Map<Int, Trace>, sources: Set<Int>) -> Bool {
   every path: Path, source: Int, batch_id: Int, time: Moment {
@@ -225,11 +236,18 @@ pub spec fn has_it_by(
   sources.has(batch_id) or (traces.get(batch_id) is some(trace) and trace.since <= time)
 }
 
+// No contact is made up.
+pub spec fn are_true_of_batches(traces: Map<Int, Trace>, work: Work, sources: Set<Int>) -> Bool {
+  every batch_id, trace in traces {
+    sources.has(trace.source) and not sources.has(batch_id) and work.bears_out(trace, batch_id)
+  }
+}
+
 // Returns the batches that pick a hazard up, given the `sources` that have it as an ingredient. A
 // batch that has picked it up passes it on to the equipment that it touches from then on.
 pub fn spread(arranged: Arranged, sources: Set<Int>) -> Map<Int, Trace> {
   claim arranged.work.is_covered_by(result, sources)
-  claim every _, trace in result { sources.has(trace.source) }
+  claim are_true_of_batches(result, arranged.work, sources)
 
   contacts = arranged.contacts
   var in_batch = Map<Int, Trace>(), on_run = Map<Run, Trace>()
@@ -237,22 +255,27 @@ pub fn spread(arranged: Arranged, sources: Set<Int>) -> Map<Int, Trace> {
 
   // Where steps overlap, a later one can affect an earlier one, so one pass may not be enough.
   loop {
-    invariant every _, trace in in_batch { sources.has(trace.source) }
-    invariant every _, trace in on_run { sources.has(trace.source) }
+    invariant are_true_of_batches(in_batch, arranged.work, sources)
+    invariant every run, trace in on_run { is_true_of_run(trace, run, arranged, sources, in_batch) }
 
     var has_changed = false
     for at, contact in contacts {
-      invariant every _, trace in in_batch { sources.has(trace.source) }
-      invariant every _, trace in on_run { sources.has(trace.source) }
+      invariant are_true_of_batches(in_batch, arranged.work, sources)
+      invariant every run, trace in on_run {
+        is_true_of_run(trace, run, arranged, sources, in_batch)
+      }
+
       invariant has_changed
         or every done in contacts[..at] { is_settled(done, sources, in_batch, on_run) }
 
       step = contact.step
       if left_on_equipment(step, sources, in_batch) is some(trace) {
+        proof leaving_is_true(contact, trace, arranged, sources, in_batch)
         if keep_earliest(edit on_run, contact.run, trace) { has_changed = true }
       }
 
       if not sources.has(step.batch_id) and picked_up(contact, on_run) is some(trace) {
+        proof picking_up_is_true(contact, on_run[contact.run], trace, arranged, sources, in_batch)
         if keep_earliest(edit in_batch, step.batch_id, trace) { has_changed = true }
       }
     }

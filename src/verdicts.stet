@@ -39,12 +39,14 @@ fn History.sources(self, hazard: Hazard) -> Set<Int> {
 // With no `trace`, the ingredient is the batch's own. With one, it's the source batch's.
 pub data Warning { hazard: Hazard, ingredient_id: Int, trace: Trace? = none }
 
-// The ingredient that it names is in the batch that it names, and does bring the hazard.
+// The ingredient that it names is in the batch that it blames, and does bring the hazard. If that's
+// another batch, a path leads here from it, by way of the equipment and the earlier batch named.
 spec fn History.bears_out(self, warning: Warning, batch_id: Int) -> Bool {
   blamed = if warning.trace is some(trace) { trace.source } else { batch_id }
   @batches.get(blamed) is some(batch)
     and batch.ingredient_ids.has(warning.ingredient_id)
     and @brings(batch, warning.ingredient_id, warning.hazard)
+    and (if warning.trace is some(route) { @work.bears_out(route, batch_id) } else { true })
 }
 
 fn History.batch(self, id: Int) -> read Batch {
@@ -52,6 +54,7 @@ fn History.batch(self, id: Int) -> read Batch {
 }
 
 fn History.warnings(self, batch_id: Int, hazard: Hazard, trace: Trace?) -> List<Warning> {
+  proved require if trace is some(route) { @work.bears_out(route, batch_id) }
   claim every warning in result { warning.hazard == hazard and @bears_out(warning, batch_id) }
   claim @is_source(batch_id, hazard) == any warning in result { warning.trace is none }
   claim (trace is not none) == any warning in result { warning.trace is not none }
@@ -98,6 +101,14 @@ spec fn History.follows_source(self, batch_id: Int, hazard: Hazard) -> Bool {
   }
 }
 
+proof fn cause_is_contact(history: History, warning: Warning, batch_id: Int) {
+  require history.bears_out(warning, batch_id)
+  claim history.is_source(batch_id, warning.hazard)
+    or history.follows_source(batch_id, warning.hazard)
+
+  if warning.trace is some(trace) { prove history.is_source(trace.source, warning.hazard) }
+}
+
 // The batches that pick the hazard up from the equipment, at first hand or at any remove.
 fn History.exposed(self, arranged: Arranged, hazard: Hazard) -> Map<Int, Trace> {
   proved require arranged.work == @work
@@ -105,11 +116,14 @@ fn History.exposed(self, arranged: Arranged, hazard: Hazard) -> Map<Int, Trace> 
     if @follows_source(id, hazard) { @is_source(id, hazard) or result.has(id) }
   }
 
+  claim every id, trace in result { @work.bears_out(trace, id) }
+
   residue.spread(arranged, @sources(hazard))
 }
 
 // Adds the warnings about one more hazard, and keeps those that there are.
 fn Judged.warned(self, history: History, hazard: Hazard, exposed: Map<Int, Trace>) -> Judged {
+  proved require every id, trace in exposed { history.work.bears_out(trace, id) }
   claim result.batch_id == @batch_id
   claim every other: Hazard {
     if @warns_of(other) { result.warns_of(other) }
@@ -141,6 +155,14 @@ pub fn judge(history: History, batch_ids: [Int], avoided: [Allergen]) -> List<Ju
   // Each warning names a real cause, and is about something that the customer avoids.
   claim every one in result, warning in one.warnings {
     history.bears_out(warning, one.batch_id) and hazards.for_customer(avoided).has(warning.hazard)
+  }
+
+  // The other harm: a customer is warned of something that couldn't have reached the batch.
+  claim every one in result, warning in one.warnings {
+    history.is_source(one.batch_id, warning.hazard)
+      or history.follows_source(one.batch_id, warning.hazard)
+  } by {
+    cause_is_contact(history, warning, one.batch_id)
   }
 
   arranged = residue.arrange(history.work)
