@@ -1,7 +1,9 @@
 // Residue can be any age, but a search shouldn't read years of records. So it reads the steps that
 // ended after some cut, and asks here whether anything before the cut could still matter.
+part proofs/lookback
+
 import sql { Row }
-import ./residue { Cleaning, Step, Work }
+import ./residue { Hop, Path, Step, Trace, Work }
 
 // When a piece of equipment was last used before the cut.
 pub data LastUse is Row { equipment_id: Int, ended_at: Moment }
@@ -9,20 +11,88 @@ pub data LastUse is Row { equipment_id: Int, ended_at: Moment }
 // What was left out: the equipment and the batches that also have steps before the cut.
 pub data Unread { last_uses: List<LastUse>, batch_ids: List<Int> }
 
+// The part of a branch's work that was read.
+pub data Excerpt { cut: Moment, until: Moment, work: Work, unread: Unread }
+
+fn Excerpt.spans(self, step: Step) -> Bool { @cut <= step.ended_at and step.started_at <= @until }
+
+// This is all that the proof takes for granted about the statements that read an excerpt. The
+// server never runs it, but records.tests does, on what they return.
+pub fn Excerpt.is_of(self, whole: Work, wanted: [Int]) -> Bool {
+  is_part = @work.steps.all(step => whole.steps.has(step) and @spans(step))
+    and @work.cleanings.all(each => whole.cleanings.has(each))
+  has_span = whole.steps.all(step => @work.steps.has(step) or not @spans(step))
+    and whole.cleanings.all(
+      each => @work.cleanings.has(each) or not (@cut <= each.finished_at <= @until)
+    )
+  has_wanted =
+    whole.steps.all(step => @cut <= step.ended_at <= @until or not wanted.has(step.batch_id))
+  has_unread = @unread.last_uses.all(last => last.ended_at < @cut)
+    and whole.steps.all(step => step.ended_at >= @cut or @tells_of(step))
+  is_part and has_span and has_wanted and has_unread
+}
+
+// `unread` has this early step's batch and equipment, if they come up again after the cut.
+fn Excerpt.tells_of(self, early: Step) -> Bool {
+  (id, last_uses) = (early.equipment_id, @unread.last_uses)
+  has_batch = @unread.batch_ids.has(early.batch_id)
+    or @work.steps.all(step => step.batch_id != early.batch_id)
+  has_equipment = last_uses.any(last => last.equipment_id == id)
+    or @work.steps.all(step => step.equipment_id != id)
+  has_batch
+    and has_equipment
+    and last_uses.all(last => last.equipment_id != id or early.ended_at <= last.ended_at)
+}
+
+// The same paths lead to the wanted batches in both, so nothing is missed and nothing is made up.
+pub spec fn has_same_paths(work: Work, whole: Work, wanted: [Int]) -> Bool {
+  every batch_id in wanted, path: Path, source: Int, time: Moment {
+    work.leads(path, source, batch_id, time) == whole.leads(path, source, batch_id, time)
+  }
+}
+
+// An excerpt that's known to go back far enough for the `wanted` batches.
+pub type Enough { pub readonly excerpt: Excerpt, pub readonly wanted: List<Int> }
+  // However long ago it happened, what was left out makes no difference.
+  claim every whole: Work {
+    if @excerpt.is_of(whole, @wanted) { has_same_paths(@excerpt.work, whole, @wanted) }
+  }
+
+pub fn Enough.of(excerpt: Excerpt, wanted: [Int]) -> Enough? {
+  if excerpt.is_far_enough(wanted) { Enough { excerpt, wanted } } else { none }
+}
+
 // This stands for every batch before the cut. Real ids start at 1.
 const unread_batch = 0
 
-// Supposes that all that's unread had a hazard, and returns true if that would reach none of the
-// `wanted` batches. Their own steps all have to be among the `steps`.
-pub fn is_far_enough(steps: [Step], cleanings: [Cleaning], unread: Unread, wanted: [Int]) -> Bool {
-  stand_ins = unread.last_uses.map(last => Step {
+fn LastUse.stand_in(self) -> Step {
+  Step {
     batch_id: unread_batch,
-    equipment_id: last.equipment_id,
-    started_at: last.ended_at,
-    ended_at: last.ended_at,
-  })
+    equipment_id: @equipment_id,
+    started_at: @ended_at,
+    ended_at: @ended_at,
+  }
+}
 
-  sources = Set.of(unread.batch_ids + [unread_batch])
-  reached = residue.spread(residue.arrange(Work { steps: stand_ins + steps, cleanings }), sources)
-  not wanted.any(id => reached.has(id))
+// Supposes that all that's unread had a hazard, and returns true if that would reach none of the
+// `wanted` batches.
+fn Excerpt.is_far_enough(self, wanted: [Int]) -> Bool {
+  claim every whole: Work {
+    if result and @is_of(whole, wanted) { has_same_paths(@work, whole, wanted) }
+  }
+
+  padded = Work { ..@work, steps: @unread.last_uses.map(last => last.stand_in()) + @work.steps }
+  sources = Set.of(@unread.batch_ids + [unread_batch])
+  reached = residue.spread(residue.arrange(padded), sources)
+  if wanted.any(id => sources.has(id) or reached.has(id)) { return false }
+
+  spec worst = Worst { padded, sources, reached }
+  prove @is_feared(worst)
+  prove every whole: Work {
+    if @is_of(whole, wanted) { has_same_paths(@work, whole, wanted) }
+  } by {
+    no_path_is_cut(self, whole, wanted, worst)
+  }
+
+  true
 }

@@ -1,17 +1,28 @@
 import ./model { Logged, SmallBatch, SmallMinute, cleaned, minute, played, step, work_in }
+import ./residue { Cleaning }
+
+fn excerpt_of(
+  steps: List<Step>,
+  cleanings: List<Cleaning>,
+  unread: Unread,
+  cut: Moment = minute(10),
+) -> Excerpt {
+  Excerpt { cut, until: minute(20), work: Work { steps, cleanings }, unread }
+}
 
 test "a cleaning since the equipment's last use ends the search, and only that" {
   (steps, unread) = (
     [step(5, 1, 10, 12)],
     Unread { last_uses: [LastUse { equipment_id: 1, ended_at: minute(3) }], batch_ids: [] },
   )
-  expect is_far_enough(steps, [cleaned(1, 4)], unread, [5])
-  expect not is_far_enough(steps, [cleaned(1, 4, :partial), cleaned(1, 3)], unread, [5])
+  expect excerpt_of(steps, [cleaned(1, 4)], unread).is_far_enough([5])
+  expect not excerpt_of(steps, [cleaned(1, 4, :partial), cleaned(1, 3)], unread).is_far_enough([5])
 }
 
 test "a dough that was started before the cut could bring anything with it" {
   steps = [step(4, 1, 10, 11), step(5, 1, 12, 13)]
-  expect not is_far_enough(steps, [], Unread { last_uses: [], batch_ids: [4] }, [5])
+  excerpt = excerpt_of(steps, [], Unread { last_uses: [], batch_ids: [4] })
+  expect not excerpt.is_far_enough([each(4, 5)])
 }
 
 test "when it's far enough, what was left out makes no difference" (
@@ -31,7 +42,9 @@ test "when it's far enough, what was left out makes no difference" (
   })
 
   unread = Unread { last_uses, batch_ids: before.map(each => each.batch_id) }
-  if not is_far_enough(after, cleanings, unread, [wanted]) { return }
+  excerpt = excerpt_of(after, cleanings, unread, cut)
+  expect excerpt.is_of(Work { steps, cleanings }, [wanted])
+  if not excerpt.is_far_enough([wanted]) { return }
 
   for source in 1..=6 {
     sources = Set.of([source])

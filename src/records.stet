@@ -7,7 +7,7 @@ import server/db { Tx }
 import server/row
 import ./access
 import ./hazards { Allergen, Declaration }
-import ./lookback { LastUse, Unread }
+import ./lookback { Enough, Excerpt, LastUse, Unread }
 import ./residue { Cleaning, Step, Work }
 import ./verdicts { Batch, History, Judged }
 
@@ -17,10 +17,19 @@ pub fn for_sale(edit tx: Tx, branch_id: Int, day: Date) -> List<Batch> {
 }
 
 pub fn judge(edit tx: Tx, branch_id: Int, batches: [Batch], avoided: [Allergen]) -> List<Judged> {
+  // Batches are only judged on work that was read at their branch, and goes back far enough for
+  // them.
+  claim before verdicts.judge(history, wanted, allergens) {
+    allergens == avoided and any load_work(_, read_at, _) returned enough {
+      read_at == branch_id and history.work == enough.excerpt.work and wanted == enough.wanted
+    }
+  }
+
   if batches.is_empty() { return [] }
   ids = batches.map(batch => batch.id)
-  history = load_history(edit tx, branch_id, ids)
-  cores.compute(() => verdicts.judge(history, ids, avoided)) else fail too_busy()
+  enough = load_work(edit tx, branch_id, ids)
+  history = load_history(edit tx, branch_id, enough.excerpt.work)
+  cores.compute(() => verdicts.judge(history, enough.wanted, avoided)) else fail too_busy()
 }
 
 fn too_busy() -> error.Error {
@@ -40,7 +49,7 @@ data Span is Row { started_at: Moment, ended_at: Moment }
 
 // Reads back from the wanted batches' own steps until nothing earlier could reach them. If the
 // equipment is cleaned every night, the first round is enough.
-fn load_work(edit tx: Tx, branch_id: Int, wanted: [Int]) -> Work {
+fn load_work(edit tx: Tx, branch_id: Int, wanted: [Int]) -> Enough {
   span = row.required(tx.one<Span>("""
     select min(started_at) as started_at, max(ended_at) as ended_at from {access.steps(branch_id)}
     where batch_id = any({wanted}) having count(*) > 0
@@ -52,21 +61,25 @@ fn load_work(edit tx: Tx, branch_id: Int, wanted: [Int]) -> Work {
   var reach = 0h
   loop {
     cut = max(span.started_at - reach, oldest)
-    steps = tx.all<Step>("""
-      select batch_id, equipment_id, started_at, ended_at from {access.steps(branch_id)}
-      where ended_at >= {cut} and started_at <= {span.ended_at} order by id
-      """)
-    unread = load_unread(edit tx, branch_id, steps, cut)
-    since = unread.last_uses.map(last => last.ended_at).min() else cut
-    cleanings = tx.all<Cleaning>("""
-      select equipment_id, kind, finished_at from {access.cleanings(branch_id)}
-      where finished_at between {since} and {span.ended_at}
-      """)
-    is_far_enough = cores.compute(() => lookback.is_far_enough(steps, cleanings, unread, wanted))
-      else fail too_busy()
-    if is_far_enough { return Work { steps, cleanings } }
+    excerpt = load_excerpt(edit tx, branch_id, cut, span.ended_at)
+    outcome = cores.compute(() => Enough.of(excerpt, wanted)) else fail too_busy()
+    if outcome is some(enough) { return enough }
     reach = max(reach * 8, 48h)
   }
+}
+
+fn load_excerpt(edit tx: Tx, branch_id: Int, cut: Moment, until: Moment) -> Excerpt {
+  steps = tx.all<Step>("""
+    select batch_id, equipment_id, started_at, ended_at from {access.steps(branch_id)}
+    where ended_at >= {cut} and started_at <= {until} order by id
+    """)
+  unread = load_unread(edit tx, branch_id, steps, cut)
+  since = unread.last_uses.map(last => last.ended_at).min() else cut
+  cleanings = tx.all<Cleaning>("""
+    select equipment_id, kind, finished_at from {access.cleanings(branch_id)}
+    where finished_at between {since} and {until}
+    """)
+  Excerpt { cut, until, work: Work { steps, cleanings }, unread }
 }
 
 fn load_unread(edit tx: Tx, branch_id: Int, steps: [Step], cut: Moment) -> Unread {
@@ -87,8 +100,9 @@ fn load_unread(edit tx: Tx, branch_id: Int, steps: [Step], cut: Moment) -> Unrea
 
 data Declared is Row { ingredient_id: Int, declaration: Declaration }
 
-fn load_history(edit tx: Tx, branch_id: Int, wanted: [Int]) -> History {
-  work = load_work(edit tx, branch_id, wanted)
+fn load_history(edit tx: Tx, branch_id: Int, take work: Work) -> History {
+  claim if succeeds { result.work == old work }
+
   batch_ids = Set.of(work.steps.map(step => step.batch_id)).keys()
   batches = load_batches(edit tx, branch_id, "id = any({batch_ids})")
 

@@ -2,8 +2,11 @@
 // is a day of January here, so that a search often has to go back for more.
 import random
 import server/scenarios
+import server/test_db
 import ./bakery { Pantry, Shop, name_json, open_shop, stock_pantry, with_server }
-import ./model { cleaned, played }
+import ./business { open_business }
+import ./ledger { Ledger, Town }
+import ./model { cleaned, minute, played }
 
 with scenarios
 
@@ -77,5 +80,44 @@ test "the server's verdicts agree with the model's" {
 
     // It would show little if nearly all went one way.
     expect 40 < verdicts.count(((actual, _)) => actual == "possibly_exposed") < 110
+  })
+}
+
+fn on_server(moment: Moment) -> Moment {
+  time.parse(ledger.time_for(moment)) else panic("it's a time")
+}
+
+fn whole_log(logged: Ledger, town: Town) -> Work {
+  Work {
+    steps: logged.steps(town).map(it => Step {
+      ..it,
+      started_at: on_server(it.started_at),
+      ended_at: on_server(it.ended_at),
+    }),
+    cleanings: logged.cleanings(town)
+      .map(it => Cleaning { ..it, finished_at: on_server(it.finished_at) }),
+  }
+}
+
+test "the statements return what the look-back's proof takes for granted" {
+  set_time_limit(120s)
+  with_server(() => {
+    var firm = open_business(u64(each(0..3)))
+    for _ in 0..150 { firm.change_something() }
+    with db.Pool = db.new_pool(), db.Db = test_db.of_scene() {
+      for town in Town.all {
+        whole = whole_log(firm.ledger, town)
+        for n in 0..20 {
+          (cut, until) = (on_server(minute(n)), on_server(minute(n + 3)))
+          expect db.snapshot(tx => load_excerpt(edit tx, town.id(), cut, until)).is_of(whole, [])
+        }
+
+        ids = Set.of(whole.steps.map(it => it.batch_id)).keys()
+        for wanted in ids.chunks(1).map(it => copy it) + ids.chunks(3).map(it => copy it) {
+          enough = db.snapshot(tx => load_work(edit tx, town.id(), wanted))
+          expect enough.wanted == wanted and enough.excerpt.is_of(whole, wanted)
+        }
+      }
+    }
   })
 }

@@ -63,7 +63,13 @@ pub spec fn Work.allows(self, hop: Hop) -> Bool {
 // First-hand contact is a path of one hop, and second-hand contact has two. There's no limit.
 pub spec data Path { hops: List<Hop> }
 
-// Each batch on the path passes the hazard on only once it has it.
+// Each batch passes the hazard on only once it has it.
+pub spec fn are_joined(hops: [Hop]) -> Bool {
+  every i in 1..hops.size {
+    hops[i - 1].to.batch_id == hops[i].from.batch_id and hops[i - 1].arrives_at() <= hops[i].left_at
+  }
+}
+
 pub spec fn Work.leads(self, path: Path, source: Int, batch_id: Int, arrives_at: Moment) -> Bool {
   hops = path.hops
   hops.size > 0
@@ -71,10 +77,7 @@ pub spec fn Work.leads(self, path: Path, source: Int, batch_id: Int, arrives_at:
     and hops[hops.size - 1].to.batch_id == batch_id
     and hops[hops.size - 1].arrives_at() == arrives_at
     and every hop in hops { @allows(hop) }
-    and every i in 1..hops.size {
-      hops[i - 1].to.batch_id == hops[i].from.batch_id
-        and hops[i - 1].arrives_at() <= hops[i].left_at
-    }
+    and are_joined(hops)
 }
 
 // All of the work's steps and no others. Two are in the same run exactly if they share residue.
@@ -236,6 +239,11 @@ pub spec fn has_it_by(
   sources.has(batch_id) or (traces.get(batch_id) is some(trace) and trace.since <= time)
 }
 
+pub spec fn Hop.is_followed(self, sources: Set<Int>, traces: Map<Int, Trace>) -> Bool {
+  not has_it_by(@left_at, @from.batch_id, sources, traces)
+    or has_it_by(@arrives_at(), @to.batch_id, sources, traces)
+}
+
 // No contact is made up.
 pub spec fn are_true_of_batches(traces: Map<Int, Trace>, work: Work, sources: Set<Int>) -> Bool {
   every batch_id, trace in traces {
@@ -246,6 +254,10 @@ pub spec fn are_true_of_batches(traces: Map<Int, Trace>, work: Work, sources: Se
 // Returns the batches that pick a hazard up, given the `sources` that have it as an ingredient. A
 // batch that has picked it up passes it on to the equipment that it touches from then on.
 pub fn spread(arranged: Arranged, sources: Set<Int>) -> Map<Int, Trace> {
+  claim every hop: Hop {
+    if arranged.work.allows(hop) { hop.is_followed(sources, result) }
+  }
+
   claim arranged.work.is_covered_by(result, sources)
   claim are_true_of_batches(result, arranged.work, sources)
 

@@ -34,9 +34,12 @@ proof fn settled_covers_all(
 ) {
   require every contact in arranged.contacts { is_settled(contact, sources, in_batch, on_run) }
   claim arranged.work.is_covered_by(in_batch, sources)
+  claim every hop: Hop {
+    if arranged.work.allows(hop) { hop.is_followed(sources, in_batch) }
+  }
 
   prove every hop: Hop {
-    if arranged.work.allows(hop) { is_followed(hop, sources, in_batch) }
+    if arranged.work.allows(hop) { hop.is_followed(sources, in_batch) }
   }
 
   prove every path: Path, source: Int, batch_id: Int, time: Moment {
@@ -48,18 +51,10 @@ proof fn settled_covers_all(
   }
 }
 
-spec fn is_followed(hop: Hop, sources: Set<Int>, traces: Map<Int, Trace>) -> Bool {
-  not has_it_by(hop.left_at, hop.from.batch_id, sources, traces)
-    or has_it_by(hop.arrives_at(), hop.to.batch_id, sources, traces)
-}
-
 proof fn hop_by_hop(hops: [Hop], at: Int, sources: Set<Int>, traces: Map<Int, Trace>) {
   require 0 <= at < hops.size, sources.has(hops[0].from.batch_id)
-  require every hop in hops { is_followed(hop, sources, traces) }
-  require every i in 1..hops.size {
-    hops[i - 1].to.batch_id == hops[i].from.batch_id and hops[i - 1].arrives_at() <= hops[i].left_at
-  }
-
+  require every hop in hops { hop.is_followed(sources, traces) }
+  require are_joined(hops)
   claim has_it_by(hops[at].arrives_at(), hops[at].to.batch_id, sources, traces)
 
   if at > 0 { hop_by_hop(hops, at - 1, sources, traces) }

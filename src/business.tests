@@ -1,0 +1,123 @@
+// Staff who log and correct things at random, both on the server and in the ledger.
+import json
+import random { Rng }
+import ./bakery { Shop, add_product, add_undeclared, admin, declaration_json, name_json, open_shop }
+import ./hazards { Allergen }
+import ./ledger { Baked, Cleaned, Declared, Ledger, Town, january, time_for }
+import ./model
+import ./residue { Step }
+
+pub const allergens: List<Allergen> = [:milk, :sesame, :tree_nuts]
+const ingredient_count = 6
+pub const product_count = 2
+
+// The shops are in the order of the towns, and each has three pieces of equipment.
+pub data Business { rng: Rng, shops: List<Shop> = [], ledger: Ledger = Ledger {} }
+
+pub fn open_business(seed: u64) -> Business {
+  var business = Business { rng: random.new(seed) }
+  for town in Town.all {
+    shop = open_shop(town.name, town.time_zone)
+    _ = shop.baker.post("/branches/{shop.id}/equipment", name_json("tray"))
+    business.shops.push(shop)
+  }
+
+  for id in 1..=product_count { _ = add_product("product {id}") }
+  for id in 1..=ingredient_count { _ = add_undeclared("ingredient {id}") }
+  for id in 1..ingredient_count { business.declare(id, 1) }
+  business
+}
+
+pub fn Business.a_town(edit self) -> Town { Town.all[@rng.below(3)] }
+fn Business.an_ingredient(edit self) -> Int { 1 + @rng.below(ingredient_count) }
+pub fn Business.a_product(edit self) -> Int { 1 + @rng.below(product_count) }
+fn Business.equipment_in(edit self, town: Town) -> Int { 1 + 3 * Int(town) + @rng.below(3) }
+
+pub fn Business.some_allergens(edit self, one_in: Int) -> List<Allergen> {
+  allergens.filter(_ => @rng.below(one_in) == 0)
+}
+
+fn Business.a_step(edit self, town: Town, batch_id: Int, earliest: Int) -> Step {
+  from = earliest + @rng.below(4)
+  equipment_id = @equipment_in(town)
+  model.step(batch_id, equipment_id, from, from + @rng.below(2))
+}
+
+fn as_sent(steps: [Step]) -> List<bakery.Step> {
+  steps.map(it => bakery.step(it.equipment_id, time_for(it.started_at), time_for(it.ended_at)))
+}
+
+fn Business.declare(edit self, ingredient_id: Int, day: Int) {
+  contains = @some_allergens(7)
+  may_contain = @some_allergens(12)
+  body = declaration_json(contains.map(it => it.name), may_contain.map(it => it.name), january(day))
+  expect admin().post("/ingredients/{ingredient_id}/declarations", body).status() == 201
+  @ledger.declared.push(Declared { ingredient_id, day, contains, may_contain })
+}
+
+fn Business.bake(edit self, town: Town) {
+  (id, earliest) = (@ledger.baked.size + 1, @rng.below(16))
+  steps = List.filled_by(1 + @rng.below(3), _ => @a_step(town, id, earliest))
+  ingredient_ids = List.filled_by(1 + @rng.below(2), _ => @an_ingredient())
+
+  // Only every fourth day is a market day, so that batches are often for sale together.
+  day = town.day_at(steps[0].started_at).round_up(4)
+  product_id = @a_product()
+  expect @shops[Int(town)].bake(product_id, ingredient_ids, as_sent(steps), january(day)) == id
+  @ledger.baked.push(Baked {
+    id,
+    town,
+    product_id,
+    day,
+    ingredient_ids: Set.of(ingredient_ids),
+    steps,
+  })
+}
+
+fn Business.add_to(edit self, at: Int) {
+  (id, town) = (@ledger.baked[at].id, @ledger.baked[at].town)
+  earliest = @rng.below(16)
+  steps = List.filled_by(@rng.below(2), _ => @a_step(town, id, earliest))
+  ingredient_ids = List.filled_by(@rng.below(2), _ => @an_ingredient())
+  body = json.object().put("ingredient_ids", ingredient_ids).put("steps", as_sent(steps)).finish()
+  path = "/branches/{town.id()}/batches/{id}/additions"
+  expect @shops[Int(town)].baker.post(path, body).status() == 204
+  @ledger.baked[at].steps.append(steps)
+  @ledger.baked[at].ingredient_ids.extend(ingredient_ids)
+}
+
+fn Business.switch_status(edit self, at: Int) {
+  edit batch = @ledger.baked[at]
+  batch.is_on_sale = not batch.is_on_sale
+  body = if batch.is_on_sale { `{"status":"on_sale"}` } else { `{"status":"withdrawn"}` }
+  path = "/branches/{batch.town.id()}/batches/{batch.id}/status"
+  expect @shops[Int(batch.town)].counter.put(path, body).status() == 204
+}
+
+fn Business.clean(edit self, town: Town) {
+  equipment_id = @equipment_in(town)
+  cleaning =
+    model.cleaned(equipment_id, @rng.below(20), if @rng.below(5) == 0 { :partial } else { :full })
+  reply = @shops[Int(town)].clean(equipment_id, time_for(cleaning.finished_at), cleaning.kind.name)
+  @ledger.cleaned.push(Cleaned { id: reply.int_at("id"), town, cleaning })
+}
+
+fn Business.retract(edit self, at: Int) {
+  edit cleaned = @ledger.cleaned[at]
+  cleaned.is_retracted = true
+  path = "/branches/{cleaned.town.id()}/cleanings/{cleaned.id}/retract"
+  expect @shops[Int(cleaned.town)].baker.post(path, "").status() == 204
+}
+
+pub fn Business.change_something(edit self) {
+  town = @a_town()
+  (batches, cleanings) = (@ledger.baked.size, @ledger.cleaned.size)
+  match @rng.below(16) {
+    0 | 1 => @declare(@an_ingredient(), 2 * (1 + @rng.below(9)))
+    2 | 3 if batches > 0 => @add_to(@rng.below(batches))
+    4 if batches > 0 => @switch_status(@rng.below(batches))
+    5 if cleanings > 0 => @retract(@rng.below(cleanings))
+    6..=10 => @clean(town)
+    else => @bake(town)
+  }
+}
