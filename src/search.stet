@@ -10,7 +10,7 @@ import ./hazards { Allergen }
 import ./products { Product }
 import ./records
 import ./verdicts { Judged, Verdict }
-import ./wording { WordedWarning }
+import ./wording { Names, WordedWarning }
 
 pub fn add_routes(edit router: http.Router<Text>) {
   // Where some equipment is never fully cleaned, a search has to go through years of records.
@@ -35,39 +35,128 @@ data Sorted is Json {
   branch: Branch,
   day: Date,
   avoid: List<Allergen>,
-  contains: List<ShownProduct> = [],
-  possibly_exposed: List<ShownProduct> = [],
-  no_recorded_contact: List<ShownProduct> = [],
+  contains: List<ShownProduct>,
+  possibly_exposed: List<ShownProduct>,
+  no_recorded_contact: List<ShownProduct>,
+}
+
+// The product has batches, and this is the worst of their verdicts.
+spec fn belongs_under(verdict: Verdict, product: Product, judged: [Judged]) -> Bool {
+  contains = any one in judged { one.product_id == product.id and one.verdict() is :contains }
+  is_warned = any one in judged { one.product_id == product.id and not one.warnings.is_empty() }
+  is_for_sale = any one in judged { one.product_id == product.id }
+  match verdict {
+    :contains => contains
+    :possibly_exposed => is_warned and not contains
+    :no_recorded_contact => is_for_sale and not is_warned
+  }
+}
+
+spec fn ShownBatch.shows(self, one: Judged) -> Bool {
+  @id == one.batch_id
+    and @verdict == one.verdict()
+    and @warnings.size == one.warnings.size
+    and every i, warning in one.warnings { @warnings[i].tells(warning) }
+}
+
+// It has all of the product's batches, and no others.
+spec fn ShownProduct.shows(self, judged: [Judged]) -> Bool {
+  has_all = every one in judged {
+    if one.product_id == @product.id {
+      any batch in @batches { batch.shows(one) }
+    }
+  }
+
+  has_all and every batch in @batches {
+    any one in judged { one.product_id == @product.id and batch.shows(one) }
+  }
+}
+
+// The group has all of the products that belong under this verdict, and no others.
+spec fn is_group(
+  group: [ShownProduct],
+  verdict: Verdict,
+  range: [Product],
+  judged: [Judged],
+) -> Bool {
+  has_all = every product in range {
+    if belongs_under(verdict, product, judged) {
+      any shown in group { shown.product == product }
+    }
+  }
+
+  has_all and every shown in group {
+    belongs_under(verdict, shown.product, judged) and shown.shows(judged)
+  }
 }
 
 fn search(_: SignedIn<Text>, edit tx: Tx, branch_id: Int, question: Question) -> Sorted {
+  // The three groups are those of this branch's verdicts, for what this customer avoids.
+  claim if succeeds {
+    any records.judge(_, judged_at, _, avoided) returned judged {
+      judged_at == branch_id
+        and avoided == question.avoid
+        and any products.by_name(_) returned range {
+          is_group(result.contains, :contains, range, judged)
+            and is_group(result.possibly_exposed, :possibly_exposed, range, judged)
+            and is_group(result.no_recorded_contact, :no_recorded_contact, range, judged)
+        }
+    }
+  }
+
   branch = error.found(branches.find(edit tx, branch_id))
   day = question.day else branch.day_at(Clock.now())
   batches = records.for_sale(edit tx, branch_id, day)
   judged = records.judge(edit tx, branch_id, batches, question.avoid)
   names = wording.names_in(edit tx, branch_id, judged.flat_map(each => each.warnings))
+  range = products.by_name(edit tx)
+  Sorted {
+    branch,
+    day,
+    avoid: question.avoid,
+    contains: group_of(:contains, range, judged, names),
+    possibly_exposed: group_of(:possibly_exposed, range, judged, names),
+    no_recorded_contact: group_of(:no_recorded_contact, range, judged, names),
+  }
+}
+
+fn group_of(
+  verdict: Verdict,
+  range: [Product],
+  judged: [Judged],
+  names: Names,
+) -> List<ShownProduct> {
+  claim is_group(result, verdict, range, judged)
+
   by_product = judged.group_by(each => each.product_id)
+  var group = List<ShownProduct>()
+  for at, product in range {
+    invariant is_group(group, verdict, range[..at], judged)
 
-  var sorted = Sorted { branch, day, avoid: question.avoid }
-  for product in products.by_name(edit tx) {
-    its_batches = by_product.get(product.id) else continue
-    shown = ShownProduct {
-      product,
-      batches: its_batches.map(each => ShownBatch {
-        id: each.batch_id,
-        verdict: each.verdict(),
-        warnings: each.warnings.map(warning => names.word(warning)),
-      }),
+    batches = by_product.get(product.id) else continue
+    prove every one in batches { judged.has(one) and one.product_id == product.id }
+    prove every one in judged {
+      if one.product_id == product.id { batches.has(one) }
     }
 
-    match verdicts.worst(its_batches) {
-      :contains => sorted.contains.push(shown)
-      :possibly_exposed => sorted.possibly_exposed.push(shown)
-      :no_recorded_contact => sorted.no_recorded_contact.push(shown)
-    }
+    prove (verdicts.worst(batches) == verdict) == belongs_under(verdict, product, judged)
+    if verdicts.worst(batches) != verdict { continue }
+    shown = ShownProduct { product, batches: batches.map(each => show(each, names)) }
+    prove shown.shows(judged)
+    group.push(shown)
   }
 
-  sorted
+  group
+}
+
+fn show(one: Judged, names: Names) -> ShownBatch {
+  claim result.shows(one)
+
+  ShownBatch {
+    id: one.batch_id,
+    verdict: one.verdict(),
+    warnings: one.warnings.map(warning => names.word(warning)),
+  }
 }
 
 // ## At the others

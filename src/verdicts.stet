@@ -94,6 +94,10 @@ spec fn Judged.warns_of(self, hazard: Hazard) -> Bool {
   any warning in @warnings { warning.hazard == hazard }
 }
 
+spec fn Judged.has_own(self, hazard: Hazard) -> Bool {
+  any warning in @warnings { warning.hazard == hazard and warning.trace is none }
+}
+
 // Some path leads to the batch from one that has the hazard in its ingredients.
 spec fn History.follows_source(self, batch_id: Int, hazard: Hazard) -> Bool {
   any path: Path, source: Int, time: Moment {
@@ -124,7 +128,12 @@ fn History.exposed(self, arranged: Arranged, hazard: Hazard) -> Map<Int, Trace> 
 // Adds the warnings about one more hazard, and keeps those that there are.
 fn Judged.warned(self, history: History, hazard: Hazard, exposed: Map<Int, Trace>) -> Judged {
   proved require every id, trace in exposed { history.work.bears_out(trace, id) }
-  claim result.batch_id == @batch_id
+  claim result.batch_id == @batch_id and result.product_id == @product_id
+  claim every other: Hazard {
+    if @has_own(other) { result.has_own(other) }
+  }
+
+  claim if history.is_source(@batch_id, hazard) { result.has_own(hazard) }
   claim every other: Hazard {
     if @warns_of(other) { result.warns_of(other) }
   }
@@ -143,6 +152,15 @@ fn Judged.warned(self, history: History, hazard: Hazard, exposed: Map<Int, Trace
 
 pub fn judge(history: History, batch_ids: [Int], avoided: [Allergen]) -> List<Judged> {
   claim result.size == batch_ids.size and every i, one in result { one.batch_id == batch_ids[i] }
+  claim every one in result {
+    history.batches.get(one.batch_id) is some(batch) and one.product_id == batch.product_id
+  }
+
+  // A batch is said to contain an allergen exactly if one of its own ingredients does.
+  claim every one in result {
+    (one.verdict() is :contains)
+      == any allergen in avoided { history.is_source(one.batch_id, :contains(allergen)) }
+  }
 
   // The harm that must never happen: a customer isn't warned of something that's in a batch, or
   // that could have reached it from another, through any number of batches in between.
@@ -176,6 +194,14 @@ pub fn judge(history: History, batch_ids: [Int], avoided: [Allergen]) -> List<Ju
   for at, hazard in feared {
     invariant judged.size == batch_ids.size
       and every i, one in judged { one.batch_id == batch_ids[i] }
+    invariant every one in judged {
+      history.batches.get(one.batch_id) is some(batch) and one.product_id == batch.product_id
+    }
+
+    invariant every one in judged, done in feared[..at] {
+      if history.is_source(one.batch_id, done) { one.has_own(done) }
+    }
+
     invariant every one in judged, done in feared[..at] {
       if history.is_source(one.batch_id, done) or history.follows_source(one.batch_id, done) {
         one.warns_of(done)

@@ -15,6 +15,9 @@ pub type Names {
   equipment: Map<Int, Equipment>,
   batches: Map<Int, NamedBatch>,
 }
+  claim every id, each in @ingredients { each.id == id }
+  claim every id, each in @equipment { each.id == id }
+  claim every id, each in @batches { each.id == id }
 
 // Looks up everything that these warnings mention.
 pub fn names_in(edit tx: Tx, branch_id: Int, warnings: [Warning]) -> Names {
@@ -50,7 +53,29 @@ pub data WordedWarning is Json {
   via: Via?,
 }
 
+// Its fields have the warning's own hazard and ids. This says nothing of the `message`.
+pub spec fn WordedWarning.tells(self, warning: Warning) -> Bool {
+  has_hazard = match warning.hazard {
+    :contains(which) => @reason is :contains and @allergen == which
+    :may_contain(which) => @reason is :may_contain and @allergen == which
+    :undeclared => @reason is :undeclared and @allergen is none
+  }
+
+  has_route = match warning.trace {
+    some(trace) => @via is some(via)
+      and via.equipment.id == trace.equipment_id
+      and via.at == trace.since
+      and via.earlier_batch.id == trace.left_by
+      and via.source_batch.id == trace.source
+    none => @via is none
+  }
+
+  has_hazard and has_route and @ingredient.id == warning.ingredient_id
+}
+
 pub fn Names.word(self, warning: Warning) -> WordedWarning {
+  claim result.tells(warning)
+
   ingredient = named(@ingredients, warning.ingredient_id)
   via = warning.trace.map(trace => Via {
     equipment: named(@equipment, trace.equipment_id),
