@@ -168,6 +168,42 @@ data Offer { product: Product, batch_ids: List<Int>, has_unsuitable_batches: Boo
 data Alternative { branch: Branch, products: List<Offer> }
 data Alternatives is Json { day: Date, avoid: List<Allergen>, branches: List<Alternative> }
 
+// It has some batches. They're the product's that have no warnings, and it says if there are
+// others.
+spec fn Offer.is_true_to(self, judged: [Judged]) -> Bool {
+  has_suitable = every id: Int {
+    @batch_ids.has(id) == any one in judged {
+      one.batch_id == id and one.product_id == @product.id and one.warnings.is_empty()
+    }
+  }
+
+  is_mixed = any one in judged {
+    one.product_id == @product.id and not one.warnings.is_empty()
+  }
+
+  has_suitable and not @batch_ids.is_empty() and @has_unsuitable_batches == is_mixed
+}
+
+// Nothing unsuitable is offered, and nothing suitable in the range is left out.
+spec fn are_offers(offers: [Offer], range: [Product], judged: [Judged]) -> Bool {
+  has_all = every product in range, one in judged {
+    if one.product_id == product.id and one.warnings.is_empty() {
+      any offer in offers { offer.product == product }
+    }
+  }
+
+  has_all and every offer in offers { range.has(offer.product) and offer.is_true_to(judged) }
+}
+
+// It goes by the verdicts from that branch's own records, for what this customer avoids.
+spec fn Alternative.is_vouched_for(self, avoid: [Allergen]) -> Bool {
+  not @products.is_empty() and any records.judge(_, judged_at, _, avoided) returned judged {
+    judged_at == @branch.id
+      and avoided == avoid
+      and every offer in @products { offer.is_true_to(judged) }
+  }
+}
+
 fn find_alternatives(
   _: SignedIn<Text>,
   edit tx: Tx,
@@ -175,6 +211,10 @@ fn find_alternatives(
   question: Question,
   wanted: Wanted,
 ) -> Alternatives {
+  claim if succeeds {
+    every each in result.branches { each.is_vouched_for(question.avoid) }
+  }
+
   here = error.found(branches.find(edit tx, branch_id))
   day = question.day else here.day_at(Clock.now())
   range: List<Product> = match wanted.product_id {
@@ -184,6 +224,8 @@ fn find_alternatives(
 
   var found = List<Alternative>()
   for branch in branches.other_than(edit tx, here) {
+    invariant every each in found { each.is_vouched_for(question.avoid) }
+
     batches = records.for_sale(edit tx, branch.id, day)
       .filter(batch => wanted.product_id is none or wanted.product_id == batch.product_id)
     offers = offers_of(range, records.judge(edit tx, branch.id, batches, question.avoid))
@@ -194,11 +236,30 @@ fn find_alternatives(
 }
 
 fn offers_of(range: [Product], judged: [Judged]) -> List<Offer> {
+  claim are_offers(result, range, judged)
+
   by_product = judged.group_by(each => each.product_id)
-  range.filter_map(product => {
-    batches = try by_product.get(product.id)
+  var offers = List<Offer>()
+  for at, product in range {
+    invariant are_offers(offers, range[..at], judged)
+
+    batches = by_product.get(product.id) else continue
+    prove every one in batches { judged.has(one) and one.product_id == product.id }
+    prove every one in judged {
+      if one.product_id == product.id { batches.has(one) }
+    }
+
     batch_ids = verdicts.suitable_ids(batches)
-    if batch_ids.is_empty() { return none }
-    Offer { product, batch_ids, has_unsuitable_batches: batch_ids.size < batches.size }
-  })
+    if batch_ids.is_empty() { continue }
+    offer = Offer {
+      product,
+      batch_ids,
+      has_unsuitable_batches: verdicts.worst(batches) is not :no_recorded_contact,
+    }
+
+    prove offer.is_true_to(judged)
+    offers.push(offer)
+  }
+
+  offers
 }

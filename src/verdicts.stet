@@ -76,7 +76,12 @@ fn History.warnings(self, batch_id: Int, hazard: Hazard, trace: Trace?) -> List<
 pub type Verdict = contains | possibly_exposed | no_recorded_contact
 pub Verdict is Json
 
-pub data Judged { batch_id: Int, product_id: Int, warnings: List<Warning> }
+// Only `judge` makes one, so no other module can pass a batch or drop a warning.
+pub type Judged {
+  pub readonly batch_id: Int,
+  pub readonly product_id: Int,
+  pub readonly warnings: List<Warning>,
+}
 
 pub fn Judged.verdict(self) -> Verdict {
   claim (result is :no_recorded_contact) == @warnings.is_empty()
