@@ -1,5 +1,6 @@
 // The tables. Every statement in the program is checked against them.
 import server/db
+import server/db_rules
 import server/idempotency_sql
 
 pub type Migrations {}
@@ -123,5 +124,23 @@ pub Migrations is db.Schema {
       "ignore_case_in_equipment_names",
       "create unique index equipment_name on equipment (branch_id, lower(btrim(name)))",
     ),
+
+    // A batch with no ingredients or no steps would pass for "no recorded contact".
+    db_rules.on_insert(
+      "batch_has_an_ingredient",
+      "batch",
+      "exists (select 1 from batch_ingredient where batch_id = new.id)",
+    ).ignorable(),
+    db_rules.on_insert(
+      "batch_has_a_step",
+      "batch",
+      "exists (select 1 from step where batch_id = new.id)",
+    ).ignorable(),
+
+    // Nothing can be taken out of a batch, so those two stay true.
+    db_rules.on_update("batch_ingredient_is_final", "batch_ingredient", "false").ignorable(),
+    db_rules.on_delete("batch_ingredient_stays", "batch_ingredient", "false").ignorable(),
+    db_rules.on_update("step_is_final", "step", "false").ignorable(),
+    db_rules.on_delete("step_stays", "step", "false").ignorable(),
   ]
 }

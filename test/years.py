@@ -39,7 +39,7 @@ def fill():
     # A branch makes 60 batches a day, each with 8 ingredients and 4 steps. Its 12 pieces of
     # equipment are 3 each of mixers, benches, racks and ovens. Only its very first batch has
     # ingredient 201, which is the only one with peanuts.
-    subprocess.run(["psql", "-q", "-v", "ON_ERROR_STOP=1", os.environ["DATABASE_URL"]], check=True, text=True, input=f"""
+    subprocess.run(["psql", "-q", "--single-transaction", "-f", "-", "-v", "ON_ERROR_STOP=1", os.environ["DATABASE_URL"]], check=True, text=True, input=f"""
         set time zone 'UTC';
         insert into branch (name, time_zone) select 'branch ' || n, 'UTC' from generate_series(1, {BRANCHES}) n;
         insert into product (name) select 'product ' || n from generate_series(1, 40) n;

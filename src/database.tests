@@ -1,0 +1,56 @@
+// Plain statements, as a later route or another program might send them.
+import sql
+import server/scenarios
+import server/test_db
+import ./bakery { open_shop, step, stock_pantry, with_server }
+
+with scenarios
+
+// Runs the statements in one transaction, beside batch 1, and says why that failed if it did.
+fn refusal_of(statements: [sql.Statement]) -> Text {
+  with db.Pool = db.new_pool(), db.Db = test_db.of_scene() {
+    db.transaction(tx => for each in statements { tx.execute(each) }) catch e { return "{e}" }
+  }
+
+  "saved"
+}
+
+fn with_a_batch(scene: fn()) {
+  with_server(() => {
+    (quay, has) = (open_shop("Quay"), stock_pantry())
+    _ = quay.bake(
+      has.bun,
+      [has.flour, has.seeds],
+      [step(quay.mixer, "05:00", "05:10"), step(quay.oven, "06:00", "06:10")],
+    )
+    scene()
+  })
+}
+
+test "a batch can't be saved without an ingredient and a step" {
+  batch: sql.Statement = """
+    insert into batch (id, branch_id, product_id, day, first_day, last_day, logged_by)
+    values (2, 1, 1, '2027-03-01', '2027-03-01', '2027-03-01', 1)
+    """
+  flour: sql.Statement = "insert into batch_ingredient values (1, 2, 1)"
+  mixed: sql.Statement = """
+    insert into step (branch_id, batch_id, equipment_id, started_at, ended_at)
+    values (1, 2, 1, '2027-03-01T07:00Z', '2027-03-01T07:10Z')
+    """
+  with_a_batch(() => {
+    expect refusal_of([batch, mixed]).contains("batch_has_an_ingredient")
+    expect refusal_of([batch, flour]).contains("batch_has_a_step")
+    expect refusal_of([batch, flour, mixed]) == "saved"
+  })
+}
+
+test "nothing can be taken out of a batch" {
+  with_a_batch(() => {
+    expect refusal_of(["delete from batch_ingredient where ingredient_id = 2"])
+      .contains("batch_ingredient_stays")
+    expect refusal_of(["update batch_ingredient set ingredient_id = 2 where ingredient_id = 2"])
+      .contains("batch_ingredient_is_final")
+    expect refusal_of(["delete from step where id = 2"]).contains("step_stays")
+    expect refusal_of(["update step set equipment_id = 1"]).contains("step_is_final")
+  })
+}
