@@ -109,7 +109,12 @@ Accounts is tables.Shared { name = "account" }
 pub fn accounts(_: Manager) -> Writable<Accounts> { Accounts.rows() }
 
 pub type Branches {}
-Branches is tables.Shared { name = "branch" }
+
+// The days of a branch's batches were worked out in its time zone.
+Branches is tables.Shared {
+  name = "branch"
+  fixed = ["time_zone"]
+}
 
 pub fn branches() -> sql.Rows<Branches> { Branches.rows().read_only() }
 pub fn editable_branches(_: Manager) -> Writable<Branches> { Branches.rows() }

@@ -73,7 +73,8 @@ data NewBatch is Json { product_id: Int, day: Date, ingredient_ids: IngredientId
 
 fn log_batch(baker: Baker, edit tx: Tx, new: NewBatch) -> Created<Added> {
   _ = error.check_field("product_id", products.find(edit tx, new.product_id), "isn't a product")
-  days = days_of(edit tx, baker, new.steps)
+  steps = dated(edit tx, baker, new.steps)
+  days = days_of(steps)
   if new.day < days.first_day { fail api.invalid("day", "is before the batch was started") }
 
   added = row.required(tx.execute_one<Added>("""
@@ -84,7 +85,7 @@ fn log_batch(baker: Baker, edit tx: Tx, new: NewBatch) -> Created<Added> {
     returning id
     """))
   save_ingredients(edit tx, baker, added.id, new.ingredient_ids)
-  save_steps(edit tx, baker, added.id, new.steps)
+  save_steps(edit tx, baker, added.id, steps)
   Created(added)
 }
 
@@ -96,13 +97,14 @@ fn add_to_batch(baker: Baker, edit tx: Tx, id: Int, more: Additions) {
   save_ingredients(edit tx, baker, id, more.ingredient_ids)
   if more.steps.is_empty() { return }
 
-  days = days_of(edit tx, baker, more.steps)
+  steps = dated(edit tx, baker, more.steps)
+  days = days_of(steps)
   tx.must_change("""
     update {access.editable_batches(baker)}
     set first_day = least(first_day, {days.first_day}), last_day = greatest(last_day, {days.last_day})
     where id = {id}
     """)
-  save_steps(edit tx, baker, id, more.steps)
+  save_steps(edit tx, baker, id, steps)
 }
 
 data NewStatus is Json { status: Status }
@@ -114,19 +116,43 @@ fn set_status(seller: Seller, edit tx: Tx, id: Int, new: NewStatus) {
   )
 }
 
-// Checks the steps' times, and returns the days that they cover by the branch's clock.
-fn days_of(edit tx: Tx, baker: Baker, steps: Steps) -> Days {
+// A step, and the days that it's on by its branch's clock.
+data DatedStep is Row { step: BatchStep, days: Days }
+
+// Also checks the steps' times.
+fn dated(edit tx: Tx, baker: Baker, steps: Steps) -> List<DatedStep> {
   now = Clock.now()
-  var first = steps[0].started_at, last = steps[0].ended_at
   for step in steps {
     if step.ended_at < step.started_at { fail api.invalid("steps", "one ends before it starts") }
     if step.ended_at > now { fail api.invalid("steps", "one ends in the future") }
-    first = min(first, step.started_at)
-    last = max(last, step.ended_at)
   }
 
-  branch = row.required(branches.find(edit tx, baker.branch_id))
-  Days { first_day: branch.day_at(first), last_day: branch.day_at(last) }
+  zone = row.required(branches.find(edit tx, baker.branch_id)).zone()
+  steps.map(step => {
+    // Where the clocks go back just after midnight, a step can end on the day before it started.
+    (start, end) = (zone.to_local(step.started_at).date, zone.to_local(step.ended_at).date)
+    DatedStep { step, days: Days { first_day: min(start, end), last_day: max(start, end) } }
+  })
+}
+
+fn days_of(steps: [DatedStep]) -> Days {
+  require not steps.is_empty()
+
+  // They cover every step, and go no further.
+  claim every each in steps {
+    result.first_day <= each.days.first_day and each.days.last_day <= result.last_day
+  }
+
+  claim any each in steps { each.days.first_day == result.first_day }
+  claim any each in steps { each.days.last_day == result.last_day }
+
+  var days = steps[0].days
+  for each in steps {
+    days.first_day = min(days.first_day, each.days.first_day)
+    days.last_day = max(days.last_day, each.days.last_day)
+  }
+
+  days
 }
 
 data BatchIngredient is Row { branch_id: Int, batch_id: Int, ingredient_id: Int }
@@ -146,11 +172,12 @@ fn save_ingredients(edit tx: Tx, baker: Baker, batch_id: Int, ids: [Int]) {
   )
 }
 
-data StepRow is Row { branch_id: Int, batch_id: Int, step: BatchStep }
+data StepRow is Row { branch_id: Int, batch_id: Int, step: DatedStep }
 
-fn save_steps(edit tx: Tx, baker: Baker, batch_id: Int, steps: [BatchStep]) {
+// Postgres refuses to commit these unless their batch's days cover them.
+fn save_steps(edit tx: Tx, baker: Baker, batch_id: Int, steps: [DatedStep]) {
   known = Set.of(tx.all<Int>("select id from {access.equipment(baker.branch_id)}"))
-  if not steps.all(step => known.has(step.equipment_id)) {
+  if not steps.all(each => known.has(each.step.equipment_id)) {
     fail api.invalid("steps", "one isn't on this branch's equipment")
   }
 

@@ -143,3 +143,18 @@ test "whatever fails, a batch is saved with its ingredients and steps, or not at
     expect test_db.rows("select batch_id from step").size == batches
   })
 }
+
+test "a step that spans the clocks going back past midnight is on both days" {
+  with_server(() => {
+    // At 02:31 UTC, the clocks there went from 00:01 on the 7th to 23:01 on the 6th.
+    (shop, has) = (open_shop("Water Street", "America/St_Johns"), stock_pantry())
+    mixed = step(shop.mixer, "2010-11-07T02:30:30Z", "2010-11-07T02:40:00Z")
+    _ = shop.bake(has.bun, [has.flour], [mixed], day: "2010-11-07")
+    for table in [
+      test_db.rows("select first_day, last_day from batch"),
+      test_db.rows("select first_day, last_day from step"),
+    ] {
+      expect table == [["2010-11-06", "2010-11-07"]]
+    }
+  })
+}

@@ -4,6 +4,7 @@ import json { Json }
 import sql { Row }
 import time { Date }
 import tzdata
+import zone { Zone }
 import server/db { Page, Tx }
 import server/http { Created, SignedIn }
 import server/verbs { Verbs }
@@ -17,11 +18,12 @@ pub fn add_routes(edit router: http.Router<Text>) {
 
 pub data Branch is Json, Row { id: Int, name: Text, time_zone: Text }
 
-// The date on the branch's own calendar.
-pub fn Branch.day_at(self, moment: Moment) -> Date {
-  zone = tzdata.load(@time_zone) else panic("a time zone is checked before it's saved")
-  zone.to_local(moment).date
+pub fn Branch.zone(self) -> Zone {
+  tzdata.load(@time_zone) else panic("a time zone is checked before it's saved")
 }
+
+// The date on the branch's own calendar.
+pub fn Branch.day_at(self, moment: Moment) -> Date { @zone().to_local(moment).date }
 
 pub fn find(edit tx: Tx, id: Int) -> Branch? { tx.find<Branch>(access.branches(), id) }
 

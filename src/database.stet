@@ -142,5 +142,23 @@ pub Migrations is db.Schema {
     db_rules.on_delete("batch_ingredient_stays", "batch_ingredient", "false").ignorable(),
     db_rules.on_update("step_is_final", "step", "false").ignorable(),
     db_rules.on_delete("step_stays", "step", "false").ignorable(),
+
+    // A batch's days pick its declarations, so they have to cover its steps. Each step says which
+    // days it's on, since Postgres's time zones can be years older than ours. The columns are null
+    // in a step that an older build saved, and that build may still be serving.
+    db.step("add_step_days", "alter table step add first_day date, add last_day date").ignorable(),
+    db_rules.on_insert(
+      "batch_days_cover_its_steps",
+      "step",
+      """
+        new.first_day is null or exists (select 1 from batch where batch.id = new.batch_id
+          and batch.first_day <= new.first_day and new.last_day <= batch.last_day)
+        """,
+    ).ignorable(),
+    db_rules.on_update(
+      "batch_days_never_shrink",
+      "batch",
+      "new.first_day <= old.first_day and old.last_day <= new.last_day",
+    ).ignorable(),
   ]
 }

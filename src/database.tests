@@ -54,3 +54,22 @@ test "nothing can be taken out of a batch" {
     expect refusal_of(["update step set equipment_id = 1"]).contains("step_is_final")
   })
 }
+
+test "a batch's days have to cover its steps, and never shrink" {
+  early: sql.Statement = """
+    insert into step (branch_id, batch_id, equipment_id, started_at, ended_at, first_day, last_day)
+    values (1, 1, 1, '2027-02-28T23:00Z', '2027-03-01T01:00Z', '2027-02-28', '2027-03-01')
+    """
+  late: sql.Statement = """
+    insert into step (branch_id, batch_id, equipment_id, started_at, ended_at, first_day, last_day)
+    values (1, 1, 1, '2027-03-01T23:00Z', '2027-03-02T01:00Z', '2027-03-01', '2027-03-02')
+    """
+  with_a_batch(() => {
+    expect refusal_of([early]).contains("batch_days_cover_its_steps")
+    expect refusal_of([late]).contains("batch_days_cover_its_steps")
+    expect refusal_of([early, "update batch set first_day = '2027-02-28'"]) == "saved"
+    expect refusal_of([late, "update batch set last_day = '2027-03-02'"]) == "saved"
+    expect refusal_of(["update batch set first_day = day"]).contains("batch_days_never_shrink")
+    expect refusal_of(["update batch set last_day = day"]).contains("batch_days_never_shrink")
+  })
+}

@@ -18,6 +18,9 @@ import ./ingredients
 import ./products
 import ./search
 
+// No route saves a step without its days, which Postgres compares with its batch's.
+claim never uses access.editable_steps except [batches.save_steps]
+
 fn add_routes(edit router: http.Router<Text>) {
   branches.add_routes(edit router)
   accounts.add_routes(edit router)
