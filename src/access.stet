@@ -53,15 +53,20 @@ fn account_of(caller: SignedIn<Text>, edit tx: Tx) -> Account {
   row.required(tx.find<Account>(Accounts.rows(), id))
 }
 
-// A buyer, or a manager.
-pub check Buyer { pub readonly account_id: Int }
+// A `check` can't have claims, so each holds a permit that does.
+type BuyingPermit { account: Account }
+  claim @account.role is :buyer or @account.role is :manager
+
+pub check Buyer { permit: BuyingPermit }
+
+pub fn Buyer.account_id(self) -> Int { @permit.account.id }
 
 pub Buyer is verbs.Caller<Text> {
   checks = ["buyer"]
   fn admit(take by: SignedIn<Text>, _given: (), edit tx: Tx) -> Buyer {
     account = account_of(by, edit tx)
     if account.role is not (:buyer | :manager) { fail error.forbidden() }
-    Buyer { account_id: account.id }
+    Buyer { permit: BuyingPermit { account } }
   }
 }
 
@@ -76,25 +81,35 @@ fn admit_at_branch(caller: SignedIn<Text>, edit tx: Tx, branch_id: Int, roles: [
   account
 }
 
+type BakingPermit { account: Account, branch_id: Int }
+  claim @account.role is :manager or (@account.role is :baker and @account.branch_id == @branch_id)
+
 // A baker of the branch in the path, or a manager.
-pub check Baker { pub readonly account_id: Int, pub readonly branch_id: Int }
+pub check Baker { permit: BakingPermit }
+
+pub fn Baker.account_id(self) -> Int { @permit.account.id }
+pub fn Baker.branch_id(self) -> Int { @permit.branch_id }
 
 pub Baker is verbs.Caller<Text> {
   checks = ["baker", "own branch"]
   fn admit(take by: SignedIn<Text>, given: InBranch, edit tx: Tx) -> Baker {
     account = admit_at_branch(by, edit tx, given.branch_id, [:baker])
-    Baker { account_id: account.id, branch_id: given.branch_id }
+    Baker { permit: BakingPermit { account, branch_id: given.branch_id } }
   }
 }
 
+type SellingPermit { account: Account, branch_id: Int }
+  claim @account.role is :manager
+    or (@account.role is (:baker | :counter) and @account.branch_id == @branch_id)
+
 // A baker or counter staff of the branch in the path, or a manager.
-pub check Seller { branch_id: Int }
+pub check Seller { permit: SellingPermit }
 
 pub Seller is verbs.Caller<Text> {
   checks = ["baker or counter", "own branch"]
   fn admit(take by: SignedIn<Text>, given: InBranch, edit tx: Tx) -> Seller {
-    _ = admit_at_branch(by, edit tx, given.branch_id, [:baker, :counter])
-    Seller { branch_id: given.branch_id }
+    account = admit_at_branch(by, edit tx, given.branch_id, [:baker, :counter])
+    Seller { permit: SellingPermit { account, branch_id: given.branch_id } }
   }
 }
 
@@ -143,7 +158,7 @@ pub fn equipment(branch_id: Int) -> sql.Rows<Equipment> {
 }
 
 pub fn editable_equipment(baker: Baker) -> Writable<Equipment> {
-  Equipment.rows().restrict_to("branch_id = {baker.branch_id}")
+  Equipment.rows().restrict_to("branch_id = {baker.branch_id()}")
 }
 
 pub type Cleanings {}
@@ -163,7 +178,7 @@ pub fn cleanings(branch_id: Int) -> sql.Rows<Cleanings> {
 }
 
 pub fn editable_cleanings(baker: Baker) -> Writable<Cleanings> {
-  Cleanings.rows().restrict_to("branch_id = {baker.branch_id}")
+  Cleanings.rows().restrict_to("branch_id = {baker.branch_id()}")
 }
 
 pub type Products {}
@@ -180,11 +195,11 @@ pub fn batches(branch_id: Int) -> sql.Rows<Batches> {
 }
 
 pub fn editable_batches(baker: Baker) -> Writable<Batches> {
-  Batches.rows().restrict_to("branch_id = {baker.branch_id}")
+  Batches.rows().restrict_to("branch_id = {baker.branch_id()}")
 }
 
 pub fn batches_to_sell(seller: Seller) -> Writable<Batches> {
-  Batches.rows().restrict_to("branch_id = {seller.branch_id}")
+  Batches.rows().restrict_to("branch_id = {seller.permit.branch_id}")
 }
 
 pub type BatchIngredients {}
@@ -195,7 +210,7 @@ pub fn batch_ingredients(branch_id: Int) -> sql.Rows<BatchIngredients> {
 }
 
 pub fn editable_batch_ingredients(baker: Baker) -> Writable<BatchIngredients> {
-  BatchIngredients.rows().restrict_to("branch_id = {baker.branch_id}")
+  BatchIngredients.rows().restrict_to("branch_id = {baker.branch_id()}")
 }
 
 pub type Steps {}
@@ -206,5 +221,5 @@ pub fn steps(branch_id: Int) -> sql.Rows<Steps> {
 }
 
 pub fn editable_steps(baker: Baker) -> Writable<Steps> {
-  Steps.rows().restrict_to("branch_id = {baker.branch_id}")
+  Steps.rows().restrict_to("branch_id = {baker.branch_id()}")
 }

@@ -80,8 +80,8 @@ fn log_batch(baker: Baker, edit tx: Tx, new: NewBatch) -> Created<Added> {
   added = row.required(tx.execute_one<Added>("""
     insert into {access.editable_batches(baker)}
       (branch_id, product_id, day, first_day, last_day, logged_by)
-    values ({baker.branch_id}, {new.product_id}, {new.day}, {days.first_day}, {days.last_day},
-      {baker.account_id})
+    values ({baker.branch_id()}, {new.product_id}, {new.day}, {days.first_day}, {days.last_day},
+      {baker.account_id()})
     returning id
     """))
   save_ingredients(edit tx, baker, added.id, new.ingredient_ids)
@@ -93,7 +93,7 @@ data Additions is Json { ingredient_ids: List<Int> = [], steps: List<BatchStep> 
 
 // For later work, such as slicing or glazing, and for what was forgotten. Nothing can be taken out.
 fn add_to_batch(baker: Baker, edit tx: Tx, id: Int, more: Additions) {
-  _ = error.found(tx.find<Batch>(access.batches(baker.branch_id), id))
+  _ = error.found(tx.find<Batch>(access.batches(baker.branch_id()), id))
   save_ingredients(edit tx, baker, id, more.ingredient_ids)
   if more.steps.is_empty() { return }
 
@@ -127,7 +127,7 @@ fn dated(edit tx: Tx, baker: Baker, steps: Steps) -> List<DatedStep> {
     if step.ended_at > now { fail api.invalid("steps", "one ends in the future") }
   }
 
-  zone = row.required(branches.find(edit tx, baker.branch_id)).zone()
+  zone = row.required(branches.find(edit tx, baker.branch_id())).zone()
   steps.map(step => {
     // Where the clocks go back just after midnight, a step can end on the day before it started.
     (start, end) = (zone.to_local(step.started_at).date, zone.to_local(step.ended_at).date)
@@ -164,7 +164,7 @@ fn save_ingredients(edit tx: Tx, baker: Baker, batch_id: Int, ids: [Int]) {
   }
 
   rows =
-    known.map(id => BatchIngredient { branch_id: baker.branch_id, batch_id, ingredient_id: id })
+    known.map(id => BatchIngredient { branch_id: baker.branch_id(), batch_id, ingredient_id: id })
   _ = tx.insert_all(
     access.editable_batch_ingredients(baker),
     rows,
@@ -176,11 +176,11 @@ data StepRow is Row { branch_id: Int, batch_id: Int, step: DatedStep }
 
 // Postgres refuses to commit these unless their batch's days cover them.
 fn save_steps(edit tx: Tx, baker: Baker, batch_id: Int, steps: [DatedStep]) {
-  known = Set.of(tx.all<Int>("select id from {access.equipment(baker.branch_id)}"))
+  known = Set.of(tx.all<Int>("select id from {access.equipment(baker.branch_id())}"))
   if not steps.all(each => known.has(each.step.equipment_id)) {
     fail api.invalid("steps", "one isn't on this branch's equipment")
   }
 
-  rows = steps.map(step => StepRow { branch_id: baker.branch_id, batch_id, step })
+  rows = steps.map(step => StepRow { branch_id: baker.branch_id(), batch_id, step })
   _ = tx.insert_all(access.editable_steps(baker), rows)
 }

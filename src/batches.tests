@@ -79,6 +79,9 @@ test "a step or an ingredient that's added later counts like any other" {
     path = "/branches/{quay.id}/batches/{bagels}/additions"
     expect hill.baker.post(path, additions([has.seeds])).status() == 403
     expect hill.baker.post("/branches/{hill.id}/batches/{bagels}/additions", "\{}").status() == 404
+    expect quay.baker.post(path, additions([], [step(hill.oven, "06:00", "06:30")]))
+        .text_at("field")
+      == "steps"
 
     expect quay.baker.post(path, additions([has.flour, has.seeds])).status() == 204
     expect quay.sorted() == "bagel | - | bun"

@@ -36,7 +36,7 @@ data NewEquipment is Json { name: Name }
 fn add_equipment(baker: Baker, edit tx: Tx, new: NewEquipment) -> Created<Added> {
   added = tx.execute_one<Added>("""
     insert into {access.editable_equipment(baker)} (branch_id, name)
-    values ({baker.branch_id}, {new.name}) on conflict do nothing returning id
+    values ({baker.branch_id()}, {new.name}) on conflict do nothing returning id
     """)
   Created(added else fail api.name_taken())
 }
@@ -66,14 +66,14 @@ data NewCleaning is Json { equipment_id: Int, kind: CleaningKind, finished_at: M
 
 fn log_cleaning(baker: Baker, edit tx: Tx, new: NewCleaning) -> Created<Added> {
   if new.finished_at > Clock.now() { fail api.invalid("finished_at", "is in the future") }
-  if tx.find<Equipment>(access.equipment(baker.branch_id), new.equipment_id) is none {
+  if tx.find<Equipment>(access.equipment(baker.branch_id()), new.equipment_id) is none {
     fail api.invalid("equipment_id", "isn't this branch's equipment")
   }
 
   Created(row.required(tx.execute_one<Added>("""
     insert into {access.editable_cleanings(baker)}
       (branch_id, equipment_id, kind, finished_at, logged_by)
-    values ({baker.branch_id}, {new.equipment_id}, {new.kind}, {new.finished_at}, {baker.account_id})
+    values ({baker.branch_id()}, {new.equipment_id}, {new.kind}, {new.finished_at}, {baker.account_id()})
     returning id
     """)))
 }
@@ -82,6 +82,6 @@ fn log_cleaning(baker: Baker, edit tx: Tx, new: NewCleaning) -> Created<Added> {
 fn retract_cleaning(baker: Baker, edit tx: Tx, id: Int) {
   tx.must_change("""
     update {access.editable_cleanings(baker)}
-    set retracted_by = coalesce(retracted_by, {baker.account_id}) where id = {id}
+    set retracted_by = coalesce(retracted_by, {baker.account_id()}) where id = {id}
     """)
 }

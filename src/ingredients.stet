@@ -59,7 +59,7 @@ fn declare(buyer: Buyer, edit tx: Tx, id: Int, new: NewDeclaration) -> Created<A
     insert into {access.editable_declarations(buyer)}
       (ingredient_id, effective_from, contains, may_contain, recorded_by)
     values ({id}, {new.effective_from}, {new.contains.keys()}::text[],
-      {new.may_contain.keys()}::text[], {buyer.account_id})
+      {new.may_contain.keys()}::text[], {buyer.account_id()})
     returning id
     """)))
 }
