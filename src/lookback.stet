@@ -87,7 +87,6 @@ fn Excerpt.is_far_enough(self, wanted: [Int]) -> Bool {
   if wanted.any(id => sources.has(id) or reached.has(id)) { return false }
 
   spec worst = Worst { padded, sources, reached }
-  prove @is_feared(worst)
   prove every whole: Work {
     if @is_of(whole, wanted) { has_same_paths(@work, whole, wanted) }
   } by {

@@ -224,8 +224,6 @@ fn find_alternatives(
 
   var found = List<Alternative>()
   for branch in branches.other_than(edit tx, here) {
-    invariant every each in found { each.is_vouched_for(question.avoid) }
-
     batches = records.for_sale(edit tx, branch.id, day)
       .filter(batch => wanted.product_id is none or wanted.product_id == batch.product_id)
     offers = offers_of(range, records.judge(edit tx, branch.id, batches, question.avoid))

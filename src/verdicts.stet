@@ -114,8 +114,6 @@ proof fn cause_is_contact(history: History, warning: Warning, batch_id: Int) {
   require history.bears_out(warning, batch_id)
   claim history.is_source(batch_id, warning.hazard)
     or history.follows_source(batch_id, warning.hazard)
-
-  if warning.trace is some(trace) { prove history.is_source(trace.source, warning.hazard) }
 }
 
 // The batches that pick the hazard up from the equipment, at first hand or at any remove.

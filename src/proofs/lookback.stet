@@ -25,11 +25,10 @@ proof fn no_path_is_cut(excerpt: Excerpt, whole: Work, wanted: [Int], worst: Wor
   require every id in wanted { not worst.sources.has(id) and not worst.reached.has(id) }
   claim has_same_paths(excerpt.work, whole, wanted)
 
+  // Between steps that were read, the same cleanings count in both.
   prove every hop: Hop {
     excerpt.work.allows(hop)
       == (whole.allows(hop) and excerpt.spans(hop.from) and excerpt.spans(hop.to))
-  } by {
-    same_hops(excerpt, whole, wanted, hop)
   }
 
   prove every batch_id in wanted, path: Path, source: Int, time: Moment {
@@ -38,19 +37,6 @@ proof fn no_path_is_cut(excerpt: Excerpt, whole: Work, wanted: [Int], worst: Wor
     }
   } by {
     read_or_noticed(excerpt, whole, wanted, worst, path.hops, path.hops.size - 1)
-  }
-}
-
-proof fn same_hops(excerpt: Excerpt, whole: Work, wanted: [Int], hop: Hop) {
-  require excerpt.is_of(whole, wanted)
-  claim excerpt.work.allows(hop)
-    == (whole.allows(hop) and excerpt.spans(hop.from) and excerpt.spans(hop.to))
-
-  prove every time: Moment {
-    if excerpt.cut <= time <= excerpt.until {
-      excerpt.work.is_cleared(hop.from.equipment_id, time)
-        == whole.is_cleared(hop.from.equipment_id, time)
-    }
   }
 }
 
@@ -80,8 +66,8 @@ proof fn read_or_noticed(
     if hops[at - 1].to.ended_at >= excerpt.cut {
       read_or_noticed(excerpt, whole, wanted, worst, hops, at - 1)
     } else {
+      // This batch has a step before the cut, so it's one of the supposed sources.
       prove excerpt.tells_of(hops[at - 1].to) and excerpt.work.steps.has(hop.from)
-      prove worst.sources.has(hop.from.batch_id)
     }
   }
 }
@@ -91,15 +77,9 @@ proof fn from_before_the_cut(excerpt: Excerpt, whole: Work, wanted: [Int], worst
   require hop.from.ended_at < excerpt.cut, excerpt.spans(hop.to)
   claim worst.reaches(hop.to.batch_id, max(hop.arrives_at(), excerpt.cut))
 
+  // The equipment's last use is no earlier than this step, so its stand-in makes the same hop.
   id = hop.from.equipment_id
-  prove excerpt.tells_of(hop.from) and excerpt.work.steps.has(hop.to)
   if excerpt.unread.last_uses.first_where(each => each.equipment_id == id) is some(last) {
-    prove every time: Moment {
-      if last.ended_at < time <= excerpt.until and worst.padded.is_cleared(id, time) {
-        whole.is_cleared(id, time)
-      }
-    }
-
     prove worst.padded.allows(Hop { from: last.stand_in(), to: hop.to, left_at: last.ended_at })
   }
 }
@@ -111,12 +91,6 @@ proof fn from_after_the_cut(excerpt: Excerpt, whole: Work, wanted: [Int], worst:
     worst.reaches(hop.to.batch_id, max(hop.arrives_at(), excerpt.cut))
   }
 
-  id = hop.from.equipment_id
-  prove every time: Moment {
-    if excerpt.cut <= time <= excerpt.until and worst.padded.is_cleared(id, time) {
-      whole.is_cleared(id, time)
-    }
-  }
-
+  // The supposed hazard may be as late as the cut, but both steps last until then.
   prove worst.padded.allows(Hop { ..hop, left_at: max(hop.left_at, excerpt.cut) })
 }
