@@ -107,9 +107,10 @@ pub fn arrange(work: Work) -> Arranged {
     }
 
     invariant every _, state in occupied {
-      (state.cleaned_at is none or (state.cleaned_at is some(time) and time < state.until))
+      if state.cleaned_at is some(time) { time < state.until }
     }
 
+    // If a later step starts before `until`, an earlier one is on the equipment all that time.
     invariant every id, state in occupied, later in ordered[at..], time: Moment {
       if later.started_at <= time <= state.until { not work.is_cleared(id, time) }
     }
@@ -152,24 +153,6 @@ pub fn arrange(work: Work) -> Arranged {
   }
 
   Arranged { contacts, work: proof_only(work) }
-}
-
-// An earlier contact with this equipment is in its present run if it hasn't been cleared since, and
-// otherwise in an older one.
-spec fn Occupied.follows(self, earlier: Contact, work: Work) -> Bool {
-  (id, ended_at) = (earlier.step.equipment_id, earlier.step.ended_at)
-  is_in_its_run = if earlier.run.cleaned_at == @cleaned_at {
-    every time: Moment {
-      if ended_at < time <= @until { not work.is_cleared(id, time) }
-    }
-  } else {
-    @cleaned_at is some(time) and ended_at < time and work.is_cleared(id, time)
-  }
-
-  is_in_its_run
-    and earlier.run.equipment_id == id
-    and ended_at <= @until
-    and (if earlier.run.cleaned_at is some(began) { began < @until } else { true })
 }
 
 fn cleaning_between(

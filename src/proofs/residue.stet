@@ -1,5 +1,25 @@
-// Why `spread` follows every path, and no others.
+// Why `arrange` finds the right runs, and `spread` follows every path and no others.
 part of residue
+
+// ## Runs
+
+// An earlier contact with this equipment is in its present run if it hasn't been cleared since, and
+// otherwise in an older one.
+spec fn Occupied.follows(self, earlier: Contact, work: Work) -> Bool {
+  (id, ended_at) = (earlier.step.equipment_id, earlier.step.ended_at)
+  is_in_its_run = if earlier.run.cleaned_at == @cleaned_at {
+    every time: Moment {
+      if ended_at < time <= @until { not work.is_cleared(id, time) }
+    }
+  } else {
+    @cleaned_at is some(time) and ended_at < time and work.is_cleared(id, time)
+  }
+
+  is_in_its_run
+    and earlier.run.equipment_id == id
+    and ended_at <= @until
+    and (if earlier.run.cleaned_at is some(began) { began < @until } else { true })
+}
 
 // ## No contact is missed
 
