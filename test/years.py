@@ -39,8 +39,12 @@ def fill():
     # A branch makes 60 batches a day, each with 8 ingredients and 4 steps. Its 12 pieces of
     # equipment are 3 each of mixers, benches, racks and ovens. Only its very first batch has
     # ingredient 201, which is the only one with peanuts.
-    subprocess.run(["psql", "-q", "--single-transaction", "-f", "-", "-v", "ON_ERROR_STOP=1", os.environ["DATABASE_URL"]], check=True, text=True, input=f"""
+    # The rules about batches are off until it's loaded, since they'd need it all in one
+    # transaction, and years of it are too much for that.
+    subprocess.run(["psql", "-q", "-v", "ON_ERROR_STOP=1", os.environ["DATABASE_URL"]], check=True, text=True, input=f"""
         set time zone 'UTC';
+        alter table batch disable trigger user;
+        alter table step disable trigger user;
         insert into branch (name, time_zone) select 'branch ' || n, 'UTC' from generate_series(1, {BRANCHES}) n;
         insert into product (name) select 'product ' || n from generate_series(1, 40) n;
         insert into ingredient (name, supplier) select 'ingredient ' || n, 'mill' from generate_series(1, 201) n;
@@ -68,6 +72,8 @@ def fill():
           select branch_id, id, 'full', day + '20 hours', 1
           from generate_series(date '{FIRST_DAY}', '{DAY}', '1 day') day, equipment
           where branch_id = 1 or name::int < 9;
+        alter table batch enable trigger user;
+        alter table step enable trigger user;
         analyze batch, batch_ingredient, step, cleaning""")
 
 
