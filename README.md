@@ -79,24 +79,61 @@ under 0.05 s at a branch that's cleaned every night, and 5 s at one that never c
 
 ## What's proved, and what's tested
 
-Proved, of the code that judges a batch from the records that it's given:
-- An ingredient counts for exactly what was declared on the days its batch was worked on. It counts
-  as undeclared exactly when no declaration had begun by the first of them.
-- A batch gets a warning for each avoided allergen that its ingredients contain or may contain, and
-  for having an undeclared ingredient. It also gets one if it followed such a batch on some
-  equipment, or shared it, with no full cleaning in between.
-- Tracing residue misses no second-hand contact. That the trace becomes a warning is only tested.
-- Each warning names an ingredient that's really in the batch that it blames, and that really has
-  that allergen or lacks a declaration. None is about an allergen that the customer doesn't avoid.
-- A batch counts as suitable exactly when it has no warnings, and a product exactly when none of its
-  batches has any.
+A proof can't see what a SQL statement does, so each one here starts from the rows that were read.
+A *path* is a chain of batches of any length, in which each had a hazard while it was on some
+equipment, and the next was there then or later, with no cleaning in between that counts.
 
-Only tested:
-- That no contact is reported where there was none, and that the equipment and the earlier batch in
-  a warning are the right ones. This is compared with a model that plays the day minute by minute.
-- Reading the right records from the database, going far enough back, and time zones.
-- Putting the verdicts into the replies, their wording, and the choice of other branches.
-- Who may do what, retries, bakers logging at the same time, and that a batch is saved whole or not
-  at all.
+### Proved
+Of judging a batch (rules 1 to 4 in NOTES.md):
+- An ingredient counts for exactly what was declared on its batch's saved days. It counts as
+  undeclared exactly when no declaration had begun by the first of them.
+- A batch is warned about an avoided allergen, or a missing declaration, exactly if one of its own
+  ingredients brings that, or a path leads to it from a batch that has such an ingredient. So
+  second-hand contact is never missed, and a batch with no contact gets no warning.
+- Each warning names an ingredient that's really in the batch that it blames, and really brings the
+  hazard. If it came by equipment, a path leads from that batch to this one, and the equipment, the
+  earlier batch and the time are those of its last link.
+- A batch's verdict is `contains` exactly if one of its own ingredients contains an avoided allergen,
+  and `no_recorded_contact` exactly if it has no warnings.
 
-Postgres itself refuses a step or a cleaning on another branch's equipment.
+Of looking back (rule 2):
+- Batches are only judged on an excerpt of the log that has passed the look-back's test. Such an
+  excerpt has exactly the same paths to them as the whole log, however long ago those began. That
+  supposes that the statements returned what `Excerpt.is_of` describes, which is only tested.
+
+Of the replies (rules 4 and 5), given the verdicts that came back for a branch:
+- A search puts each listed product that has a judged batch in the group of its worst batch, and in
+  no other. It's shown with all of those batches, and each with its own verdict and warnings. A
+  warning's fields have the right hazard, ids and time.
+- Another branch is only offered on verdicts that were asked for at that branch, for this customer's
+  allergens. An offer has exactly the product's batches that have no warnings, and says truly
+  whether there are others.
+
+Of saving (rules 1, 3 and 6):
+- A handler that takes a `Buyer` has a buyer's or a manager's account. One that takes a `Baker` has
+  a manager's, or that of a baker of the branch that it's for. A `Seller` may also be that branch's
+  counter staff.
+- The days that are worked out for some steps cover each one's own days, and go no further.
+
+### Checked by Postgres, at each commit
+- A new batch has an ingredient and a step, and none is ever changed or removed.
+- A batch's days cover the days that are saved with each of its steps, and never shrink. A step
+  that's saved without days isn't compared, as those of older builds are. The compiler checks that
+  only `save_steps` gets the steps from `access.editable_steps`, and that function always has them.
+- A step or a cleaning is on its own branch's equipment, and a step doesn't end before it starts.
+
+### Only tested
+- The statements: which batches are for sale, their ingredients and declarations, the excerpts, and
+  the lists of products and other branches. So are time zones, that the look-back ends, and that the
+  verdicts come back unchanged from the thread that works them out.
+- That a warning names the first batch to bring a hazard, that each of a batch's own ingredients that
+  brings it is named, and that no branch with a suitable batch is left out.
+
+  src/main.tests compares the replies with a plain model of three branches, after each of 700
+  random batches, additions, withdrawals, cleanings, retractions and declarations.
+- The wording of a warning's `message`.
+- That a token finds the right account, and that each route takes the right caller. src/access.tests
+  finds every route, including new ones, and tries it as each role and as another branch's staff. It
+  knows today's tables, so add any new one to it. It can't send another branch's ids to the two
+  routes that log a batch and add to one, so src/batches.tests does that.
+- Retries, bakers logging at the same time, and that a batch is saved whole or not at all.
