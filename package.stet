@@ -8,3 +8,6 @@ limits src/main.stet
   // One file says which rows a statement can reach. Plain SQL can reach any.
   only src/access may use server/tables
   nobody may use db.unchecked
+
+  // Only there are batches judged on records that are known to go back far enough.
+  only src/records may use src/verdicts.judge
