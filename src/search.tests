@@ -179,3 +179,17 @@ test "other branches are offered only for their suitable batches" {
     expect quay.counter.get("{path}&product_id=99").text_at("field") == "product_id"
   })
 }
+
+test "an allergen that's sent under a wrong name isn't left out of the question" {
+  with_server(() => {
+    (quay, hill, has) = (open_shop("Quay"), open_shop("Hill"), stock_pantry())
+    _ = quay.bake(has.bagel, [has.seeds], [step(quay.mixer, "05:00", "05:10")])
+    since = checkpoint()
+    for slip in ["sesame", "amp;avoid=sesame", "Avoid=sesame", "avoid%5B%5D=sesame"] {
+      expect quay.search("avoid=milk&{slip}").status() == 400
+      expect hill.counter.get("/branches/{hill.id}/alternatives?avoid=milk&{slip}").status() == 400
+    }
+
+    expect since.places_reached("sesame") == []
+  })
+}
