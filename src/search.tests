@@ -193,3 +193,38 @@ test "an allergen that's sent under a wrong name isn't left out of the question"
     expect since.places_reached("sesame") == []
   })
 }
+
+// The text with one character dropped, replaced or added, in every place.
+fn slips_in(text: Str) -> List<Text> {
+  List.filled_by(text.size, at => at).flat_map(at => {
+    (before, rest, after) = (text[..at], text[at..], text[at + 1..])
+    ["{before}{after}", "{before}X{after}", "{before}&{after}", "{before}X{rest}"]
+  })
+}
+
+test "a question with a slip anywhere in it is refused, or gets the answer to the whole question" {
+  with_server(() => {
+    (quay, hill, has) = (open_shop("Quay"), open_shop("Hill"), stock_pantry())
+    oats = add_undeclared("oats")
+    declare(oats, [])
+    for at, (product, ingredient) in [
+      (has.loaf, oats),
+      (has.bun, has.flour),
+      (has.bagel, has.seeds),
+    ] {
+      time = "2027-02-28T0{at}:00:00Z"
+      _ = quay.bake(product, [ingredient], [step(quay.mixer, time, time)], day: "2027-02-28")
+    }
+
+    // Each part of the question changes the answer.
+    question = "avoid=gluten&avoid=sesame&day=2027-02-28"
+    for path in ["/branches/{quay.id}/search", "/branches/{hill.id}/alternatives"] {
+      whole = hill.counter.get("{path}?{question}")
+      expect whole.status() == 200 and whole.contains("loaf")
+      for slip in slips_in(question) {
+        reply = hill.counter.get("{path}?{slip}")
+        expect reply.status() == 400 or reply.body == whole.body
+      }
+    }
+  })
+}
