@@ -42,6 +42,7 @@
 - A retracted cleaning stays in the log, and doesn't count.
 - If several earlier batches brought the same hazard, the warning names the first to reach the batch.
 - Another branch is offered even if only some of a product's batches suit, and the reply says so.
-- A search needs at least one allergen. What a customer avoids isn't saved or logged.
+- A search needs at least one allergen, and is refused if its query has a name that the route doesn't
+  take. What a customer avoids isn't saved or logged.
 - Names are unique among branches, among products, and among one supplier's ingredients. Within a
   branch, equipment's names have to differ by more than case or outer spaces.

@@ -2,6 +2,7 @@
 import error
 import json { Json }
 import time { Date }
+import url
 import server/db { Tx }
 import server/http { SignedIn }
 import server/verbs { Verbs }
@@ -25,6 +26,15 @@ type Avoided = List<Allergen> where not it.is_empty(), "needs at least one aller
 
 // The day is today at the branch, unless it's given.
 data Question is http.Query { avoid: Avoided, day: Date? = none }
+
+// The library ignores a name that it doesn't know, which would leave that allergen out. The refusal
+// doesn't repeat the name, since it may be an allergen, and a refusal is logged.
+fn refuse_other_names(request: http.Request, known: [Str]) {
+  (_, query) = request.target().cut('?')
+  if url.parse_query(query else "").any(param => not known.has(param.name)) {
+    fail error.bad_request("The query has an unknown name. Send each allergen as avoid=NAME.")
+  }
+}
 
 // ## At this branch
 
@@ -90,7 +100,13 @@ spec fn is_group(
   }
 }
 
-fn search(_: SignedIn<Text>, edit tx: Tx, branch_id: Int, question: Question) -> Sorted {
+fn search(
+  _: SignedIn<Text>,
+  edit tx: Tx,
+  branch_id: Int,
+  question: Question,
+  request: http.Request,
+) -> Sorted {
   // The three groups are those of this branch's verdicts, for what this customer avoids.
   claim if succeeds {
     any records.judge(_, judged_at, _, avoided) returned judged {
@@ -104,6 +120,7 @@ fn search(_: SignedIn<Text>, edit tx: Tx, branch_id: Int, question: Question) ->
     }
   }
 
+  refuse_other_names(request, ["avoid", "day"])
   branch = error.found(branches.find(edit tx, branch_id))
   day = question.day else branch.day_at(Clock.now())
   batches = records.for_sale(edit tx, branch_id, day)
@@ -210,11 +227,13 @@ fn find_alternatives(
   branch_id: Int,
   question: Question,
   wanted: Wanted,
+  request: http.Request,
 ) -> Alternatives {
   claim if succeeds {
     every each in result.branches { each.is_vouched_for(question.avoid) }
   }
 
+  refuse_other_names(request, ["avoid", "day", "product_id"])
   here = error.found(branches.find(edit tx, branch_id))
   day = question.day else here.day_at(Clock.now())
   range: List<Product> = match wanted.product_id {
