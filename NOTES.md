@@ -44,5 +44,6 @@
 - Another branch is offered even if only some of a product's batches suit, and the reply says so.
 - A search needs at least one allergen, and is refused if its query has a name that the route doesn't
   take. What a customer avoids isn't saved or logged.
-- Names are unique among branches, among products, and among one supplier's ingredients. Within a
-  branch, equipment's names have to differ by more than case or outer spaces.
+- Names are unique among branches, among products, among one supplier's ingredients and among one
+  branch's equipment. A new one has to differ by more than case, outer whitespace or how an accent
+  was typed.

@@ -2,6 +2,7 @@
 import error
 import json { Json }
 import sql { Row }
+import unicode
 import server/owned
 
 pub type Name = Text
@@ -16,5 +17,9 @@ pub type Paging = owned.Wanted<200>
 pub fn invalid(field: Str, reason: error.Sentence) -> error.Error {
   error.with_field(error.bad_request(reason), field)
 }
+
+// One thing under two spellings would have its records split between them, which hides contact.
+// Postgres can't compare names this way, but transactions are serializable, so a handler can.
+pub fn is_same_name(a: Str, b: Str) -> Bool { unicode.name_key(a) == unicode.name_key(b) }
 
 pub fn name_taken() -> error.Error { error.conflict("That name is taken.", code: "name_taken") }

@@ -1,3 +1,4 @@
+import tasks
 import server/scenarios
 import ./bakery { admin, branch_json, ingredient_json, name_json, open_shop, with_server }
 
@@ -23,5 +24,21 @@ test "one thing can't be added twice, under names that read the same" {
     }
 
     for (path, body) in requests_for("étuve 2") { expect admin().post(path, body).status() == 201 }
+  })
+}
+
+test "of two spellings that are sent at the same time, one is added" {
+  with_server(() => {
+    _ = open_shop("Quay")
+    at = each(0..5)
+    ((path, first), (_, second)) = (requests_for("rack")[at], requests_for("Rack\t")[at])
+    (a, b) = simulate(
+      only: [],
+      () => tasks.all(
+        () => admin().post(path, first).status(),
+        () => admin().post(path, second).status(),
+      ),
+    )
+    expect min(a, b) == 201 and max(a, b) == 409
   })
 }

@@ -34,6 +34,12 @@ fn list_ingredients(_: SignedIn<Text>, paging: Paging) -> Page<Ingredient> {
 data NewIngredient is Json { name: Name, supplier: Name }
 
 fn add_ingredient(buyer: Buyer, edit tx: Tx, new: NewIngredient) -> Created<Added> {
+  is_taken = tx.all<Ingredient>("select * from {access.ingredients()}").any(each => {
+    api.is_same_name(each.name, new.name) and api.is_same_name(each.supplier, new.supplier)
+  })
+
+  if is_taken { fail api.name_taken() }
+
   added = tx.execute_one<Added>("""
     insert into {access.editable_ingredients(buyer)} (name, supplier)
     values ({new.name}, {new.supplier}) on conflict (supplier, name) do nothing returning id
