@@ -38,3 +38,12 @@ test "bakers and counter staff belong to a branch, and nobody else does" {
     }
   })
 }
+
+test "the admin's token is a setting, so no route says that it has ended it" {
+  with_server(() => {
+    manager = hire("manager")
+    expect manager.delete("/accounts/1/token").status() == 409
+    expect manager.post("/accounts/1/token", "").status() == 409
+    expect admin().get("/accounts").status() == 200
+  })
+}
