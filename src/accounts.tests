@@ -1,4 +1,4 @@
-import server/scenarios { anonymous }
+import server/scenarios { TestClient, anonymous }
 import ./bakery { account_json, add_branch, admin, branch_json, hire, with_server, with_token }
 
 with scenarios
@@ -45,5 +45,22 @@ test "the admin's token is a setting, so no route says that it has ended it" {
     expect manager.delete("/accounts/1/token").status() == 409
     expect manager.post("/accounts/1/token", "").status() == 409
     expect admin().get("/accounts").status() == 200
+  })
+}
+
+test "whoever's account it is, their tokens end exactly when a manager is told that they have" {
+  with_server(() => {
+    quay = add_branch("Quay")
+    holders = [admin(), hire("counter", quay), hire("baker", quay), hire("buyer"), hire("manager")]
+    (manager, at) = (hire("manager"), each(0..holders.size))
+    path = "/accounts/{at + 1}/token"
+    var live: List<TestClient> = [holders[at]], ended = List<TestClient>()
+    for _ in 0..2 {
+      reply = if each(true, false) { manager.post(path, "") } else { manager.delete(path) }
+      if reply.status() < 300 { ended.append(replace(edit live, [])) }
+      if reply.status() == 201 { live.push(with_token("holder", reply.text_at("token"))) }
+      expect live.all(client => client.get("/branches").status() == 200)
+      expect ended.all(client => client.get("/branches").status() == 401)
+    }
   })
 }
