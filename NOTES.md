@@ -44,6 +44,7 @@
 - Another branch is offered even if only some of a product's batches suit, and the reply says so.
 - A search needs at least one allergen, and is refused if its query has a name that the route doesn't
   take. What a customer avoids isn't saved or logged.
+- The admin's only token is `ADMIN_TOKEN`. No route can replace it or revoke it.
 - Names are unique among branches, among products, among one supplier's ingredients and among one
   branch's equipment. A new one has to differ by more than case, outer whitespace or how an accent
   was typed.

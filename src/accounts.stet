@@ -45,11 +45,19 @@ fn add_account(manager: Manager, edit tx: Tx, new: NewAccount) -> Created<Added>
 
 // The account's last token stops working.
 fn replace_token(manager: Manager, edit tx: Tx, id: Int) -> http.Response {
+  refuse_admin(id)
   token = auth.new_token()
   tx.must_change("update {access.accounts(manager)} set token_hash = {token.hash} where id = {id}")
   http.json_with_token(201, "token", token)
 }
 
 fn revoke_token(manager: Manager, edit tx: Tx, id: Int) {
+  refuse_admin(id)
   tx.must_change("update {access.accounts(manager)} set token_hash = null where id = {id}")
+}
+
+fn refuse_admin(id: Int) {
+  if id == access.admin_id {
+    fail error.conflict("The admin's token is the ADMIN_TOKEN setting. Change that, and restart.")
+  }
 }

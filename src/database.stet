@@ -160,5 +160,14 @@ pub Migrations is db.Schema {
       "batch",
       "new.first_day <= old.first_day and old.last_day <= new.last_day",
     ).ignorable(),
+
+    // A stored token of the admin's would outlast a change of ADMIN_TOKEN.
+    db.step(
+      "admin_has_no_stored_token",
+      """
+        update account set token_hash = null where id = 1;
+        alter table account add constraint admin_has_no_stored_token check (id <> 1 or token_hash is null)
+        """,
+    ).ignorable(),
   ]
 }
