@@ -67,3 +67,20 @@ test "it agrees with playing the day through, and blames the right batches" (log
     )
   }
 }
+
+test "a dough that's left in the fridge each night doesn't make every day cost more" {
+  set_time_limit(30s)
+  (fridge, bench, days) = (1, 2, 30_000)
+  var steps = List<Step>(), cleanings = List<Cleaning>()
+  for day in 0..days {
+    // The tart is made on the bench after last night's dough, and joins tonight's in the fridge.
+    (tart, dough, at) = (2 * day + 1, 2 * day + 2, 24 * day)
+    steps.push(step(tart, bench, at + 13, at + 14))
+    steps.push(step(dough, fridge, at + 15, at + 25))
+    steps.push(step(tart, fridge, at + 16, at + 17))
+    steps.push(step(dough, bench, at + 26, at + 27))
+    cleanings.append([cleaned(fridge, at + 12), cleaned(bench, at + 20)])
+  }
+
+  expect exposed(steps, cleanings) == List.filled_by(2 * days - 1, n => n + 2)
+}
