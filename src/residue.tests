@@ -1,3 +1,4 @@
+import random
 import ./model { Logged, cleaned, minute, played, step, work_in }
 
 const mixer = 1
@@ -83,4 +84,19 @@ test "a dough that's left in the fridge each night doesn't make every day cost m
   }
 
   expect exposed(steps, cleanings) == List.filled_by(2 * days - 1, n => n + 2)
+}
+
+test "a long chain is followed quickly, however its steps overlap and whichever was logged first" {
+  set_time_limit(60s)
+  (links, pace, head_start) = (20_000, each(0, 2), each(0, 5, 50_000))
+  var rng = random.new(1), steps = List<Step>()
+  for id in 1..=links {
+    // Each batch is on two pieces of equipment, which it shares with its neighbors in the chain.
+    for equipment in [id, id + 1] {
+      steps.push(step(id, equipment, id * pace - rng.below(head_start + 1), (id + 1) * pace))
+    }
+  }
+
+  rng.shuffle(edit steps)
+  expect exposed(steps) == List.filled_by(links - 1, n => n + 2)
 }
