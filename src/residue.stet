@@ -81,7 +81,19 @@ pub spec fn Work.leads(self, path: Path, source: Int, batch_id: Int, arrives_at:
 }
 
 // All of the work's steps and no others. Two are in the same run exactly if they share residue.
-pub type Arranged { contacts: List<Contact>, pub readonly work: ProofOnly<Work> }
+// The maps have each run's and each batch's positions in `contacts`.
+pub type Arranged {
+  contacts: List<Contact>,
+  by_run: Map<Run, List<Int>>,
+  by_batch: Map<Int, List<Int>>,
+  pub readonly work: ProofOnly<Work>,
+}
+  claim every i, contact in @contacts {
+    @by_run.get(contact.run) is some(positions) and positions.has(i)
+  }
+  claim every i, contact in @contacts {
+    @by_batch.get(contact.step.batch_id) is some(positions) and positions.has(i)
+  }
   claim every step in @work.steps {
     any contact in @contacts { contact.step == step }
   }
@@ -152,7 +164,13 @@ pub fn arrange(work: Work) -> Arranged {
     contacts.push(Contact { step, run })
   }
 
-  Arranged { contacts, work: proof_only(work) }
+  positions = List.filled_by(contacts.size, i => i)
+  Arranged {
+    by_run: positions.group_by(i => contacts[i].run),
+    by_batch: positions.group_by(i => contacts[i].step.batch_id),
+    contacts,
+    work: proof_only(work),
+  }
 }
 
 fn cleaning_between(
@@ -248,38 +266,47 @@ pub fn spread(arranged: Arranged, sources: Set<Int>) -> Map<Int, Trace> {
   var in_batch = Map<Int, Trace>(), on_run = Map<Run, Trace>()
   if sources.is_empty() { return in_batch }
 
-  // Where steps overlap, a later one can affect an earlier one, so one pass may not be enough.
-  loop {
+  // A step can affect one that started earlier and is still going on. So when the hazard reaches a
+  // run or a batch, its steps so far are due again. In order of time, that happens once for each.
+  var due = List<Int>()
+  for at in 0..contacts.size {
     invariant are_true_of_batches(in_batch, arranged.work, sources)
     invariant every run, trace in on_run { is_true_of_run(trace, run, arranged, sources, in_batch) }
+    invariant due.is_empty()
+    invariant every i in 0..at { is_settled(contacts[i], sources, in_batch, on_run) }
 
-    var has_changed = false
-    for at, contact in contacts {
+    due.push(at)
+    while due.pop() is some(next) {
       invariant are_true_of_batches(in_batch, arranged.work, sources)
       invariant every run, trace in on_run {
         is_true_of_run(trace, run, arranged, sources, in_batch)
       }
 
-      invariant has_changed
-        or every done in contacts[..at] { is_settled(done, sources, in_batch, on_run) }
+      invariant every i in due { 0 <= i <= at }
+      invariant every i in 0..=at {
+        due.has(i) or is_settled(contacts[i], sources, in_batch, on_run)
+      }
 
+      contact = contacts[next]
       step = contact.step
       if left_on_equipment(step, sources, in_batch) is some(trace) {
         proof leaving_is_true(contact, trace, arranged, sources, in_batch)
-        if keep_earliest(edit on_run, contact.run, trace) { has_changed = true }
+        if keep_earliest(edit on_run, contact.run, trace) {
+          due.append(arranged.by_run[contact.run].filter(i => 0 <= i <= at))
+        }
       }
 
       if not sources.has(step.batch_id) and picked_up(contact, on_run) is some(trace) {
         proof picking_up_is_true(contact, on_run[contact.run], trace, arranged, sources, in_batch)
-        if keep_earliest(edit in_batch, step.batch_id, trace) { has_changed = true }
+        if keep_earliest(edit in_batch, step.batch_id, trace) {
+          due.append(arranged.by_batch[step.batch_id].filter(i => 0 <= i <= at))
+        }
       }
     }
-
-    if not has_changed {
-      proof settled_covers_all(arranged, sources, in_batch, on_run)
-      return in_batch
-    }
   }
+
+  proof settled_covers_all(arranged, sources, in_batch, on_run)
+  in_batch
 }
 
 fn left_on_equipment(step: Step, sources: Set<Int>, in_batch: Map<Int, Trace>) -> Trace? {
