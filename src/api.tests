@@ -42,3 +42,16 @@ test "of two spellings that are sent at the same time, one is added" {
     expect min(a, b) == 201 and max(a, b) == 409
   })
 }
+
+test "a name isn't new for a different space inside it, or a character that can't be seen" {
+  with_server(() => {
+    _ = open_shop("Quay")
+    for (path, body) in requests_for("big mixer") {
+      expect admin().post(path, body).status() == 201
+    }
+
+    for name in ["big\u{a0}mixer", "big  mixer", "big mixer\u{200b}", "\u{feff}big mixer"] {
+      for (path, body) in requests_for(name) { expect admin().post(path, body).status() == 409 }
+    }
+  })
+}
