@@ -1,4 +1,5 @@
 import tasks
+import unicode
 import server/scenarios
 import ./bakery { admin, branch_json, ingredient_json, name_json, open_shop, with_server }
 
@@ -54,4 +55,32 @@ test "a name isn't new for a different space inside it, or a character that can'
       for (path, body) in requests_for(name) { expect admin().post(path, body).status() == 409 }
     }
   })
+}
+
+// All the characters that Unicode gives this property.
+fn chars_with(property: Str) -> List<Char> {
+  ranges = unicode.property_ranges(property) else panic("Unicode has the property")
+  var chars = List<Char>()
+  for at in 0..ranges.size by 2 {
+    for code in ranges[at]..=ranges[at + 1] {
+      chars.push(Char.of(u32(code)) else panic("it has no surrogates"))
+    }
+  }
+
+  chars
+}
+
+test "only what a reader can see tells two names apart" {
+  for space in chars_with("White_Space") {
+    expect is_same_name("big étuve", "{space}Big{space}{space}étuve{space}")
+    expect not is_same_name("rack 1 2", "rack{space}12")
+  }
+
+  letters = "big e\u{301}tuve".char_list()
+  for unseen in chars_with("Default_Ignorable_Code_Point") + chars_with("Control") {
+    if unseen.is_space() { continue }
+    expect is_same_name("big étuve", letters.map(letter => "{unseen}{letter}").join(""))
+    expect is_same_name("big étuve", "big {unseen} étuve {unseen}")
+    expect not is_same_name("big étuve", "big {unseen}etuve")
+  }
 }
