@@ -46,5 +46,5 @@
   take. What a customer avoids isn't saved or logged.
 - The admin's only token is `ADMIN_TOKEN`. No route can replace it or revoke it.
 - Names are unique among branches, among products, among one supplier's ingredients and among one
-  branch's equipment. A new one has to differ by more than case, outer whitespace or how an accent
-  was typed.
+  branch's equipment. A new one has to differ by more than case, invisible characters, the kind or
+  number of its spaces, or how an accent was typed.

@@ -20,6 +20,16 @@ pub fn invalid(field: Str, reason: error.Sentence) -> error.Error {
 
 // One thing under two spellings would have its records split between them, which hides contact.
 // Postgres can't compare names this way, but transactions are serializable, so a handler can.
-pub fn is_same_name(a: Str, b: Str) -> Bool { unicode.name_key(a) == unicode.name_key(b) }
+pub fn is_same_name(a: Str, b: Str) -> Bool { as_read(a) == as_read(b) }
+
+// `name_key` keeps the spaces inside a name, and the invisible characters that pasted text has.
+fn as_read(name: Str) -> Text {
+  visible = unicode.split_where(name, is_invisible).join("")
+  unicode.name_key(unicode.words(visible).join(" "))
+}
+
+fn is_invisible(char: Char) -> Bool {
+  unicode.is_default_ignorable(char) or (unicode.category(char) is :control and not char.is_space())
+}
 
 pub fn name_taken() -> error.Error { error.conflict("That name is taken.", code: "name_taken") }
