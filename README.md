@@ -124,8 +124,10 @@ Of saving (rules 1, 3 and 6):
 
 ### Only tested
 - The statements: which batches are for sale, their ingredients and declarations, the excerpts, and
-  the lists of products and other branches. So are time zones, that the look-back ends, and that the
-  verdicts come back unchanged from the thread that works them out.
+  the lists of products and other branches. So are time zones, that a search ends and how long it
+  takes, and that the verdicts come back unchanged from the thread that works them out.
+- Reading the customer's allergens from the query. The proofs start from the list that was read.
+  src/search.tests damages each character of a question, and expects a refusal or the same answer.
 - That a warning names the first batch to bring a hazard, that each of a batch's own ingredients that
   brings it is named, and that no branch with a suitable batch is left out.
 
@@ -136,4 +138,5 @@ Of saving (rules 1, 3 and 6):
   finds every route, including new ones, and tries it as each role and as another branch's staff. It
   knows today's tables, so add any new one to it. It can't send another branch's ids to the two
   routes that log a batch and add to one, so src/batches.tests does that.
+- That a replaced or revoked token stops working, and that a name can't be added twice.
 - Retries, bakers logging at the same time, and that a batch is saved whole or not at all.
