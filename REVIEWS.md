@@ -11,8 +11,8 @@ records as they were read, and no input made a guard fail.
    `avoid[]=` or a bare `&sesame`, should be refused. It was answered for milk alone, with sesame
    bagels under `no_recorded_contact`.
 2. **One mixer could be added twice.** `mixer` with a tab after it, or `big mixer` with a no-break
-   space, should be taken. Each was added, and batches on the two had no recorded contact. Branches,
-   products and ingredients had the same fault.
+   space or an invisible character, should be refused as taken. Each was added, and batches on the
+   two had no recorded contact. Branches, products and ingredients had the same fault.
 3. **Revoking the admin's token did nothing.** `DELETE /accounts/1/token` should end the token or be
    refused. It answered 204, and the token went on working. `POST` gave the admin a second one.
 4. **A search's time grew with the square of the days,** at a shop that rests a dough in a shared
@@ -32,10 +32,14 @@ put a product under `no_recorded_contact` when what's on the shelf has the aller
   nothing today if there's one for 2026-06-01. The reply could say that it isn't the one in force.
 - **Work that's still going on.** A step can't be logged until it has ended, so sesame bagels that are
   still in the oven don't expose the buns that have come out. Steps could be left open.
-- **One thing under two different names,** such as `mixer` and `the mixer`. Nothing can merge them.
+- **One thing under two different names,** such as `mixer` and `the mixer`, or `baker's oven` with a
+  straight and a curly apostrophe. Nothing can merge them. A manager could be allowed to.
 - **A step with a mistyped year can't be undone.** One that runs from 2026-01-06 to 2027-01-06 voids
   that equipment's cleanings for the whole year, even once its batch is withdrawn. That only adds
   warnings. A manager could be allowed to retract a step.
+- **Many branches that never fully clean some equipment.** With 13 of them and three years of records,
+  asking for other branches took 15 s for one allergen and 23 s for all 14. At that rate about 35 would
+  reach the limit of 60 s, and get no answer. The question could name the branches to try.
 
 ### Other gaps that README.md names
 - The access test still can't make its own requests to log a batch or add to one. By hand, another
