@@ -139,6 +139,8 @@ pub fn arrange(work: Work) -> Arranged {
     if occupied.get(step.equipment_id) is some(before) {
       cleaned_at = cleaning_between(full, step.equipment_id, before.until, step.started_at)
       prove if cleaned_at is some(time) { work.is_cleared(step.equipment_id, time) }
+
+      // If none was found, the equipment wasn't cleared at any time in the gap.
       prove every time: Moment {
         if before.until < time < step.started_at and cleaned_at is none {
           not work.is_cleared(step.equipment_id, time)
@@ -150,11 +152,8 @@ pub fn arrange(work: Work) -> Arranged {
     }
 
     run = Run { equipment_id: step.equipment_id, cleaned_at: now.cleaned_at }
-    prove now.follows(Contact { step, run }, work)
-    prove every a in contacts {
-      if a.step.equipment_id == step.equipment_id { now.follows(a, work) }
-    }
 
+    // So the step shares residue with just those earlier ones that are in its run.
     prove every a in contacts {
       work.share_residue(a.step, step) == (a.run == run)
         and work.share_residue(step, a.step) == (a.run == run)
