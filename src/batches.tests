@@ -2,8 +2,8 @@ import json
 import server/scenarios
 import server/test_db
 import ./bakery {
-  Step, declare, stock_pantry, add_product, add_undeclared, batch_json, hire, open_shop, step,
-  with_server,
+  Pantry, Shop, Step, declare, stock_pantry, add_product, add_undeclared, batch_json, hire,
+  open_shop, step, with_server,
 }
 
 with scenarios
@@ -109,6 +109,59 @@ test "a step on another day brings in that day's declarations" {
     ]
     _ = quay.baker.post("/branches/{quay.id}/batches/{id}/additions", additions([], steps))
     expect quay.sorted("avoid=milk") == "bun | - | -" and quay.sorted("avoid=eggs") == "bun | - | -"
+  })
+}
+
+// Buns are mixed on 5 January for sale on the 6th, and glazed by hand, with no step.
+fn glaze_buns(shop: Shop, has: Pantry, eggs_from: Str, is_added_later: Bool) -> Int {
+  glaze = add_undeclared("glaze")
+  declare(glaze, [], from: "2026-01-01")
+  declare(glaze, ["eggs"], from: eggs_from)
+  mixed = step(shop.mixer, "2027-01-05T05:00:00Z", "2027-01-05T05:10:00Z")
+  if not is_added_later {
+    return shop.bake(has.bun, [has.flour, glaze], [mixed], "2027-01-06")
+  }
+
+  id = shop.bake(has.bun, [has.flour], [mixed], "2027-01-06")
+  path = "/branches/{shop.id}/batches/{id}/additions"
+  expect shop.baker.post(path, additions([glaze])).status() == 204
+  id
+}
+
+test "a glaze counts for what it declares on the day of sale, however it was logged" {
+  with_server(() => {
+    (quay, hill, has) = (open_shop("Quay"), open_shop("Hill"), stock_pantry())
+    _ = glaze_buns(quay, has, eggs_from: "2027-01-06", is_added_later: each(true, false))
+    question = "avoid=eggs&day=2027-01-06"
+    expect quay.sorted(question) == "bun | - | -"
+    expect quay.search(question).text_at("contains.0.batches.0.warnings.0.ingredient.name")
+      == "glaze"
+    expect hill.counter.get("/branches/{hill.id}/alternatives?{question}").json_at("branches")
+      == "[]"
+  })
+}
+
+test "a glaze doesn't count for what it declares after the day of sale" {
+  with_server(() => {
+    (quay, has) = (open_shop("Quay"), stock_pantry())
+    _ = glaze_buns(quay, has, eggs_from: "2027-01-07", is_added_later: each(true, false))
+    expect quay.sorted("avoid=eggs&day=2027-01-06") == "- | - | bun"
+  })
+}
+
+test "what's declared by a batch's day of sale is left on the equipment at its earlier steps" {
+  with_server(() => {
+    (quay, has) = (open_shop("Quay"), stock_pantry())
+    buns = glaze_buns(quay, has, eggs_from: "2027-01-06", is_added_later: true)
+    mixed = step(quay.mixer, "2027-01-05T05:30:00Z", "2027-01-05T05:40:00Z")
+    _ = quay.bake(add_product("roll"), [has.flour], [mixed], day: "2027-01-05")
+    question = "avoid=eggs&day=2027-01-05"
+    expect quay.sorted(question) == "- | roll | -"
+    via = "possibly_exposed.0.batches.0.warnings.0.via"
+    expect quay.search(question).int_at("{via}.earlier_batch.id") == buns
+
+    expect quay.clean(quay.mixer, "2027-01-05T05:20:00Z").status() == 201
+    expect quay.sorted(question) == "- | - | roll"
   })
 }
 
