@@ -63,6 +63,10 @@ spec fn is_listed(hazard: Hazard, declaration: Declaration) -> Bool {
     or (hazard is :may_contain(trace) and declaration.may_contain.has(trace))
 }
 
+pub spec fn is_declared(hazard: Hazard, all: [Declaration], day: Date) -> Bool {
+  any each in all { is_in_force(each, all, day) and is_listed(hazard, each) }
+}
+
 // The days on which a batch was worked on.
 pub data Days is Row { first_day: Date, last_day: Date }
 

@@ -64,12 +64,14 @@ fn Ledger.in_force(self, ingredient_id: Int, day: Int) -> Declared? {
   none
 }
 
-// The batch's ingredients that bring the hazard on any day that it was worked on.
+// The batch's ingredients that bring the hazard on any day from its first step's through its day of
+// sale, or through its last step's if that's later.
 pub fn Ledger.culprits(self, batch: Baked, hazard: Hazard) -> List<Int> {
   moments = batch.steps.flat_map(step => [step.started_at, step.ended_at])
   days = moments.map(moment => batch.town.day_at(moment)).sorted()
+  until = if days[days.size - 1] > batch.day { days[days.size - 1] } else { batch.day }
   batch.ingredient_ids.keys().sorted().filter(id => {
-    for day in days[0]..=days[days.size - 1] {
+    for day in days[0]..=until {
       declared = @in_force(id, day)
       brings = match hazard {
         :contains(allergen) => declared is some(it) and it.contains.has(allergen)

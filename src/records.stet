@@ -38,7 +38,7 @@ fn too_busy() -> error.Error {
 
 fn load_batches(edit tx: Tx, branch_id: Int, wanted: sql.Fragment<Batch>) -> List<Batch> {
   tx.all<Batch>("""
-    select id, product_id, first_day, last_day, array(
+    select id, product_id, day, first_day, last_day, array(
       select ingredient_id from {access.batch_ingredients(branch_id)}
       where batch_id = batch.id order by ingredient_id) as ingredient_ids
     from {access.batches(branch_id)} where {wanted} order by id

@@ -1,10 +1,12 @@
 // Judges batches against what a customer avoids, from a branch's records.
 import json { Json }
 import sql { Row }
+import time { Date }
 import ./hazards { Allergen, Days, Declaration, Hazard }
 import ./residue { Arranged, Path, Trace, Work }
 
-pub data Batch is Row { id: Int, product_id: Int, days: Days, ingredient_ids: List<Int> }
+// It's for sale on `day`, and its steps are on `days`.
+pub data Batch is Row { id: Int, product_id: Int, day: Date, days: Days, ingredient_ids: List<Int> }
 
 // A branch's records. `declarations` has them by ingredient, and lacks one that has none.
 pub data History { batches: Map<Int, Batch>, work: Work, declarations: Map<Int, List<Declaration>> }
@@ -22,6 +24,15 @@ fn History.brings(self, batch: Batch, ingredient_id: Int, hazard: Hazard) -> Boo
 spec fn History.is_source(self, batch_id: Int, hazard: Hazard) -> Bool {
   @batches.get(batch_id) is some(batch)
     and any id in batch.ingredient_ids { @brings(batch, id, hazard) }
+}
+
+// One of its ingredients declares the hazard on some day from its first step through its sale.
+spec fn History.is_declared_by_sale(self, batch_id: Int, hazard: Hazard) -> Bool {
+  @batches.get(batch_id) is some(batch) and any id in batch.ingredient_ids, day: Date {
+    batch.days.first_day <= day <= batch.day
+      and @declarations.get(id) is some(all)
+      and hazards.is_declared(hazard, all, day)
+  }
 }
 
 // The batches that have the hazard in their own ingredients.
@@ -171,6 +182,11 @@ pub fn judge(history: History, batch_ids: [Int], avoided: [Allergen]) -> List<Ju
     if history.is_source(one.batch_id, hazard) or history.follows_source(one.batch_id, hazard) {
       one.warns_of(hazard)
     }
+  }
+
+  // Nor does a date hide it, however late before the sale an ingredient went in.
+  claim every one in result, hazard in hazards.for_customer(avoided) {
+    if history.is_declared_by_sale(one.batch_id, hazard) { one.warns_of(hazard) }
   }
 
   // Each warning names a real cause, and is about something that the customer avoids.

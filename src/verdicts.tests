@@ -16,6 +16,7 @@ fn batch_of(id: Int, ingredient_ids: List<Int>) -> Batch {
   Batch {
     id,
     product_id: 1,
+    day: monday(),
     days: Days { first_day: monday(), last_day: monday() },
     ingredient_ids,
   }
