@@ -14,8 +14,8 @@
   custard's ingredients and steps with the tarts.
 
 ## What must always hold
-1. I'm never told that a batch suits me if one of its ingredients has, or may have, something that I
-   avoid, going by the declaration for the day it was made.
+1. I'm never told that a batch suits me if one of its ingredients was declared to have, or maybe
+   have, something that I avoid on any day from its first step through its day of sale.
 2. I'm never told that a batch suits me if it followed something that I avoid on shared equipment,
    with no full cleaning in between, however long ago that was and whichever was logged first.
 3. I'm never told that a batch suits me if one of its ingredients has no declaration.
@@ -35,7 +35,10 @@
 - A declaration is in force from its date until the next one's. It may be backdated, and then changes
   the answers for batches already made. A later one for the same date replaces it. While old stock
   is in use beside a new recipe, the buyer has to record the two as separate ingredients.
-- A batch that's worked on over several days gets the declarations of all of them.
+- A batch gets the declarations of every day from its first step's through its day of sale, or through
+  its last step's if that's later. That holds for all its ingredients, however they were logged, and
+  for what it leaves on equipment at any of its steps. So it may blame an ingredient that went in
+  before its recipe changed.
 - A batch needs at least one ingredient and one step, and can't be for sale before it was started.
 - Nothing can be taken out of a batch. To correct one, withdraw it and log it again. A withdrawn
   batch isn't listed or offered, but what it left on the equipment stays until a full cleaning.

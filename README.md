@@ -85,8 +85,9 @@ equipment, and the next was there then or later, with no cleaning in between tha
 
 ### Proved
 Of judging a batch (rules 1 to 4 in NOTES.md):
-- An ingredient counts for exactly what was declared on its batch's saved days. It counts as
-  undeclared exactly when no declaration had begun by the first of them.
+- An ingredient counts for exactly what was declared on the days from its batch's first step through
+  its day of sale, or through its last step if that's later. It counts as undeclared exactly when no
+  declaration had begun by the first of them. The steps' days are those saved with the batch.
 - A batch is warned about an avoided allergen, or a missing declaration, exactly if one of its own
   ingredients brings that, or a path leads to it from a batch that has such an ingredient. So
   second-hand contact is never missed, and a batch with no contact gets no warning.

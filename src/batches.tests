@@ -100,15 +100,17 @@ test "a step on another day brings in that day's declarations" {
       has.bun,
       [has.flour],
       [step(quay.mixer, "2027-02-28T18:00:00Z", "2027-02-28T18:10:00Z")],
+      day: "2027-02-28",
     )
-    expect quay.sorted("avoid=milk&avoid=eggs") == "- | - | bun"
+    expect quay.sorted("avoid=milk&avoid=eggs&day=2027-02-28") == "- | - | bun"
 
     steps = [
       step(quay.mixer, "2027-02-27T18:00:00Z", "2027-02-27T18:10:00Z"),
       step(quay.oven, "06:00", "06:30"),
     ]
     _ = quay.baker.post("/branches/{quay.id}/batches/{id}/additions", additions([], steps))
-    expect quay.sorted("avoid=milk") == "bun | - | -" and quay.sorted("avoid=eggs") == "bun | - | -"
+    expect quay.sorted("avoid=milk&day=2027-02-28") == "bun | - | -"
+    expect quay.sorted("avoid=eggs&day=2027-02-28") == "bun | - | -"
   })
 }
 

@@ -67,7 +67,7 @@ pub spec fn is_declared(hazard: Hazard, all: [Declaration], day: Date) -> Bool {
   any each in all { is_in_force(each, all, day) and is_listed(hazard, each) }
 }
 
-// The days on which a batch was worked on.
+// A run of days, which includes both ends.
 pub data Days is Row { first_day: Date, last_day: Date }
 
 // We don't know on which of its days an ingredient went into a batch, so each of them counts.

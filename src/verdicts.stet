@@ -8,17 +8,28 @@ import ./residue { Arranged, Path, Trace, Work }
 // It's for sale on `day`, and its steps are on `days`.
 pub data Batch is Row { id: Int, product_id: Int, day: Date, days: Days, ingredient_ids: List<Int> }
 
+// The days whose declarations it gets. An ingredient can go in by hand, with no step, right up to
+// the sale.
+fn Batch.counted_days(self) -> Days {
+  claim every day: Date {
+    (result.first_day <= day <= result.last_day)
+      == (@days.first_day <= day and (day <= @day or day <= @days.last_day))
+  }
+
+  Days { ..@days, last_day: max(@days.last_day, @day) }
+}
+
 // A branch's records. `declarations` has them by ingredient, and lacks one that has none.
 pub data History { batches: Map<Int, Batch>, work: Work, declarations: Map<Int, List<Declaration>> }
 
 fn History.brings(self, batch: Batch, ingredient_id: Int, hazard: Hazard) -> Bool {
   claim if not @declarations.has(ingredient_id) { result == (hazard is :undeclared) }
   claim if @declarations.get(ingredient_id) is some(all) {
-    result == hazards.brings(all, batch.days, hazard)
+    result == hazards.brings(all, batch.counted_days(), hazard)
   }
 
   declarations = @declarations.get(ingredient_id) else return hazard is :undeclared
-  hazards.brings(declarations, batch.days, hazard)
+  hazards.brings(declarations, batch.counted_days(), hazard)
 }
 
 spec fn History.is_source(self, batch_id: Int, hazard: Hazard) -> Bool {
