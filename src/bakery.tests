@@ -1,6 +1,7 @@
 // Helpers for the tests that run the real server beside an empty database. The simulated clock
 // starts on 2027-03-01, just after 09:00 UTC.
 import json { Json }
+import sql
 import server/db { Schema }
 import server/scenarios { Reply, TestClient, as_user }
 import server/test_db
@@ -11,6 +12,18 @@ const admin_token: Str = "the admin's token for tests"
 
 pub fn with_server(scene: fn()) {
   test_db.run(main.main, database.Migrations.steps, settings: ["ADMIN_TOKEN={admin_token}"], scene)
+}
+
+// Starts the server on rows that were saved before a batch's dates had a limit.
+pub fn with_old_rows(inserts: [Sql], scene: fn()) {
+  old_steps = database.Migrations.steps[..21]
+  test_db.run(
+    main.main,
+    old_steps,
+    settings: ["ADMIN_TOKEN={admin_token}"],
+    inserts: inserts,
+    scene,
+  )
 }
 
 pub fn with_token(name: Str, token: Str) -> TestClient {

@@ -1,9 +1,9 @@
 import json
-import server/scenarios
+import server/scenarios { Reply }
 import server/test_db
 import ./bakery {
-  Pantry, Shop, Step, declare, stock_pantry, add_product, add_undeclared, batch_json, hire,
-  open_shop, step, with_server,
+  Pantry, Shop, Step, admin, with_old_rows, declare, stock_pantry, add_product, add_undeclared,
+  batch_json, hire, open_shop, step, with_server,
 }
 
 with scenarios
@@ -214,5 +214,92 @@ test "a step that spans the clocks going back past midnight is on both days" {
     ] {
       expect table == [["2010-11-06", "2010-11-07"]]
     }
+  })
+}
+
+// ## Dates that are too far apart
+
+fn mixed_on(shop: Shop, day: Str) -> Step { step(shop.mixer, "{day}T05:00:00Z", "{day}T05:10:00Z") }
+
+fn expect_too_far_apart(reply: Reply, earliest: Str, latest: Str) {
+  expect reply.status() == 400 and reply.text_at("field") == "steps"
+  expect reply.text_at("error").contains(earliest) and reply.text_at("error").contains(latest)
+}
+
+test "a batch is refused if its dates are more than 180 days apart" {
+  with_server(() => {
+    (quay, has) = (open_shop("Quay"), stock_pantry())
+    (path, mixed) = ("/branches/{quay.id}/batches", mixed_on(quay, "2027-01-06"))
+    _ = quay.bake(has.bagel, [has.seeds], [mixed], day: "2027-07-05")
+
+    all_year = step(quay.mixer, "2026-01-06T05:00:00Z", "2027-01-06T05:10:00Z")
+    backwards = step(quay.mixer, "2027-01-06T05:00:00Z", "2026-01-06T05:10:00Z")
+    for (sent, day, earliest, latest) in [
+      (mixed, "2027-07-06", "2027-01-06", "2027-07-06"),
+      (mixed, "2072-01-06", "2027-01-06", "2072-01-06"),
+      (mixed_on(quay, "2026-01-06"), "2027-01-06", "2026-01-06", "2027-01-06"),
+      (all_year, "2027-01-06", "2026-01-06", "2027-01-06"),
+      // These break another rule too, but it's the dates that show the slip.
+      (mixed, "2026-01-06", "2026-01-06", "2027-01-06"),
+      (backwards, "2027-01-06", "2026-01-06", "2027-01-06"),
+      (mixed_on(quay, "9999-12-31"), "2027-01-06", "2027-01-06", "9999-12-31"),
+    ] {
+      reply = quay.baker.post(path, batch_json(has.bagel, [has.seeds], [sent], day))
+      expect_too_far_apart(reply, earliest, latest)
+    }
+
+    expect quay.baker.get(path).int_at("items.size") == 1
+  })
+}
+
+test "added steps are checked with the whole batch, by the branch's clock" {
+  with_server(() => {
+    (quay, has) = (open_shop("Quay"), stock_pantry())
+    id = quay.bake(has.bun, [has.flour], [mixed_on(quay, "2027-01-06")], day: "2027-01-06")
+    path = "/branches/{quay.id}/batches/{id}"
+    before = quay.baker.get(path).body
+
+    too_early = step(quay.mixer, "2026-07-09T22:30:00Z", "2026-07-09T22:40:00Z")
+    reply = quay.baker.post("{path}/additions", additions([has.seeds], [too_early]))
+    expect_too_far_apart(reply, "2026-07-09", "2027-01-06")
+    expect quay.baker.get(path).body == before
+
+    next_day = step(quay.mixer, "2026-07-09T23:30:00Z", "2026-07-09T23:40:00Z")
+    expect quay.baker.post("{path}/additions", additions([has.seeds], [next_day])).status() == 204
+    after = quay.baker.get(path)
+    expect after.int_at("ingredients.size") == 2 and after.int_at("steps.size") == 2
+  })
+}
+
+test "a batch that was saved with a mistyped year still counts, and takes ingredients but no steps" {
+  saved: Sql = """
+    insert into branch (name, time_zone) values ('Quay', 'Europe/London');
+    insert into equipment (branch_id, name) values (1, 'mixer'), (1, 'oven');
+    insert into product (name) values ('bun');
+    insert into ingredient (name, supplier) values ('flour', 'Mill & Co');
+    with bun as (
+      insert into batch (branch_id, product_id, day, first_day, last_day, logged_by)
+      values (1, 1, '2027-01-06', '2026-01-06', '2026-01-06', 1)
+    ), flour as (insert into batch_ingredient values (1, 1, 1))
+    insert into step (branch_id, batch_id, equipment_id, started_at, ended_at, first_day, last_day)
+    values (1, 1, 1, '2026-01-06T05:00Z', '2026-01-06T05:10Z', '2026-01-06', '2026-01-06')
+    """
+  with_old_rows([saved], () => {
+    quay = Shop { id: 1, baker: hire("baker", 1), counter: hire("counter", 1), mixer: 1, oven: 2 }
+    (path, seeds) = ("/branches/1/batches/1/additions", add_undeclared("sesame seeds"))
+    declare(1, ["gluten"], from: "2026-01-01")
+    declare(seeds, ["sesame"], from: "2026-01-01")
+    expect quay.counter.get("/branches/1/batches?day=2027-01-06").int_at("items.size") == 1
+    expect quay.sorted("avoid=sesame&day=2027-01-06") == "- | - | bun"
+
+    expect quay.baker.post(path, additions([seeds])).status() == 204
+    expect quay.sorted("avoid=sesame&day=2027-01-06") == "bun | - | -"
+    for day in ["2026-01-06", "2027-01-06"] {
+      reply = quay.baker.post(path, additions([], [mixed_on(quay, day)]))
+      expect_too_far_apart(reply, "2026-01-06", "2027-01-06")
+    }
+
+    expect quay.counter.put("/branches/1/batches/1/status", `{"status":"withdrawn"}`).status()
+      == 204
   })
 }
