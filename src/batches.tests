@@ -1,10 +1,12 @@
 import json
+import random { Rng }
 import server/scenarios { Reply }
 import server/test_db
 import ./bakery {
   Pantry, Shop, Step, admin, with_old_rows, declare, stock_pantry, add_product, add_undeclared,
   batch_json, hire, open_shop, step, with_server,
 }
+import ./ledger { Town }
 
 with scenarios
 
@@ -301,5 +303,57 @@ test "a batch that was saved with a mistyped year still counts, and takes ingred
 
     expect quay.counter.put("/branches/1/batches/1/status", `{"status":"withdrawn"}`).status()
       == 204
+  })
+}
+
+// Days and hours are counted from the start of 2026-06-01, by UTC.
+fn after_hours(hours: Int) -> Moment {
+  (time.parse("2026-06-01T00:00:00Z") else panic("it's a time")) + 1h * hours
+}
+
+fn date_text(day: Int) -> Text { "{time.date(after_hours(day * 24))}" }
+
+// Pairs of these are often just within the limit, or just past it.
+fn an_hour(edit rng: Rng) -> Int { [1, 2, 90, 181, 182][rng.below(5)] * 24 + rng.below(24) }
+
+test "steps are saved exactly if all of their batch's dates are then within 180 days" {
+  with_server(() => {
+    town = each(Town.ginza, Town.waikiki)  // Their clocks don't change in summer.
+    (shop, has) = (open_shop(town.name, town.time_zone), stock_pantry())
+    var rng = random.new(u64(town.id())), spans = List<Int>(), steps_saved = 0
+    for _ in 0..60 {
+      var dates = List<Int>(), id: Int? = none
+      for _ in 0..4 {
+        hours = List.filled_by(2 + 2 * rng.below(2), _ => an_hour(edit rng)).sorted()
+        steps = hours.chunks(2).map(pair => {
+          step(shop.mixer, time.format(after_hours(pair[0])), time.format(after_hours(pair[1])))
+        })
+
+        days = hours.map(hour => (hour + town.hours_ahead) / 24)
+        if id is none { dates = [max(an_hour(edit rng) / 24, days[0])] }
+        path = "/branches/{shop.id}/batches"
+        reply = match id {
+          some(batch) => shop.baker.post("{path}/{batch}/additions", additions([], steps))
+          none =>
+            shop.baker.post(path, batch_json(has.bun, [has.flour], steps, date_text(dates[0])))
+        }
+
+        all = (dates + days).sorted()
+        (earliest, latest) = (all[0], all[all.size - 1])
+        spans.push(latest - earliest)
+        if latest - earliest > 180 {
+          expect_too_far_apart(reply, date_text(earliest), date_text(latest))
+          continue
+        }
+
+        expect reply.status() == if id is none { 201 } else { 204 }
+        if id is none { id = reply.int_at("id") }
+        dates = all
+        steps_saved += steps.size
+      }
+    }
+
+    expect test_db.rows("select id from step").size == steps_saved
+    expect spans.count(it => it == 180) >= 20 and spans.count(it => it == 181) >= 20
   })
 }

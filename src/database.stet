@@ -169,5 +169,16 @@ pub Migrations is db.Schema {
         alter table account add constraint admin_has_no_stored_token check (id <> 1 or token_hash is null)
         """,
     ).ignorable(),
+
+    // Dates that are further apart have a slip in them, which would hide the batch's real contacts.
+    // The rule is on new steps, so a batch that's already saved with such dates stays as it is.
+    db_rules.on_insert(
+      "batch_dates_stay_close",
+      "step",
+      """
+        exists (select 1 from batch where batch.id = new.batch_id
+          and greatest(batch.day, batch.last_day) - batch.first_day <= 180)
+        """,
+    ).ignorable(),
   ]
 }

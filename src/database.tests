@@ -73,3 +73,20 @@ test "a batch's days have to cover its steps, and never shrink" {
     expect refusal_of(["update batch set last_day = day"]).contains("batch_days_never_shrink")
   })
 }
+
+test "a step can't be saved if its batch's dates are then more than 180 days apart" {
+  mixed: sql.Statement = """
+    insert into step (branch_id, batch_id, equipment_id, started_at, ended_at)
+    values (1, 1, 1, '2027-03-01T07:00Z', '2027-03-01T07:10Z')
+    """
+  (furthest, too_far): (sql.Statement, sql.Statement) = match each(0..3) {
+    0 => ("update batch set first_day = day - 180", "update batch set first_day = day - 181")
+    1 => ("update batch set last_day = day + 180", "update batch set last_day = day + 181")
+    else => ("update batch set day = first_day + 180", "update batch set day = first_day + 181")
+  }
+
+  with_a_batch(() => {
+    expect refusal_of([mixed, too_far]).contains("batch_dates_stay_close")
+    expect refusal_of([mixed, furthest]) == "saved"
+  })
+}
