@@ -24,6 +24,7 @@
 5. I'm only sent to another branch for a batch that suits me by that branch's own records.
 6. Only buyers record declarations, and only a branch's own bakers log its work. A manager may do
    either.
+7. No request saves steps that leave their batch's dates more than 180 days apart.
 
 ## Other rules
 - The order of work comes from the times that bakers give. A time needs its UTC offset, and can't be
@@ -40,6 +41,10 @@
   for what it leaves on equipment at any of its steps. So it may blame an ingredient that went in
   before its recipe changed.
 - A batch needs at least one ingredient and one step, and can't be for sale before it was started.
+- A batch's dates are its day of sale, and the days on which its steps start and end by the branch's
+  clock. If they're too far apart, the request gets 400 with `field` `steps` and both ends, even if a
+  step is also in the future, backwards or after the sale. Added steps are checked with the whole
+  batch. One that's already saved with such dates still counts, and takes ingredients but no steps.
 - Nothing can be taken out of a batch. To correct one, withdraw it and log it again. A withdrawn
   batch isn't listed or offered, but what it left on the equipment stays until a full cleaning.
 - A retracted cleaning stays in the log, and doesn't count.

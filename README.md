@@ -70,6 +70,9 @@ Adding a row answers 201 with its `id`, and a retry with the same `Idempotency-K
 add it again. A list has up to 200 `items`, and if there are more, a `next` to pass as `after`. A
 refusal has an `error`, and a `field` if one is at fault. A body may have up to 64 KiB.
 
+A batch's `day` and the days of all its steps have to be within 180 days of each other. Steps that
+would break that get 400, with the earliest and the latest date in the `error`.
+
 A warning has a `message`, a `reason` (`contains`, `may_contain` or `undeclared`), the `allergen`
 unless it's undeclared, and the `ingredient`. If it came by equipment, `via` has the `equipment`, the
 time, the `earlier_batch` that left it there and the `source_batch` that had the ingredient.
@@ -121,6 +124,8 @@ Of saving (rules 1, 3 and 6):
 - A batch's days cover the days that are saved with each of its steps, and never shrink. A step
   that's saved without days isn't compared, as those of older builds are. The compiler checks that
   only `save_steps` gets the steps from `access.editable_steps`, and that function always has them.
+- When a step is saved, its batch's saved days and its day of sale are within 180 days of each other
+  (rule 7).
 - A step or a cleaning is on its own branch's equipment, and a step doesn't end before it starts.
 
 ### Only tested
@@ -134,6 +139,8 @@ Of saving (rules 1, 3 and 6):
 
   src/main.tests compares the replies with a plain model of three branches, after each of 700
   random batches, additions, withdrawals, cleanings, retractions and declarations.
+- That steps are refused for their dates only past the limit, and what the refusal says.
+  src/batches.tests draws batches and additions on both sides of it.
 - The wording of a warning's `message`.
 - That a token finds the right account, and that each route takes the right caller. src/access.tests
   finds every route, including new ones, and tries it as each role and as another branch's staff. It

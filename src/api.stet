@@ -2,6 +2,7 @@
 import error
 import json { Json }
 import sql { Row }
+import time { Date }
 import unicode
 import server/owned
 
@@ -17,6 +18,14 @@ pub type Paging = owned.Wanted<200>
 pub fn invalid(field: Str, reason: error.Sentence) -> error.Error {
   error.with_field(error.bad_request(reason), field)
 }
+
+// A refusal's sentence can have numbers in it, but not a Date or other text.
+pub fn spelled(date: Date) -> error.Sentence {
+  (century, year) = (two_digits(date.year / 100), two_digits(date.year % 100))
+  "{century}{year}-{two_digits(date.month)}-{two_digits(date.day)}"
+}
+
+fn two_digits(n: Int) -> error.Sentence { "{n / 10}{n % 10}" }
 
 // One thing under two spellings would have its records split between them, which hides contact.
 // Postgres can't compare names this way, but transactions are serializable, so a handler can.

@@ -5,6 +5,10 @@ import ./bakery { admin, branch_json, ingredient_json, name_json, open_shop, wit
 
 with scenarios
 
+test "a refusal spells a date as a request does" (date: Date) {
+  expect error.bad_request(spelled(date)).public_message() == "{date}"
+}
+
 // Each route that names something, with a body for this name.
 fn requests_for(name: Str) -> List<(Str, Text)> {
   [

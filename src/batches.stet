@@ -75,6 +75,8 @@ fn log_batch(baker: Baker, edit tx: Tx, new: NewBatch) -> Created<Added> {
   _ = error.check_field("product_id", products.find(edit tx, new.product_id), "isn't a product")
   steps = dated(edit tx, baker, new.steps)
   days = days_of(steps)
+  check_dates(new.day, days)
+  check_times(new.steps)
   if new.day < days.first_day { fail api.invalid("day", "is before the batch was started") }
 
   added = row.required(tx.execute_one<Added>("""
@@ -90,19 +92,21 @@ fn log_batch(baker: Baker, edit tx: Tx, new: NewBatch) -> Created<Added> {
 }
 
 data Additions is Json { ingredient_ids: List<Int> = [], steps: List<BatchStep> = [] }
+data SavedDates is Row { id: Int, day: Date, days: Days }
 
 // For later work, such as slicing or glazing, and for what was forgotten. Nothing can be taken out.
 fn add_to_batch(baker: Baker, edit tx: Tx, id: Int, more: Additions) {
-  _ = error.found(tx.find<Batch>(access.batches(baker.branch_id()), id))
+  saved = error.found(tx.find<SavedDates>(access.batches(baker.branch_id()), id))
   save_ingredients(edit tx, baker, id, more.ingredient_ids)
   if more.steps.is_empty() { return }
 
   steps = dated(edit tx, baker, more.steps)
-  days = days_of(steps)
+  days = saved.days.widened_to(days_of(steps))
+  check_dates(saved.day, days)
+  check_times(more.steps)
   tx.must_change("""
     update {access.editable_batches(baker)}
-    set first_day = least(first_day, {days.first_day}), last_day = greatest(last_day, {days.last_day})
-    where id = {id}
+    set first_day = {days.first_day}, last_day = {days.last_day} where id = {id}
     """)
   save_steps(edit tx, baker, id, steps)
 }
@@ -116,17 +120,30 @@ fn set_status(seller: Seller, edit tx: Tx, id: Int, new: NewStatus) {
   )
 }
 
-// A step, and the days that it's on by its branch's clock.
-data DatedStep is Row { step: BatchStep, days: Days }
+// Postgres has the same limit, in the rule batch_dates_stay_close.
+const max_days_apart = 180
 
-// Also checks the steps' times.
-fn dated(edit tx: Tx, baker: Baker, steps: Steps) -> List<DatedStep> {
+// Takes a batch's day of sale, and the days of all of its steps.
+fn check_dates(day: Date, days: Days) {
+  (earliest, latest) = (min(day, days.first_day), max(day, days.last_day))
+  if time.days_between(earliest, latest) > max_days_apart {
+    span: error.Sentence = "from {api.spelled(earliest)} to {api.spelled(latest)}"
+    fail api.invalid("steps", "the batch's dates run {span}, which is over {max_days_apart} days")
+  }
+}
+
+fn check_times(steps: [BatchStep]) {
   now = Clock.now()
   for step in steps {
     if step.ended_at < step.started_at { fail api.invalid("steps", "one ends before it starts") }
     if step.ended_at > now { fail api.invalid("steps", "one ends in the future") }
   }
+}
 
+// A step, and the days that it's on by its branch's clock.
+data DatedStep is Row { step: BatchStep, days: Days }
+
+fn dated(edit tx: Tx, baker: Baker, steps: Steps) -> List<DatedStep> {
   zone = row.required(branches.find(edit tx, baker.branch_id())).zone()
   steps.map(step => {
     // Where the clocks go back just after midnight, a step can end on the day before it started.
@@ -147,11 +164,7 @@ fn days_of(steps: [DatedStep]) -> Days {
   claim any each in steps { each.days.last_day == result.last_day }
 
   var days = steps[0].days
-  for each in steps {
-    days.first_day = min(days.first_day, each.days.first_day)
-    days.last_day = max(days.last_day, each.days.last_day)
-  }
-
+  for each in steps { days = days.widened_to(each.days) }
   days
 }
 

@@ -1,5 +1,6 @@
 import json
 import random { Rng }
+import tasks
 import server/scenarios { Reply }
 import server/test_db
 import ./bakery {
@@ -50,6 +51,8 @@ test "a batch with a gap or a mistake in it is refused whole" {
 
     ancient = batch_json(bun, [flour], [step(quay.oven, "0000-01-01T00:00:00Z", "06:00")])
     expect quay.baker.post("/branches/{quay.id}/batches", ancient).status() == 400
+    all_ancient = batch_json(bun, [flour], [mixed_on(quay, "0000-01-01")], day: "0000-01-01")
+    expect quay.baker.post("/branches/{quay.id}/batches", all_ancient).status() == 400
     expect test_db.rows("select id from batch").is_empty()
   })
 }
@@ -270,6 +273,34 @@ test "added steps are checked with the whole batch, by the branch's clock" {
     expect quay.baker.post("{path}/additions", additions([has.seeds], [next_day])).status() == 204
     after = quay.baker.get(path)
     expect after.int_at("ingredients.size") == 2 and after.int_at("steps.size") == 2
+  })
+}
+
+test "of two additions at once that are too far apart together, one is saved" {
+  with_server(() => {
+    (quay, has) = (open_shop("Quay"), stock_pantry())
+    id = quay.bake(has.bun, [has.flour], [mixed_on(quay, "2026-10-01")], day: "2026-10-01")
+    path = "/branches/{quay.id}/batches/{id}/additions"
+    (a, b) = simulate(
+      only: [],
+      () => tasks.all(
+        () => quay.baker.post(path, additions([], [mixed_on(quay, "2026-06-01")])).status(),
+        () => quay.baker.post(path, additions([], [mixed_on(quay, "2027-02-01")])).status(),
+      ),
+    )
+    expect min(a, b) == 204 and max(a, b) == 400
+    expect test_db.rows("select id from step").size == 2
+  })
+}
+
+test "an added step can't end before it starts, or in the future" {
+  with_server(() => {
+    (quay, has) = (open_shop("Quay"), stock_pantry())
+    id = quay.bake(has.bun, [has.flour], [step(quay.mixer, "05:00", "05:10")])
+    for wrong in [step(quay.oven, "06:10", "06:00"), step(quay.oven, "08:50", "09:30")] {
+      reply = quay.baker.post("/branches/{quay.id}/batches/{id}/additions", additions([], [wrong]))
+      expect reply.status() == 400 and reply.text_at("field") == "steps"
+    }
   })
 }
 

@@ -70,6 +70,10 @@ pub spec fn is_declared(hazard: Hazard, all: [Declaration], day: Date) -> Bool {
 // A run of days, which includes both ends.
 pub data Days is Row { first_day: Date, last_day: Date }
 
+pub fn Days.widened_to(self, other: Days) -> Days {
+  Days { first_day: min(@first_day, other.first_day), last_day: max(@last_day, other.last_day) }
+}
+
 // We don't know on which of its days an ingredient went into a batch, so each of them counts.
 pub fn brings(declarations: [Declaration], days: Days, hazard: Hazard) -> Bool {
   // It's undeclared exactly when no declaration had begun by the batch's first day.
