@@ -57,12 +57,13 @@ pub fn declaration_json(
   contains: [Str],
   may_contain: [Str] = [],
   from: Str = "2020-01-01",
+  backdated: Bool? = none,
 ) -> Text {
-  json.object()
+  body = json.object()
     .put("effective_from", from)
     .put("contains", contains)
     .put("may_contain", may_contain)
-    .finish()
+  if backdated is some(said) { body.put("backdated", said).finish() } else { body.finish() }
 }
 
 pub fn add_undeclared(name: Str) -> Int {

@@ -1,6 +1,7 @@
 import server/scenarios
 import ./bakery {
   add_branch, add_undeclared, admin, declaration_json, hire, ingredient_json, with_server,
+  open_shop, step, stock_pantry, today,
 }
 
 with scenarios
@@ -41,5 +42,42 @@ test "a declaration that's misspelled or incomplete is refused, and not taken to
     }
 
     expect admin().get(path).int_at("items.size") == 0
+  })
+}
+
+test "a declaration that's dated behind a later one has to say that it's backdated" {
+  with_server(() => {
+    (quay, has, buyer) = (open_shop("Quay"), stock_pantry(), hire("buyer"))
+    mix = add_undeclared("seed mix")
+    bakery.declare(mix, [], from: "2026-06-01")
+    mixed = step(quay.mixer, "2027-01-06T05:00:00Z", "2027-01-06T05:10:00Z")
+    _ = quay.bake(has.bun, [has.flour, mix], [mixed], day: "2027-01-06")
+    (path, question) = ("/ingredients/{mix}/declarations", "avoid=sesame&day=2027-01-06")
+
+    reply = buyer.post(path, declaration_json(["sesame"], from: "2026-01-06"))
+    expect reply.status() == 409 and reply.text_at("field") == "effective_from"
+    expect reply.text_at("error").contains("2026-06-01")
+    expect reply.text_at("error").contains(`"backdated": true`)
+    expect buyer.get(path).int_at("items.size") == 1
+
+    backdated = declaration_json(["sesame"], from: "2026-01-06", backdated: true)
+    expect buyer.post(path, backdated).status() == 201
+    expect quay.sorted(question) == "- | - | bun"
+    expect buyer.post(path, declaration_json(["sesame"], from: "2026-06-01")).status() == 201
+    expect quay.sorted(question) == "bun | - | -"
+  })
+}
+
+test "a declaration can be dated up to 180 days after today" {
+  with_server(() => {
+    (buyer, path) = (hire("buyer"), "/ingredients/{add_undeclared("flour")}/declarations")
+    expect buyer.post(path, declaration_json([], from: "2020-01-01")).status() == 201
+    (last_day, too_late) = ("2027-08-28", "2027-08-29")
+    reply = buyer.post(path, declaration_json([], from: too_late, backdated: each(none, true)))
+    expect reply.status() == 400 and reply.text_at("field") == "effective_from"
+
+    expect buyer.post(path, declaration_json([], from: last_day)).status() == 201
+    expect buyer.post(path, declaration_json([], from: today)).status() == 409
+    expect buyer.post(path, declaration_json([], from: today, backdated: true)).status() == 201
   })
 }
