@@ -50,8 +50,15 @@ fn as_sent(steps: [Step]) -> List<bakery.Step> {
 fn Business.declare(edit self, ingredient_id: Int, day: Int) {
   contains = @some_allergens(7)
   may_contain = @some_allergens(12)
-  body = declaration_json(contains.map(it => it.name), may_contain.map(it => it.name), january(day))
-  expect admin().post("/ingredients/{ingredient_id}/declarations", body).status() == 201
+  (names, traces) = (contains.map(it => it.name), may_contain.map(it => it.name))
+  path = "/ingredients/{ingredient_id}/declarations"
+  var reply = admin().post(path, declaration_json(names, traces, january(day)))
+  if @ledger.declared.any(it => it.ingredient_id == ingredient_id and it.day > day) {
+    expect reply.status() == 409
+    reply = admin().post(path, declaration_json(names, traces, january(day), backdated: true))
+  }
+
+  expect reply.status() == 201
   @ledger.declared.push(Declared { ingredient_id, day, contains, may_contain })
 }
 

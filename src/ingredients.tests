@@ -1,4 +1,6 @@
-import server/scenarios
+import random
+import tasks
+import server/scenarios { move_clock }
 import ./bakery {
   add_branch, add_undeclared, admin, declaration_json, hire, ingredient_json, with_server,
   open_shop, step, stock_pantry, today,
@@ -79,5 +81,66 @@ test "a declaration can be dated up to 180 days after today" {
     expect buyer.post(path, declaration_json([], from: last_day)).status() == 201
     expect buyer.post(path, declaration_json([], from: today)).status() == 409
     expect buyer.post(path, declaration_json([], from: today, backdated: true)).status() == 201
+  })
+}
+
+// The date that's so many days after the tests' first.
+fn date_after(days: Int) -> Text {
+  "{Date.parse(today)?.plus_days(days) else panic("it's a date")}"
+}
+
+fn saved_dates(path: Str) -> List<Text> {
+  reply = admin().get(path)
+  List.filled_by(reply.int_at("items.size"), i => reply.text_at("items.{i}.effective_from"))
+}
+
+test "a declaration is saved exactly if it isn't too far ahead, or behind another unawares" {
+  with_server(() => {
+    var rng = random.new(1), statuses = List<Int>()
+    for round in 0..30 {
+      // The server's clock passes midnight by UTC in the middle of these.
+      move_clock(1h)
+      now = (10 + round) / 24
+      path = "/ingredients/{add_undeclared("ingredient {round}")}/declarations"
+      var saved = List<Int>()
+      for _ in 0..8 {
+        day = [-365, -1, 0, 1, 180, 181, 182][rng.below(7)]
+        backdated: Bool? = if rng.below(2) == 0 { none } else { rng.below(2) == 0 }
+        reply =
+          admin().post(path, declaration_json([], from: date_after(day), backdated: backdated))
+        statuses.push(reply.status())
+        if day - now > 180 {
+          expect reply.status() == 400 and reply.text_at("field") == "effective_from"
+        } else if backdated != true and saved.any(other => other > day) {
+          expect reply.status() == 409 and reply.text_at("field") == "effective_from"
+          expect reply.text_at("error").contains(date_after(saved.sorted()[saved.size - 1]))
+        } else {
+          expect reply.status() == 201
+          saved.push(day)
+        }
+      }
+
+      expect saved_dates(path) == saved.map(day => date_after(day))
+    }
+
+    for status in [201, 400, 409] { expect statuses.count(it => it == status) >= 30 }
+  })
+}
+
+test "of two declarations that are sent at once, neither is saved behind the other" {
+  with_server(() => {
+    path = "/ingredients/{add_undeclared("flour")}/declarations"
+    (earlier, later) = simulate(
+      only: [],
+      () => tasks.all(
+        () => admin().post(path, declaration_json([], from: "2026-01-06")).status(),
+        () => admin().post(path, declaration_json([], from: "2026-06-01")).status(),
+      ),
+    )
+    expect later == 201
+    match saved_dates(path) {
+      ["2026-06-01"] => expect earlier == 409
+      dates => expect earlier == 201 and dates == ["2026-01-06", "2026-06-01"]
+    }
   })
 }

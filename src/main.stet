@@ -21,6 +21,9 @@ import ./search
 // No route saves a step without its days, which Postgres compares with its batch's.
 claim never uses access.editable_steps except [batches.save_steps]
 
+// Every declaration is saved by the one handler, which is where its date is checked.
+claim never uses access.editable_declarations except [ingredients.declare]
+
 fn add_routes(edit router: http.Router<Text>) {
   branches.add_routes(edit router)
   accounts.add_routes(edit router)
