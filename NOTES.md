@@ -25,6 +25,7 @@
 6. Only buyers record declarations, and only a branch's own bakers log its work. A manager may do
    either.
 7. No request saves steps that leave their batch's dates more than 180 days apart.
+8. A declaration is never saved behind a later-dated one unless the buyer said that it's backdated.
 
 ## Other rules
 - The order of work comes from the times that bakers give. A time needs its UTC offset, and can't be
@@ -33,9 +34,11 @@
   with a step, or falls inside one, doesn't. Batches that are on a piece of equipment together, even
   for an instant, expose each other. A partial cleaning is logged, and removes nothing.
 - A supplier's "may contain" and a missing declaration both put a batch in `possibly_exposed`.
-- A declaration is in force from its date until the next one's. It may be backdated, and then changes
-  the answers for batches already made. A later one for the same date replaces it. While old stock
-  is in use beside a new recipe, the buyer has to record the two as separate ingredients.
+- A declaration is in force from its date until the next one's. One with a past date changes the
+  answers for batches already made. A later one for the same date replaces it. While old stock is in
+  use beside a new recipe, the buyer has to record the two as separate ingredients.
+- A declaration can't be dated more than 180 days after today, by UTC. One that's already saved with
+  such a date stays, and counts as its ingredient's latest.
 - A batch gets the declarations of every day from its first step's through its day of sale, or through
   its last step's if that's later. That holds for all its ingredients, however they were logged, and
   for what it leaves on equipment at any of its steps. So it may blame an ingredient that went in

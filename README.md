@@ -54,7 +54,7 @@ do everything. Bakers and counter staff write only at their own branch. B is `/b
 | `GET /allergens`, `/branches`, `/products`, `/ingredients`, `/ingredients/:id/declarations` | any staff | |
 | `GET B/equipment`, `B/cleanings`, `B/batches`, `B/batches/:id` | any staff | `day`, to narrow the batches |
 | `POST /ingredients` | buyer | `name`, `supplier` |
-| `POST /ingredients/:id/declarations` | buyer | `effective_from`, `contains`, `may_contain` |
+| `POST /ingredients/:id/declarations` | buyer | `effective_from`, `contains`, `may_contain`, and if need be `backdated` |
 | `POST B/equipment` | baker | `name` |
 | `POST B/batches` | baker | `product_id`, `day` (when it's for sale), `ingredient_ids`, `steps` |
 | `POST B/batches/:id/additions` | baker | more `ingredient_ids` or `steps` |
@@ -72,6 +72,10 @@ refusal has an `error`, and a `field` if one is at fault. A body may have up to 
 
 A batch's `day` and the days of all its steps have to be within 180 days of each other. Steps that
 would break that get 400, with the earliest and the latest date in the `error`.
+
+A declaration that's dated before its ingredient's latest gets 409, with that date in the `error`. If
+the date is right, send it again with `"backdated": true`. It's then in force only until the next
+one's date. One that's dated more than 180 days after today, by UTC, gets 400 either way.
 
 A warning has a `message`, a `reason` (`contains`, `may_contain` or `undeclared`), the `allergen`
 unless it's undeclared, and the `ingredient`. If it came by equipment, `via` has the `equipment`, the
@@ -113,11 +117,13 @@ Of the replies (rules 4 and 5), given the verdicts that came back for a branch:
   allergens. An offer has exactly the product's batches that have no warnings, and says truly
   whether there are others.
 
-Of saving (rules 1, 3 and 6):
+Of saving (rules 1, 3, 6 and 8):
 - A handler that takes a `Buyer` has a buyer's or a manager's account. One that takes a `Baker` has
   a manager's, or that of a baker of the branch that it's for. A `Seller` may also be that branch's
   counter staff.
 - The days that are worked out for some steps cover each one's own days, and go no further.
+- Unless the buyer said that it's backdated, a declaration is only saved if it's on or after the
+  latest date that was read for its ingredient. The compiler checks that no other route saves one.
 
 ### Checked by Postgres, at each commit
 - A new batch has an ingredient and a step, and none is ever changed or removed.
@@ -141,6 +147,8 @@ Of saving (rules 1, 3 and 6):
   random batches, additions, withdrawals, cleanings, retractions and declarations.
 - That steps are refused for their dates only past the limit, and what the refusal says.
   src/batches.tests draws batches and additions on both sides of it.
+- Finding an ingredient's latest date, also when two buyers write at once, the limit on dating ahead,
+  and that no other declaration is refused for its date. src/ingredients.tests draws such dates.
 - The wording of a warning's `message`.
 - That a token finds the right account, and that each route takes the right caller. src/access.tests
   finds every route, including new ones, and tries it as each role and as another branch's staff. It

@@ -127,9 +127,14 @@ pub fn Shop.bake(self, product: Int, ingredients: [Int], steps: [Step], day: Str
 // The products, and ingredients of which only the seeds have sesame.
 pub data Pantry { bun: Int, bagel: Int, loaf: Int, flour: Int, seeds: Int }
 
-pub fn declare(ingredient: Int, contains: [Str], from: Str = "2020-01-01") {
+pub fn declare(
+  ingredient: Int,
+  contains: [Str],
+  from: Str = "2020-01-01",
+  backdated: Bool? = none,
+) {
   path = "/ingredients/{ingredient}/declarations"
-  expect admin().post(path, declaration_json(contains, [], from)).status() == 201
+  expect admin().post(path, declaration_json(contains, [], from, backdated)).status() == 201
 }
 
 pub fn stock_pantry() -> Pantry {

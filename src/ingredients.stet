@@ -57,10 +57,30 @@ data NewDeclaration is Json {
   effective_from: Date,
   contains: Set<Allergen>,
   may_contain: Set<Allergen>,
+  backdated: Bool = false,
 }
 
+const max_days_ahead = 180
+
 fn declare(buyer: Buyer, edit tx: Tx, id: Int, new: NewDeclaration) -> Created<Added> {
+  // It's never saved behind a later-dated one unless the buyer said so.
+  claim before access.editable_declarations(_) {
+    new.backdated or any latest_date(_, asked_about) returned found {
+      asked_about == id and not (found is some(date) and date > new.effective_from)
+    }
+  }
+
   _ = error.found(tx.find<Ingredient>(access.ingredients(), id))
+  if time.days_between(time.date(Clock.now()), new.effective_from) > max_days_ahead {
+    fail api.invalid("effective_from", "is more than {max_days_ahead} days after today")
+  }
+
+  if not new.backdated
+      and latest_date(edit tx, id) is some(latest)
+      and new.effective_from < latest {
+    fail behind(latest)
+  }
+
   Created(row.required(tx.execute_one<Added>("""
     insert into {access.editable_declarations(buyer)}
       (ingredient_id, effective_from, contains, may_contain, recorded_by)
@@ -68,4 +88,17 @@ fn declare(buyer: Buyer, edit tx: Tx, id: Int, new: NewDeclaration) -> Created<A
       {new.may_contain.keys()}::text[], {buyer.account_id()})
     returning id
     """)))
+}
+
+fn latest_date(edit tx: Tx, ingredient_id: Int) -> Date? {
+  tx.one<Date>("""
+    select effective_from from {access.declarations()} where ingredient_id = {ingredient_id}
+    order by effective_from desc limit 1
+    """)
+}
+
+fn behind(latest: Date) -> error.Error {
+  advice: error.Sentence = `If the date is right, send it again with "backdated": true.`
+  refusal = error.conflict("is before the latest declaration, from {api.spelled(latest)}. {advice}")
+  error.with_field(refusal, "effective_from")
 }

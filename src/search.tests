@@ -65,9 +65,9 @@ test "a batch is unsuitable until its ingredient is declared, and follows correc
       == "Made with glaze from Mill & Co, which has no declaration."
     declare(glaze, [], from: "2027-03-02")
     expect quay.sorted() == "- | bun | -"
-    declare(glaze, [], from: "2027-03-01")
+    declare(glaze, [], from: "2027-03-01", backdated: true)
     expect quay.sorted() == "- | - | bun"
-    declare(glaze, ["sesame"], from: "2027-03-01")
+    declare(glaze, ["sesame"], from: "2027-03-01", backdated: true)
     expect quay.sorted() == "bun | - | -"
   })
 }
