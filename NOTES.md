@@ -1,17 +1,7 @@
 # Notes
 
 ## Open questions about the spec
-- **Does an allergen travel second-hand?** A plain dough picks up sesame in the mixer, and then goes
-  on a clean tray. The spec doesn't say whether the tray now has sesame. We take the safer reading,
-  that it does. This warns about more batches than the other reading would.
-- **Does an undeclared ingredient affect later batches?** The spec only names its own batch. It could
-  hold anything, so we warn about the batches that follow it on the equipment too.
-- **Where does a product go if its batches differ?** With its worst batch, so that nobody picks the
-  wrong bun off a mixed shelf. Each batch still shows its own verdict.
-- **Which allergens?** The 14 of UK and EU law. Any other name is refused.
-- **Goods that keep, travel or go into other goods.** A batch is sold on one day, at the branch that
-  made it. Nothing links a batch of custard to the tarts that it fills, so a baker has to list the
-  custard's ingredients and steps with the tarts.
+None.
 
 ## What must always hold
 1. I'm never told that a batch suits me if one of its ingredients was declared to have, or maybe
@@ -28,6 +18,14 @@
 8. A declaration is never saved behind a later-dated one unless the buyer said that it's backdated.
 
 ## Other rules
+- The allergens are the 14 of UK and EU law. Any other name is refused.
+- An allergen travels second-hand. If a plain dough picks up sesame in the mixer, and then goes on a
+  clean tray, the tray has sesame too.
+- An undeclared ingredient could hold anything, so the batches that follow it on the equipment are
+  warned about too.
+- A product whose batches differ goes with its worst batch. Each batch still shows its own verdict.
+- A batch is sold on one day, at the branch that made it. Nothing links a batch of custard to the
+  tarts that it fills, so a baker has to list the custard's ingredients and steps with the tarts.
 - The order of work comes from the times that bakers give. A time needs its UTC offset, and can't be
   in the future, so work is logged once it's done.
 - A cleaning only counts if it finished after one step ended and before the next began. One that ties

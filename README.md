@@ -5,8 +5,8 @@ and bakers log batches and cleanings. Counter staff give the allergens that a cu
 get the day's products in three groups: `contains`, `possibly_exposed` and `no_recorded_contact`.
 Each warning names its cause, and a second question finds other branches with a suitable batch.
 
-The answers are only as good as the log. NOTES.md has the rules, and what we decided where the brief
-is silent.
+The answers are only as good as the log, so staff should know the [limits](#limits-and-what-staff-should-do)
+below. NOTES.md has the rules.
 
 ## Running it
 
@@ -83,6 +83,31 @@ time, the `earlier_batch` that left it there and the `source_batch` that had the
 
 A search reads back only as far as residue could reach. With ten years of 60 batches a day, that took
 under 0.05 s at a branch that's cleaned every night, and 5 s at one that never cleaned its ovens.
+
+## Limits, and what staff should do
+
+- **A search covers only batches whose `day` is the day asked about.** It says nothing of leftovers,
+  or of one batch used in another. Keep leftovers apart from today's goods, and before selling one,
+  search with its own `day`. If one batch goes into another, as custard does into tarts, log the
+  custard's ingredients and steps with the tarts.
+- **Unfinished work exposes nothing until it's logged.** Bagels that are still in the oven don't
+  affect the buns that have come out. Log the step so far before anything that shared its equipment
+  goes on sale, and add the rest later, as a step that starts when that one ended.
+- **Two visibly different names are two things, and can't be merged.** Batches on `mixer` and on
+  `the mixer` have no recorded contact, and even a curly apostrophe makes a new name. Look in the
+  list before adding one. If there are two already, agree on one and use only that. For equipment,
+  clean it fully and log that, and add steps under the agreed name to the batches that used the other
+  and may still be on sale, or have touched one that is. For an ingredient, keep both declared until
+  no batch on sale has the other.
+- **A wrong date that passes the checks is believed, and a step can't be undone.** Read dates back
+  before sending them. If a batch has a wrong one, withdraw it and log it again. The wrong step stays,
+  and may go on adding warnings until that equipment's next full cleaning after it. If a declaration
+  has a wrong date, record it again from the right one, and replace the wrong one with another for
+  the same date that says what really holds then. Either may need `"backdated": true`.
+- **Asking for other branches is slow where many never fully clean some equipment.** With 13 such
+  branches and three years of records it took 15 to 23 s, and it gives up at 60 s. Fully clean every
+  piece regularly, ovens included, and log it. Meanwhile, name the `product_id`, or search one branch
+  at a time.
 
 ## What's proved, and what's tested
 

@@ -41,6 +41,10 @@ put a product under `no_recorded_contact` when what's on the shelf has the aller
   asking for other branches took 15 s for one allergen and 23 s for all 14. At that rate about 35 would
   reach the limit of 60 s, and get no answer. The question could name the branches to try.
 
+The owner decided on 2027-01-07. A batch now gets the declarations through its day of sale, its dates
+have to be within 180 days, and a declaration's date is checked. The rest stays, and README.md lists
+it under its limits.
+
 ### Other gaps that README.md names
 - The access test still can't make its own requests to log a batch or add to one. By hand, another
   branch's baker gets 403, its equipment 400 and its batch 404.
