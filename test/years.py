@@ -1,5 +1,5 @@
 #!/usr/bin/env python3
-"""Runs the built server on years of records, and on the largest batch that a request can hold.
+"""Runs the built server on years of records, and on the largest and longest batches it takes.
 
 One branch cleans everything every night. The others never clean their ovens, so a search has to
 read all of their records. YEARS and BRANCHES set the size.
@@ -16,7 +16,7 @@ def call(path, body=None):
     headers = {"authorization": f"Bearer {TOKEN}", "content-type": "application/json"}
     data = None if body is None else json.dumps(body, separators=(",", ":")).encode()
     with urllib.request.urlopen(urllib.request.Request(os.environ["URL"] + path, data, headers)) as reply:
-        return json.load(reply)
+        return None if reply.status == 204 else json.load(reply)
 
 
 def timed(label, path):
@@ -109,12 +109,28 @@ def check_largest_batch():
         assert refusal.code == 413
 
 
+def check_longest_batch():
+    # It's worked on for as long as a batch may be, and one ingredient's recipe changes every day.
+    sale = DAY + datetime.timedelta(days=2)
+    days = [sale - datetime.timedelta(days=n) for n in range(180, -1, -1)]
+    glaze = call("/ingredients", {"name": "glaze", "supplier": "mill"})["id"]
+    for day in days:
+        declared = {"effective_from": str(day), "contains": ["lupin"] if day == sale else [], "may_contain": []}
+        call(f"/ingredients/{glaze}/declarations", declared)
+
+    steps = [{"equipment_id": 2, "started_at": f"{day}T01:00:00Z", "ended_at": f"{day}T02:00:00Z"} for day in days[:-1]]
+    added = call("/branches/1/batches", {"product_id": 1, "day": str(sale), "ingredient_ids": [1], "steps": steps[-1:]})
+    call(f"/branches/1/batches/{added['id']}/additions", {"ingredient_ids": [glaze], "steps": steps * 4})
+    assert len(timed("longest batch", f"/branches/1/search?day={sale}&avoid=lupin")["contains"]) == 1
+
+
 server = subprocess.Popen([os.environ["PROGRAM"]], env=os.environ | {"ADMIN_TOKEN": TOKEN})
 try:
     wait_until_up()
     fill()
     check_searches()
     check_largest_batch()
+    check_longest_batch()
 finally:
     server.terminate()
     server.wait()
