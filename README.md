@@ -106,8 +106,7 @@ under 0.05 s at a branch that's cleaned every night, and 5 s at one that never c
   the same date that says what really holds then. Either may need `"backdated": true`.
 - **Asking for other branches is slow where many never fully clean some equipment.** With 13 such
   branches and three years of records it took 15 to 23 s, and it gives up at 60 s. Fully clean every
-  piece regularly, ovens included, and log it. Meanwhile, name the `product_id`, or search one branch
-  at a time.
+  piece regularly, ovens included, and log it. Meanwhile, search one branch at a time.
 
 ## What's proved, and what's tested
 
