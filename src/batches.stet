@@ -24,7 +24,8 @@ pub fn add_routes(edit router: http.Router<Text>) {
 
 // ## Reading the log
 
-type Status = on_sale | withdrawn
+// A `kitchen` batch is made to go into others, as custard is. Only one that's `on_sale` is listed.
+type Status = on_sale | withdrawn | kitchen
 Status is Json
 Status is Row
 
@@ -69,7 +70,13 @@ type IngredientIds = List<Int> where not it.is_empty(), "can't be empty"
 type Steps = List<BatchStep> where not it.is_empty(), "can't be empty"
 
 // `day` is the day that it's for sale.
-data NewBatch is Json { product_id: Int, day: Date, ingredient_ids: IngredientIds, steps: Steps }
+data NewBatch is Json {
+  product_id: Int,
+  day: Date,
+  status: Status = :on_sale,
+  ingredient_ids: IngredientIds,
+  steps: Steps,
+}
 
 fn log_batch(baker: Baker, edit tx: Tx, new: NewBatch) -> Created<Added> {
   _ = error.check_field("product_id", products.find(edit tx, new.product_id), "isn't a product")
@@ -81,9 +88,9 @@ fn log_batch(baker: Baker, edit tx: Tx, new: NewBatch) -> Created<Added> {
 
   added = row.required(tx.execute_one<Added>("""
     insert into {access.editable_batches(baker)}
-      (branch_id, product_id, day, first_day, last_day, logged_by)
-    values ({baker.branch_id()}, {new.product_id}, {new.day}, {days.first_day}, {days.last_day},
-      {baker.account_id()})
+      (branch_id, product_id, day, status, first_day, last_day, logged_by)
+    values ({baker.branch_id()}, {new.product_id}, {new.day}, {new.status}, {days.first_day},
+      {days.last_day}, {baker.account_id()})
     returning id
     """))
   save_ingredients(edit tx, baker, added.id, new.ingredient_ids)

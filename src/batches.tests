@@ -194,6 +194,28 @@ test "a withdrawn batch isn't offered anywhere, but its residue stays" {
   })
 }
 
+test "a batch may be logged with any status, and only one that's on sale is listed or offered" {
+  with_server(() => {
+    (quay, hill, has) = (open_shop("Quay"), open_shop("Hill"), stock_pantry())
+    (path, status) = ("/branches/{quay.id}/batches", each("kitchen", "withdrawn", "on_sale"))
+    body = json.object()
+      .put("product_id", has.bagel)
+      .put("day", "2027-03-01")
+      .put("status", status)
+      .put("ingredient_ids", [has.seeds])
+      .put("steps", [step(quay.mixer, "05:00", "05:10")])
+    id = quay.baker.post(path, body.finish()).int_at("id")
+    _ = quay.bake(has.bun, [has.flour], [step(quay.mixer, "06:00", "06:10")])
+    elsewhere = "/branches/{hill.id}/alternatives?avoid=gluten"
+    expect quay.counter.get("{path}/{id}").text_at("batch.status") == status
+    expect quay.sorted() == if status == "on_sale" { "bagel | bun | -" } else { "- | bun | -" }
+    expect hill.counter.get(elsewhere).contains("bagel") == (status == "on_sale")
+
+    expect quay.counter.put("{path}/{id}/status", `{"status":"kitchen"}`).status() == 204
+    expect quay.sorted() == "- | bun | -" and not hill.counter.get(elsewhere).contains("bagel")
+  })
+}
+
 test "whatever fails, a batch is saved with its ingredients and steps, or not at all" {
   set_time_limit(5m)
   with_server(() => {
