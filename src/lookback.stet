@@ -3,7 +3,7 @@
 part proofs/lookback
 
 import sql { Row }
-import ./residue { Hop, Path, Step, Trace, Work }
+import ./residue { Hop, Link, Path, Step, Trace, Work }
 
 // When a piece of equipment was last used before the cut.
 pub data LastUse is Row { equipment_id: Int, ended_at: Moment }

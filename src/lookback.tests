@@ -30,7 +30,7 @@ test "when it's far enough, what was left out makes no difference" (
   wanted: SmallBatch,
   at: SmallMinute,
 ) {
-  (steps, cleanings) = work_in(log)
+  Work { steps, cleanings, .. } = work_in(log)
   cut = (
     steps.filter(each => each.batch_id == wanted).map(each => each.started_at) + [minute(at)]
   ).min() else return

@@ -1,4 +1,5 @@
-// Follows one hazard through a branch's equipment, in the order in which the work was done.
+// Follows one hazard through a branch's equipment, and from each batch into those that it's used
+// in, in the order in which the work was done.
 part proofs/residue
 
 import json { Json }
@@ -14,8 +15,11 @@ pub CleaningKind is Row
 
 pub data Cleaning is Row { equipment_id: Int, kind: CleaningKind, finished_at: Moment }
 
+// Some of one batch, the component, went into another.
+pub data Use is Row { batch_id: Int, component_id: Int, used_at: Moment }
+
 // What was done at a branch, in any order.
-pub data Work { steps: List<Step>, cleanings: List<Cleaning> }
+pub data Work { steps: List<Step>, cleanings: List<Cleaning>, uses: List<Use> = [] }
 
 // A piece of equipment from one full cleaning to the next. The steps of a run share its residue.
 data Run { equipment_id: Int, cleaned_at: Moment? }
@@ -60,52 +64,149 @@ pub spec fn Work.allows(self, hop: Hop) -> Bool {
     and hop.left_at <= hop.to.ended_at
 }
 
-// First-hand contact is a path of one hop, and second-hand contact has two. There's no limit.
-pub spec data Path { hops: List<Hop> }
+// The two ways for a hazard to get from one batch, the giver, to another.
+pub type Link = by_equipment(Hop) | by_use(Use)
+
+pub spec fn Link.giver(self) -> Int {
+  match self {
+    :by_equipment(hop) => hop.from.batch_id
+    :by_use(use) => use.component_id
+  }
+}
+
+pub spec fn Link.taker(self) -> Int {
+  match self {
+    :by_equipment(hop) => hop.to.batch_id
+    :by_use(use) => use.batch_id
+  }
+}
+
+pub spec fn Link.leaves_at(self) -> Moment {
+  match self {
+    :by_equipment(hop) => hop.left_at
+    :by_use(use) => use.used_at
+  }
+}
+
+pub spec fn Link.arrives_at(self) -> Moment {
+  match self {
+    :by_equipment(hop) => hop.arrives_at()
+    :by_use(use) => use.used_at
+  }
+}
+
+pub spec fn Work.has_link(self, link: Link) -> Bool {
+  match link {
+    :by_equipment(hop) => @allows(hop)
+    :by_use(use) => @uses.has(use)
+  }
+}
+
+// First-hand contact is a path of one link, and second-hand contact has two. There's no limit.
+pub spec data Path { links: List<Link> }
 
 // Each batch passes the hazard on only once it has it.
-pub spec fn are_joined(hops: [Hop]) -> Bool {
-  every i in 1..hops.size {
-    hops[i - 1].to.batch_id == hops[i].from.batch_id and hops[i - 1].arrives_at() <= hops[i].left_at
+pub spec fn are_joined(links: [Link]) -> Bool {
+  every i in 1..links.size {
+    links[i - 1].taker() == links[i].giver() and links[i - 1].arrives_at() <= links[i].leaves_at()
   }
 }
 
 pub spec fn Work.leads(self, path: Path, source: Int, batch_id: Int, arrives_at: Moment) -> Bool {
-  hops = path.hops
-  hops.size > 0
-    and hops[0].from.batch_id == source
-    and hops[hops.size - 1].to.batch_id == batch_id
-    and hops[hops.size - 1].arrives_at() == arrives_at
-    and every hop in hops { @allows(hop) }
-    and are_joined(hops)
+  links = path.links
+  links.size > 0
+    and links[0].giver() == source
+    and links[links.size - 1].taker() == batch_id
+    and links[links.size - 1].arrives_at() == arrives_at
+    and every link in links { @has_link(link) }
+    and are_joined(links)
 }
 
-// All of the work's steps and no others. Two are in the same run exactly if they share residue.
-// The maps have each run's and each batch's positions in `contacts`.
+type Event = worked(Contact) | used(Use)
+
+fn Event.starts_at(self) -> Moment {
+  match self {
+    :worked(contact) => contact.step.started_at
+    :used(use) => use.used_at
+  }
+}
+
+// The batch that may pass something on in it.
+fn Event.giver(self) -> Int {
+  match self {
+    :worked(contact) => contact.step.batch_id
+    :used(use) => use.component_id
+  }
+}
+
+fn Event.taker(self) -> Int {
+  match self {
+    :worked(contact) => contact.step.batch_id
+    :used(use) => use.batch_id
+  }
+}
+
+fn Event.run(self) -> Run? {
+  if self is :worked(contact) { contact.run } else { none }
+}
+
+// All of the work's steps and uses, and no others. Two steps are in the same run exactly if they
+// share residue. The maps have each run's and each giver's positions in `events`.
 pub type Arranged {
-  contacts: List<Contact>,
-  by_run: Map<Run, List<Int>>,
-  by_batch: Map<Int, List<Int>>,
+  events: List<Event>,
+  by_run: Map<Run?, List<Int>>,
+  by_giver: Map<Int, List<Int>>,
+  contacts: ProofOnly<List<Contact>>,
   pub readonly work: ProofOnly<Work>,
 }
-  claim every i, contact in @contacts {
-    @by_run.get(contact.run) is some(positions) and positions.has(i)
+  claim every i, event in @events {
+    @by_run.get(event.run()) is some(positions) and positions.has(i)
   }
-  claim every i, contact in @contacts {
-    @by_batch.get(contact.step.batch_id) is some(positions) and positions.has(i)
+  claim every i, event in @events {
+    @by_giver.get(event.giver()) is some(positions) and positions.has(i)
   }
-  claim every step in @work.steps {
-    any contact in @contacts { contact.step == step }
+  claim every event in @events {
+    match event {
+      :worked(contact) => @contacts.has(contact)
+      :used(use) => @work.uses.has(use)
+    }
   }
-  claim every contact in @contacts { @work.steps.has(contact.step) }
-  claim every a in @contacts, b in @contacts {
-    @work.share_residue(a.step, b.step) == (a.run == b.run)
+  claim every contact in @contacts { @events.has(:worked(contact)) }
+  claim every use in @work.uses { @events.has(:used(use)) }
+  claim are_contacts_of(@contacts, @work)
+
+spec fn are_contacts_of(contacts: [Contact], work: Work) -> Bool {
+  has_all = every step in work.steps {
+    any contact in contacts { contact.step == step }
   }
+
+  has_all
+    and every contact in contacts { work.steps.has(contact.step) }
+    and every a in contacts, b in contacts {
+      work.share_residue(a.step, b.step) == (a.run == b.run)
+    }
+}
+
+pub fn arrange(work: Work) -> Arranged {
+  claim result.work == work
+
+  contacts = contacts_of(work)
+  var events = contacts.map(each => Event.worked(each)) + work.uses.map(each => Event.used(each))
+  events.sort_by(event => event.starts_at())
+  positions = List.filled_by(events.size, i => i)
+  Arranged {
+    by_run: positions.group_by(i => events[i].run()),
+    by_giver: positions.group_by(i => events[i].giver()),
+    events,
+    contacts: proof_only(contacts),
+    work: proof_only(work),
+  }
+}
 
 // Sorts the steps by their start, and puts each in its run. A cleaning only starts a new run if
 // every earlier step ended before it, and the next starts after it.
-pub fn arrange(work: Work) -> Arranged {
-  claim result.work == work
+fn contacts_of(work: Work) -> List<Contact> {
+  claim are_contacts_of(result, work)
 
   full = work.cleanings
     .filter(each => each.kind is :full)
@@ -163,13 +264,7 @@ pub fn arrange(work: Work) -> Arranged {
     contacts.push(Contact { step, run })
   }
 
-  positions = List.filled_by(contacts.size, i => i)
-  Arranged {
-    by_run: positions.group_by(i => contacts[i].run),
-    by_batch: positions.group_by(i => contacts[i].step.batch_id),
-    contacts,
-    work: proof_only(work),
-  }
+  contacts
 }
 
 fn cleaning_between(
@@ -206,19 +301,47 @@ fn cleaning_between(
   }
 }
 
-// How a hazard first got onto a run, or into a batch: `left_by` left it on the equipment. It came
-// from an ingredient of `source`, which is that batch or one before it.
-pub data Trace { since: Moment, equipment_id: Int, left_by: Int, source: Int }
+// A batch picked a hazard up from equipment. The one that left it there either had it inside, or
+// had it from equipment too.
+pub data Pickup { at: Moment, equipment_id: Int, left_by: Int, taken_by: Int, was_inside: Bool }
 
-// The trace tells of a real path from its source to the batch, and names that path's last hop.
-pub spec fn Work.bears_out(self, trace: Trace, batch_id: Int) -> Bool {
-  trace.left_by != batch_id and any path: Path { @is_shown_by(path, trace, batch_id) }
+// How a hazard first got into a batch, from an ingredient that `source` lists. If it came in with a
+// component, that was used at `since`. `pickup` is the last contact with equipment on the way, so
+// with none, the ingredient is inside the batch.
+pub data Trace { since: Moment, source: Int, component_id: Int?, pickup: Pickup? }
+
+// How a hazard first got onto a run.
+data Residue { since: Moment, source: Int, left_by: Int, was_inside: Bool }
+
+pub spec fn last_pickup(links: [Link]) -> Pickup? {
+  claim (result is none) == every link in links { link is :by_use(_) }
+
+  last = links.last() else return none
+  before = last_pickup(links[..links.size - 1])
+  :by_equipment(hop) = last else return before
+  Pickup {
+    at: hop.arrives_at(),
+    equipment_id: hop.from.equipment_id,
+    left_by: hop.from.batch_id,
+    taken_by: hop.to.batch_id,
+    was_inside: before is none,
+  }
 }
 
-spec fn Work.is_shown_by(self, path: Path, trace: Trace, batch_id: Int) -> Bool {
+// The trace tells of a real path from its source to the batch. It names that path's last contact
+// with equipment, and the component if its last link is a use.
+pub spec fn Work.bears_out(self, trace: Trace, batch_id: Int) -> Bool {
+  (if trace.pickup is some(pickup) { pickup.left_by != pickup.taken_by } else { true })
+    and any path: Path { @is_shown_by(path, trace, batch_id) }
+}
+
+pub spec fn Work.is_shown_by(self, path: Path, trace: Trace, batch_id: Int) -> Bool {
   @leads(path, trace.source, batch_id, trace.since)
-    and path.hops[path.hops.size - 1].from.batch_id == trace.left_by
-    and path.hops[path.hops.size - 1].from.equipment_id == trace.equipment_id
+    and trace.pickup == last_pickup(path.links)
+    and match path.links[path.links.size - 1] {
+      :by_equipment(_) => trace.component_id is none
+      :by_use(use) => trace.component_id == use.component_id
+    }
 }
 
 // No contact is missed, at first hand or at any remove, and each batch's trace is of the earliest.
@@ -239,9 +362,9 @@ pub spec fn has_it_by(
   sources.has(batch_id) or (traces.get(batch_id) is some(trace) and trace.since <= time)
 }
 
-pub spec fn Hop.is_followed(self, sources: Set<Int>, traces: Map<Int, Trace>) -> Bool {
-  not has_it_by(@left_at, @from.batch_id, sources, traces)
-    or has_it_by(@arrives_at(), @to.batch_id, sources, traces)
+pub spec fn Link.is_followed(self, sources: Set<Int>, traces: Map<Int, Trace>) -> Bool {
+  not has_it_by(@leaves_at(), @giver(), sources, traces)
+    or has_it_by(@arrives_at(), @taker(), sources, traces)
 }
 
 // No contact is made up.
@@ -251,54 +374,57 @@ pub spec fn are_true_of_batches(traces: Map<Int, Trace>, work: Work, sources: Se
   }
 }
 
-// Returns the batches that pick a hazard up, given the `sources` that have it as an ingredient. A
-// batch that has picked it up passes it on to the equipment that it touches from then on.
+// Returns the batches that a hazard reaches, given the `sources` that list it as an ingredient.
+// From then on, a batch passes it to the equipment that it touches and the batches that it's used
+// in.
 pub fn spread(arranged: Arranged, sources: Set<Int>) -> Map<Int, Trace> {
-  claim every hop: Hop {
-    if arranged.work.allows(hop) { hop.is_followed(sources, result) }
+  claim every link: Link {
+    if arranged.work.has_link(link) { link.is_followed(sources, result) }
   }
 
   claim arranged.work.is_covered_by(result, sources)
   claim are_true_of_batches(result, arranged.work, sources)
 
-  contacts = arranged.contacts
-  var in_batch = Map<Int, Trace>(), on_run = Map<Run, Trace>()
+  events = arranged.events
+  var in_batch = Map<Int, Trace>(), on_run = Map<Run, Residue>()
   if sources.is_empty() { return in_batch }
 
-  // A step can affect one that started earlier and is still going on. So when the hazard reaches a
-  // run or a batch, its steps so far are due again. In order of time, that happens once for each.
+  // An event can affect one that ties with it, or a step that's still going on. So when the hazard
+  // reaches a run or a batch, its events so far are due again. In order of time, that happens once
+  // for each.
   var due = List<Int>()
-  for at in 0..contacts.size {
+  for at in 0..events.size {
     invariant are_true_of_batches(in_batch, arranged.work, sources)
-    invariant every run, trace in on_run { is_true_of_run(trace, run, arranged, sources, in_batch) }
+    invariant every run, left in on_run { is_true_of_run(left, run, arranged, sources, in_batch) }
     invariant due.is_empty()
-    invariant every i in 0..at { is_settled(contacts[i], sources, in_batch, on_run) }
+    invariant every i in 0..at { is_settled(events[i], sources, in_batch, on_run) }
 
     due.push(at)
     while due.pop() is some(next) {
       invariant are_true_of_batches(in_batch, arranged.work, sources)
-      invariant every run, trace in on_run {
-        is_true_of_run(trace, run, arranged, sources, in_batch)
-      }
-
+      invariant every run, left in on_run { is_true_of_run(left, run, arranged, sources, in_batch) }
       invariant every i in due { 0 <= i <= at }
       invariant every i in 0..=at {
-        due.has(i) or is_settled(contacts[i], sources, in_batch, on_run)
+        due.has(i) or is_settled(events[i], sources, in_batch, on_run)
       }
 
-      contact = contacts[next]
-      step = contact.step
-      if left_on_equipment(step, sources, in_batch) is some(trace) {
-        proof leaving_is_true(contact, trace, arranged, sources, in_batch)
-        if keep_earliest(edit on_run, contact.run, trace) {
-          due.append(arranged.by_run[contact.run].filter(i => 0 <= i <= at))
-        }
+      event = events[next]
+      if event is :worked(contact)
+          and left_on_equipment(contact.step, sources, in_batch) is some(left)
+          and is_news(left.since, on_run.get(contact.run)?.since) {
+        proof leaving_is_true(contact, left, arranged, sources, in_batch)
+        on_run[contact.run] = left
+        due.append(arranged.by_run[event.run()].filter(i => 0 <= i <= at))
       }
 
-      if not sources.has(step.batch_id) and picked_up(contact, on_run) is some(trace) {
-        proof picking_up_is_true(contact, on_run[contact.run], trace, arranged, sources, in_batch)
-        if keep_earliest(edit in_batch, step.batch_id, trace) {
-          due.append(arranged.by_batch[step.batch_id].filter(i => 0 <= i <= at))
+      taker = event.taker()
+      if not sources.has(taker)
+          and received(event, sources, in_batch, on_run) is some(trace)
+          and is_news(trace.since, in_batch.get(taker)?.since) {
+        proof receiving_is_true(event, trace, arranged, sources, in_batch, on_run)
+        in_batch[taker] = trace
+        if arranged.by_giver.get(taker) is some(positions) {
+          due.append(positions.filter(i => 0 <= i <= at))
         }
       }
     }
@@ -308,31 +434,58 @@ pub fn spread(arranged: Arranged, sources: Set<Int>) -> Map<Int, Trace> {
   in_batch
 }
 
-fn left_on_equipment(step: Step, sources: Set<Int>, in_batch: Map<Int, Trace>) -> Trace? {
-  (equipment_id, left_by) = (step.equipment_id, step.batch_id)
+fn is_news(since: Moment, known_since: Moment?) -> Bool {
+  if known_since is some(known) { since < known } else { true }
+}
+
+fn left_on_equipment(step: Step, sources: Set<Int>, in_batch: Map<Int, Trace>) -> Residue? {
+  left_by = step.batch_id
   if sources.has(left_by) {
-    return Trace { since: step.started_at, equipment_id, left_by, source: left_by }
+    return Residue { since: step.started_at, source: left_by, left_by, was_inside: true }
   }
 
   carried = try in_batch.get(left_by)
   if carried.since > step.ended_at { return none }
-  Trace {
+  Residue {
     since: max(carried.since, step.started_at),
-    equipment_id,
-    left_by,
     source: carried.source,
+    left_by,
+    was_inside: carried.pickup is none,
   }
 }
 
-fn picked_up(contact: Contact, on_run: Map<Run, Trace>) -> Trace? {
-  residue = try on_run.get(contact.run)
-  if residue.since > contact.step.ended_at { return none }
-  Trace { ..residue, since: max(residue.since, contact.step.started_at) }
+fn received(
+  event: Event,
+  sources: Set<Int>,
+  in_batch: Map<Int, Trace>,
+  on_run: Map<Run, Residue>,
+) -> Trace? {
+  match event {
+    :worked(contact) => picked_up(contact.step, try on_run.get(contact.run))
+    :used(use) => passed_on(use, sources, in_batch)
+  }
 }
 
-// Returns true if the trace is news.
-fn keep_earliest<K: Key + Plain>(edit traces: Map<K, Trace>, key: K, trace: Trace) -> Bool {
-  if traces.get(key) is some(known) and known.since <= trace.since { return false }
-  traces[key] = trace
-  true
+fn picked_up(step: Step, residue: Residue) -> Trace? {
+  if residue.since > step.ended_at { return none }
+  pickup = Pickup {
+    at: max(residue.since, step.started_at),
+    equipment_id: step.equipment_id,
+    left_by: residue.left_by,
+    taken_by: step.batch_id,
+    was_inside: residue.was_inside,
+  }
+
+  Trace { since: pickup.at, source: residue.source, component_id: none, pickup }
+}
+
+fn passed_on(use: Use, sources: Set<Int>, in_batch: Map<Int, Trace>) -> Trace? {
+  (since, component_id) = (use.used_at, use.component_id)
+  if sources.has(component_id) {
+    return Trace { since, source: component_id, component_id, pickup: none }
+  }
+
+  carried = try in_batch.get(component_id)
+  if carried.since > since { return none }
+  Trace { ..carried, since, component_id }
 }

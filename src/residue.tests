@@ -1,12 +1,12 @@
 import random
-import ./model { Logged, cleaned, minute, played, step, work_in }
+import ./model { Logged, cleaned, minute, played, step, used, work_in }
 
 const mixer = 1
 const oven = 2
 
 // Batch 1 has the hazard.
-fn exposed(steps: [Step], cleanings: [Cleaning] = []) -> List<Int> {
-  spread(arrange(Work { steps, cleanings }), Set.of([1])).keys().sorted()
+fn exposed(steps: [Step], cleanings: [Cleaning] = [], uses: [Use] = []) -> List<Int> {
+  spread(arrange(Work { steps, cleanings, uses }), Set.of([1])).keys().sorted()
 }
 
 test "it stays for every later batch, until a full cleaning of that equipment" {
@@ -39,8 +39,9 @@ test "a batch carries it to the next piece of equipment, but not to the last" {
     step(2, oven, 20, 25),
     step(3, oven, 30, 35),
   ]
+  pickup = Pickup { at: minute(30), equipment_id: oven, left_by: 2, taken_by: 3, was_inside: false }
   expect spread(arrange(Work { steps, cleanings: [] }), Set.of([1])).get(3)
-    == Trace { since: minute(30), equipment_id: oven, left_by: 2, source: 1 }
+    == Trace { since: minute(30), source: 1, component_id: none, pickup }
   expect exposed([
     step(1, mixer, 0, 5),
     step(2, oven, 6, 9),
@@ -49,23 +50,50 @@ test "a batch carries it to the next piece of equipment, but not to the last" {
   ]) == [2]
 }
 
+test "a use passes on what its component has by then, and nothing goes back" {
+  steps = [step(1, mixer, 0, 5), step(2, mixer, 10, 15)]
+  expect exposed(steps, uses: [used(2, 3, 10), used(2, 4, 9), used(5, 2, 12)]) == [2, 3]
+  expect exposed([], uses: [used(3, 4, 7), used(2, 3, 7), used(1, 2, 7), used(3, 5, 6)])
+    == [2, 3, 4]
+}
+
+test "a batch leaves what it got from a component only at steps that end then or later" {
+  steps = [
+    step(2, mixer, 0, 9),
+    step(3, mixer, 20, 25),
+    step(2, oven, 5, 10),
+    step(4, oven, 20, 25),
+  ]
+  expect exposed(steps, uses: [used(1, 2, 10)]) == [2, 4]
+}
+
 test "it agrees with playing the day through, and blames the right batches" (log: List<Logged>) {
-  (steps, cleanings) = work_in(log)
+  Work { steps, cleanings, uses } = work_in(log)
   sources = Set.of([1, 2])
-  traces = spread(arrange(Work { steps, cleanings }), sources)
-  expected = played(steps, cleanings, sources)
+  traces = spread(arrange(work_in(log)), sources)
+  expected = played(steps, cleanings, sources, uses)
   expect traces.size == expected.size
   for batch, trace in traces {
     expect expected.get(batch) == trace.since
 
-    // The source is enough by itself, and the batch that's named was there no later than this one.
-    expect sources.has(trace.source) and played(steps, cleanings, Set.of([trace.source])).has(batch)
-    expect trace.left_by != batch and (trace.left_by == trace.source or expected.has(trace.left_by))
-    there = steps.filter(each => each.equipment_id == trace.equipment_id)
-    expect there.any(each => each.batch_id == trace.left_by and each.started_at <= trace.since)
-    expect there.any(
-      each => each.batch_id == batch and each.started_at <= trace.since <= each.ended_at
-    )
+    // The source is enough by itself.
+    source = Set.of([trace.source])
+    expect sources.has(trace.source) and played(steps, cleanings, source, uses).has(batch)
+    expect match trace.component_id {
+      some(component_id) => uses.has(Use { batch_id: batch, component_id, used_at: trace.since })
+      none => trace.pickup is some(last) and last.taken_by == batch and last.at == trace.since
+    }
+
+    Pickup { at, equipment_id, left_by, taken_by, .. } = trace.pickup else {
+      expect played([], [], source, uses).get(batch) == trace.since
+      continue
+    }
+
+    // The batch that's named was there no later than the one that picked it up.
+    expect left_by != taken_by and (left_by == trace.source or expected.has(left_by))
+    there = steps.filter(each => each.equipment_id == equipment_id)
+    expect there.any(each => each.batch_id == left_by and each.started_at <= at)
+    expect there.any(each => each.batch_id == taken_by and each.started_at <= at <= each.ended_at)
   }
 }
 
@@ -99,4 +127,12 @@ test "a long chain is followed quickly, however its steps overlap and whichever 
 
   rng.shuffle(edit steps)
   expect exposed(steps) == List.filled_by(links - 1, n => n + 2)
+}
+
+test "a long chain of components is followed quickly, even if they're all used at once" {
+  set_time_limit(60s)
+  (links, pace) = (20_000, each(0, 1))
+  var rng = random.new(1), uses = List.filled_by(links, n => used(n + 1, n + 2, n * pace))
+  rng.shuffle(edit uses)
+  expect exposed([], uses: uses) == List.filled_by(links, n => n + 2)
 }

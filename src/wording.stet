@@ -6,6 +6,7 @@ import ./access
 import ./equipment { Equipment }
 import ./hazards { Allergen, Hazard }
 import ./ingredients { Ingredient }
+import ./residue { Trace }
 import ./verdicts { Warning }
 
 data NamedBatch is Json, Row { id: Int, product: Text }
@@ -23,7 +24,8 @@ pub type Names {
 pub fn names_in(edit tx: Tx, branch_id: Int, warnings: [Warning]) -> Names {
   ingredient_ids = Set.of(warnings.map(warning => warning.ingredient_id)).keys()
   traces = warnings.filter_map(warning => warning.trace)
-  batch_ids = Set.of(traces.flat_map(trace => [trace.left_by, trace.source])).keys()
+  earlier_ids = traces.filter_map(trace => trace.pickup?.left_by)
+  batch_ids = Set.of(traces.map(trace => trace.source) + earlier_ids).keys()
 
   ingredients =
     tx.all<Ingredient>("select * from {access.ingredients()} where id = any({ingredient_ids})")
@@ -61,13 +63,14 @@ pub spec fn WordedWarning.tells(self, warning: Warning) -> Bool {
     :undeclared => @reason is :undeclared and @allergen is none
   }
 
-  has_route = match warning.trace {
-    some(trace) => @via is some(via)
-      and via.equipment.id == trace.equipment_id
-      and via.at == trace.since
-      and via.earlier_batch.id == trace.left_by
+  has_route = if warning.trace is some(trace) and trace.pickup is some(pickup) {
+    @via is some(via)
+      and via.equipment.id == pickup.equipment_id
+      and via.at == pickup.at
+      and via.earlier_batch.id == pickup.left_by
       and via.source_batch.id == trace.source
-    none => @via is none
+  } else {
+    @via is none
   }
 
   has_hazard and has_route and @ingredient.id == warning.ingredient_id
@@ -77,13 +80,7 @@ pub fn Names.word(self, warning: Warning) -> WordedWarning {
   claim result.tells(warning)
 
   ingredient = named(@ingredients, warning.ingredient_id)
-  via = warning.trace.map(trace => Via {
-    equipment: named(@equipment, trace.equipment_id),
-    at: trace.since,
-    earlier_batch: named(@batches, trace.left_by),
-    source_batch: named(@batches, trace.source),
-  })
-
+  via = if warning.trace is some(trace) { @via(trace) } else { none }
   (reason, allergen): (Reason, Allergen?) = match warning.hazard {
     :contains(which) => (:contains, which)
     :may_contain(which) => (:may_contain, which)
@@ -96,6 +93,16 @@ pub fn Names.word(self, warning: Warning) -> WordedWarning {
     allergen,
     ingredient,
     via,
+  }
+}
+
+fn Names.via(self, trace: Trace) -> Via? {
+  pickup = try trace.pickup
+  Via {
+    equipment: named(@equipment, pickup.equipment_id),
+    at: pickup.at,
+    earlier_batch: named(@batches, pickup.left_by),
+    source_batch: named(@batches, trace.source),
   }
 }
 

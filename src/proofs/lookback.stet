@@ -7,17 +7,33 @@ spec data Worst { padded: Work, sources: Set<Int>, reached: Map<Int, Trace> }
 
 spec fn Excerpt.is_feared(self, worst: Worst) -> Bool {
   worst.padded.cleanings == @work.cleanings
+    and worst.padded.uses == @work.uses
     and every step in @work.steps { worst.padded.steps.has(step) }
     and every last in @unread.last_uses { worst.padded.steps.has(last.stand_in()) }
     and worst.sources.has(unread_batch)
     and every id in @unread.batch_ids { worst.sources.has(id) }
-    and every hop: Hop {
-      if worst.padded.allows(hop) { hop.is_followed(worst.sources, worst.reached) }
+    and every link: Link {
+      if worst.padded.has_link(link) { link.is_followed(worst.sources, worst.reached) }
     }
 }
 
 spec fn Worst.reaches(self, batch_id: Int, time: Moment) -> Bool {
   residue.has_it_by(time, batch_id, @sources, @reached)
+}
+
+spec fn Excerpt.covers(self, link: Link) -> Bool {
+  match link {
+    :by_equipment(hop) => @spans(hop.from) and @spans(hop.to)
+    :by_use(use) => @cut <= use.used_at <= @until
+  }
+}
+
+// When the taker's part in it is over.
+spec fn ends_at(link: Link) -> Moment {
+  match link {
+    :by_equipment(hop) => hop.to.ended_at
+    :by_use(use) => use.used_at
+  }
 }
 
 proof fn no_path_is_cut(excerpt: Excerpt, whole: Work, wanted: [Int], worst: Worst) {
@@ -31,43 +47,47 @@ proof fn no_path_is_cut(excerpt: Excerpt, whole: Work, wanted: [Int], worst: Wor
       == (whole.allows(hop) and excerpt.spans(hop.from) and excerpt.spans(hop.to))
   }
 
+  prove every link: Link {
+    excerpt.work.has_link(link) == (whole.has_link(link) and excerpt.covers(link))
+  }
+
   prove every batch_id in wanted, path: Path, source: Int, time: Moment {
     if whole.leads(path, source, batch_id, time) {
       excerpt.work.leads(path, source, batch_id, time)
     }
   } by {
-    read_or_noticed(excerpt, whole, wanted, worst, path.hops, path.hops.size - 1)
+    read_or_noticed(excerpt, whole, wanted, worst, path.links, path.links.size - 1)
   }
 }
 
-// The path up to this hop is all in the excerpt, or else the supposed hazard gets this far.
+// The path up to this link is all in the excerpt, or else the supposed hazard gets this far.
 proof fn read_or_noticed(
   excerpt: Excerpt,
   whole: Work,
   wanted: [Int],
   worst: Worst,
-  hops: [Hop],
+  links: [Link],
   at: Int,
 ) {
   require excerpt.is_of(whole, wanted), excerpt.is_feared(worst)
-  require every hop in hops { whole.allows(hop) }
-  require residue.are_joined(hops)
-  require 0 <= at < hops.size,
-    excerpt.cut <= hops[at].to.ended_at,
-    hops[at].arrives_at() <= excerpt.until
-  claim worst.reaches(hops[at].to.batch_id, max(hops[at].arrives_at(), excerpt.cut))
-    or every i in 0..=at { excerpt.spans(hops[i].from) and excerpt.spans(hops[i].to) }
+  require every link in links { whole.has_link(link) }
+  require residue.are_joined(links)
+  require 0 <= at < links.size,
+    excerpt.cut <= ends_at(links[at]),
+    links[at].arrives_at() <= excerpt.until
+  claim worst.reaches(links[at].taker(), max(links[at].arrives_at(), excerpt.cut))
+    or every i in 0..=at { excerpt.covers(links[i]) }
 
-  hop = hops[at]
-  if hop.from.ended_at < excerpt.cut {
+  link = links[at]
+  if link is :by_equipment(hop) and hop.from.ended_at < excerpt.cut {
     from_before_the_cut(excerpt, whole, wanted, worst, hop)
   } else if at > 0 {
-    from_after_the_cut(excerpt, whole, wanted, worst, hop)
-    if hops[at - 1].to.ended_at >= excerpt.cut {
-      read_or_noticed(excerpt, whole, wanted, worst, hops, at - 1)
+    from_after_the_cut(excerpt, whole, wanted, worst, link)
+    if ends_at(links[at - 1]) >= excerpt.cut {
+      read_or_noticed(excerpt, whole, wanted, worst, links, at - 1)
     } else {
-      // This batch has a step before the cut, so it's one of the supposed sources.
-      prove excerpt.tells_of(hops[at - 1].to) and excerpt.work.steps.has(hop.from)
+      // This batch took something before the cut, so it's one of the supposed sources.
+      prove excerpt.unread.batch_ids.has(link.giver())
     }
   }
 }
@@ -80,17 +100,28 @@ proof fn from_before_the_cut(excerpt: Excerpt, whole: Work, wanted: [Int], worst
   // The equipment's last use is no earlier than this step, so its stand-in makes the same hop.
   id = hop.from.equipment_id
   if excerpt.unread.last_uses.first_where(each => each.equipment_id == id) is some(last) {
-    prove worst.padded.allows(Hop { from: last.stand_in(), to: hop.to, left_at: last.ended_at })
+    supposed = Hop { from: last.stand_in(), to: hop.to, left_at: last.ended_at }
+    prove worst.padded.has_link(:by_equipment(supposed))
   }
 }
 
-proof fn from_after_the_cut(excerpt: Excerpt, whole: Work, wanted: [Int], worst: Worst, hop: Hop) {
-  require excerpt.is_of(whole, wanted), excerpt.is_feared(worst), whole.allows(hop)
-  require excerpt.spans(hop.from), excerpt.spans(hop.to)
-  claim if worst.reaches(hop.from.batch_id, max(hop.left_at, excerpt.cut)) {
-    worst.reaches(hop.to.batch_id, max(hop.arrives_at(), excerpt.cut))
+proof fn from_after_the_cut(
+  excerpt: Excerpt,
+  whole: Work,
+  wanted: [Int],
+  worst: Worst,
+  link: Link,
+) {
+  require excerpt.is_of(whole, wanted), excerpt.is_feared(worst), whole.has_link(link)
+  require excerpt.covers(link)
+  claim if worst.reaches(link.giver(), max(link.leaves_at(), excerpt.cut)) {
+    worst.reaches(link.taker(), max(link.arrives_at(), excerpt.cut))
   }
 
   // The supposed hazard may be as late as the cut, but both steps last until then.
-  prove worst.padded.allows(Hop { ..hop, left_at: max(hop.left_at, excerpt.cut) })
+  prove match link {
+    :by_equipment(hop) =>
+      worst.padded.has_link(:by_equipment(Hop { ..hop, left_at: max(hop.left_at, excerpt.cut) }))
+    :by_use(_) => worst.padded.has_link(link)
+  }
 }
