@@ -1,47 +1,58 @@
-// Residue can be any age, but a search shouldn't read years of records. So it reads the steps that
-// ended after some cut, and asks here whether anything before the cut could still matter.
+// Residue can be any age, but a search shouldn't read years of records. So it reads the steps and
+// uses after some cut, and asks here whether anything before the cut could still matter.
 part proofs/lookback
 
 import sql { Row }
-import ./residue { Hop, Link, Path, Step, Trace, Work }
+import ./residue { Hop, Link, Path, Step, Trace, Use, Work }
 
 // When a piece of equipment was last used before the cut.
 pub data LastUse is Row { equipment_id: Int, ended_at: Moment }
 
-// What was left out: the equipment and the batches that also have steps before the cut.
+// What was left out: the equipment and the batches that also have steps before the cut, and the
+// batches that took a component before it.
 pub data Unread { last_uses: List<LastUse>, batch_ids: List<Int> }
 
 // The part of a branch's work that was read.
 pub data Excerpt { cut: Moment, until: Moment, work: Work, unread: Unread }
 
 fn Excerpt.spans(self, step: Step) -> Bool { @cut <= step.ended_at and step.started_at <= @until }
+fn Excerpt.spans_use(self, use: Use) -> Bool { @cut <= use.used_at <= @until }
 
 // This is all that the proof takes for granted about the statements that read an excerpt. The
 // server never runs it, but records.tests does, on what they return.
 pub fn Excerpt.is_of(self, whole: Work, wanted: [Int]) -> Bool {
   is_part = @work.steps.all(step => whole.steps.has(step) and @spans(step))
     and @work.cleanings.all(each => whole.cleanings.has(each))
+    and @work.uses.all(use => whole.uses.has(use) and @spans_use(use))
   has_span = whole.steps.all(step => @work.steps.has(step) or not @spans(step))
     and whole.cleanings.all(
       each => @work.cleanings.has(each) or not (@cut <= each.finished_at <= @until)
     )
-  has_wanted =
-    whole.steps.all(step => @cut <= step.ended_at <= @until or not wanted.has(step.batch_id))
+    and whole.uses.all(use => @work.uses.has(use) or not @spans_use(use))
+  has_wanted = whole.steps.all(
+    step => @cut <= step.ended_at <= @until or not wanted.has(step.batch_id)
+  ) and whole.uses.all(use => @spans_use(use) or not wanted.has(use.batch_id))
   has_unread = @unread.last_uses.all(last => last.ended_at < @cut)
     and whole.steps.all(step => step.ended_at >= @cut or @tells_of(step))
+    and whole.uses.all(use => use.used_at >= @cut or @tells_of_batch(use.batch_id))
   is_part and has_span and has_wanted and has_unread
 }
 
 // `unread` has this early step's batch and equipment, if they come up again after the cut.
 fn Excerpt.tells_of(self, early: Step) -> Bool {
   (id, last_uses) = (early.equipment_id, @unread.last_uses)
-  has_batch = @unread.batch_ids.has(early.batch_id)
-    or @work.steps.all(step => step.batch_id != early.batch_id)
   has_equipment = last_uses.any(last => last.equipment_id == id)
     or @work.steps.all(step => step.equipment_id != id)
-  has_batch
+  @tells_of_batch(early.batch_id)
     and has_equipment
     and last_uses.all(last => last.equipment_id != id or early.ended_at <= last.ended_at)
+}
+
+// `unread` has this batch, if it could pass anything on after the cut.
+fn Excerpt.tells_of_batch(self, id: Int) -> Bool {
+  @unread.batch_ids.has(id)
+    or (@work.steps.all(step => step.batch_id != id)
+      and @work.uses.all(use => use.component_id != id))
 }
 
 // The same paths lead to the wanted batches in both, so nothing is missed and nothing is made up.

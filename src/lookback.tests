@@ -1,4 +1,4 @@
-import ./model { Logged, SmallBatch, SmallMinute, cleaned, minute, played, step, work_in }
+import ./model { Logged, SmallBatch, SmallMinute, cleaned, minute, played, step, used, work_in }
 import ./residue { Cleaning }
 
 fn excerpt_of(
@@ -6,8 +6,9 @@ fn excerpt_of(
   cleanings: List<Cleaning>,
   unread: Unread,
   cut: Moment = minute(10),
+  uses: List<Use> = [],
 ) -> Excerpt {
-  Excerpt { cut, until: minute(20), work: Work { steps, cleanings }, unread }
+  Excerpt { cut, until: minute(20), work: Work { steps, cleanings, uses }, unread }
 }
 
 test "a cleaning since the equipment's last use ends the search, and only that" {
@@ -25,15 +26,21 @@ test "a dough that was started before the cut could bring anything with it" {
   expect not excerpt.is_far_enough([each(4, 5)])
 }
 
+test "so could a component, but not a batch that the wanted one went into" {
+  unread = Unread { last_uses: [], batch_ids: [4] }
+  excerpt = excerpt_of([], [], unread, uses: [used(4, 5, 12), used(6, 5, 12)])
+  expect not excerpt.is_far_enough([5]) and excerpt.is_far_enough([6])
+}
+
 test "when it's far enough, what was left out makes no difference" (
   log: List<Logged>,
   wanted: SmallBatch,
   at: SmallMinute,
 ) {
-  Work { steps, cleanings, .. } = work_in(log)
-  cut = (
-    steps.filter(each => each.batch_id == wanted).map(each => each.started_at) + [minute(at)]
-  ).min() else return
+  Work { steps, cleanings, uses } = work_in(log)
+  starts = steps.filter(each => each.batch_id == wanted).map(each => each.started_at)
+    + uses.filter(each => each.batch_id == wanted).map(each => each.used_at)
+  cut = (starts + [minute(at)]).min() else return
   (before, after) =
     (steps.filter(each => each.ended_at < cut), steps.filter(each => each.ended_at >= cut))
   last_uses = [1, 2, 3].filter_map(id => {
@@ -41,14 +48,16 @@ test "when it's far enough, what was left out makes no difference" (
     LastUse { equipment_id: id, ended_at: last.ended_at }
   })
 
-  unread = Unread { last_uses, batch_ids: before.map(each => each.batch_id) }
-  excerpt = excerpt_of(after, cleanings, unread, cut)
-  expect excerpt.is_of(Work { steps, cleanings }, [wanted])
+  batch_ids = before.map(each => each.batch_id)
+    + uses.filter(each => each.used_at < cut).map(each => each.batch_id)
+  later_uses = uses.filter(each => each.used_at >= cut)
+  excerpt = excerpt_of(after, cleanings, Unread { last_uses, batch_ids }, cut, later_uses)
+  expect excerpt.is_of(work_in(log), [wanted])
   if not excerpt.is_far_enough([wanted]) { return }
 
   for source in 1..=6 {
     sources = Set.of([source])
-    expect played(after, cleanings, sources).get(wanted)
-      == played(steps, cleanings, sources).get(wanted)
+    expect played(after, cleanings, sources, later_uses).get(wanted)
+      == played(steps, cleanings, sources, uses).get(wanted)
   }
 }
