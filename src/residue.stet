@@ -122,6 +122,19 @@ pub spec fn Work.leads(self, path: Path, source: Int, batch_id: Int, arrives_at:
     and are_joined(links)
 }
 
+// What takes such a path is inside the batch that it leads to.
+pub spec fn Path.is_all_uses(self) -> Bool {
+  every link in @links { link is :by_use(_) }
+}
+
+pub fn Work.without_equipment(self) -> Work {
+  claim every link: Link {
+    result.has_link(link) == (@has_link(link) and link is :by_use(_))
+  }
+
+  Work { steps: [], cleanings: [], uses: @uses }
+}
+
 type Event = worked(Contact) | used(Use)
 
 fn Event.starts_at(self) -> Moment {

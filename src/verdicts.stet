@@ -3,9 +3,9 @@ import json { Json }
 import sql { Row }
 import time { Date }
 import ./hazards { Allergen, Days, Declaration, Hazard }
-import ./residue { Arranged, Path, Trace, Work }
+import ./residue { Arranged, Link, Path, Trace, Use, Work }
 
-// It's for sale on `day`, and its steps are on `days`.
+// It's for sale on `day`. Its steps, and the uses that it's on either side of, are on `days`.
 pub data Batch is Row { id: Int, product_id: Int, day: Date, days: Days, ingredient_ids: List<Int> }
 
 // The days whose declarations it gets. An ingredient can go in by hand, with no step, right up to
@@ -37,7 +37,7 @@ spec fn History.is_source(self, batch_id: Int, hazard: Hazard) -> Bool {
     and any id in batch.ingredient_ids { @brings(batch, id, hazard) }
 }
 
-// One of its ingredients declares the hazard on some day from its first step through its sale.
+// One of its ingredients declares the hazard on some day from its start through its sale.
 spec fn History.is_declared_by_sale(self, batch_id: Int, hazard: Hazard) -> Bool {
   @batches.get(batch_id) is some(batch) and any id in batch.ingredient_ids, day: Date {
     batch.days.first_day <= day <= batch.day
@@ -61,8 +61,11 @@ fn History.sources(self, hazard: Hazard) -> Set<Int> {
 // With no `trace`, the ingredient is the batch's own. With one, it's the source batch's.
 pub data Warning { hazard: Hazard, ingredient_id: Int, trace: Trace? = none }
 
+// The batch lists the ingredient, or got it by components alone.
+fn Warning.is_inside(self) -> Bool { @trace?.pickup is none }
+
 // The ingredient that it names is in the batch that it blames, and does bring the hazard. If that's
-// another batch, a path leads here from it, by way of the equipment and the earlier batch named.
+// another batch, a path leads here from it, by the component and the equipment named.
 spec fn History.bears_out(self, warning: Warning, batch_id: Int) -> Bool {
   blamed = if warning.trace is some(trace) { trace.source } else { batch_id }
   @batches.get(blamed) is some(batch)
@@ -72,27 +75,122 @@ spec fn History.bears_out(self, warning: Warning, batch_id: Int) -> Bool {
 }
 
 fn History.batch(self, id: Int) -> read Batch {
-  @batches.get(id) else panic("a history has the wanted batches, and all that its steps name")
+  @batches.get(id) else panic("a history has the wanted batches, and all that its work names")
 }
 
-fn History.warnings(self, batch_id: Int, hazard: Hazard, trace: Trace?) -> List<Warning> {
-  proved require if trace is some(route) { @work.bears_out(route, batch_id) }
-  claim every warning in result { warning.hazard == hazard and @bears_out(warning, batch_id) }
-  claim @is_source(batch_id, hazard) == any warning in result { warning.trace is none }
-  claim (trace is not none) == any warning in result { warning.trace is not none }
+// The batch lists the ingredient, and it brings the hazard on that batch's days.
+fn History.lists(self, batch_id: Int, ingredient_id: Int, hazard: Hazard) -> Bool {
+  @batches.get(batch_id) is some(batch)
+    and batch.ingredient_ids.has(ingredient_id)
+    and @brings(batch, ingredient_id, hazard)
+}
+
+fn History.culprits(self, batch_id: Int, hazard: Hazard) -> List<Int> {
+  claim every id: Int { result.has(id) == @lists(batch_id, id, hazard) }
 
   batch = @batch(batch_id)
-  var warnings = batch.ingredient_ids
-    .filter(id => @brings(batch, id, hazard))
-    .map(id => Warning { hazard, ingredient_id: id })
-  if trace is some(found) {
-    source = @batch(found.source)
-    ingredient_id = source.ingredient_ids.first_where(id => @brings(source, id, hazard))
-      else panic("a source has an ingredient that brings the hazard")
-    warnings.push(Warning { hazard, ingredient_id, trace })
+  batch.ingredient_ids.filter(id => @brings(batch, id, hazard))
+}
+
+// The batch lists the ingredient, or some of a batch that does went into it, at any depth.
+spec fn History.has_inside(self, batch_id: Int, ingredient_id: Int, hazard: Hazard) -> Bool {
+  @lists(batch_id, ingredient_id, hazard) or any path: Path, source: Int, time: Moment {
+    @lists(source, ingredient_id, hazard)
+      and path.is_all_uses()
+      and @work.leads(path, source, batch_id, time)
+  }
+}
+
+// The batches that got an ingredient from their components, and don't list it themselves.
+data Inherited { ingredient_id: Int, traces: Map<Int, Trace> }
+
+spec fn History.is_true(self, inherited: Inherited, hazard: Hazard) -> Bool {
+  every id, trace in inherited.traces {
+    trace.pickup is none
+      and @lists(trace.source, inherited.ingredient_id, hazard)
+      and @work.bears_out(trace, id)
+  }
+}
+
+// No ingredient that brings the hazard is left out, however deep inside the batch it is.
+spec fn History.is_complete(self, inherited: [Inherited], batch_id: Int, hazard: Hazard) -> Bool {
+  every id: Int {
+    if @has_inside(batch_id, id, hazard) and not @lists(batch_id, id, hazard) {
+      any each in inherited { each.ingredient_id == id and each.traces.has(batch_id) }
+    }
+  }
+}
+
+// Follows each of the components' ingredients that brings the hazard into the wanted batches.
+fn History.inherited(self, nested: Arranged, wanted: [Int], hazard: Hazard) -> List<Inherited> {
+  proved require nested.work == @work.without_equipment()
+  claim every each in result { @is_true(each, hazard) }
+  claim every id in wanted { @is_complete(result, id, hazard) }
+
+  components = Set.of(@work.uses.map(use => use.component_id)).keys()
+  ingredient_ids = Set.of(components.flat_map(id => @culprits(id, hazard))).keys().sorted()
+  ingredient_ids.map(id => @followed(nested, components, wanted, id, hazard))
+}
+
+fn History.followed(
+  self,
+  nested: Arranged,
+  components: [Int],
+  wanted: [Int],
+  ingredient_id: Int,
+  hazard: Hazard,
+) -> Inherited {
+  proved require nested.work == @work.without_equipment()
+  proved require every use in @work.uses { components.has(use.component_id) }
+  claim result.ingredient_id == ingredient_id and @is_true(result, hazard)
+  claim every id in wanted {
+    if @has_inside(id, ingredient_id, hazard) {
+      @lists(id, ingredient_id, hazard) or result.traces.has(id)
+    }
   }
 
-  warnings
+  sources = Set.of((components + wanted).filter(id => @lists(id, ingredient_id, hazard)))
+  reached = residue.spread(nested, sources)
+
+  // A starter reaches years of batches, so only the wanted ones are kept.
+  traces = Map.of(wanted.filter(id => reached.has(id)), id => (id, reached[id]))
+  Inherited { ingredient_id, traces }
+}
+
+// Names each ingredient inside the batch that brings the hazard, or else the first exposure to it.
+fn History.warnings(
+  self,
+  batch_id: Int,
+  hazard: Hazard,
+  inherited: [Inherited],
+  first: Trace?,
+) -> List<Warning> {
+  proved require every each in inherited { @is_true(each, hazard) }
+  proved require @is_complete(inherited, batch_id, hazard)
+  proved require if first is some(trace) { @work.bears_out(trace, batch_id) }
+  claim every warning in result { warning.hazard == hazard and @bears_out(warning, batch_id) }
+  claim every id: Int {
+    if @has_inside(batch_id, id, hazard) {
+      any warning in result { warning.ingredient_id == id and warning.is_inside() }
+    }
+  }
+
+  claim @is_source(batch_id, hazard) == any warning in result { warning.trace is none }
+  claim if first is not none { not result.is_empty() }
+
+  own = @culprits(batch_id, hazard).map(id => Warning { hazard, ingredient_id: id })
+  inside = own + inherited.filter(each => each.traces.has(batch_id)).map(each => Warning {
+    hazard,
+    ingredient_id: each.ingredient_id,
+    trace: each.traces[batch_id],
+  })
+
+  if not inside.is_empty() { return inside }
+
+  trace = first else return []
+  ingredient_id = @culprits(trace.source, hazard).first()
+    else panic("a source has an ingredient that brings the hazard")
+  [Warning { hazard, ingredient_id, trace }]
 }
 
 pub type Verdict = contains | possibly_exposed | no_recorded_contact
@@ -108,9 +206,9 @@ pub type Judged {
 pub fn Judged.verdict(self) -> Verdict {
   claim (result is :no_recorded_contact) == @warnings.is_empty()
   claim (result is :contains)
-    == any warning in @warnings { warning.hazard is :contains(_) and warning.trace is none }
+    == any warning in @warnings { warning.hazard is :contains(_) and warning.is_inside() }
 
-  if @warnings.any(warning => warning.hazard is :contains(_) and warning.trace is none) {
+  if @warnings.any(warning => warning.hazard is :contains(_) and warning.is_inside()) {
     return :contains
   }
 
@@ -121,8 +219,10 @@ spec fn Judged.warns_of(self, hazard: Hazard) -> Bool {
   any warning in @warnings { warning.hazard == hazard }
 }
 
-spec fn Judged.has_own(self, hazard: Hazard) -> Bool {
-  any warning in @warnings { warning.hazard == hazard and warning.trace is none }
+spec fn Judged.names_inside(self, ingredient_id: Int, hazard: Hazard) -> Bool {
+  any warning in @warnings {
+    warning.hazard == hazard and warning.ingredient_id == ingredient_id and warning.is_inside()
+  }
 }
 
 // Some path leads to the batch from one that has the hazard in its ingredients.
@@ -132,13 +232,36 @@ spec fn History.follows_source(self, batch_id: Int, hazard: Hazard) -> Bool {
   }
 }
 
+spec fn History.had_by(self, time: Moment, batch_id: Int, hazard: Hazard) -> Bool {
+  @is_source(batch_id, hazard) or any path: Path, source: Int, arrives_at: Moment {
+    arrives_at <= time
+      and @is_source(source, hazard)
+      and @work.leads(path, source, batch_id, arrives_at)
+  }
+}
+
+proof fn component_passes_it_on(history: History, use: Use, hazard: Hazard) {
+  require history.work.uses.has(use), history.had_by(use.used_at, use.component_id, hazard)
+  claim history.follows_source(use.batch_id, hazard)
+
+  (work, link) = (history.work, Link.by_use(use))
+  prove work.leads(Path { links: [link] }, use.component_id, use.batch_id, use.used_at)
+  prove every path: Path, source: Int, time: Moment {
+    if time <= use.used_at and work.leads(path, source, use.component_id, time) {
+      work.leads(Path { links: path.links + [link] }, source, use.batch_id, use.used_at)
+    }
+  }
+}
+
 proof fn cause_is_contact(history: History, warning: Warning, batch_id: Int) {
   require history.bears_out(warning, batch_id)
   claim history.is_source(batch_id, warning.hazard)
     or history.follows_source(batch_id, warning.hazard)
+  claim (any id: Int { history.has_inside(batch_id, id, warning.hazard) })
+    or not warning.is_inside()
 }
 
-// The batches that pick the hazard up from the equipment, at first hand or at any remove.
+// The batches that the hazard reaches from others, at first hand or at any remove.
 fn History.exposed(self, arranged: Arranged, hazard: Hazard) -> Map<Int, Trace> {
   proved require arranged.work == @work
   claim every id: Int {
@@ -151,14 +274,25 @@ fn History.exposed(self, arranged: Arranged, hazard: Hazard) -> Map<Int, Trace> 
 }
 
 // Adds the warnings about one more hazard, and keeps those that there are.
-fn Judged.warned(self, history: History, hazard: Hazard, exposed: Map<Int, Trace>) -> Judged {
+fn Judged.warned(
+  self,
+  history: History,
+  hazard: Hazard,
+  inherited: [Inherited],
+  exposed: Map<Int, Trace>,
+) -> Judged {
+  proved require every each in inherited { history.is_true(each, hazard) }
+  proved require history.is_complete(inherited, @batch_id, hazard)
   proved require every id, trace in exposed { history.work.bears_out(trace, id) }
   claim result.batch_id == @batch_id and result.product_id == @product_id
-  claim every other: Hazard {
-    if @has_own(other) { result.has_own(other) }
+  claim every id: Int, other: Hazard {
+    if @names_inside(id, other) { result.names_inside(id, other) }
   }
 
-  claim if history.is_source(@batch_id, hazard) { result.has_own(hazard) }
+  claim every id: Int {
+    if history.has_inside(@batch_id, id, hazard) { result.names_inside(id, hazard) }
+  }
+
   claim every other: Hazard {
     if @warns_of(other) { result.warns_of(other) }
   }
@@ -171,7 +305,7 @@ fn Judged.warned(self, history: History, hazard: Hazard, exposed: Map<Int, Trace
     @warnings.has(warning) or (warning.hazard == hazard and history.bears_out(warning, @batch_id))
   }
 
-  more = history.warnings(@batch_id, hazard, exposed.get(@batch_id))
+  more = history.warnings(@batch_id, hazard, inherited, exposed.get(@batch_id))
   Judged { ..self, warnings: @warnings + more }
 }
 
@@ -181,10 +315,16 @@ pub fn judge(history: History, batch_ids: [Int], avoided: [Allergen]) -> List<Ju
     history.batches.get(one.batch_id) is some(batch) and one.product_id == batch.product_id
   }
 
-  // A batch is said to contain an allergen exactly if one of its own ingredients does.
+  // A batch is said to contain an allergen exactly if an ingredient inside it does.
   claim every one in result {
-    (one.verdict() is :contains)
-      == any allergen in avoided { history.is_source(one.batch_id, :contains(allergen)) }
+    (one.verdict() is :contains) == any allergen in avoided, id: Int {
+      history.has_inside(one.batch_id, id, :contains(allergen))
+    }
+  }
+
+  // Each ingredient inside it is named, for each thing that it brings.
+  claim every one in result, hazard in hazards.for_customer(avoided), id: Int {
+    if history.has_inside(one.batch_id, id, hazard) { one.names_inside(id, hazard) }
   }
 
   // The harm that must never happen: a customer isn't warned of something that's in a batch, or
@@ -193,6 +333,15 @@ pub fn judge(history: History, batch_ids: [Int], avoided: [Allergen]) -> List<Ju
     if history.is_source(one.batch_id, hazard) or history.follows_source(one.batch_id, hazard) {
       one.warns_of(hazard)
     }
+  }
+
+  // Nor is a batch passed if one of its components was unsuitable by the time that it went in.
+  claim every one in result, hazard in hazards.for_customer(avoided), use in history.work.uses {
+    if use.batch_id == one.batch_id and history.had_by(use.used_at, use.component_id, hazard) {
+      one.warns_of(hazard)
+    }
+  } by {
+    component_passes_it_on(history, use, hazard)
   }
 
   // Nor does a date hide it, however late before the sale an ingredient went in.
@@ -214,6 +363,7 @@ pub fn judge(history: History, batch_ids: [Int], avoided: [Allergen]) -> List<Ju
   }
 
   arranged = residue.arrange(history.work)
+  nested = residue.arrange(history.work.without_equipment())
   var judged = batch_ids.map(id => Judged {
     batch_id: id,
     product_id: history.batch(id).product_id,
@@ -228,8 +378,8 @@ pub fn judge(history: History, batch_ids: [Int], avoided: [Allergen]) -> List<Ju
       history.batches.get(one.batch_id) is some(batch) and one.product_id == batch.product_id
     }
 
-    invariant every one in judged, done in feared[..at] {
-      if history.is_source(one.batch_id, done) { one.has_own(done) }
+    invariant every one in judged, done in feared[..at], id: Int {
+      if history.has_inside(one.batch_id, id, done) { one.names_inside(id, done) }
     }
 
     invariant every one in judged, done in feared[..at] {
@@ -243,7 +393,8 @@ pub fn judge(history: History, batch_ids: [Int], avoided: [Allergen]) -> List<Ju
     }
 
     exposed = history.exposed(arranged, hazard)
-    judged = judged.map(one => one.warned(history, hazard, exposed))
+    inherited = history.inherited(nested, batch_ids, hazard)
+    judged = judged.map(one => one.warned(history, hazard, inherited, exposed))
   }
 
   judged

@@ -1,4 +1,5 @@
 import time { Date }
+import ./model { minute, step, used }
 import ./residue { Cleaning, Step }
 
 const flour = 1
@@ -70,4 +71,38 @@ test "a doubt doesn't hide a certainty, and one allergen doesn't hide another" {
   judged = in_turn([[chocolate], [seeds], [mystery]], [:sesame, :milk])
   expect judged[2].warnings.map(warning => warning.hazard)
     == [:contains(:milk), :contains(:sesame), :may_contain(:sesame), :undeclared]
+}
+
+// Judges the last of the recipes, whose batches are numbered from 0.
+fn last_of(recipes: [List<Int>], uses: List<Use>, steps: List<Step> = []) -> Judged {
+  var history = history_of(List.filled_by(recipes.size, id => batch_of(id, recipes[id])), steps)
+  history.work.uses = uses
+  judge(history, [recipes.size - 1], [:sesame, :gluten])[0]
+}
+
+// Each warning's ingredient, and the batch that it blames if that's another.
+fn Judged.blames(self) -> List<(Int, Int?)> {
+  @warnings.map(warning => (warning.ingredient_id, warning.trace?.source))
+}
+
+test "each ingredient inside a batch is named once, as the batch's own if it lists it" {
+  uses = [used(0, 1, 1), used(0, 2, 2), used(1, 2, 2), used(1, 2, 3)]
+  loaf = last_of([[flour, seeds], [flour, mystery], [flour]], uses)
+  expect loaf.verdict() == :contains
+  expect loaf.blames() == [(flour, none), (seeds, 0), (mystery, 1)]
+}
+
+test "a component's ingredient counts from its own use on, so it can miss an earlier one" {
+  expect last_of([[seeds], [], []], [used(0, 1, 5), used(1, 2, 5)]).verdict() == :contains
+  expect last_of([[seeds], [], []], [used(0, 1, 6), used(1, 2, 5)]).warnings == []
+}
+
+test "what a component picked up is only exposure, and doesn't hide an ingredient that came later" {
+  steps = [step(0, 1, 0, 1), step(1, 1, 2, 3)]
+  exposed = last_of([[seeds], [], []], [used(1, 2, 4)], steps)
+  expect exposed.verdict() == :possibly_exposed and exposed.blames() == [(seeds, 0)]
+
+  seeded = last_of([[seeds], [], []], [used(1, 2, 4), used(0, 2, 9)], steps)
+  expect seeded.verdict() == :contains
+  expect seeded.warnings.map(warning => warning.trace?.since) == [minute(9)]
 }
