@@ -223,3 +223,14 @@ pub fn steps(branch_id: Int) -> sql.Rows<Steps> {
 pub fn editable_steps(baker: Baker) -> Writable<Steps> {
   Steps.rows().restrict_to("branch_id = {baker.branch_id()}")
 }
+
+pub type Uses {}
+Uses is tables.Shared { name = "batch_component" }
+
+pub fn uses(branch_id: Int) -> sql.Rows<Uses> {
+  Uses.rows().where("branch_id = {branch_id}").read_only()
+}
+
+pub fn editable_uses(baker: Baker) -> Writable<Uses> {
+  Uses.rows().restrict_to("branch_id = {baker.branch_id()}")
+}

@@ -27,6 +27,7 @@ fn work_at(branch_id: Int) -> List<Sql> {
     "select (to_jsonb(batch) - 'status')::text from batch where branch_id = {branch_id}",
     "select to_jsonb(batch_ingredient)::text from batch_ingredient where branch_id = {branch_id}",
     "select to_jsonb(step)::text from step where branch_id = {branch_id}",
+    "select to_jsonb(batch_component)::text from batch_component where branch_id = {branch_id}",
   ]
 }
 

@@ -180,5 +180,58 @@ pub Migrations is db.Schema {
           and greatest(batch.day, batch.last_day) - batch.first_day <= 180)
         """,
     ).ignorable(),
+
+    // Each row is a use, and `day` is its date by the branch's clock. A build that doesn't read
+    // them would pass a tart whatever is in its custard, so it mustn't start again.
+    db.step(
+      "create_batch_component",
+      """
+        create table batch_component (
+          branch_id bigint not null,
+          batch_id bigint not null,
+          component_id bigint not null,
+          used_at timestamptz not null,
+          day date not null,
+          primary key (batch_id, component_id, used_at),
+          foreign key (branch_id, batch_id) references batch (branch_id, id),
+          foreign key (branch_id, component_id) references batch (branch_id, id));
+        create index use_by_component on batch_component (component_id);
+        create index use_by_time on batch_component (branch_id, used_at)
+        """,
+    ).block_rollback(),
+    db_rules.on_update("use_is_final", "batch_component", "false"),
+    db_rules.on_delete("use_stays", "batch_component", "false"),
+
+    // A use's day is among the dates of both batches, as a step's is among its own batch's.
+    db_rules.on_insert(
+      "use_fits_its_batch",
+      "batch_component",
+      """
+        exists (select 1 from batch where batch.id = new.batch_id
+          and new.day between batch.first_day and batch.last_day
+          and greatest(batch.day, batch.last_day) - batch.first_day <= 180)
+        """,
+    ),
+    db_rules.on_insert(
+      "use_fits_its_component",
+      "batch_component",
+      """
+        exists (select 1 from batch where batch.id = new.component_id
+          and new.day between batch.first_day and batch.last_day
+          and greatest(batch.day, batch.last_day) - batch.first_day <= 180)
+        """,
+    ),
+    db_rules.on_insert(
+      "no_batch_is_inside_itself",
+      "batch_component",
+      """
+        not exists (
+          with recursive holder (id) as (
+            select new.batch_id
+            union select used.batch_id from batch_component used
+              join holder on used.component_id = holder.id)
+          select 1 from holder where holder.id = new.component_id)
+        """,
+    ),
   ]
 }

@@ -90,3 +90,49 @@ test "a step can't be saved if its batch's dates are then more than 180 days apa
     expect refusal_of([mixed, furthest]) == "saved"
   })
 }
+
+// ## Uses
+
+// Batches 1 to 3 are at one branch, and 4 is at another.
+fn with_four_batches(scene: fn()) {
+  with_server(() => {
+    (quay, hill, has) = (open_shop("Quay"), open_shop("Hill"), stock_pantry())
+    for shop in [quay, quay, quay, hill] {
+      _ = shop.bake(has.bun, [has.flour], [step(shop.mixer, "05:00", "05:10")])
+    }
+
+    scene()
+  })
+}
+
+fn use_of(component: Int, batch: Int, day: Str = "2027-03-01") -> sql.Statement {
+  "insert into batch_component values (1, {batch}, {component}, now(), {day}::text::date)"
+}
+
+test "a use is of its own branch's batch, and can't be changed or taken out" {
+  with_four_batches(() => {
+    expect refusal_of([use_of(4, 1)]).contains("a link to another record")
+    expect refusal_of([use_of(1, 2)]) == "saved"
+    expect refusal_of(["update batch_component set component_id = 3"]).contains("use_is_final")
+    expect refusal_of(["delete from batch_component"]).contains("use_stays")
+  })
+}
+
+test "a use's day is among the dates of both batches, which stay within 180 days" {
+  (id, other, rule) = each((1, 2, "use_fits_its_component"), (2, 1, "use_fits_its_batch"))
+  with_four_batches(() => {
+    late = use_of(1, 2, "2027-03-02")
+    expect refusal_of(["update batch set last_day = day + 180 where id = {other}"]) == "saved"
+    expect refusal_of([late]).contains(rule)
+    expect refusal_of([late, "update batch set last_day = day + 181 where id = {id}"])
+      .contains(rule)
+    expect refusal_of([late, "update batch set last_day = day + 180 where id = {id}"]) == "saved"
+  })
+}
+
+test "no batch can be put inside itself" {
+  with_four_batches(() => {
+    expect refusal_of([use_of(1, 2), use_of(2, 3), use_of(1, 3)]) == "saved"
+    expect refusal_of([use_of(each(1, 2, 3), 1)]).contains("no_batch_is_inside_itself")
+  })
+}
