@@ -3,7 +3,7 @@ import server/access_test { Customer }
 import server/scenarios { TestClient }
 import server/test_db
 import ./bakery {
-  Shop, add_product, add_undeclared, declaration_json, hire, open_shop, step, with_server,
+  Shop, add_product, add_undeclared, declaration_json, hire, open_shop, step, used, with_server,
 }
 
 with scenarios
@@ -36,7 +36,9 @@ fn working_shop(name: Str) -> (Shop, TestClient) {
   (shop, buyer, flour) = (open_shop(name), hire("buyer"), add_undeclared("{name} flour"))
   declaration = declaration_json(["gluten"], ["sesame", "soya"])
   expect buyer.post("/ingredients/{flour}/declarations", declaration).status() == 201
-  _ = shop.bake(add_product("{name} bun"), [flour], [step(shop.mixer, "05:00", "05:10")])
+  (bun, mixed) = (add_product("{name} bun"), [step(shop.mixer, "05:00", "05:10")])
+  dough = shop.bake(bun, [flour], mixed)
+  _ = shop.bake(bun, [flour], mixed, components: [used(dough, "05:05")])
   expect shop.clean(shop.mixer, "06:00").status() == 201
   (shop, buyer)
 }

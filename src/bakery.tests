@@ -110,19 +110,53 @@ pub fn step(equipment_id: Int, from: Str, until: Str) -> Step {
   Step { equipment_id, started_at: moment(from), ended_at: moment(until) }
 }
 
-pub fn batch_json(product: Int, ingredients: [Int], steps: [Step], day: Str = today) -> Text {
-  json.object()
+pub data Use is Json { batch_id: Int, used_at: Text }
+
+pub fn used(batch_id: Int, time: Str) -> Use { Use { batch_id, used_at: moment(time) } }
+
+pub fn batch_json(
+  product: Int,
+  ingredients: [Int],
+  steps: [Step],
+  day: Str = today,
+  components: [Use] = [],
+) -> Text {
+  body = json.object()
     .put("product_id", product)
     .put("day", day)
     .put("ingredient_ids", ingredients)
     .put("steps", steps)
-    .finish()
+  if components.is_empty() { body.finish() } else { body.put("components", components).finish() }
 }
 
 // Logs a batch, and returns its id.
-pub fn Shop.bake(self, product: Int, ingredients: [Int], steps: [Step], day: Str = today) -> Int {
-  @baker.post("/branches/{@id}/batches", batch_json(product, ingredients, steps, day)).int_at("id")
+pub fn Shop.bake(
+  self,
+  product: Int,
+  ingredients: [Int],
+  steps: [Step],
+  day: Str = today,
+  components: [Use] = [],
+) -> Int {
+  body = batch_json(product, ingredients, steps, day, components)
+  @baker.post("/branches/{@id}/batches", body).int_at("id")
 }
+
+pub fn Shop.add(
+  self,
+  batch: Int,
+  ingredients: [Int] = [],
+  steps: [Step] = [],
+  components: [Use] = [],
+) -> Reply {
+  body = json.object()
+    .put("ingredient_ids", ingredients)
+    .put("steps", steps)
+    .put("components", components)
+  @baker.post("/branches/{@id}/batches/{batch}/additions", body.finish())
+}
+
+pub fn Shop.page(self, batch: Int) -> Reply { @counter.get("/branches/{@id}/batches/{batch}") }
 
 // The products, and ingredients of which only the seeds have sesame.
 pub data Pantry { bun: Int, bagel: Int, loaf: Int, flour: Int, seeds: Int }

@@ -1,4 +1,5 @@
-// Bakers log each batch: what went into it, and when it was on which equipment.
+// Bakers log each batch: the ingredients and other batches that went into it, and when it was on
+// which equipment.
 import error
 import json { Json }
 import sql { Row }
@@ -47,7 +48,16 @@ fn list_batches(
 
 data BatchStep is Json, Row { equipment_id: Int, started_at: Moment, ended_at: Moment }
 
-data WholeBatch is Json { batch: Batch, ingredients: List<Ingredient>, steps: List<BatchStep> }
+// A use as one of its two batches sees it. `batch_id` is the other.
+data BatchUse is Json, Row { batch_id: Int, used_at: Moment }
+
+data WholeBatch is Json {
+  batch: Batch,
+  ingredients: List<Ingredient>,
+  steps: List<BatchStep>,
+  components: List<BatchUse>,
+  used_in: List<BatchUse>,
+}
 
 fn show_batch(_: SignedIn<Text>, edit tx: Tx, branch_id: Int, id: Int) -> WholeBatch {
   WholeBatch {
@@ -60,6 +70,14 @@ fn show_batch(_: SignedIn<Text>, edit tx: Tx, branch_id: Int, id: Int) -> WholeB
     steps: tx.all<BatchStep>(
       "select * from {access.steps(branch_id)} where batch_id = {id} order by started_at, id"
     ),
+    components: tx.all<BatchUse>("""
+      select component_id as batch_id, used_at from {access.uses(branch_id)}
+      where batch_id = {id} order by used_at, component_id
+      """),
+    used_in: tx.all<BatchUse>("""
+      select batch_id, used_at from {access.uses(branch_id)}
+      where component_id = {id} order by used_at, batch_id
+      """),
   }
 }
 
@@ -76,14 +94,18 @@ data NewBatch is Json {
   status: Status = :on_sale,
   ingredient_ids: IngredientIds,
   steps: Steps,
+  components: List<BatchUse> = [],
 }
 
 fn log_batch(baker: Baker, edit tx: Tx, new: NewBatch) -> Created<Added> {
   _ = error.check_field("product_id", products.find(edit tx, new.product_id), "isn't a product")
   steps = dated(edit tx, baker, new.steps)
-  days = days_of(steps)
-  check_dates(new.day, days)
+  step_days = steps.map(each => each.days)
+  check_dates("steps", new.day, days_of(step_days))
   check_times(new.steps)
+  uses = checked_uses(edit tx, baker, new.components)
+  days = days_of(step_days + uses.map(each => each.days()))
+  check_dates("components", new.day, days)
   if new.day < days.first_day { fail api.invalid("day", "is before the batch was started") }
 
   added = row.required(tx.execute_one<Added>("""
@@ -95,27 +117,51 @@ fn log_batch(baker: Baker, edit tx: Tx, new: NewBatch) -> Created<Added> {
     """))
   save_ingredients(edit tx, baker, added.id, new.ingredient_ids)
   save_steps(edit tx, baker, added.id, steps)
+  save_uses(edit tx, baker, added.id, uses)
   Created(added)
 }
 
-data Additions is Json { ingredient_ids: List<Int> = [], steps: List<BatchStep> = [] }
+data Additions is Json {
+  ingredient_ids: List<Int> = [],
+  steps: List<BatchStep> = [],
+  components: List<BatchUse> = [],
+}
+
 data SavedDates is Row { id: Int, day: Date, days: Days }
 
 // For later work, such as slicing or glazing, and for what was forgotten. Nothing can be taken out.
 fn add_to_batch(baker: Baker, edit tx: Tx, id: Int, more: Additions) {
-  saved = error.found(tx.find<SavedDates>(access.batches(baker.branch_id()), id))
+  var saved = error.found(tx.find<SavedDates>(access.batches(baker.branch_id()), id))
   save_ingredients(edit tx, baker, id, more.ingredient_ids)
-  if more.steps.is_empty() { return }
+  if not more.steps.is_empty() {
+    steps = dated(edit tx, baker, more.steps)
+    saved.days = add_days(edit tx, baker, saved, steps.map(each => each.days), "steps")
+    check_times(more.steps)
+    save_steps(edit tx, baker, id, steps)
+  }
 
-  steps = dated(edit tx, baker, more.steps)
-  days = saved.days.widened_to(days_of(steps))
-  check_dates(saved.day, days)
-  check_times(more.steps)
-  tx.must_change("""
-    update {access.editable_batches(baker)}
-    set first_day = {days.first_day}, last_day = {days.last_day} where id = {id}
-    """)
-  save_steps(edit tx, baker, id, steps)
+  if not more.components.is_empty() {
+    uses = checked_uses(edit tx, baker, more.components)
+    check_no_loop(edit tx, baker, id, more.components)
+    _ = add_days(edit tx, baker, saved, uses.map(each => each.days()), "components")
+    save_uses(edit tx, baker, id, uses)
+  }
+}
+
+// Returns all of the batch's days. If they're too far apart, it blames `field`.
+fn add_days(edit tx: Tx, baker: Baker, saved: SavedDates, more: [Days], field: Str) -> Days {
+  days = days_of([saved.days] + more)
+  check_dates(field, saved.day, days)
+
+  // Bakers who use one custard at the same time needn't take turns at its row.
+  if days != saved.days {
+    tx.must_change("""
+      update {access.editable_batches(baker)}
+      set first_day = {days.first_day}, last_day = {days.last_day} where id = {saved.id}
+      """)
+  }
+
+  days
 }
 
 data NewStatus is Json { status: Status }
@@ -127,15 +173,15 @@ fn set_status(seller: Seller, edit tx: Tx, id: Int, new: NewStatus) {
   )
 }
 
-// Postgres has the same limit, in the rule batch_dates_stay_close.
+// Postgres has the same limit, in batch_dates_stay_close and the two rules that a use fits.
 const max_days_apart = 180
 
-// Takes a batch's day of sale, and the days of all of its steps.
-fn check_dates(day: Date, days: Days) {
+// Takes a batch's day of sale, and the days of all of its steps and uses.
+fn check_dates(field: Str, day: Date, days: Days) {
   (earliest, latest) = (min(day, days.first_day), max(day, days.last_day))
   if time.days_between(earliest, latest) > max_days_apart {
     span: error.Sentence = "from {api.spelled(earliest)} to {api.spelled(latest)}"
-    fail api.invalid("steps", "the batch's dates run {span}, which is over {max_days_apart} days")
+    fail api.invalid(field, "the batch's dates run {span}, which is over {max_days_apart} days")
   }
 }
 
@@ -159,19 +205,19 @@ fn dated(edit tx: Tx, baker: Baker, steps: Steps) -> List<DatedStep> {
   })
 }
 
-fn days_of(steps: [DatedStep]) -> Days {
-  require not steps.is_empty()
+fn days_of(parts: [Days]) -> Days {
+  require not parts.is_empty()
 
-  // They cover every step, and go no further.
-  claim every each in steps {
-    result.first_day <= each.days.first_day and each.days.last_day <= result.last_day
+  // They cover every part, and go no further.
+  claim every each in parts {
+    result.first_day <= each.first_day and each.last_day <= result.last_day
   }
 
-  claim any each in steps { each.days.first_day == result.first_day }
-  claim any each in steps { each.days.last_day == result.last_day }
+  claim any each in parts { each.first_day == result.first_day }
+  claim any each in parts { each.last_day == result.last_day }
 
-  var days = steps[0].days
-  for each in steps { days = days.widened_to(each.days) }
+  var days = parts[0]
+  for each in parts { days = days.widened_to(each) }
   days
 }
 
@@ -203,4 +249,78 @@ fn save_steps(edit tx: Tx, baker: Baker, batch_id: Int, steps: [DatedStep]) {
 
   rows = steps.map(step => StepRow { branch_id: baker.branch_id(), batch_id, step })
   _ = tx.insert_all(access.editable_steps(baker), rows)
+}
+
+// ## Components
+
+// `day` is by the branch's clock.
+data DatedUse is Row { component_id: Int, used_at: Moment, day: Date }
+
+fn DatedUse.days(self) -> Days { Days { first_day: @day, last_day: @day } }
+
+data Start is Row { id: Int, started_at: Moment }
+
+// Refuses a use whose component wasn't there at the time.
+fn checked_uses(edit tx: Tx, baker: Baker, components: [BatchUse]) -> List<DatedUse> {
+  if components.is_empty() { return [] }
+  (branch_id, ids) = (baker.branch_id(), components.map(each => each.batch_id))
+  found = tx.all<Start>("""
+    select id, min(at) as started_at from (
+      select batch_id, started_at from {access.steps(branch_id)} where batch_id = any({ids})
+      union all
+      select batch_id, used_at from {access.uses(branch_id)} where batch_id = any({ids})
+    ) as work (id, at) group by id
+    """)
+  starts = Map.of(found, each => (each.id, each.started_at))
+
+  now = Clock.now()
+  zone = row.required(branches.find(edit tx, branch_id)).zone()
+  components.map(each => {
+    (component_id, used_at) = (each.batch_id, each.used_at)
+    started_at =
+      starts.get(component_id) else fail api.invalid("components", "one isn't this branch's batch")
+    if used_at > now { fail api.invalid("components", "one is used in the future") }
+    if used_at < started_at {
+      fail api.invalid("components", "one is used before it was started")
+    }
+
+    DatedUse { component_id, used_at, day: zone.to_local(used_at).date }
+  })
+}
+
+// Transactions are serializable, so two bakers can't each add half of a loop. A new batch isn't in
+// any other yet, and needs no check.
+fn check_no_loop(edit tx: Tx, baker: Baker, batch_id: Int, components: [BatchUse]) {
+  ids = components.map(each => each.batch_id)
+  looped = tx.one<Int>("""
+    with recursive holder (id) as (
+      select {batch_id}::bigint
+      union select batch_id from {access.uses(baker.branch_id())} join holder on component_id = holder.id)
+    select id from holder where id = any({ids}) limit 1
+    """)
+  if looped is not none {
+    fail api.invalid("components", "one would put a batch inside itself")
+  }
+}
+
+data UseRow is Row { branch_id: Int, batch_id: Int, use: DatedUse }
+
+// Also adds their days to their components'. Postgres refuses to commit them unless the batch's own
+// days cover them too.
+fn save_uses(edit tx: Tx, baker: Baker, batch_id: Int, uses: [DatedUse]) {
+  if uses.is_empty() { return }
+  by_component = uses.group_by(each => each.component_id)
+  for component in tx.all<SavedDates>(
+    "select * from {access.batches(baker.branch_id())} where id = any({by_component.keys()}) order by id"
+  ) {
+    days = by_component[component.id].map(each => each.days())
+    _ = add_days(edit tx, baker, component, days, "components")
+  }
+
+  rows = uses.map(use => UseRow { branch_id: baker.branch_id(), batch_id, use })
+  _ = tx.insert_all(
+    access.editable_uses(baker),
+    rows,
+    on_conflict: "(batch_id, component_id, used_at) do nothing",
+  )
 }

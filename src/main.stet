@@ -21,6 +21,9 @@ import ./search
 // No route saves a step without its days, which Postgres compares with its batch's.
 claim never uses access.editable_steps except [batches.save_steps]
 
+// Nor does any save a use without adding its day to its component's.
+claim never uses access.editable_uses except [batches.save_uses]
+
 // Every declaration is saved by the one handler, which is where its date is checked.
 claim never uses access.editable_declarations except [ingredients.declare]
 
