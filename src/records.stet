@@ -8,7 +8,7 @@ import server/row
 import ./access
 import ./hazards { Allergen, Declaration }
 import ./lookback { Enough, Excerpt, LastUse, Unread }
-import ./residue { Cleaning, Step, Work }
+import ./residue { Cleaning, Step, Use, Work }
 import ./verdicts { Batch, History, Judged }
 
 // What a branch has for sale on a day, in the order of logging.
@@ -47,16 +47,22 @@ fn load_batches(edit tx: Tx, branch_id: Int, wanted: sql.Fragment<Batch>) -> Lis
 
 data Span is Row { started_at: Moment, ended_at: Moment }
 
-// Reads back from the wanted batches' own steps until nothing earlier could reach them. If the
-// equipment is cleaned every night, the first round is enough.
+// Reads back from the wanted batches' own steps and uses until nothing earlier could reach them. If
+// the equipment is cleaned every night, and nothing is kept overnight, the first round is enough.
 fn load_work(edit tx: Tx, branch_id: Int, wanted: [Int]) -> Enough {
   span = row.required(tx.one<Span>("""
-    select min(started_at) as started_at, max(ended_at) as ended_at from {access.steps(branch_id)}
-    where batch_id = any({wanted}) having count(*) > 0
+    select min(started_at) as started_at, max(ended_at) as ended_at from (
+      select started_at, ended_at from {access.steps(branch_id)} where batch_id = any({wanted})
+      union all
+      select used_at, used_at from {access.uses(branch_id)} where batch_id = any({wanted})
+    ) as work having count(*) > 0
     """))
-  oldest = row.required(
-    tx.one<Moment>("select ended_at from {access.steps(branch_id)} order by ended_at limit 1")
-  )
+  oldest = row.required(tx.one<Moment>("""
+    (select ended_at as at from {access.steps(branch_id)} order by ended_at limit 1)
+    union all
+    (select used_at from {access.uses(branch_id)} order by used_at limit 1)
+    order by at limit 1
+    """))
 
   var reach = 0h
   loop {
@@ -73,18 +79,22 @@ fn load_excerpt(edit tx: Tx, branch_id: Int, cut: Moment, until: Moment) -> Exce
     select batch_id, equipment_id, started_at, ended_at from {access.steps(branch_id)}
     where ended_at >= {cut} and started_at <= {until} order by id
     """)
-  unread = load_unread(edit tx, branch_id, steps, cut)
+  uses = tx.all<Use>("""
+    select batch_id, component_id, used_at from {access.uses(branch_id)}
+    where used_at between {cut} and {until} order by used_at, batch_id, component_id
+    """)
+  unread = load_unread(edit tx, branch_id, steps, uses, cut)
   since = unread.last_uses.map(last => last.ended_at).min() else cut
   cleanings = tx.all<Cleaning>("""
     select equipment_id, kind, finished_at from {access.cleanings(branch_id)}
     where finished_at between {since} and {until}
     """)
-  Excerpt { cut, until, work: Work { steps, cleanings }, unread }
+  Excerpt { cut, until, work: Work { steps, cleanings, uses }, unread }
 }
 
-fn load_unread(edit tx: Tx, branch_id: Int, steps: [Step], cut: Moment) -> Unread {
+fn load_unread(edit tx: Tx, branch_id: Int, steps: [Step], uses: [Use], cut: Moment) -> Unread {
   equipment_ids = Set.of(steps.map(step => step.equipment_id)).keys()
-  batch_ids = Set.of(steps.map(step => step.batch_id)).keys()
+  batch_ids = Set.of(steps.map(step => step.batch_id) + uses.map(use => use.component_id)).keys()
   earlier = access.steps(branch_id).where("ended_at < {cut}")
   Unread {
     last_uses: tx.all<LastUse>("""
@@ -92,9 +102,11 @@ fn load_unread(edit tx: Tx, branch_id: Int, steps: [Step], cut: Moment) -> Unrea
         select equipment_id, ended_at from {earlier} where equipment_id = used.id
         order by ended_at desc limit 1) as last
       """),
-    batch_ids: tx.all<Int>(
-      "select distinct batch_id from {earlier} where batch_id = any({batch_ids})"
-    ),
+    batch_ids: tx.all<Int>("""
+      select batch_id from {earlier} where batch_id = any({batch_ids})
+      union
+      select batch_id from {access.uses(branch_id)} where used_at < {cut} and batch_id = any({batch_ids})
+      """),
   }
 }
 
@@ -103,7 +115,8 @@ data Declared is Row { ingredient_id: Int, declaration: Declaration }
 fn load_history(edit tx: Tx, branch_id: Int, take work: Work) -> History {
   claim if succeeds { result.work == old work }
 
-  batch_ids = Set.of(work.steps.map(step => step.batch_id)).keys()
+  in_uses = work.uses.flat_map(use => [use.batch_id, use.component_id])
+  batch_ids = Set.of(work.steps.map(step => step.batch_id) + in_uses).keys()
   batches = load_batches(edit tx, branch_id, "id = any({batch_ids})")
 
   ingredient_ids = Set.of(batches.flat_map(batch => batch.ingredient_ids)).keys()
