@@ -142,6 +142,11 @@ pub fn Shop.bake(
   @baker.post("/branches/{@id}/batches", body).int_at("id")
 }
 
+// A batch that has nothing of its own.
+pub fn leftovers_json(product: Int, components: [Use], day: Str = today) -> Text {
+  json.object().put("product_id", product).put("day", day).put("components", components).finish()
+}
+
 pub fn Shop.add(
   self,
   batch: Int,

@@ -83,26 +83,35 @@ fn show_batch(_: SignedIn<Text>, edit tx: Tx, branch_id: Int, id: Int) -> WholeB
 
 // ## Writing it
 
-// An empty list would pass for "no recorded contact", so a batch needs something in each.
-type IngredientIds = List<Int> where not it.is_empty(), "can't be empty"
-type Steps = List<BatchStep> where not it.is_empty(), "can't be empty"
-
 // `day` is the day that it's for sale.
-data NewBatch is Json {
+data NewBatch {
   product_id: Int,
   day: Date,
   status: Status = :on_sale,
-  ingredient_ids: IngredientIds,
-  steps: Steps,
+  ingredient_ids: List<Int>?,
+  steps: List<BatchStep>?,
   components: List<BatchUse> = [],
 }
 
+NewBatch is Json { null_is_none = false }
+
+// An empty list would pass for "no recorded contact", so only a batch with a component may have
+// one.
+fn NewBatch.listed<T: Copy>(self, field: Str, items: List<T>?) -> List<T> {
+  if not @components.is_empty() { return items else [] }
+  given = items else fail api.invalid(field, "is needed")
+  if given.is_empty() { fail api.invalid(field, "can't be empty") }
+  given
+}
+
 fn log_batch(baker: Baker, edit tx: Tx, new: NewBatch) -> Created<Added> {
+  ingredient_ids = new.listed("ingredient_ids", new.ingredient_ids)
+  sent_steps = new.listed("steps", new.steps)
   _ = error.check_field("product_id", products.find(edit tx, new.product_id), "isn't a product")
-  steps = dated(edit tx, baker, new.steps)
+  steps = dated(edit tx, baker, sent_steps)
   step_days = steps.map(each => each.days)
-  check_dates("steps", new.day, days_of(step_days))
-  check_times(new.steps)
+  if not steps.is_empty() { check_dates("steps", new.day, days_of(step_days)) }
+  check_times(sent_steps)
   uses = checked_uses(edit tx, baker, new.components)
   days = days_of(step_days + uses.map(each => each.days()))
   check_dates("components", new.day, days)
@@ -115,7 +124,7 @@ fn log_batch(baker: Baker, edit tx: Tx, new: NewBatch) -> Created<Added> {
       {days.last_day}, {baker.account_id()})
     returning id
     """))
-  save_ingredients(edit tx, baker, added.id, new.ingredient_ids)
+  save_ingredients(edit tx, baker, added.id, ingredient_ids)
   save_steps(edit tx, baker, added.id, steps)
   save_uses(edit tx, baker, added.id, uses)
   Created(added)
@@ -196,7 +205,7 @@ fn check_times(steps: [BatchStep]) {
 // A step, and the days that it's on by its branch's clock.
 data DatedStep is Row { step: BatchStep, days: Days }
 
-fn dated(edit tx: Tx, baker: Baker, steps: Steps) -> List<DatedStep> {
+fn dated(edit tx: Tx, baker: Baker, steps: [BatchStep]) -> List<DatedStep> {
   zone = row.required(branches.find(edit tx, baker.branch_id())).zone()
   steps.map(step => {
     // Where the clocks go back just after midnight, a step can end on the day before it started.

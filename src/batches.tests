@@ -5,7 +5,7 @@ import server/scenarios { Reply }
 import server/test_db
 import ./bakery {
   Pantry, Shop, Step, admin, with_old_rows, declare, stock_pantry, add_product, add_undeclared,
-  batch_json, hire, open_shop, step, used, with_server,
+  batch_json, hire, leftovers_json, open_shop, step, used, with_server,
 }
 import ./ledger { Town }
 
@@ -463,6 +463,34 @@ test "a new batch is refused whole if one of its components wasn't there to be u
     }
 
     expect test_db.rows("select id from batch").size == 2
+  })
+}
+
+test "only a batch with a component may leave out its ingredients or its steps" {
+  with_server(() => {
+    (quay, has) = (open_shop("Quay"), stock_pantry())
+    (path, dough) = ("/branches/{quay.id}/batches", used(quay.knead(has), "06:00"))
+    mixed = mixed_on(quay, "2027-03-01")
+    bare = json.object().put("product_id", has.bun).put("day", "2027-03-01")
+    for (body, error) in [
+      (bare.put("steps", [mixed]), "ingredient_ids: is needed"),
+      (bare.put("ingredient_ids", [has.flour]), "steps: is needed"),
+      (
+        bare.put("ingredient_ids", List<Int>()).put("steps", [mixed]),
+        "ingredient_ids: can't be empty",
+      ),
+      (bare.put("ingredient_ids", [has.flour]).put("steps", List<Step>()), "steps: can't be empty"),
+    ] {
+      for without in [body, body.put("components", List<bakery.Use>())] {
+        expect quay.baker.post(path, without.finish()).text_at("error") == error
+      }
+
+      expect quay.baker.post(path, body.put("components", [dough]).finish()).status() == 201
+    }
+
+    expect quay.baker.post(path, leftovers_json(has.bun, [dough], "2027-02-28")).text_at("field")
+      == "day"
+    expect is_refused(quay.baker.post(path, leftovers_json(has.bun, [dough], "2028-03-01")))
   })
 }
 

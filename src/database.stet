@@ -233,5 +233,25 @@ pub Migrations is db.Schema {
           select 1 from holder where holder.id = new.component_id)
         """,
     ),
+
+    // A batch with a component needs no ingredients or steps of its own.
+    db_rules.on_insert(
+      "batch_has_an_ingredient_or_component",
+      "batch",
+      """
+        exists (select 1 from batch_ingredient where batch_id = new.id)
+          or exists (select 1 from batch_component where batch_id = new.id)
+        """,
+    ),
+    db_rules.on_insert(
+      "batch_has_a_step_or_component",
+      "batch",
+      """
+        exists (select 1 from step where batch_id = new.id)
+          or exists (select 1 from batch_component where batch_id = new.id)
+        """,
+    ),
+    db_rules.drop("batch_has_an_ingredient"),
+    db_rules.drop("batch_has_a_step"),
   ]
 }

@@ -27,7 +27,7 @@ fn with_a_batch(scene: fn()) {
   })
 }
 
-test "a batch can't be saved without an ingredient and a step" {
+test "a batch can't be saved without a component, or else an ingredient and a step" {
   batch: sql.Statement = """
     insert into batch (id, branch_id, product_id, day, first_day, last_day, logged_by)
     values (2, 1, 1, '2027-03-01', '2027-03-01', '2027-03-01', 1)
@@ -40,7 +40,7 @@ test "a batch can't be saved without an ingredient and a step" {
   with_a_batch(() => {
     expect refusal_of([batch, mixed]).contains("batch_has_an_ingredient")
     expect refusal_of([batch, flour]).contains("batch_has_a_step")
-    expect refusal_of([batch, flour, mixed]) == "saved"
+    expect refusal_of(each([batch, flour, mixed], [batch, use_of(1, 2)])) == "saved"
   })
 }
 

@@ -2,7 +2,8 @@
 import json
 import server/scenarios { Reply }
 import ./bakery {
-  Shop, Step, Use, add_product, add_undeclared, declare, name_json, open_shop, with_server,
+  Shop, Step, Use, add_product, add_undeclared, declaration_json, admin, declare, leftovers_json,
+  name_json, open_shop, with_server,
 }
 
 with scenarios
@@ -192,6 +193,25 @@ test "praline that goes into the custard after the tart was filled isn't in the 
   })
 }
 
+test "yesterday's rolls go on sale again, with the declarations of both days" {
+  with_server(() => {
+    (it, roll, yesterday) = (morning(), 3, "2027-01-05")
+    baked = on(it.shop.oven, "05:00", "05:10", yesterday)
+    seeded = it.shop.bake(roll, [it.flour, it.seeds], [baked], yesterday)
+    traces = declaration_json(["sesame"], ["peanuts"], from: day)
+    expect admin().post("/ingredients/{it.seeds}/declarations", traces).status() == 201
+    expect it.shop.sorted("avoid=peanuts&day={yesterday}") == "- | - | roll"
+
+    leftovers = leftovers_json(roll, [used(seeded, "07:30")], day)
+    expect it.shop.baker.post("/branches/{it.shop.id}/batches", leftovers).status() == 201
+    expect it.sorted("sesame") == "roll | - | scone tart"
+    expect it.search("sesame").int_at("contains.0.batches.0.id") == it.roll
+    expect it.search("sesame").text_at("contains.0.batches.0.verdict") == "no_recorded_contact"
+    expect it.sorted("peanuts") == "- | roll | scone tart"
+    expect it.shop.sorted("avoid=peanuts&day={yesterday}") == "- | roll | -"
+  })
+}
+
 test "an addition with a use that can't be true is refused whole" {
   with_server(() => {
     (it, hill, dough) = (morning(), open_shop("Hill"), add_product("dough"))
@@ -214,6 +234,8 @@ test "an addition with a use that can't be true is refused whole" {
       expect it.shop.page(batch).body == before
     }
 
+    no_steps = bakery.batch_json(dough, [it.flour], [], day)
+    expect it.shop.baker.post("/branches/{it.shop.id}/batches", no_steps).status() == 400
     for use in [used(it.custard, "05:00"), used(old_enough, "05:45")] {
       expect it.shop.add(it.roll, [it.almonds], components: [use]).status() == 204
     }
