@@ -5,17 +5,17 @@ import ./bakery { Shop, add_product, add_undeclared, admin, declaration_json, na
 import ./hazards { Allergen }
 import ./ledger { Baked, Cleaned, Declared, Ledger, Town, january, time_for }
 import ./model
-import ./residue { Step }
+import ./residue { Step, Use }
 
 pub const allergens: List<Allergen> = [:milk, :sesame, :tree_nuts]
 const ingredient_count = 6
 pub const product_count = 2
 
 // The shops are in the order of the towns, and each has three pieces of equipment.
-pub data Business { rng: Rng, shops: List<Shop> = [], ledger: Ledger = Ledger {} }
+pub data Business { rng: Rng, logs_uses: Bool, shops: List<Shop> = [], ledger: Ledger = Ledger {} }
 
-pub fn open_business(seed: u64) -> Business {
-  var business = Business { rng: random.new(seed) }
+pub fn open_business(seed: u64, logs_uses: Bool = true) -> Business {
+  var business = Business { rng: random.new(seed), logs_uses }
   for town in Town.all {
     shop = open_shop(town.name, town.time_zone)
     _ = shop.baker.post("/branches/{shop.id}/equipment", name_json("tray"))
@@ -47,6 +47,20 @@ fn as_sent(steps: [Step]) -> List<bakery.Step> {
   steps.map(it => bakery.step(it.equipment_id, time_for(it.started_at), time_for(it.ended_at)))
 }
 
+// It may be one that's refused. A batch with components is likelier to be picked, so they nest.
+fn Business.a_use(edit self, town: Town, batch_id: Int) -> Use? {
+  if not @logs_uses { return none }
+  any_town = @rng.below(12) == 0
+  ids = @ledger.baked.filter(it => any_town or it.town == town).map(it => it.id)
+    + @ledger.uses(town).map(it => it.batch_id)
+  if ids.is_empty() { return none }
+  model.used(ids[@rng.below(ids.size)], batch_id, 4 + @rng.below(16))
+}
+
+fn uses_as_sent(uses: [Use]) -> List<bakery.Use> {
+  uses.map(it => bakery.used(it.component_id, time_for(it.used_at)))
+}
+
 fn Business.declare(edit self, ingredient_id: Int, day: Int) {
   contains = @some_allergens(7)
   may_contain = @some_allergens(12)
@@ -64,13 +78,21 @@ fn Business.declare(edit self, ingredient_id: Int, day: Int) {
 
 fn Business.bake(edit self, town: Town) {
   (id, earliest) = (@ledger.baked.size + 1, @rng.below(16))
-  steps = List.filled_by(1 + @rng.below(3), _ => @a_step(town, id, earliest))
-  ingredient_ids = List.filled_by(1 + @rng.below(2), _ => @an_ingredient())
+  uses = List
+    .filled_by(@rng.below(3), _ => @a_use(town, id))
+    .filter_map(it => it)
+    .filter(it => @ledger.accepts(town, it))
+  least = if uses.is_empty() { 1 } else { 0 }
+  steps = List.filled_by(least + @rng.below(3), _ => @a_step(town, id, earliest))
+  ingredient_ids = List.filled_by(least + @rng.below(2), _ => @an_ingredient())
 
   // Only every fourth day is a market day, so that batches are often for sale together.
-  day = town.day_at(steps[0].started_at).round_up(4)
+  day = town.day_at(steps.first()?.started_at else uses[0].used_at).round_up(4)
   product_id = @a_product()
-  expect @shops[Int(town)].bake(product_id, ingredient_ids, as_sent(steps), january(day)) == id
+  shop = @shops[Int(town)]
+  expect shop.bake(product_id, ingredient_ids, as_sent(steps), january(day), uses_as_sent(uses))
+    == id
+  @ledger.used.append(uses)
   @ledger.baked.push(Baked {
     id,
     town,
@@ -86,17 +108,24 @@ fn Business.add_to(edit self, at: Int) {
   earliest = @rng.below(16)
   steps = List.filled_by(@rng.below(2), _ => @a_step(town, id, earliest))
   ingredient_ids = List.filled_by(@rng.below(2), _ => @an_ingredient())
-  body = json.object().put("ingredient_ids", ingredient_ids).put("steps", as_sent(steps)).finish()
-  path = "/branches/{town.id()}/batches/{id}/additions"
-  expect @shops[Int(town)].baker.post(path, body).status() == 204
+  uses = List.filled_by(@rng.below(2), _ => @a_use(town, id)).filter_map(it => it)
+  reply = @shops[Int(town)].add(id, ingredient_ids, as_sent(steps), uses_as_sent(uses))
+  if not uses.all(it => @ledger.accepts(town, it)) {
+    expect reply.status() == 400 and reply.text_at("field") == "components"
+    return
+  }
+
+  expect reply.status() == 204
+  @ledger.used.append(uses)
   @ledger.baked[at].steps.append(steps)
   @ledger.baked[at].ingredient_ids.extend(ingredient_ids)
 }
 
 fn Business.switch_status(edit self, at: Int) {
+  off_sale = if @rng.below(2) == 0 { "withdrawn" } else { "kitchen" }
   edit batch = @ledger.baked[at]
-  batch.is_on_sale = not batch.is_on_sale
-  body = if batch.is_on_sale { `{"status":"on_sale"}` } else { `{"status":"withdrawn"}` }
+  batch.status = if batch.status == "on_sale" { off_sale } else { "on_sale" }
+  body = json.object().put("status", batch.status).finish()
   path = "/branches/{batch.town.id()}/batches/{batch.id}/status"
   expect @shops[Int(batch.town)].counter.put(path, body).status() == 204
 }
@@ -119,9 +148,9 @@ fn Business.retract(edit self, at: Int) {
 pub fn Business.change_something(edit self) {
   town = @a_town()
   (batches, cleanings) = (@ledger.baked.size, @ledger.cleaned.size)
-  match @rng.below(16) {
+  match @rng.below(18) {
     0 | 1 => @declare(@an_ingredient(), 2 * (1 + @rng.below(9)))
-    2 | 3 if batches > 0 => @add_to(@rng.below(batches))
+    2 | 3 | 16 | 17 if batches > 0 => @add_to(@rng.below(batches))
     4 if batches > 0 => @switch_status(@rng.below(batches))
     5 if cleanings > 0 => @retract(@rng.below(cleanings))
     6..=10 => @clean(town)

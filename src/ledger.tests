@@ -1,8 +1,8 @@
 // A plain model of the whole business. It keeps everything that was logged in lists, and answers by
 // going through all of it. It shares only its types with the code.
 import ./hazards { Allergen, Hazard }
-import ./model { played }
-import ./residue { Cleaning, Step }
+import ./model { minute, played }
+import ./residue { Cleaning, Step, Use }
 
 // Each of the plain model's minutes stands for 18 hours here, from the 4th of January. So a search
 // often has to go back for more, and a moment's date often depends on the branch.
@@ -43,7 +43,7 @@ pub data Baked {
   day: Int,
   ingredient_ids: Set<Int>,
   steps: List<Step>,
-  is_on_sale: Bool = true,
+  status: Text = "on_sale",
 }
 
 pub data Cleaned { id: Int, town: Town, cleaning: Cleaning, is_retracted: Bool = false }
@@ -53,6 +53,7 @@ pub data Ledger {
   declared: List<Declared> = [],
   baked: List<Baked> = [],
   cleaned: List<Cleaned> = [],
+  used: List<Use> = [],
 }
 
 fn Ledger.in_force(self, ingredient_id: Int, day: Int) -> Declared? {
@@ -64,10 +65,13 @@ fn Ledger.in_force(self, ingredient_id: Int, day: Int) -> Declared? {
   none
 }
 
-// The batch's ingredients that bring the hazard on any day from its first step's through its day of
-// sale, or through its last step's if that's later.
+// The batch's ingredients that bring the hazard on any day from its start through its day of sale,
+// or through its last step's or use's if that's later.
 pub fn Ledger.culprits(self, batch: Baked, hazard: Hazard) -> List<Int> {
   moments = batch.steps.flat_map(step => [step.started_at, step.ended_at])
+    + @used
+      .filter(it => it.batch_id == batch.id or it.component_id == batch.id)
+      .map(it => it.used_at)
   days = moments.map(moment => batch.town.day_at(moment)).sorted()
   until = if days[days.size - 1] > batch.day { days[days.size - 1] } else { batch.day }
   batch.ingredient_ids.keys().sorted().filter(id => {
@@ -86,22 +90,52 @@ pub fn Ledger.culprits(self, batch: Baked, hazard: Hazard) -> List<Int> {
   })
 }
 
+pub fn Ledger.batch(self, id: Int) -> Baked { @baked[id - 1] }
+
+// The batch, and all that had gone into it by this time, at any depth.
+pub fn Ledger.contents(self, id: Int, by: Moment = minute(20)) -> List<Int> {
+  [id] + @used
+    .filter(it => it.batch_id == id and it.used_at <= by)
+    .flat_map(it => @contents(it.component_id, it.used_at))
+}
+
+// The ingredients inside the batch that bring the hazard.
+pub fn Ledger.inside(self, batch: Baked, hazard: Hazard) -> List<Int> {
+  Set.of(@contents(batch.id).flat_map(id => @culprits(@batch(id), hazard))).keys().sorted()
+}
+
+// It's the other batch or is in it, whatever the times.
+fn Ledger.is_ever_in(self, id: Int, other: Int) -> Bool {
+  id == other or @used.any(it => it.batch_id == other and @is_ever_in(id, it.component_id))
+}
+
+pub fn Ledger.accepts(self, town: Town, use: Use) -> Bool {
+  component = @batch(use.component_id)
+  had_started = component.steps.any(it => it.started_at <= use.used_at)
+    or @used.any(it => it.batch_id == component.id and it.used_at <= use.used_at)
+  component.town == town and had_started and not @is_ever_in(use.batch_id, component.id)
+}
+
 pub fn Ledger.for_sale(self, town: Town, day: Int) -> List<Baked> {
-  @baked.filter(batch => batch.town == town and batch.day == day and batch.is_on_sale)
+  @baked.filter(batch => batch.town == town and batch.day == day and batch.status == "on_sale")
 }
 
 pub fn Ledger.steps(self, town: Town) -> List<Step> {
   @baked.filter(batch => batch.town == town).flat_map(batch => batch.steps)
 }
 
+pub fn Ledger.uses(self, town: Town) -> List<Use> {
+  @used.filter(it => @batch(it.batch_id).town == town)
+}
+
 pub fn Ledger.cleanings(self, town: Town) -> List<Cleaning> {
   @cleaned.filter(each => each.town == town and not each.is_retracted).map(each => each.cleaning)
 }
 
-// When each of a branch's batches first picks the hazard up from the equipment.
+// When the hazard first reaches each of a branch's batches, from the equipment or a component.
 pub fn Ledger.exposed(self, town: Town, hazard: Hazard) -> Map<Int, Moment> {
   sources = @baked.filter(batch => batch.town == town and not @culprits(batch, hazard).is_empty())
-  played(@steps(town), @cleanings(town), Set.of(sources.map(batch => batch.id)))
+  played(@steps(town), @cleanings(town), Set.of(sources.map(batch => batch.id)), @uses(town))
 }
 
 pub fn feared(avoided: [Allergen]) -> List<Hazard> {
@@ -109,7 +143,7 @@ pub fn feared(avoided: [Allergen]) -> List<Hazard> {
 }
 
 pub fn Ledger.verdict(self, batch: Baked, avoided: [Allergen]) -> Text {
-  if avoided.any(each => not @culprits(batch, :contains(each)).is_empty()) { return "contains" }
+  if avoided.any(each => not @inside(batch, :contains(each)).is_empty()) { return "contains" }
   is_doubtful = feared(avoided).any(hazard => {
     not @culprits(batch, hazard).is_empty() or @exposed(batch.town, hazard).has(batch.id)
   })

@@ -6,13 +6,22 @@ import ./bakery { with_server }
 import ./business { Business, allergens, open_business, product_count }
 import ./hazards { Allergen, Hazard }
 import ./ledger { Baked, Ledger, Town, feared, january, time_for }
-import ./model { played }
+import ./model { minute, played }
 
 with scenarios
 
 data Named { id: Int }
 data Via { equipment: Named, at: Text, earlier_batch: Named, source_batch: Named }
-data Warning { reason: Text, allergen: Allergen?, ingredient: Named, via: Via? }
+data Component { used_at: Text, batch: Named, source_batch: Named }
+
+data Warning {
+  reason: Text,
+  allergen: Allergen?,
+  ingredient: Named,
+  component: Component?,
+  via: Via?,
+}
+
 data ShownBatch { id: Int, verdict: Text, warnings: List<Warning> }
 data ShownProduct is Json { product: Named, batches: List<ShownBatch> }
 
@@ -57,30 +66,61 @@ fn Business.check_search(self, town: Town, day: Int, avoided: [Allergen]) -> Lis
 fn check_warnings(ledger: Ledger, batch: Baked, warnings: [Warning], avoided: [Allergen]) {
   expect warnings.all(warning => feared(avoided).any(hazard => warning.is_about(hazard)))
   for hazard in feared(avoided) {
-    own = warnings.filter(it => it.is_about(hazard) and it.via is none)
+    inside = warnings.filter(it => it.is_about(hazard) and it.via is none)
+    own = inside.filter(it => it.component is none)
     expect own.map(it => it.ingredient.id) == ledger.culprits(batch, hazard)
+    expect inside.map(it => it.ingredient.id).sorted() == ledger.inside(batch, hazard)
+    for warning in inside {
+      component = warning.component else continue
+      source = ledger.batch(component.source_batch.id)
+      expect ledger.culprits(source, hazard).has(warning.ingredient.id)
+      expect brought_by(ledger, batch, component).has(source.id)
+    }
 
     carried = warnings.filter(it => it.is_about(hazard) and it.via is not none)
     since = ledger.exposed(batch.town, hazard).get(batch.id)
-    expect carried.size == if since is none { 0 } else { 1 }
-    if carried is [Warning { ingredient, via: some(via), .. }] and since is some(moment) {
-      expect via.at == time_for(moment)
-      expect ledger.culprits(ledger.baked[via.source_batch.id - 1], hazard).has(ingredient.id)
-      check_route(ledger, batch, via, moment)
+    expect carried.size == if since is none or not inside.is_empty() { 0 } else { 1 }
+    if carried is [Warning { ingredient, component, via: some(via), .. }]
+        and since is some(moment) {
+      expect (component?.used_at else via.at) == time_for(moment)
+      expect (component?.source_batch else via.source_batch) == via.source_batch
+      expect ledger.culprits(ledger.batch(via.source_batch.id), hazard).has(ingredient.id)
+      check_route(ledger, batch, component, via, moment)
     }
   }
 }
 
+fn moment_for(time: Str) -> Moment {
+  List.filled_by(20, n => minute(n)).first_where(it => time_for(it) == time)
+    else panic("it's one of the model's")
+}
+
+// Checks that the use was logged, and returns the batches that came in with it.
+fn brought_by(ledger: Ledger, batch: Baked, component: Component) -> List<Int> {
+  used_at = moment_for(component.used_at)
+  expect ledger.used.any(
+    it => (it.batch_id, it.component_id, it.used_at) == (batch.id, component.batch.id, used_at)
+  )
+  ledger.contents(component.batch.id, used_at)
+}
+
 // The source is enough by itself, and so is the earlier batch's time on that equipment.
-fn check_route(ledger: Ledger, batch: Baked, via: Via, since: Moment) {
+fn check_route(ledger: Ledger, batch: Baked, component: Component?, via: Via, since: Moment) {
   (steps, cleanings) = (ledger.steps(batch.town), ledger.cleanings(batch.town))
-  (source, earlier) = (via.source_batch.id, via.earlier_batch.id)
-  from_source = played(steps, cleanings, Set.of([source]))
-  expect from_source.get(batch.id) == since
-  expect earlier == source or (from_source.get(earlier) is some(moment) and moment <= since)
+  (source, earlier, at) = (via.source_batch.id, via.earlier_batch.id, moment_for(via.at))
+  from_source = played(steps, cleanings, Set.of([source]), ledger.uses(batch.town))
+  expect from_source.get(batch.id) == since and at <= since
+  expect earlier == source or (from_source.get(earlier) is some(moment) and moment <= at)
 
   there = steps.filter(it => it.equipment_id == via.equipment.id)
-  expect played(there, cleanings, Set.of([earlier])).get(batch.id) is some(met) and met <= since
+  met = played(there, cleanings, Set.of([earlier]))
+  takers: List<Int> = if component is some(used) {
+    brought_by(ledger, batch, used)
+  } else {
+    [batch.id]
+  }
+
+  expect takers.any(id => met.get(id) is some(moment) and moment <= at)
 }
 
 data Offer { product: Named, batch_ids: List<Int>, has_unsuitable_batches: Bool }
@@ -123,9 +163,11 @@ fn Business.check_alternatives(
 test "every verdict, warning and offer agrees with the ledger, as the log grows and is corrected" {
   set_time_limit(5m)
   var shown = List<ShownBatch>(), offers = List<Offer>()
-  for seed in 0..7 {
+
+  // Uses spread hazards so widely that few batches suit, so half of the businesses log none.
+  for seed in 0..14 {
     with_server(() => {
-      var firm = open_business(u64(seed))
+      var firm = open_business(u64(seed), logs_uses: seed < 7)
       for _ in 0..100 {
         firm.change_something()
         (town, day) = (firm.a_town(), 4 * (1 + firm.rng.below(5)))
@@ -141,5 +183,9 @@ test "every verdict, warning and offer agrees with the ledger, as the log grows 
   for group in groups { expect shown.count(it => it.verdict == group) >= 50 }
   vias = shown.flat_map(it => it.warnings).filter_map(it => it.via)
   expect vias.count(it => it.earlier_batch != it.source_batch) >= 20
+  brought = shown.flat_map(it => it.warnings).filter(it => it.component is not none)
+  expect brought.count(it => it.via is not none) >= 20
+  expect brought.count(it => it.via is none and it.component?.batch != it.component?.source_batch)
+    >= 20
   expect offers.count(it => it.has_unsuitable_batches) >= 20
 }
