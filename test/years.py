@@ -2,9 +2,9 @@
 """Runs the built server on years of records, and on the largest and longest batches it takes.
 
 One branch cleans everything every night. The others never clean their ovens, so a search has to
-read all of their records. YEARS and BRANCHES set the size.
+read all of their records, as it does once the first keeps a starter. YEARS and BRANCHES set the size.
 """
-import datetime, json, os, subprocess, time, urllib.error, urllib.request
+import concurrent.futures, datetime, json, os, subprocess, time, urllib.error, urllib.request
 
 YEARS, BRANCHES = int(os.environ.get("YEARS", 1)), int(os.environ.get("BRANCHES", 3))
 TOKEN = "a token for this script only"
@@ -19,10 +19,12 @@ def call(path, body=None):
         return None if reply.status == 204 else json.load(reply)
 
 
-def timed(label, path):
+def timed(label, path, body=None, limit=60):
     start = time.monotonic()
-    reply = call(path)
-    print(f"{label}: {time.monotonic() - start:.2f} s", flush=True)
+    reply = call(path, body)
+    seconds = time.monotonic() - start
+    print(f"{label}: {seconds:.2f} s", flush=True)
+    assert seconds < limit
     return reply
 
 
@@ -77,8 +79,12 @@ def fill():
         analyze batch, batch_ingredient, step, cleaning""")
 
 
+def every_allergen():
+    return "&".join(f"avoid={name}" for name in call("/allergens")["items"])
+
+
 def check_searches():
-    everything = "&".join(f"avoid={name}" for name in call("/allergens")["items"])
+    everything = every_allergen()
     clean = timed("cleaned nightly", f"/branches/1/search?day={DAY}&avoid=peanuts")
     assert len(clean["no_recorded_contact"]) == 40
     timed("cleaned nightly, 14 allergens", f"/branches/1/search?day={DAY}&{everything}")
@@ -124,6 +130,57 @@ def check_longest_batch():
     assert len(timed("longest batch", f"/branches/1/search?day={sale}&avoid=lupin")["contains"]) == 1
 
 
+def stock(name, allergen):
+    id = call("/ingredients", {"name": name, "supplier": "mill"})["id"]
+    call(f"/ingredients/{id}/declarations", {"effective_from": str(FIRST_DAY), "contains": [allergen], "may_contain": []})
+    return id
+
+
+def check_starter():
+    # It's refreshed each day, as a new batch. Only the first had seeds.
+    flour, seeds = stock("flour", "gluten"), stock("seeds", "sesame")
+    starter, loaf = (call("/products", {"name": name})["id"] for name in ["starter", "loaf"])
+    ids = []
+    for day in [DAY - datetime.timedelta(days=n) for n in reversed(range(365 * YEARS))]:
+        ids.append(call("/branches/1/batches", {
+            "product_id": starter, "day": str(day), "status": "kitchen",
+            "ingredient_ids": [flour] if ids else [flour, seeds],
+            "steps": [{"equipment_id": 1, "started_at": f"{day}T02:00:00Z", "ended_at": f"{day}T02:10:00Z"}],
+            "components": [{"batch_id": id, "used_at": f"{day}T02:00:00Z"} for id in ids[-1:]],
+        })["id"])
+
+    raised = {"product_id": loaf, "day": str(DAY), "ingredient_ids": [flour],
+              "components": [{"batch_id": ids[-1], "used_at": f"{DAY}T03:00:00Z"}]}
+    call("/branches/1/batches", raised)
+    reply = timed("starter", f"/branches/1/search?day={DAY}&avoid=sesame&avoid=gluten", limit=3 * YEARS)
+    [[batch]] = [shown["batches"] for shown in reply["contains"] if shown["product"]["id"] == loaf]
+    named = [(warning["ingredient"]["id"], warning.get("component", {}).get("source_batch", {}).get("id"))
+             for warning in batch["warnings"]]
+    assert named == [(flour, None), (seeds, ids[0])], named
+
+    with concurrent.futures.ThreadPoolExecutor(30) as bakers:
+        list(bakers.map(lambda _: call("/branches/1/batches", raised), range(300)))
+    assert len(call(f"/branches/1/batches/{ids[-1]}")["used_in"]) == 301
+    timed("starter in 301 loaves, 14 allergens", f"/branches/1/search?day={DAY}&{every_allergen()}")
+    return ids
+
+
+def check_most_components(starter_ids):
+    # A body has room for about 1,200. A use in an old starter has the most batches to check for a loop.
+    first_day = DAY - datetime.timedelta(days=365 * YEARS - 1)
+    early = call(f"/branches/1/batches?day={FIRST_DAY}")["items"]
+    uses = [{"batch_id": batch["id"], "used_at": f"{first_day}T01:{n:02}:00Z"} for batch in early for n in range(20)]
+    timed("largest addition of components", f"/branches/1/batches/{starter_ids[0]}/additions", {"components": uses})
+
+    days = [DAY - datetime.timedelta(days=n) for n in range(1, 20)]
+    recent = [batch for day in days for batch in call(f"/branches/1/batches?day={day}")["items"]]
+    uses = [{"batch_id": batch["id"], "used_at": f"{DAY}T21:00:00Z"} for batch in recent]
+    added = timed("most components", "/branches/1/batches", {"product_id": 1, "day": str(DAY), "components": uses})
+    assert len(call(f"/branches/1/batches/{added['id']}")["components"]) == len(uses) > 1150
+    timed("most components, 14 allergens", f"/branches/1/search?day={DAY}&{every_allergen()}")
+    timed("most components, from another branch", f"/branches/2/alternatives?day={DAY}&{every_allergen()}")
+
+
 server = subprocess.Popen([os.environ["PROGRAM"]], env=os.environ | {"ADMIN_TOKEN": TOKEN})
 try:
     wait_until_up()
@@ -131,6 +188,7 @@ try:
     check_searches()
     check_largest_batch()
     check_longest_batch()
+    check_most_components(check_starter())
 finally:
     server.terminate()
     server.wait()
