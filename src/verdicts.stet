@@ -1,4 +1,6 @@
 // Judges batches against what a customer avoids, from a branch's records.
+part proofs/verdicts
+
 import json { Json }
 import sql { Row }
 import time { Date }
@@ -92,6 +94,23 @@ fn History.culprits(self, batch_id: Int, hazard: Hazard) -> List<Int> {
   batch.ingredient_ids.filter(id => @brings(batch, id, hazard))
 }
 
+fn History.culprits_in(self, batch_ids: [Int], hazard: Hazard) -> List<Int> {
+  claim every batch_id in batch_ids, id: Int {
+    if @lists(batch_id, id, hazard) { result.has(id) }
+  }
+
+  var ids = Set<Int>()
+  for at, batch_id in batch_ids {
+    invariant every done in batch_ids[..at], id: Int {
+      if @lists(done, id, hazard) { ids.has(id) }
+    }
+
+    ids.extend(@culprits(batch_id, hazard))
+  }
+
+  ids.keys().sorted()
+}
+
 // The batch lists the ingredient, or some of a batch that does went into it, at any depth.
 spec fn History.has_inside(self, batch_id: Int, ingredient_id: Int, hazard: Hazard) -> Bool {
   @lists(batch_id, ingredient_id, hazard) or any path: Path, source: Int, time: Moment {
@@ -105,6 +124,7 @@ spec fn History.has_inside(self, batch_id: Int, ingredient_id: Int, hazard: Haza
 data Inherited { ingredient_id: Int, traces: Map<Int, Trace> }
 
 spec fn History.is_true(self, inherited: Inherited, hazard: Hazard) -> Bool {
+  opaque
   every id, trace in inherited.traces {
     trace.pickup is none
       and @lists(trace.source, inherited.ingredient_id, hazard)
@@ -114,6 +134,7 @@ spec fn History.is_true(self, inherited: Inherited, hazard: Hazard) -> Bool {
 
 // No ingredient that brings the hazard is left out, however deep inside the batch it is.
 spec fn History.is_complete(self, inherited: [Inherited], batch_id: Int, hazard: Hazard) -> Bool {
+  opaque
   every id: Int {
     if @has_inside(batch_id, id, hazard) and not @lists(batch_id, id, hazard) {
       any each in inherited { each.ingredient_id == id and each.traces.has(batch_id) }
@@ -128,7 +149,16 @@ fn History.inherited(self, nested: Arranged, wanted: [Int], hazard: Hazard) -> L
   claim every id in wanted { @is_complete(result, id, hazard) }
 
   components = Set.of(@work.uses.map(use => use.component_id)).keys()
-  ingredient_ids = Set.of(components.flat_map(id => @culprits(id, hazard))).keys().sorted()
+  ingredient_ids = @culprits_in(components, hazard)
+  prove every use in @work.uses { components.has(use.component_id) }
+  prove every batch_id in wanted, id: Int {
+    if @has_inside(batch_id, id, hazard) and not @lists(batch_id, id, hazard) {
+      ingredient_ids.has(id)
+    }
+  } by {
+    some_component_lists(self, batch_id, id, hazard)
+  }
+
   ingredient_ids.map(id => @followed(nested, components, wanted, id, hazard))
 }
 
@@ -151,6 +181,17 @@ fn History.followed(
 
   sources = Set.of((components + wanted).filter(id => @lists(id, ingredient_id, hazard)))
   reached = residue.spread(nested, sources)
+  prove every id, trace in reached { trace.pickup is none and @work.bears_out(trace, id) } by {
+    true_without_equipment(@work, trace, id)
+  }
+
+  prove every id in wanted {
+    if @has_inside(id, ingredient_id, hazard) {
+      @lists(id, ingredient_id, hazard) or reached.has(id)
+    }
+  } by {
+    inside_is_reached(self, sources, reached, id, ingredient_id, hazard)
+  }
 
   // A starter reaches years of batches, so only the wanted ones are kept.
   traces = Map.of(wanted.filter(id => reached.has(id)), id => (id, reached[id]))
@@ -179,13 +220,15 @@ fn History.warnings(
   claim if first is not none { not result.is_empty() }
 
   own = @culprits(batch_id, hazard).map(id => Warning { hazard, ingredient_id: id })
-  inside = own + inherited.filter(each => each.traces.has(batch_id)).map(each => Warning {
+  prove every warning in own { warning.hazard == hazard and @bears_out(warning, batch_id) }
+  brought = inherited.filter(each => each.traces.has(batch_id)).map(each => Warning {
     hazard,
     ingredient_id: each.ingredient_id,
     trace: each.traces[batch_id],
   })
 
-  if not inside.is_empty() { return inside }
+  prove every warning in brought { warning.hazard == hazard and @bears_out(warning, batch_id) }
+  if not own.is_empty() or not brought.is_empty() { return own + brought }
 
   trace = first else return []
   ingredient_id = @culprits(trace.source, hazard).first()
@@ -238,27 +281,6 @@ spec fn History.had_by(self, time: Moment, batch_id: Int, hazard: Hazard) -> Boo
       and @is_source(source, hazard)
       and @work.leads(path, source, batch_id, arrives_at)
   }
-}
-
-proof fn component_passes_it_on(history: History, use: Use, hazard: Hazard) {
-  require history.work.uses.has(use), history.had_by(use.used_at, use.component_id, hazard)
-  claim history.follows_source(use.batch_id, hazard)
-
-  (work, link) = (history.work, Link.by_use(use))
-  prove work.leads(Path { links: [link] }, use.component_id, use.batch_id, use.used_at)
-  prove every path: Path, source: Int, time: Moment {
-    if time <= use.used_at and work.leads(path, source, use.component_id, time) {
-      work.leads(Path { links: path.links + [link] }, source, use.batch_id, use.used_at)
-    }
-  }
-}
-
-proof fn cause_is_contact(history: History, warning: Warning, batch_id: Int) {
-  require history.bears_out(warning, batch_id)
-  claim history.is_source(batch_id, warning.hazard)
-    or history.follows_source(batch_id, warning.hazard)
-  claim (any id: Int { history.has_inside(batch_id, id, warning.hazard) })
-    or not warning.is_inside()
 }
 
 // The batches that the hazard reaches from others, at first hand or at any remove.
@@ -320,6 +342,8 @@ pub fn judge(history: History, batch_ids: [Int], avoided: [Allergen]) -> List<Ju
     (one.verdict() is :contains) == any allergen in avoided, id: Int {
       history.has_inside(one.batch_id, id, :contains(allergen))
     }
+  } by {
+    contains_what_is_inside(history, one, avoided)
   }
 
   // Each ingredient inside it is named, for each thing that it brings.
@@ -347,6 +371,8 @@ pub fn judge(history: History, batch_ids: [Int], avoided: [Allergen]) -> List<Ju
   // Nor does a date hide it, however late before the sale an ingredient went in.
   claim every one in result, hazard in hazards.for_customer(avoided) {
     if history.is_declared_by_sale(one.batch_id, hazard) { one.warns_of(hazard) }
+  } by {
+    declared_is_brought(history, one.batch_id, hazard)
   }
 
   // Each warning names a real cause, and is about something that the customer avoids.
@@ -394,7 +420,10 @@ pub fn judge(history: History, batch_ids: [Int], avoided: [Allergen]) -> List<Ju
 
     exposed = history.exposed(arranged, hazard)
     inherited = history.inherited(nested, batch_ids, hazard)
-    judged = judged.map(one => one.warned(history, hazard, inherited, exposed))
+    judged = judged.map(one => {
+      prove history.is_complete(inherited, one.batch_id, hazard)
+      one.warned(history, hazard, inherited, exposed)
+    })
   }
 
   judged
