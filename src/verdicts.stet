@@ -400,9 +400,6 @@ pub fn judge(history: History, batch_ids: [Int], avoided: [Allergen]) -> List<Ju
   for at, hazard in feared {
     invariant judged.size == batch_ids.size
       and every i, one in judged { one.batch_id == batch_ids[i] }
-    invariant every one in judged {
-      history.batches.get(one.batch_id) is some(batch) and one.product_id == batch.product_id
-    }
 
     invariant every one in judged, done in feared[..at], id: Int {
       if history.has_inside(one.batch_id, id, done) { one.names_inside(id, done) }

@@ -58,11 +58,6 @@ proof fn settled_covers_all(
     if arranged.work.has_link(link) { link.is_followed(sources, in_batch) }
   }
 
-  prove every contact in arranged.contacts {
-    is_settled(:worked(contact), sources, in_batch, on_run)
-  }
-
-  prove every use in arranged.work.uses { is_settled(:used(use), sources, in_batch, on_run) }
   prove every link: Link {
     if arranged.work.has_link(link) { link.is_followed(sources, in_batch) }
   }
@@ -204,7 +199,6 @@ proof fn one_more_link(work: Work, given: Trace, link: Link, taken: Trace) {
     }
   } by {
     links = path.links + [link]
-    prove links[..links.size - 1] == path.links
     prove work.is_shown_by(Path { links }, taken, link.taker())
   }
 }

@@ -36,18 +36,9 @@ proof fn some_component_lists(history: History, batch_id: Int, ingredient_id: In
   claim any use in history.work.uses { history.lists(use.component_id, ingredient_id, hazard) }
 }
 
-proof fn same_paths_of_uses(work: Work) {
-  claim every path: Path, source: Int, batch_id: Int, time: Moment {
-    work.without_equipment().leads(path, source, batch_id, time)
-      == (path.is_all_uses() and work.leads(path, source, batch_id, time))
-  }
-}
-
 proof fn true_without_equipment(work: Work, trace: Trace, batch_id: Int) {
   require work.without_equipment().bears_out(trace, batch_id)
   claim trace.pickup is none and work.bears_out(trace, batch_id)
-
-  same_paths_of_uses(work)
 }
 
 proof fn inside_is_reached(
@@ -67,8 +58,6 @@ proof fn inside_is_reached(
   claim history.lists(batch_id, ingredient_id, hazard)
     or sources.has(batch_id)
     or reached.has(batch_id)
-
-  same_paths_of_uses(history.work)
 }
 
 proof fn contains_what_is_inside(history: History, one: Judged, avoided: [Allergen]) {
