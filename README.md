@@ -16,7 +16,8 @@ Postgres 14 or later has to be installed.
     stet run        # serves http://127.0.0.1:8080, on a development database
 
 `stet release` builds it into out/. That needs `DATABASE_URL` and `ADMIN_TOKEN`, and also reads
-`HOST`, `PORT` and `HOSTS` (the names that it answers to). It creates its own tables.
+`HOST`, `PORT` and `HOSTS` (the names that it answers to). It creates its own tables. A build from
+before components would ignore them, so stop it before any is logged. It won't start again.
 
 Here a bun follows sesame bagels through a mixer, on a new database:
 
@@ -56,9 +57,9 @@ do everything. Bakers and counter staff write only at their own branch. B is `/b
 | `POST /ingredients` | buyer | `name`, `supplier` |
 | `POST /ingredients/:id/declarations` | buyer | `effective_from`, `contains`, `may_contain`, and if need be `backdated` |
 | `POST B/equipment` | baker | `name` |
-| `POST B/batches` | baker | `product_id`, `day` (when it's for sale), `ingredient_ids`, `steps` |
-| `POST B/batches/:id/additions` | baker | more `ingredient_ids` or `steps` |
-| `PUT B/batches/:id/status` | baker, counter | `status`: `withdrawn` or `on_sale` |
+| `POST B/batches` | baker | `product_id`, `day` (when it's for sale), `ingredient_ids`, `steps`, and if need be `components` and `status` |
+| `POST B/batches/:id/additions` | baker | more `ingredient_ids`, `steps` or `components` |
+| `PUT B/batches/:id/status` | baker, counter | `status`: `on_sale`, `withdrawn` or `kitchen` |
 | `POST B/cleanings` | baker | `equipment_id`, `kind` (`full` or `partial`), `finished_at` |
 | `POST B/cleanings/:id/retract` | baker | |
 | `POST /branches` | manager | `name`, `time_zone` |
@@ -70,26 +71,45 @@ Adding a row answers 201 with its `id`, and a retry with the same `Idempotency-K
 add it again. A list has up to 200 `items`, and if there are more, a `next` to pass as `after`. A
 refusal has an `error`, and a `field` if one is at fault. A body may have up to 64 KiB.
 
-A batch's `day` and the days of all its steps have to be within 180 days of each other. Steps that
-would break that get 400, with the earliest and the latest date in the `error`.
+`components` is a list of `{"batch_id", "used_at"}`: some of that batch went into this one then. This
+one gets all that the component had by that time. Its ingredients count as inside this batch, and
+what it had picked up from equipment makes this one `possibly_exposed`. A batch with a component may
+leave out `ingredient_ids` and `steps`. A `kitchen` batch, such as custard, is never listed in a
+search or offered. One batch's page has its `components`, and the batches that it was `used_in`.
+
+A use gets 400, with `field` `components`, if the component isn't this branch's batch or hadn't
+started, if the time is in the future, or if it would put a batch inside itself.
+
+A batch's `day`, and the days of its steps and of the uses that it's on either side of, have to be
+within 180 days of each other. Steps or uses that would break that get 400, with the earliest and the
+latest date in the `error`.
 
 A declaration that's dated before its ingredient's latest gets 409, with that date in the `error`. If
 the date is right, send it again with `"backdated": true`. It's then in force only until the next
 one's date. One that's dated more than 180 days after today, by UTC, gets 400 either way.
 
 A warning has a `message`, a `reason` (`contains`, `may_contain` or `undeclared`), the `allergen`
-unless it's undeclared, and the `ingredient`. If it came by equipment, `via` has the `equipment`, the
-time, the `earlier_batch` that left it there and the `source_batch` that had the ingredient.
+unless it's undeclared, and the `ingredient`. If it came in with a component, `component` has
+`used_at`, that `batch` and the `source_batch`. If equipment was on the way, `via` has the last such
+contact: the `equipment`, the time, the `earlier_batch` that left it there and the `source_batch`.
+In both, `source_batch` is the one that lists the ingredient.
 
 A search reads back only as far as residue could reach. With ten years of 60 batches a day, that took
 under 0.05 s at a branch that's cleaned every night, and 5 s at one that never cleaned its ovens.
+A starter takes it back to the starter's first day: about 1 s for one year, and 6 s for ten.
 
 ## Limits, and what staff should do
 
-- **A search covers only batches whose `day` is the day asked about.** It says nothing of leftovers,
-  or of one batch used in another. Keep leftovers apart from today's goods, and before selling one,
-  search with its own `day`. If one batch goes into another, as custard does into tarts, log the
-  custard's ingredients and steps with the tarts.
+- **A search covers only batches whose `day` is the day asked about.** It says nothing of leftovers
+  until they're logged again. Before selling them, log a new batch for today, with the old one as its
+  only component.
+- **A component passes on only what it had by `used_at`.** Log a use for each time that some goes in.
+  A use can't be taken out, so if one is wrong, withdraw the batch that it went into and log that
+  again.
+- **A starter keeps whatever it has ever picked up.** No cleaning or refreshing removes anything from
+  it, and every loaf that it raises is warned. Keep it on equipment of its own. To be rid of a warning,
+  begin a new starter from ingredients alone. Log each refreshment as a new `kitchen` batch that uses
+  the last, since one batch's dates can't be over 180 days apart.
 - **Unfinished work exposes nothing until it's logged.** Bagels that are still in the oven don't
   affect the buns that have come out. Log the step so far before anything that shared its equipment
   goes on sale, and add the rest later, as a step that starts when that one ended.
@@ -97,7 +117,7 @@ under 0.05 s at a branch that's cleaned every night, and 5 s at one that never c
   `the mixer` have no recorded contact, and even a curly apostrophe makes a new name. Look in the
   list before adding one. If there are two already, agree on one and use only that. For equipment,
   clean it fully and log that, and add steps under the agreed name to the batches that used the other
-  and may still be on sale, or have touched one that is. For an ingredient, keep both declared until
+  and may still be on sale, or have touched or gone into one that is. For an ingredient, keep both declared until
   no batch on sale has the other.
 - **A wrong date that passes the checks is believed, and a step can't be undone.** Read dates back
   before sending them. If a batch has a wrong one, withdraw it and log it again. The wrong step stays,
@@ -106,29 +126,33 @@ under 0.05 s at a branch that's cleaned every night, and 5 s at one that never c
   the same date that says what really holds then. Either may need `"backdated": true`.
 - **Asking for other branches is slow where many never fully clean some equipment.** With 13 such
   branches and three years of records it took 15 to 23 s, and it gives up at 60 s. Fully clean every
-  piece regularly, ovens included, and log it. Meanwhile, search one branch at a time.
+  piece regularly, ovens included, and log it. Meanwhile, search one branch at a time. A starter
+  that's years old slows its branch's searches in the same way, however well that branch is cleaned.
 
 ## What's proved, and what's tested
 
 A proof can't see what a SQL statement does, so each one here starts from the rows that were read.
-A *path* is a chain of batches of any length, in which each had a hazard while it was on some
-equipment, and the next was there then or later, with no cleaning in between that counts.
+A *path* is a chain of batches of any length. Each had a hazard when it went into the next, or else
+while it was on some equipment, where the next was then or later with no cleaning in between that
+counts. An ingredient is *inside* a batch that lists it, and any that a path of uses alone leads to.
 
 ### Proved
-Of judging a batch (rules 1 to 4 in NOTES.md):
-- An ingredient counts for exactly what was declared on the days from its batch's first step through
-  its day of sale, or through its last step if that's later. It counts as undeclared exactly when no
-  declaration had begun by the first of them. The steps' days are those saved with the batch.
+Of judging a batch (rules 1 to 4, 9 and 10 in NOTES.md):
+- An ingredient counts for exactly what was declared on the days of the batch that lists it, from the
+  first through the last, or through its day of sale if that's later. It counts as undeclared exactly
+  when no declaration had begun by the first of them. The days are those saved with the batch.
 - A batch is warned about an avoided allergen, or a missing declaration, exactly if one of its own
   ingredients brings that, or a path leads to it from a batch that has such an ingredient. So
   second-hand contact is never missed, and a batch with no contact gets no warning.
-- Each warning names an ingredient that's really in the batch that it blames, and really brings the
-  hazard. If it came by equipment, a path leads from that batch to this one, and the equipment, the
-  earlier batch and the time are those of its last link.
-- A batch's verdict is `contains` exactly if one of its own ingredients contains an avoided allergen,
+- A batch is warned about any of those that had reached a component by the time that it was used.
+- Each ingredient inside a batch is named, for each thing that it brings and the customer avoids.
+- Each warning names an ingredient that's really listed by the batch that it blames, and really brings
+  the hazard. If that's another batch, a path leads from it to this one. The equipment, the earlier
+  batch and the time are those of that path's last contact, and the component is that of its last link.
+- A batch's verdict is `contains` exactly if an ingredient inside it contains an avoided allergen,
   and `no_recorded_contact` exactly if it has no warnings.
 
-Of looking back (rule 2):
+Of looking back (rules 2 and 9):
 - Batches are only judged on an excerpt of the log that has passed the look-back's test. Such an
   excerpt has exactly the same paths to them as the whole log, however long ago those began. That
   supposes that the statements returned what `Excerpt.is_of` describes, which is only tested.
@@ -136,7 +160,7 @@ Of looking back (rule 2):
 Of the replies (rules 4 and 5), given the verdicts that came back for a branch:
 - A search puts each listed product that has a judged batch in the group of its worst batch, and in
   no other. It's shown with all of those batches, and each with its own verdict and warnings. A
-  warning's fields have the right hazard, ids and time.
+  warning's fields have the right hazard, ids and times.
 - Another branch is only offered on verdicts that were asked for at that branch, for this customer's
   allergens. An offer has exactly the product's batches that have no warnings, and says truly
   whether there are others.
@@ -145,17 +169,19 @@ Of saving (rules 1, 3, 6 and 8):
 - A handler that takes a `Buyer` has a buyer's or a manager's account. One that takes a `Baker` has
   a manager's, or that of a baker of the branch that it's for. A `Seller` may also be that branch's
   counter staff.
-- The days that are worked out for some steps cover each one's own days, and go no further.
+- The days that are worked out for some steps and uses cover each one's own days, and go no further.
 - Unless the buyer said that it's backdated, a declaration is only saved if it's on or after the
   latest date that was read for its ingredient. The compiler checks that no other route saves one.
 
 ### Checked by Postgres, at each commit
-- A new batch has an ingredient and a step, and none is ever changed or removed.
+- A new batch has a component, or else an ingredient and a step. None is ever changed or removed.
+- No batch is inside itself (rule 11). To check that, all requests that save uses take turns to commit.
 - A batch's days cover the days that are saved with each of its steps, and never shrink. A step
   that's saved without days isn't compared, as those of older builds are. The compiler checks that
   only `save_steps` gets the steps from `access.editable_steps`, and that function always has them.
-- When a step is saved, its batch's saved days and its day of sale are within 180 days of each other
-  (rule 7).
+- The day that's saved with a use is among the days of both of its batches, which are one branch's.
+- When a step or a use is saved, the saved days and the day of sale of each batch that it touches are
+  within 180 days of each other (rule 7).
 - A step or a cleaning is on its own branch's equipment, and a step doesn't end before it starts.
 
 ### Only tested
@@ -164,11 +190,12 @@ Of saving (rules 1, 3, 6 and 8):
   takes, and that the verdicts come back unchanged from the thread that works them out.
 - Reading the customer's allergens from the query. The proofs start from the list that was read.
   src/search.tests damages each character of a question, and expects a refusal or the same answer.
-- That a warning names the first batch to bring a hazard, that each of a batch's own ingredients that
-  brings it is named, and that no branch with a suitable batch is left out.
+- That a warning names the first batch to bring a hazard, that no ingredient is named twice for one
+  thing, and that no branch with a suitable batch is left out.
 
-  src/main.tests compares the replies with a plain model of three branches, after each of 700
-  random batches, additions, withdrawals, cleanings, retractions and declarations.
+  src/main.tests compares the replies with a plain model of three branches, after each of 1,400
+  random batches, additions, uses, changes of status, cleanings, retractions and declarations.
+- That a use is refused exactly when it should be, also when two bakers would make a loop together.
 - That steps are refused for their dates only past the limit, and what the refusal says.
   src/batches.tests draws batches and additions on both sides of it.
 - Finding an ingredient's latest date, also when two buyers write at once, the limit on dating ahead,
