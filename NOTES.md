@@ -1,10 +1,11 @@
 # Notes
 
 ## Open questions about the spec
-- Should a component's ingredients also get the declarations of the days of the batch that it's in?
-  Custard goes into tarts on the 5th, for sale on the 6th, and its milk declares eggs from the 6th.
-  Today an ingredient goes by the days of the batch that lists it, which run through its last use,
-  so the tarts aren't warned. They would be if they listed the milk themselves.
+- What should retracting a batch do to the batches that it went into? If a custard counted as never
+  logged, its tarts would pass for milk, against rule 9. So today that retraction gets 409 until the
+  tarts have been retracted, and a retracted batch can't be used. The cost is that correcting an old
+  starter means logging again all that came from it. Instead, a retraction could name the right
+  batch, which would take over the wrong one's uses.
 
 ## What must always hold
 1. I'm never told that a batch suits me if an ingredient that it lists was declared to have, or
@@ -24,6 +25,8 @@
 10. I'm never warned of something that couldn't have reached the batch, and each warning names its
     real cause.
 11. No batch is ever inside itself, even when two bakers write at once.
+12. A retracted batch is never listed in a search, or offered at another branch.
+13. I can always see what a retracted batch said, and who retracted it.
 
 ## Other rules
 - The allergens are the 14 of UK and EU law. Any other name is refused.
@@ -38,8 +41,8 @@
   steps that end then or later. The component's ingredients, and those of its own components, are
   inside the batch. What any of them picked up from equipment is only exposure. Nothing passes later,
   or back into the component, and a component's status makes no difference.
-- A use is refused if its component is another branch's or hadn't started, if it's in the future, or
-  if it would put a batch inside itself, whatever the times. An exact repeat is saved once.
+- A use is refused if its component is another branch's, is retracted or hadn't started, if it's in the
+  future, or if it would put a batch inside itself, whatever the times. An exact repeat is saved once.
 - A batch starts at its first step, or at its first component's use if that's earlier.
 - The order of work comes from the times that bakers give. A time needs its UTC offset, and can't be
   in the future, so work is logged once it's done.
@@ -56,6 +59,9 @@
   for all the ingredients that it lists, however they were logged, and for what it leaves on equipment
   or passes to another batch at any time. So it may blame an ingredient that went in before its recipe
   changed, and using a leftover can add a warning to the day on which it was first sold.
+- A component's ingredients go by the days of the batch that lists them, and not by those of a batch
+  that it went into. So if custard is last used on the 5th, in tarts for sale on the 6th, they aren't
+  warned of what its milk declares from the 6th.
 - A batch needs a component, or else at least one ingredient and one step. It can't be for sale before
   it was started.
 - A batch's dates are its day of sale, the days on which its steps start and end, and the days on which
@@ -64,8 +70,15 @@
   a step is also in the future, backwards or after the sale, and otherwise `components`. Additions are
   checked with the whole batch. One that's already saved with such dates still counts, and takes
   ingredients, but no steps or uses.
-- Nothing can be taken out of a batch. To correct one, withdraw it and log it again. A withdrawn
-  batch isn't listed or offered, but what it left on the equipment stays until a full cleaning.
+- Nothing can be taken out of a batch. To correct one, log the right batch, and then retract the
+  wrong one. A withdrawn batch isn't listed or offered, but what it left on the equipment stays until
+  a full cleaning.
+- Searches and offers answer as if a retracted batch had never been logged, on every day and whatever
+  its status. It leaves nothing on equipment, carries nothing from one piece to another, and doesn't
+  stop a cleaning from counting. Only the days that it added to its components' dates stay.
+- Whoever may retract a cleaning may retract a batch, unless it's a component of one that isn't
+  retracted. It can't be undone, and a repeat changes nothing. A retracted batch keeps its status,
+  takes no additions, and stays in the list of batches and in its components' `used_in`.
 - A retracted cleaning stays in the log, and doesn't count.
 - If several earlier batches brought the same hazard, the warning names the first to reach the batch.
   That exposure is left out if an ingredient inside the batch brings the same hazard.
