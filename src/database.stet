@@ -253,5 +253,25 @@ pub Migrations is db.Schema {
     ),
     db_rules.drop("batch_has_an_ingredient"),
     db_rules.drop("batch_has_a_step"),
+
+    // A build that doesn't read this would offer retracted batches, so it mustn't start again.
+    // Until the column is analyzed, Postgres plans as if nearly every batch were retracted.
+    db.step(
+      "add_batch_retracted_by",
+      """
+        alter table batch add retracted_by bigint references account;
+        create index retracted_batch on batch (id) where retracted_by is not null;
+        analyze batch (retracted_by)
+        """,
+    ).block_rollback(),
+    db_rules.on_update("retracted_batch_is_final", "batch", "old.retracted_by is null"),
+
+    // A search doesn't see a retracted batch, so a tart would pass whatever was in its custard. The
+    // handler refuses to retract one that's in use, since a rule for that slows all logging.
+    db_rules.on_insert(
+      "component_is_not_retracted",
+      "batch_component",
+      "exists (select 1 from batch where batch.id = new.component_id and batch.retracted_by is null)",
+    ),
   ]
 }

@@ -136,3 +136,33 @@ test "no batch can be put inside itself" {
     expect refusal_of([use_of(each(1, 2, 3), 1)]).contains("no_batch_is_inside_itself")
   })
 }
+
+// ## Retractions
+
+fn retraction_of(batch: Int) -> sql.Statement {
+  "update batch set retracted_by = 1 where id = {batch}"
+}
+
+test "a retracted batch can't be changed, brought back or removed" {
+  with_a_batch(() => {
+    expect refusal_of([retraction_of(1)]) == "saved"
+    changes: [sql.Statement; 3] = [
+      "update batch set retracted_by = null",
+      "update batch set retracted_by = 2",
+      "update batch set status = 'withdrawn'",
+    ]
+    for change in changes {
+      expect refusal_of([change]).contains("retracted_batch_is_final")
+    }
+
+    expect refusal_of(["delete from batch"]).contains("a link to another record")
+  })
+}
+
+test "a retracted batch can't be used" {
+  with_four_batches(() => {
+    expect refusal_of([retraction_of(1)]) == "saved"
+    expect refusal_of([use_of(1, 2)]).contains("component_is_not_retracted")
+    expect refusal_of([use_of(3, 2)]) == "saved"
+  })
+}
