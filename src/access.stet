@@ -105,6 +105,8 @@ type SellingPermit { account: Account, branch_id: Int }
 // A baker or counter staff of the branch in the path, or a manager.
 pub check Seller { permit: SellingPermit }
 
+pub fn Seller.branch_id(self) -> Int { @permit.branch_id }
+
 pub Seller is verbs.Caller<Text> {
   checks = ["baker or counter", "own branch"]
   fn admit(take by: SignedIn<Text>, given: InBranch, edit tx: Tx) -> Seller {
@@ -199,7 +201,7 @@ pub fn editable_batches(baker: Baker) -> Writable<Batches> {
 }
 
 pub fn batches_to_sell(seller: Seller) -> Writable<Batches> {
-  Batches.rows().restrict_to("branch_id = {seller.permit.branch_id}")
+  Batches.rows().restrict_to("branch_id = {seller.branch_id()}")
 }
 
 pub type BatchIngredients {}

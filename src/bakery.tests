@@ -83,6 +83,10 @@ pub fn open_shop(name: Str, time_zone: Str = "Europe/London") -> Shop {
   Shop { id, baker, counter: hire("counter", id), mixer, oven }
 }
 
+pub fn Shop.buy(self, equipment: Str) -> Int {
+  @baker.post("/branches/{@id}/equipment", name_json(equipment)).int_at("id")
+}
+
 pub const today: Str = "2027-03-01"
 
 // Takes "05:30" for today, or a whole time.
@@ -161,6 +165,15 @@ pub fn Shop.add(
   @baker.post("/branches/{@id}/batches/{batch}/additions", body.finish())
 }
 
+pub fn Shop.set_status(self, batch: Int, status: Str) {
+  body = json.object().put("status", status).finish()
+  expect @baker.put("/branches/{@id}/batches/{batch}/status", body).status() == 204
+}
+
+pub fn Shop.retract(self, batch: Int) -> Reply {
+  @baker.post("/branches/{@id}/batches/{batch}/retract", "")
+}
+
 pub fn Shop.page(self, batch: Int) -> Reply { @counter.get("/branches/{@id}/batches/{batch}") }
 
 // The products, and ingredients of which only the seeds have sesame.
@@ -174,6 +187,12 @@ pub fn declare(
 ) {
   path = "/ingredients/{ingredient}/declarations"
   expect admin().post(path, declaration_json(contains, [], from, backdated)).status() == 201
+}
+
+pub fn stock(name: Str, allergen: Str) -> Int {
+  id = add_undeclared(name)
+  declare(id, [allergen], from: "2026-01-01")
+  id
 }
 
 pub fn stock_pantry() -> Pantry {

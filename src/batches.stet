@@ -21,6 +21,7 @@ pub fn add_routes(edit router: http.Router<Text>) {
   router.change("POST /branches/:branch_id/batches", log_batch)
   router.change("POST /branches/:branch_id/batches/:id/additions", add_to_batch)
   router.change("PUT /branches/:branch_id/batches/:id/status", set_status)
+  router.change("POST /branches/:branch_id/batches/:id/retract", retract_batch)
 }
 
 // ## Reading the log
@@ -30,7 +31,15 @@ type Status = on_sale | withdrawn | kitchen
 Status is Json
 Status is Row
 
-data Batch is Json, Row { id: Int, product_id: Int, day: Date, status: Status, logged_by: Int }
+data Batch is Json, Row {
+  id: Int,
+  product_id: Int,
+  day: Date,
+  status: Status,
+  logged_by: Int,
+  retracted_by: Int?,
+}
+
 data OnDay is http.Query { day: Date? = none }
 
 fn list_batches(
@@ -136,11 +145,20 @@ data Additions is Json {
   components: List<BatchUse> = [],
 }
 
-data SavedDates is Row { id: Int, day: Date, days: Days }
+data SavedBatch is Row { id: Int, day: Date, days: Days, retracted_by: Int? }
+
+fn find_to_change(edit tx: Tx, branch_id: Int, id: Int) -> SavedBatch {
+  saved = error.found(tx.find<SavedBatch>(access.batches(branch_id), id))
+  if saved.retracted_by is not none {
+    fail error.conflict("That batch was retracted, and can't be changed.", code: "retracted")
+  }
+
+  saved
+}
 
 // For later work, such as slicing or glazing, and for what was forgotten. Nothing can be taken out.
 fn add_to_batch(baker: Baker, edit tx: Tx, id: Int, more: Additions) {
-  var saved = error.found(tx.find<SavedDates>(access.batches(baker.branch_id()), id))
+  var saved = find_to_change(edit tx, baker.branch_id(), id)
   save_ingredients(edit tx, baker, id, more.ingredient_ids)
   if not more.steps.is_empty() {
     steps = dated(edit tx, baker, more.steps)
@@ -158,7 +176,7 @@ fn add_to_batch(baker: Baker, edit tx: Tx, id: Int, more: Additions) {
 }
 
 // Returns all of the batch's days. If they're too far apart, it blames `field`.
-fn add_days(edit tx: Tx, baker: Baker, saved: SavedDates, more: [Days], field: Str) -> Days {
+fn add_days(edit tx: Tx, baker: Baker, saved: SavedBatch, more: [Days], field: Str) -> Days {
   days = days_of([saved.days] + more)
   check_dates(field, saved.day, days)
 
@@ -177,8 +195,18 @@ data NewStatus is Json { status: Status }
 
 // A batch that's sold out or thrown away leaves the lists, but its residue stays on the equipment.
 fn set_status(seller: Seller, edit tx: Tx, id: Int, new: NewStatus) {
+  _ = find_to_change(edit tx, seller.branch_id(), id)
   tx.must_change(
     "update {access.batches_to_sell(seller)} set status = {new.status} where id = {id}"
+  )
+}
+
+// For one that was logged wrong. It stays in the log, but no longer counts.
+fn retract_batch(baker: Baker, edit tx: Tx, id: Int) {
+  saved = error.found(tx.find<SavedBatch>(access.batches(baker.branch_id()), id))
+  if saved.retracted_by is not none { return }
+  tx.must_change(
+    "update {access.editable_batches(baker)} set retracted_by = {baker.account_id()} where id = {id}"
   )
 }
 
@@ -319,7 +347,7 @@ data UseRow is Row { branch_id: Int, batch_id: Int, use: DatedUse }
 fn save_uses(edit tx: Tx, baker: Baker, batch_id: Int, uses: [DatedUse]) {
   if uses.is_empty() { return }
   by_component = uses.group_by(each => each.component_id)
-  for component in tx.all<SavedDates>(
+  for component in tx.all<SavedBatch>(
     "select * from {access.batches(baker.branch_id())} where id = any({by_component.keys()}) order by id"
   ) {
     days = by_component[component.id].map(each => each.days())

@@ -362,6 +362,7 @@ test "a batch that was saved with a mistyped year still counts, and takes ingred
 
     expect quay.counter.put("/branches/1/batches/1/status", `{"status":"withdrawn"}`).status()
       == 204
+    expect quay.retract(1).status() == 204
   })
 }
 

@@ -1,9 +1,8 @@
 // Custard goes into a tart, which shares the mixer with a roll and the tray with a scone.
-import json
 import server/scenarios { Reply }
 import ./bakery {
   Shop, Step, Use, add_product, add_undeclared, declaration_json, admin, declare, leftovers_json,
-  name_json, open_shop, with_server,
+  name_json, open_shop, stock, with_server,
 }
 
 with scenarios
@@ -15,21 +14,6 @@ fn on(equipment: Int, from: Str, until: Str, date: Str = day) -> Step {
 }
 
 fn used(batch: Int, time: Str) -> Use { bakery.used(batch, "{day}T{time}:00Z") }
-
-fn stock(name: Str, allergen: Str) -> Int {
-  id = add_undeclared(name)
-  declare(id, [allergen], from: "2026-01-01")
-  id
-}
-
-fn Shop.buy(self, equipment: Str) -> Int {
-  @baker.post("/branches/{@id}/equipment", name_json(equipment)).int_at("id")
-}
-
-fn Shop.set_status(self, batch: Int, status: Str) {
-  body = json.object().put("status", status).finish()
-  expect @baker.put("/branches/{@id}/batches/{batch}/status", body).status() == 204
-}
 
 // The batches are numbered 1 to 4, in this order.
 data Morning {
