@@ -192,8 +192,17 @@ pub fn editable_products(_: Manager) -> Writable<Products> { Products.rows() }
 pub type Batches {}
 Batches is tables.Shared { name = "batch" }
 
-pub fn batches(branch_id: Int) -> sql.Rows<Batches> {
+// This includes the ones that were retracted, as `logged_steps` and `logged_uses` include theirs.
+pub fn logged_batches(branch_id: Int) -> sql.Rows<Batches> {
   Batches.rows().where("branch_id = {branch_id}").read_only()
+}
+
+pub fn batches(branch_id: Int) -> sql.Rows<Batches> {
+  logged_batches(branch_id).where("retracted_by is null")
+}
+
+fn retracted_batches() -> sql.Rows<Batches> {
+  Batches.rows().where("retracted_by is not null").read_only()
 }
 
 pub fn editable_batches(baker: Baker) -> Writable<Batches> {
@@ -218,8 +227,13 @@ pub fn editable_batch_ingredients(baker: Baker) -> Writable<BatchIngredients> {
 pub type Steps {}
 Steps is tables.Shared { name = "step" }
 
-pub fn steps(branch_id: Int) -> sql.Rows<Steps> {
+pub fn logged_steps(branch_id: Int) -> sql.Rows<Steps> {
   Steps.rows().where("branch_id = {branch_id}").read_only()
+}
+
+pub fn steps(branch_id: Int) -> sql.Rows<Steps> {
+  logged_steps(branch_id)
+    .where("not exists (select 1 from {retracted_batches()} where batch.id = step.batch_id)")
 }
 
 pub fn editable_steps(baker: Baker) -> Writable<Steps> {
@@ -229,8 +243,15 @@ pub fn editable_steps(baker: Baker) -> Writable<Steps> {
 pub type Uses {}
 Uses is tables.Shared { name = "batch_component" }
 
-pub fn uses(branch_id: Int) -> sql.Rows<Uses> {
+pub fn logged_uses(branch_id: Int) -> sql.Rows<Uses> {
   Uses.rows().where("branch_id = {branch_id}").read_only()
+}
+
+// This leaves out what went into a retracted batch. None of the rest has a retracted component.
+pub fn uses(branch_id: Int) -> sql.Rows<Uses> {
+  logged_uses(branch_id).where(
+    "not exists (select 1 from {retracted_batches()} where batch.id = batch_component.batch_id)"
+  )
 }
 
 pub fn editable_uses(baker: Baker) -> Writable<Uses> {

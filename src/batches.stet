@@ -50,7 +50,7 @@ fn list_batches(
   paging: Paging,
 ) -> Page<Batch> {
   _ = error.found(branches.find(edit tx, branch_id))
-  var rows = access.batches(branch_id)
+  var rows = access.logged_batches(branch_id)
   if on.day is some(day) { rows = rows.where("day = {day}") }
   tx.page<Batch>(rows, "id desc", paging.page())
 }
@@ -70,21 +70,21 @@ data WholeBatch is Json {
 
 fn show_batch(_: SignedIn<Text>, edit tx: Tx, branch_id: Int, id: Int) -> WholeBatch {
   WholeBatch {
-    batch: error.found(tx.find<Batch>(access.batches(branch_id), id)),
+    batch: error.found(tx.find<Batch>(access.logged_batches(branch_id), id)),
     ingredients: tx.all<Ingredient>("""
       select ingredient.* from {access.ingredients()}
       join {access.batch_ingredients(branch_id)} on ingredient_id = ingredient.id
       where batch_id = {id} order by ingredient.id
       """),
     steps: tx.all<BatchStep>(
-      "select * from {access.steps(branch_id)} where batch_id = {id} order by started_at, id"
+      "select * from {access.logged_steps(branch_id)} where batch_id = {id} order by started_at, id"
     ),
     components: tx.all<BatchUse>("""
-      select component_id as batch_id, used_at from {access.uses(branch_id)}
+      select component_id as batch_id, used_at from {access.logged_uses(branch_id)}
       where batch_id = {id} order by used_at, component_id
       """),
     used_in: tx.all<BatchUse>("""
-      select batch_id, used_at from {access.uses(branch_id)}
+      select batch_id, used_at from {access.logged_uses(branch_id)}
       where component_id = {id} order by used_at, batch_id
       """),
   }
@@ -148,7 +148,7 @@ data Additions is Json {
 data SavedBatch is Row { id: Int, day: Date, days: Days, retracted_by: Int? }
 
 fn find_to_change(edit tx: Tx, branch_id: Int, id: Int) -> SavedBatch {
-  saved = error.found(tx.find<SavedBatch>(access.batches(branch_id), id))
+  saved = error.found(tx.find<SavedBatch>(access.logged_batches(branch_id), id))
   if saved.retracted_by is not none {
     fail error.conflict("That batch was retracted, and can't be changed.", code: "retracted")
   }
@@ -203,8 +203,9 @@ fn set_status(seller: Seller, edit tx: Tx, id: Int, new: NewStatus) {
 
 // For one that was logged wrong. It stays in the log, but no longer counts.
 fn retract_batch(baker: Baker, edit tx: Tx, id: Int) {
-  saved = error.found(tx.find<SavedBatch>(access.batches(baker.branch_id()), id))
+  saved = error.found(tx.find<SavedBatch>(access.logged_batches(baker.branch_id()), id))
   if saved.retracted_by is not none { return }
+  check_not_in_use(edit tx, baker, id)
   tx.must_change(
     "update {access.editable_batches(baker)} set retracted_by = {baker.account_id()} where id = {id}"
   )
@@ -303,9 +304,9 @@ fn checked_uses(edit tx: Tx, baker: Baker, components: [BatchUse]) -> List<Dated
   (branch_id, ids) = (baker.branch_id(), components.map(each => each.batch_id))
   found = tx.all<Start>("""
     select id, min(at) as started_at from (
-      select batch_id, started_at from {access.steps(branch_id)} where batch_id = any({ids})
+      select batch_id, started_at from {access.logged_steps(branch_id)} where batch_id = any({ids})
       union all
-      select batch_id, used_at from {access.uses(branch_id)} where batch_id = any({ids})
+      select batch_id, used_at from {access.logged_uses(branch_id)} where batch_id = any({ids})
     ) as work (id, at) group by id
     """)
   starts = Map.of(found, each => (each.id, each.started_at))
@@ -332,12 +333,26 @@ fn check_no_loop(edit tx: Tx, baker: Baker, batch_id: Int, components: [BatchUse
   looped = tx.one<Int>("""
     with recursive holder (id) as (
       select {batch_id}::bigint
-      union select batch_id from {access.uses(baker.branch_id())} join holder on component_id = holder.id)
+      union select batch_id from {access.logged_uses(baker.branch_id())} join holder on component_id = holder.id)
     select id from holder where id = any({ids}) limit 1
     """)
   if looped is not none {
     fail api.invalid("components", "one would put a batch inside itself")
   }
+}
+
+// Without its custard, a tart would pass for milk. Transactions are serializable, so a batch can't
+// be used while it's being retracted.
+fn check_not_in_use(edit tx: Tx, baker: Baker, id: Int) {
+  holder = tx.one<Int>("""
+    select batch_id from {access.uses(baker.branch_id())} where component_id = {id}
+    order by batch_id limit 1
+    """)
+    else return
+  fail error.conflict(
+    "That batch went into batch {holder}. Log that one again with the right component, and retract it first.",
+    code: "in_use",
+  )
 }
 
 data UseRow is Row { branch_id: Int, batch_id: Int, use: DatedUse }
@@ -348,8 +363,9 @@ fn save_uses(edit tx: Tx, baker: Baker, batch_id: Int, uses: [DatedUse]) {
   if uses.is_empty() { return }
   by_component = uses.group_by(each => each.component_id)
   for component in tx.all<SavedBatch>(
-    "select * from {access.batches(baker.branch_id())} where id = any({by_component.keys()}) order by id"
+    "select * from {access.logged_batches(baker.branch_id())} where id = any({by_component.keys()}) order by id"
   ) {
+    if component.retracted_by is not none { fail api.invalid("components", "one was retracted") }
     days = by_component[component.id].map(each => each.days())
     _ = add_days(edit tx, baker, component, days, "components")
   }

@@ -2,7 +2,9 @@
 // in the bowl.
 import tasks
 import server/scenarios
-import ./bakery { Shop, Step, add_product, admin, hire, open_shop, stock, with_server }
+import ./bakery {
+  Shop, Step, Use, add_product, admin, declare, hire, leftovers_json, open_shop, stock, with_server,
+}
 
 with scenarios
 
@@ -11,6 +13,8 @@ const day: Str = "2027-01-06"
 fn on(equipment: Int, from: Str, until: Str) -> Step {
   bakery.step(equipment, "{day}T{from}:00Z", "{day}T{until}:00Z")
 }
+
+fn used(batch: Int, time: Str) -> Use { bakery.used(batch, "{day}T{time}:00Z") }
 
 // The batches are numbered 1 to 4, and so are their products.
 const bagel = 1
@@ -45,6 +49,78 @@ fn Morning.sorted(self, allergen: Str = "sesame") -> Text {
 
 fn Morning.path(self, batch: Int) -> Text { "/branches/{@shop.id}/batches/{batch}" }
 
+// The ids of the batches that the other branch is offered, in the order of their products' names.
+fn Morning.offered(self, allergen: Str) -> Text {
+  reply = @hill.counter.get("/branches/{@hill.id}/alternatives?avoid={allergen}&day={day}")
+  List
+    .filled_by(
+      reply.int_at("branches.0.products.size"),
+      i => reply.json_at("branches.0.products.{i}.batch_ids"),
+    )
+    .join("")
+}
+
+// ## Searches
+
+test "a bagel that's withdrawn still exposes what followed it, and one that's retracted doesn't" {
+  with_server(() => {
+    it = morning()
+    again = it.shop.bake(bagel, [it.seeds], [on(it.bowl, "05:00", "05:10")], day)
+    it.shop.set_status(bagel, "withdrawn")
+    expect it.sorted() == "bagel | loaf roll scone | -"
+
+    expect it.shop.retract(bagel).status() == 204
+    expect it.sorted() == "bagel | loaf | roll scone"
+    expect it.offered("sesame") == "[{roll}][{scone}]"
+    reply = it.shop.search("avoid=sesame&day={day}")
+    expect reply.int_at("contains.0.batches.size") == 1
+    expect reply.int_at("contains.0.batches.0.id") == again
+    expect reply.int_at("possibly_exposed.0.batches.0.warnings.0.via.source_batch.id") == again
+  })
+}
+
+test "a retracted roll isn't listed or offered, and carries nothing from the mixer to the tray" {
+  with_server(() => {
+    it = morning()
+    expect it.shop.retract(roll).status() == 204
+    expect it.shop.page(roll).text_at("batch.status") == "on_sale"
+    expect it.sorted() == "bagel | - | loaf scone"
+    expect it.offered("milk") == "[{bagel}][{loaf}][{scone}]"
+  })
+}
+
+test "a cleaning that fell inside a retracted batch's step counts again" {
+  with_server(() => {
+    it = morning()
+    expect it.shop.clean(it.shop.mixer, "{day}T05:20:00Z").status() == 201
+    bun = it.shop.bake(add_product("bun"), [it.flour], [on(it.shop.mixer, "04:00", "14:10")], day)
+    expect it.sorted() == "bagel | bun roll scone | loaf"
+    expect it.shop.retract(bun).status() == 204
+    expect it.sorted() == "bagel | - | loaf roll scone"
+  })
+}
+
+test "the look-back goes past a retracted batch to the sesame before it, and ends without any" {
+  with_server(() => {
+    it = morning()
+    [first, second] = ["2026-02-01", "2026-09-01"].map(date => {
+      it.shop.bake(
+        bagel,
+        [it.seeds],
+        [bakery.step(it.bowl, "{date}T05:00:00Z", "{date}T05:10:00Z")],
+        date,
+      )
+    }) else panic("there are two")
+
+    expect it.shop.retract(second).status() == 204
+    expect it.sorted() == "bagel | loaf roll scone | -"
+    expect it.shop.retract(first).status() == 204
+    expect it.sorted() == "bagel | roll scone | loaf"
+    for batch in [bagel, roll, scone, loaf] { expect it.shop.retract(batch).status() == 204 }
+    expect it.sorted() == "- | - | -"
+  })
+}
+
 // ## The log
 
 test "a retracted batch keeps all that it said, names who was first to retract it, and is final" {
@@ -67,7 +143,7 @@ test "a retracted batch keeps all that it said, names who was first to retract i
     for reply in [
       it.shop.add(roll, [it.milk]),
       it.shop.add(roll, steps: [on(it.bowl, "07:00", "07:10")]),
-      it.shop.add(roll, components: [bakery.used(loaf, "{day}T07:00:00Z")]),
+      it.shop.add(roll, components: [used(loaf, "07:00")]),
       it.shop.baker.put("{it.path(roll)}/status", `{"status":"withdrawn"}`),
       it.shop.counter.put("{it.path(roll)}/status", `{"status":"on_sale"}`),
     ] {
@@ -111,5 +187,92 @@ test "what's sent as a batch is retracted is either saved first, or refused" {
     expect by_baker == 204 and by_manager == 204 and page.contains("retracted_by")
     expect (added, page.int_at("ingredients.size")) is ((204, 2) | (409, 1))
     expect (set, page.text_at("batch.status")) is ((204, "kitchen") | (409, "on_sale"))
+  })
+}
+
+// ## Components
+
+// Custard goes into a tart, which is on the tray before the scone. Returns them both.
+fn Morning.fill_tart(self) -> (Int, Int) {
+  custard =
+    @shop.bake(add_product("custard"), [@milk], [on(@shop.buy("pan"), "05:00", "05:10")], day)
+  steps = [on(@tray, "06:15", "06:20")]
+  (custard, @shop.bake(add_product("tart"), [@flour], steps, day, [used(custard, "05:50")]))
+}
+
+test "a retracted tart leaves no milk on the tray, and stays on its custard's page" {
+  with_server(() => {
+    it = morning()
+    (custard, tart) = it.fill_tart()
+    expect it.sorted("milk") == "custard tart | scone | bagel loaf roll"
+    expect it.shop.retract(tart).status() == 204
+    expect it.sorted("milk") == "custard | - | bagel loaf roll scone"
+    expect it.shop.page(custard).int_at("used_in.0.batch_id") == tart
+  })
+}
+
+test "the days that retracted leftovers added to their component's dates stay" {
+  with_server(() => {
+    (it, next_day) = (morning(), "2027-01-07")
+    declare(it.seeds, ["sesame", "eggs"], from: next_day)
+    expect it.sorted("eggs") == "- | - | bagel loaf roll scone"
+    leftovers = it.shop.bake(bagel, [], [], next_day, [bakery.used(bagel, "{next_day}T07:00:00Z")])
+    expect it.shop.retract(leftovers).status() == 204
+    expect it.sorted("eggs") == "bagel | roll scone | loaf"
+    expect it.shop.sorted("avoid=eggs&day={next_day}") == "- | - | -"
+  })
+}
+
+test "a batch can't be retracted until all that it went into have been, whatever their status" {
+  with_server(() => {
+    it = morning()
+    (custard, tart) = it.fill_tart()
+    slice = it.shop.bake(add_product("slice"), [], [], day, [used(tart, "07:00")])
+    it.shop.set_status(tart, each("on_sale", "withdrawn", "kitchen"))
+    before = it.shop.search("avoid=milk&day={day}").body
+    for (batch, holder) in [(custard, tart), (tart, slice)] {
+      reply = it.shop.retract(batch)
+      expect reply.status() == 409 and reply.text_at("code") == "in_use"
+      expect reply.text_at("error").contains("went into batch {holder}.")
+      expect not it.shop.page(batch).contains("retracted_by")
+    }
+
+    expect it.shop.search("avoid=milk&day={day}").body == before
+    for batch in [slice, tart, custard] { expect it.shop.retract(batch).status() == 204 }
+    expect it.shop.page(tart).int_at("components.0.batch_id") == custard
+    expect it.shop.page(tart).int_at("used_in.0.batch_id") == slice
+  })
+}
+
+test "a retracted batch can't be used, in a new batch or an addition" {
+  with_server(() => {
+    it = morning()
+    expect it.shop.retract(bagel).status() == 204
+    uses = [used(loaf, "07:00"), used(bagel, "07:00")]
+    for reply in [
+      it.shop.baker.post("/branches/{it.shop.id}/batches", leftovers_json(bagel, uses, day)),
+      it.shop.add(scone, components: uses),
+    ] {
+      expect reply.status() == 400 and reply.text_at("field") == "components"
+      expect reply.text_at("error") == "components: one was retracted"
+    }
+
+    expect it.shop.page(loaf).json_at("used_in") == "[]"
+  })
+}
+
+test "of a use and its component's retraction at once, one is saved" {
+  set_time_limit(120s)
+  with_server(() => {
+    it = morning()
+    outcome = simulate(
+      only: [],
+      () => tasks.all(
+        () => it.shop.add(loaf, components: [used(bagel, "05:35")]).status(),
+        () => it.shop.retract(bagel).status(),
+      ),
+    )
+    expect outcome is ((204, 409) | (400, 204))
+    expect it.shop.page(bagel).int_at("used_in.size") == if outcome.0 == 204 { 1 } else { 0 }
   })
 }

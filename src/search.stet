@@ -6,6 +6,7 @@ import url
 import server/db { Tx }
 import server/http { SignedIn }
 import server/verbs { Verbs }
+import ./access
 import ./branches { Branch }
 import ./hazards { Allergen }
 import ./products { Product }
@@ -14,6 +15,11 @@ import ./verdicts { Judged, Verdict }
 import ./wording { Names, WordedWarning }
 
 pub fn add_routes(edit router: http.Router<Text>) {
+  // Nothing that was retracted can get into an answer.
+  claim never uses access.logged_batches except [access.batches]
+  claim never uses access.logged_steps except [access.steps]
+  claim never uses access.logged_uses except [access.uses]
+
   // Where some equipment is never fully cleaned, a search has to go through years of records.
   router.with(http.Options { cpu: 10s, time_limit: 60s }, group => {
     group.query("GET /branches/:branch_id/search", search)
