@@ -110,6 +110,11 @@ fn Business.add_to(edit self, at: Int) {
   ingredient_ids = List.filled_by(@rng.below(2), _ => @an_ingredient())
   uses = List.filled_by(@rng.below(2), _ => @a_use(town, id)).filter_map(it => it)
   reply = @shops[Int(town)].add(id, ingredient_ids, as_sent(steps), uses_as_sent(uses))
+  if @ledger.baked[at].is_retracted {
+    expect reply.status() == 409
+    return
+  }
+
   if not uses.all(it => @ledger.accepts(town, it)) {
     expect reply.status() == 400 and reply.text_at("field") == "components"
     return
@@ -124,10 +129,19 @@ fn Business.add_to(edit self, at: Int) {
 fn Business.switch_status(edit self, at: Int) {
   off_sale = if @rng.below(2) == 0 { "withdrawn" } else { "kitchen" }
   edit batch = @ledger.baked[at]
-  batch.status = if batch.status == "on_sale" { off_sale } else { "on_sale" }
-  body = json.object().put("status", batch.status).finish()
+  status = if batch.status == "on_sale" { off_sale } else { "on_sale" }
+  if not batch.is_retracted { batch.status = status }
+  body = json.object().put("status", status).finish()
   path = "/branches/{batch.town.id()}/batches/{batch.id}/status"
-  expect @shops[Int(batch.town)].counter.put(path, body).status() == 204
+  expect @shops[Int(batch.town)].counter.put(path, body).status()
+    == if batch.is_retracted { 409 } else { 204 }
+}
+
+fn Business.retract_batch(edit self, at: Int) {
+  batch = @ledger.baked[at]
+  is_refused = @ledger.is_in_use(batch)
+  expect @shops[Int(batch.town)].retract(batch.id).status() == if is_refused { 409 } else { 204 }
+  if not is_refused { @ledger.baked[at].is_retracted = true }
 }
 
 fn Business.clean(edit self, town: Town) {
@@ -138,7 +152,7 @@ fn Business.clean(edit self, town: Town) {
   @ledger.cleaned.push(Cleaned { id: reply.int_at("id"), town, cleaning })
 }
 
-fn Business.retract(edit self, at: Int) {
+fn Business.retract_cleaning(edit self, at: Int) {
   edit cleaned = @ledger.cleaned[at]
   cleaned.is_retracted = true
   path = "/branches/{cleaned.town.id()}/cleanings/{cleaned.id}/retract"
@@ -148,11 +162,12 @@ fn Business.retract(edit self, at: Int) {
 pub fn Business.change_something(edit self) {
   town = @a_town()
   (batches, cleanings) = (@ledger.baked.size, @ledger.cleaned.size)
-  match @rng.below(18) {
+  match @rng.below(20) {
     0 | 1 => @declare(@an_ingredient(), 2 * (1 + @rng.below(9)))
     2 | 3 | 16 | 17 if batches > 0 => @add_to(@rng.below(batches))
     4 if batches > 0 => @switch_status(@rng.below(batches))
-    5 if cleanings > 0 => @retract(@rng.below(cleanings))
+    5 if cleanings > 0 => @retract_cleaning(@rng.below(cleanings))
+    18 if batches > 0 => @retract_batch(@rng.below(batches))
     6..=10 => @clean(town)
     else => @bake(town)
   }

@@ -44,6 +44,7 @@ pub data Baked {
   ingredient_ids: Set<Int>,
   steps: List<Step>,
   status: Text = "on_sale",
+  is_retracted: Bool = false,
 }
 
 pub data Cleaned { id: Int, town: Town, cleaning: Cleaning, is_retracted: Bool = false }
@@ -66,7 +67,8 @@ fn Ledger.in_force(self, ingredient_id: Int, day: Int) -> Declared? {
 }
 
 // The batch's ingredients that bring the hazard on any day from its start through its day of sale,
-// or through its last step's or use's if that's later.
+// or through its last step's or use's if that's later. A use by a retracted batch still counts
+// here.
 pub fn Ledger.culprits(self, batch: Baked, hazard: Hazard) -> List<Int> {
   moments = batch.steps.flat_map(step => [step.started_at, step.ended_at])
     + @used
@@ -113,19 +115,29 @@ pub fn Ledger.accepts(self, town: Town, use: Use) -> Bool {
   component = @batch(use.component_id)
   had_started = component.steps.any(it => it.started_at <= use.used_at)
     or @used.any(it => it.batch_id == component.id and it.used_at <= use.used_at)
-  component.town == town and had_started and not @is_ever_in(use.batch_id, component.id)
+  @standing(town).has(component) and had_started and not @is_ever_in(use.batch_id, component.id)
+}
+
+// The branch's batches, as if the retracted ones had never been logged.
+pub fn Ledger.standing(self, town: Town) -> List<Baked> {
+  @baked.filter(batch => batch.town == town and not batch.is_retracted)
+}
+
+// A batch that stands has some of it, at any depth.
+pub fn Ledger.is_in_use(self, batch: Baked) -> Bool {
+  @standing(batch.town).any(other => other.id != batch.id and @is_ever_in(batch.id, other.id))
 }
 
 pub fn Ledger.for_sale(self, town: Town, day: Int) -> List<Baked> {
-  @baked.filter(batch => batch.town == town and batch.day == day and batch.status == "on_sale")
+  @standing(town).filter(batch => batch.day == day and batch.status == "on_sale")
 }
 
 pub fn Ledger.steps(self, town: Town) -> List<Step> {
-  @baked.filter(batch => batch.town == town).flat_map(batch => batch.steps)
+  @standing(town).flat_map(batch => batch.steps)
 }
 
 pub fn Ledger.uses(self, town: Town) -> List<Use> {
-  @used.filter(it => @batch(it.batch_id).town == town)
+  @used.filter(it => @batch(it.batch_id).town == town and not @batch(it.batch_id).is_retracted)
 }
 
 pub fn Ledger.cleanings(self, town: Town) -> List<Cleaning> {
@@ -134,7 +146,7 @@ pub fn Ledger.cleanings(self, town: Town) -> List<Cleaning> {
 
 // When the hazard first reaches each of a branch's batches, from the equipment or a component.
 pub fn Ledger.exposed(self, town: Town, hazard: Hazard) -> Map<Int, Moment> {
-  sources = @baked.filter(batch => batch.town == town and not @culprits(batch, hazard).is_empty())
+  sources = @standing(town).filter(batch => not @culprits(batch, hazard).is_empty())
   played(@steps(town), @cleanings(town), Set.of(sources.map(batch => batch.id)), @uses(town))
 }
 

@@ -162,7 +162,7 @@ fn Business.check_alternatives(
 
 test "every verdict, warning and offer agrees with the ledger, as the log grows and is corrected" {
   set_time_limit(5m)
-  var shown = List<ShownBatch>(), offers = List<Offer>()
+  var shown = List<ShownBatch>(), offers = List<Offer>(), retracted = List<Baked>()
 
   // Uses spread hazards so widely that few batches suit, so half of the businesses log none.
   for seed in 0..14 {
@@ -176,6 +176,8 @@ test "every verdict, warning and offer agrees with the ledger, as the log grows 
         shown.append(firm.check_search(town, day, avoided))
         offers.append(firm.check_alternatives(town, day, avoided, wanted))
       }
+
+      retracted.append(firm.ledger.baked.filter(it => it.is_retracted))
     })
   }
 
@@ -188,4 +190,5 @@ test "every verdict, warning and offer agrees with the ledger, as the log grows 
   expect brought.count(it => it.via is none and it.component?.batch != it.component?.source_batch)
     >= 20
   expect offers.count(it => it.has_unsuitable_batches) >= 20
+  expect retracted.count(it => it.status == "on_sale") >= 20
 }

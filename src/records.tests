@@ -113,7 +113,7 @@ test "the statements return what the look-back's proof takes for granted" {
           expect db.snapshot(tx => load_excerpt(edit tx, town.id(), cut, until)).is_of(whole, [])
         }
 
-        ids = firm.ledger.baked.filter(it => it.town == town).map(it => it.id)
+        ids = firm.ledger.standing(town).map(it => it.id)
         for wanted in ids.chunks(1).map(it => copy it) + ids.chunks(3).map(it => copy it) {
           enough = db.snapshot(tx => load_work(edit tx, town.id(), wanted))
           expect enough.wanted == wanted and enough.excerpt.is_of(whole, wanted)
