@@ -201,8 +201,10 @@ pub fn batches(branch_id: Int) -> sql.Rows<Batches> {
   logged_batches(branch_id).where("retracted_by is null")
 }
 
-fn retracted_batches() -> sql.Rows<Batches> {
-  Batches.rows().where("retracted_by is not null").read_only()
+// Test against these with `not in`, for which Postgres hashes them once. With `not exists` it goes
+// through them all for each step, whenever its statistics are behind.
+fn retracted_batches(branch_id: Int) -> sql.Rows<Batches> {
+  Batches.rows().where("branch_id = {branch_id} and retracted_by is not null").read_only()
 }
 
 pub fn editable_batches(baker: Baker) -> Writable<Batches> {
@@ -233,7 +235,7 @@ pub fn logged_steps(branch_id: Int) -> sql.Rows<Steps> {
 
 pub fn steps(branch_id: Int) -> sql.Rows<Steps> {
   logged_steps(branch_id)
-    .where("not exists (select 1 from {retracted_batches()} where batch.id = step.batch_id)")
+    .where("batch_id not in (select batch.id from {retracted_batches(branch_id)})")
 }
 
 pub fn editable_steps(baker: Baker) -> Writable<Steps> {
@@ -249,9 +251,8 @@ pub fn logged_uses(branch_id: Int) -> sql.Rows<Uses> {
 
 // This leaves out what went into a retracted batch. None of the rest has a retracted component.
 pub fn uses(branch_id: Int) -> sql.Rows<Uses> {
-  logged_uses(branch_id).where(
-    "not exists (select 1 from {retracted_batches()} where batch.id = batch_component.batch_id)"
-  )
+  logged_uses(branch_id)
+    .where("batch_id not in (select batch.id from {retracted_batches(branch_id)})")
 }
 
 pub fn editable_uses(baker: Baker) -> Writable<Uses> {

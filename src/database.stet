@@ -260,7 +260,7 @@ pub Migrations is db.Schema {
       "add_batch_retracted_by",
       """
         alter table batch add retracted_by bigint references account;
-        create index retracted_batch on batch (id) where retracted_by is not null;
+        create index retracted_batch on batch (branch_id, id) where retracted_by is not null;
         analyze batch (retracted_by)
         """,
     ).block_rollback(),
