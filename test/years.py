@@ -114,6 +114,10 @@ def check_largest_batch():
     except urllib.error.HTTPError as refusal:
         assert refusal.code == 413
 
+    timed("retracting the largest batch", f"/branches/1/batches/{added['id']}/retract", {})
+    assert len(call(f"/branches/1/batches/{added['id']}")["steps"]) == 720
+    assert call(f"/branches/1/search?day={day}&avoid=peanuts")["contains"] == []
+
 
 def check_longest_batch():
     # It's worked on for as long as a batch may be, and one ingredient's recipe changes every day.
@@ -179,6 +183,20 @@ def check_most_components(starter_ids):
     assert len(call(f"/branches/1/batches/{added['id']}")["components"]) == len(uses) > 1150
     timed("most components, 14 allergens", f"/branches/1/search?day={DAY}&{every_allergen()}")
     timed("most components, from another branch", f"/branches/2/alternatives?day={DAY}&{every_allergen()}")
+    timed("retracting the most components", f"/branches/1/batches/{added['id']}/retract", {})
+    assert len(call(f"/branches/1/batches/{added['id']}")["components"]) == len(uses)
+
+
+def check_many_retractions():
+    # Branch 2 retracts the oldest batch of every day, so its peanuts go with the first.
+    search = f"/branches/2/search?day={DAY}&avoid=peanuts"
+    assert call(search)["possibly_exposed"]
+    for n in range(365 * YEARS + 1):
+        oldest = call(f"/branches/2/batches?day={FIRST_DAY + datetime.timedelta(days=n)}")["items"][-1]
+        call(f"/branches/2/batches/{oldest['id']}/retract", {})
+
+    reply = timed("a retraction every day", search)
+    assert sum(len(shown["batches"]) for shown in reply["no_recorded_contact"]) == 59
 
 
 server = subprocess.Popen([os.environ["PROGRAM"]], env=os.environ | {"ADMIN_TOKEN": TOKEN})
@@ -189,6 +207,7 @@ try:
     check_largest_batch()
     check_longest_batch()
     check_most_components(check_starter())
+    check_many_retractions()
 finally:
     server.terminate()
     server.wait()
