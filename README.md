@@ -17,7 +17,8 @@ Postgres 14 or later has to be installed.
 
 `stet release` builds it into out/. That needs `DATABASE_URL` and `ADMIN_TOKEN`, and also reads
 `HOST`, `PORT` and `HOSTS` (the names that it answers to). It creates its own tables. A build from
-before components would ignore them, so stop it before any is logged. It won't start again.
+before components, or before batches could be retracted, would ignore them. So stop it before anyone
+logs or retracts one. It won't start again.
 
 Here a bun follows sesame bagels through a mixer, on a new database:
 
@@ -60,6 +61,7 @@ do everything. Bakers and counter staff write only at their own branch. B is `/b
 | `POST B/batches` | baker | `product_id`, `day` (when it's for sale), `ingredient_ids`, `steps`, and if need be `components` and `status` |
 | `POST B/batches/:id/additions` | baker | more `ingredient_ids`, `steps` or `components` |
 | `PUT B/batches/:id/status` | baker, counter | `status`: `on_sale`, `withdrawn` or `kitchen` |
+| `POST B/batches/:id/retract` | baker | |
 | `POST B/cleanings` | baker | `equipment_id`, `kind` (`full` or `partial`), `finished_at` |
 | `POST B/cleanings/:id/retract` | baker | |
 | `POST /branches` | manager | `name`, `time_zone` |
@@ -77,8 +79,14 @@ what it had picked up from equipment makes this one `possibly_exposed`. A batch 
 leave out `ingredient_ids` and `steps`. A `kitchen` batch, such as custard, is never listed in a
 search or offered. One batch's page has its `components`, and the batches that it was `used_in`.
 
-A use gets 400, with `field` `components`, if the component isn't this branch's batch or hadn't
-started, if the time is in the future, or if it would put a batch inside itself.
+A use gets 400, with `field` `components`, if the component isn't this branch's batch, was retracted
+or hadn't started, if the time is in the future, or if it would put a batch inside itself.
+
+Once a batch is retracted, searches and offers answer as if it had never been logged, except that the
+days which it added to its components' dates stay. It's still in the list of batches, and its page has
+all that was logged. Both show `retracted_by`. That can't be undone, and adding to the batch or setting
+its status gets 409, with the `code` `retracted`. A batch that went into another can't be retracted
+until that one has been. That gets 409, with the `code` `in_use` and the other's id in the `error`.
 
 A batch's `day`, and the days of its steps and of the uses that it's on either side of, have to be
 within 180 days of each other. Steps or uses that would break that get 400, with the earliest and the
@@ -100,12 +108,19 @@ A starter takes it back to the starter's first day: about 1 s for one year, and 
 
 ## Limits, and what staff should do
 
+- **To correct a batch, log the right one first, and then retract the wrong one.** In the other order,
+  nothing warns of its allergens in between. Don't retract a batch that was really made and then sold
+  out or thrown away. Withdraw it, so that what it left on the equipment still counts.
+- **A batch that went into others is corrected along with them.** Log the right batch, and log each of
+  those again with it as the component, and so on for any that they went into. Then retract the wrong
+  ones, from the last back to the first. For an old starter that may be too many. It then goes on
+  counting as it was logged, so add to it whatever was left out.
 - **A search covers only batches whose `day` is the day asked about.** It says nothing of leftovers
   until they're logged again. Before selling them, log a new batch for today, with the old one as its
   only component.
 - **A component passes on only what it had by `used_at`.** Log a use for each time that some goes in.
-  A use can't be taken out, so if one is wrong, withdraw the batch that it went into and log that
-  again.
+  A use can't be taken out, so if one is wrong, correct the batch that it went into. The wrong use's
+  day stays among the component's dates, and may add that day's declarations.
 - **A starter keeps whatever it has ever picked up.** No cleaning or refreshing removes anything from
   it, and every loaf that it raises is warned. Keep it on equipment of its own. To be rid of a warning,
   begin a new starter from ingredients alone. Log each refreshment as a new `kitchen` batch that uses
@@ -119,11 +134,10 @@ A starter takes it back to the starter's first day: about 1 s for one year, and 
   clean it fully and log that, and add steps under the agreed name to the batches that used the other
   and may still be on sale, or have touched or gone into one that is. For an ingredient, keep both declared until
   no batch on sale has the other.
-- **A wrong date that passes the checks is believed, and a step can't be undone.** Read dates back
-  before sending them. If a batch has a wrong one, withdraw it and log it again. The wrong step stays,
-  and may go on adding warnings until that equipment's next full cleaning after it. If a declaration
-  has a wrong date, record it again from the right one, and replace the wrong one with another for
-  the same date that says what really holds then. Either may need `"backdated": true`.
+- **A wrong date that passes the checks is believed.** Read dates back before sending them. If a batch
+  has a wrong one, log it again and then retract the wrong batch. If a declaration has a wrong date,
+  record it again from the right one, and replace the wrong one with another for the same date that
+  says what really holds then. Either may need `"backdated": true`.
 - **Asking for other branches is slow where many never fully clean some equipment.** With 13 such
   branches and three years of records it took 15 to 23 s, and it gives up at 60 s. Fully clean every
   piece regularly, ovens included, and log it. Meanwhile, search one branch at a time. A starter
@@ -132,6 +146,7 @@ A starter takes it back to the starter's first day: about 1 s for one year, and 
 ## What's proved, and what's tested
 
 A proof can't see what a SQL statement does, so each one here starts from the rows that were read.
+Those leave out retracted batches, and so does "the whole log" below.
 A *path* is a chain of batches of any length. Each had a hazard when it went into the next, or else
 while it was on some equipment, where the next was then or later with no cleaning in between that
 counts. An ingredient is *inside* a batch that lists it, and any that a path of uses alone leads to.
@@ -176,6 +191,8 @@ Of saving (rules 1, 3, 6 and 8):
 ### Checked by Postgres, at each commit
 - A new batch has a component, or else an ingredient and a step. None is ever changed or removed.
 - No batch is inside itself (rule 11). To check that, all requests that save uses take turns to commit.
+- A retracted batch's own row is never changed again, so it keeps who retracted it (rule 13). No new
+  use has a retracted component.
 - A batch's days cover the days that are saved with each of its steps, and never shrink. A step
   that's saved without days isn't compared, as those of older builds are. The compiler checks that
   only `save_steps` gets the steps from `access.editable_steps`, and that function always has them.
@@ -194,7 +211,12 @@ Of saving (rules 1, 3, 6 and 8):
   thing, and that no branch with a suitable batch is left out.
 
   src/main.tests compares the replies with a plain model of three branches, after each of 1,400
-  random batches, additions, uses, changes of status, cleanings, retractions and declarations.
+  random batches, additions, uses, changes of status, cleanings, declarations, and retractions of
+  batches and cleanings.
+- That a retracted batch is in no answer and affects none (rule 12). The compiler checks that searches
+  and offers only reach batches, steps and uses through the functions that are meant to leave it out.
+- That its page is whole, that it takes no additions, and that a batch isn't retracted while it's in one
+  that isn't (rule 9), also when a baker uses it at the same time. Those are in src/retractions.tests.
 - That a use is refused exactly when it should be, also when two bakers would make a loop together.
 - That steps are refused for their dates only past the limit, and what the refusal says.
   src/batches.tests draws batches and additions on both sides of it.
