@@ -216,7 +216,8 @@ Of saving (rules 1, 3, 6 and 8):
 - That a retracted batch is in no answer and affects none (rule 12). The compiler checks that searches
   and offers only reach batches, steps and uses through the functions that are meant to leave it out.
 - That its page is whole, that it takes no additions, and that a batch isn't retracted while it's in one
-  that isn't (rule 9), also when a baker uses it at the same time. Those are in src/retractions.tests.
+  that isn't (rule 9), also when a baker uses it at the same time. Those are in src/retractions.tests,
+  and test/years.py runs that race 200 times on the built server.
 - That a use is refused exactly when it should be, also when two bakers would make a loop together.
 - That steps are refused for their dates only past the limit, and what the refusal says.
   src/batches.tests draws batches and additions on both sides of it.

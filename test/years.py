@@ -199,6 +199,29 @@ def check_many_retractions():
     assert sum(len(shown["batches"]) for shown in reply["no_recorded_contact"]) == 59
 
 
+def status_of(path, body):
+    try:
+        call(path, body)
+        return "saved"
+    except urllib.error.HTTPError as refusal:
+        return refusal.code
+
+
+def check_use_during_retraction():
+    # If both were saved, the tart would pass whatever was in its custard.
+    step = {"equipment_id": 1, "started_at": f"{DAY}T22:00:00Z", "ended_at": f"{DAY}T22:10:00Z"}
+    batch = {"product_id": 1, "day": str(DAY), "ingredient_ids": [1], "steps": [step]}
+    with concurrent.futures.ThreadPoolExecutor(2) as bakers:
+        for n in range(200):
+            custard = call("/branches/1/batches", batch)["id"]
+            tart = batch | {"components": [{"batch_id": custard, "used_at": step["ended_at"]}]}
+            use = bakers.submit(status_of, "/branches/1/batches", tart)
+            time.sleep(n % 20 / 2000)
+            retraction = bakers.submit(status_of, f"/branches/1/batches/{custard}/retract", {})
+            outcome = (use.result(), retraction.result())
+            assert outcome in [("saved", 409), (400, "saved")], outcome
+
+
 server = subprocess.Popen([os.environ["PROGRAM"]], env=os.environ | {"ADMIN_TOKEN": TOKEN})
 try:
     wait_until_up()
@@ -208,6 +231,7 @@ try:
     check_longest_batch()
     check_most_components(check_starter())
     check_many_retractions()
+    check_use_during_retraction()
 finally:
     server.terminate()
     server.wait()
