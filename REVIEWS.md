@@ -49,3 +49,50 @@ it under its limits.
 - The access test still can't make its own requests to log a batch or add to one. By hand, another
   branch's baker gets 403, its equipment 400 and its batch 404.
 - Postgres doesn't compare a step that has no days with its batch. No route saves such a step.
+
+## 2027-01-07: review, after components and retractions
+Compared the built server with a separately written model, on 8,500 searches over random batches, uses,
+additions, cleanings, declarations and retractions, with many ties and across clock changes in five
+time zones. Also tried mistyped and null fields, odd dates, each role, reused idempotency keys, 40
+callers racing uses, loops and retractions, a kill during logging, and years of records. No verdict or
+warning was wrong, and nothing was lost. Both bugs are searches that get no answer.
+
+Their batches were loaded by SQL, as `fill` in test/years.py does: 8 ingredients and 4 steps each, on
+12 pieces of equipment. A starter is a daily `kitchen` batch that uses the last, and goes into 6 loaves.
+
+### Bugs, worst first, not yet fixed
+1. **With enough history at one branch, its searches fail, and so do all the others' alternatives.**
+   A branch logs 150 batches a day for five years, keeps a starter, and fully cleans everything each
+   night. `GET B/search?avoid=sesame` should be answered, since README.md only says that a starter slows
+   a search, to 6 s for ten years. Every time, it gets 507, "this needs more than a request's memory
+   limit of 268435456 bytes: ask for less at a time", though there's no less to ask for.
+   `GET B/alternatives` from a different branch gets the same 507, so it isn't offered even the small,
+   clean branch that it was offered before.
+   - Four years are answered in 6 s. At 60 batches a day, ten years are answered and twelve get 507.
+   - With no starter, and ovens that are never fully cleaned, 150 a day are answered for five years,
+     and get 507 for six, even with `product_id`. Logging a full cleaning of the ovens ends that.
+2. **Recording an unchanged declaration again and again makes a search take over a minute.** A branch
+   logs 60 batches a day for five years, keeps a starter, and has one flour in every batch. With one
+   declaration of gluten for the flour, `?avoid=gluten` takes 2.9 s. The buyer then records the same
+   declaration for each day's delivery, 1,825 in all, and each gets 201. The answer should be the same,
+   in about the same time, since nothing that's declared has changed. It gets 504 after 60 s.
+   - Three years of that take 12 s, against 2.2 s.
+   - With 200 ingredients that are each declared weekly, five years take 29 s for all 14 allergens. Ten
+     years get 503, "it can't be done now", after 36 s for gluten and milk.
+
+### For the owner to decide
+README.md or NOTES.md names each of these, and each was tried. The last two can pass an exposed batch.
+- **A wrong batch can't be retracted while it's in another,** which is the open question in NOTES.md.
+  The ticket's own bagel, logged on the wrong mixer, gets 409 once its leftovers have been logged for
+  the next day, and the roll stays warned until they're retracted too. For an old starter, that means
+  every refreshment and loaf since. A retraction could name the batch that takes over its uses.
+- **Starters slow the alternatives however well the branches clean.** With 13 whose starters were one
+  to ten years old, asking about sesame took 27 s. The question could name the branches to try.
+- **Retracting a batch that was really made gives no sign of what it clears.** Sesame bagels sell out
+  and are withdrawn, and a baker then retracts them by mistake. That gets 204, and the roll that
+  followed them passes for sesame until they're logged again. The reply could list the batches that
+  lose a warning, or the request could have to name the replacement.
+- **Leftovers with too early a `used_at` lose a warning.** Buns are mixed at 05:00, and go through a
+  slicer with sesame on it at 09:00. The next day's leftovers are logged with those buns as their only
+  component, used at 07:00 on the first day. They pass for sesame. A batch that has nothing but one
+  component could be refused if the use is before that component's last step.
