@@ -145,79 +145,82 @@ A starter takes it back to the starter's first day: about 1 s for one year, and 
 
 ## What's proved, and what's tested
 
-A proof can't see what a SQL statement does, so each one here starts from the rows that were read.
-Those leave out retracted batches, and so does "the whole log" below.
-A *path* is a chain of batches of any length. Each had a hazard when it went into the next, or else
-while it was on some equipment, where the next was then or later with no cleaning in between that
-counts. An ingredient is *inside* a batch that lists it, and any that a path of uses alone leads to.
+The proofs start from the records that a search has gathered. Gathering them is only tested: finding
+every batch that's on sale on the day asked about, giving each its ingredients and their declarations,
+and leaving out what was retracted. No proof says that a search gets an answer.
+
+- A *hazard* is an allergen that an ingredient contains or may contain, or a missing declaration.
+- A *path* is a chain of batches, of any length, along which a hazard can pass in order of time. Each
+  batch either went into the next, or was on some equipment with or before it, with no full cleaning in
+  between. NOTES.md says which cleanings count.
+- An ingredient is *inside* a batch that lists it, or that got it through components alone.
 
 ### Proved
 Of judging a batch (rules 1 to 4, 9 and 10 in NOTES.md):
-- An ingredient counts for exactly what was declared on the days of the batch that lists it, from the
-  first through the last, or through its day of sale if that's later. It counts as undeclared exactly
-  when no declaration had begun by the first of them. The days are those saved with the batch.
+- An ingredient counts for exactly what was declared for it on the days of the batch that lists it.
+  Those run from the first day that's saved with the batch through the last, or through its day of
+  sale if that's later. It counts as undeclared exactly when no declaration had begun by the first day.
 - A batch is warned about an avoided allergen, or a missing declaration, exactly if one of its own
   ingredients brings that, or a path leads to it from a batch that has such an ingredient. So
-  second-hand contact is never missed, and a batch with no contact gets no warning.
+  second-hand contact counts, and a batch with no contact gets no warning.
 - A batch is warned about any of those that had reached a component by the time that it was used.
 - Each ingredient inside a batch is named, for each thing that it brings and the customer avoids.
 - Each warning names an ingredient that's really listed by the batch that it blames, and really brings
-  the hazard. If that's another batch, a path leads from it to this one. The equipment, the earlier
-  batch and the time are those of that path's last contact, and the component is that of its last link.
+  the hazard. If that's another batch, a path leads from it to this one. `via` is that path's last
+  contact on equipment, and if the path ends with a use, `component` is that use.
 - A batch's verdict is `contains` exactly if an ingredient inside it contains an avoided allergen,
   and `no_recorded_contact` exactly if it has no warnings.
 
 Of looking back (rules 2 and 9):
-- Batches are only judged on an excerpt of the log that has passed the look-back's test. Such an
-  excerpt has exactly the same paths to them as the whole log, however long ago those began. That
-  supposes that the statements returned what `Excerpt.is_of` describes, which is only tested.
+- A search may read only the recent part of the log, but never stops too soon. That part has exactly
+  the same paths to the batches being judged as the whole log has, however long ago they began. That the
+  database returns all of that part, and says truly what came before it, is only tested.
 
-Of the replies (rules 4 and 5), given the verdicts that came back for a branch:
-- A search puts each listed product that has a judged batch in the group of its worst batch, and in
-  no other. It's shown with all of those batches, and each with its own verdict and warnings. A
-  warning's fields have the right hazard, ids and times.
-- Another branch is only offered on verdicts that were asked for at that branch, for this customer's
-  allergens. An offer has exactly the product's batches that have no warnings, and says truly
-  whether there are others.
+Of the replies (rules 4 and 5), for the batches that were judged:
+- A search puts each product in the group of its worst batch, and in no other. It's shown with all
+  of its batches, and each with its own verdict and warnings. A warning's fields have the right
+  hazard, ids and times.
+- Another branch is only offered on its own verdicts, for this customer's allergens. An offer has
+  exactly the product's batches that have no warnings, and says truly whether there are others.
 
 Of saving (rules 1, 3, 6 and 8):
-- A handler that takes a `Buyer` has a buyer's or a manager's account. One that takes a `Baker` has
-  a manager's, or that of a baker of the branch that it's for. A `Seller` may also be that branch's
-  counter staff.
-- The days that are worked out for some steps and uses cover each one's own days, and go no further.
+- Apart from managers, the check for buyers lets in only buyers, and the check for a branch's bakers
+  only its own bakers. The check for setting a status also lets in its counter staff. That each route
+  has the right check is only tested.
+- The days that are worked out for some steps and uses run from the earliest of theirs to the latest.
+  Which day a time falls on is only tested, and Postgres checks what's saved, as below.
 - Unless the buyer said that it's backdated, a declaration is only saved if it's on or after the
-  latest date that was read for its ingredient. The compiler checks that no other route saves one.
+  latest date that was found for its ingredient. The compiler checks that no other route saves one.
 
 ### Checked by Postgres, at each commit
-- A new batch has a component, or else an ingredient and a step. None is ever changed or removed.
+- A new batch has a component, or else an ingredient and a step. Nothing is ever taken out of a batch,
+  and no step or use is changed.
 - No batch is inside itself (rule 11). To check that, all requests that save uses take turns to commit.
 - A retracted batch's own row is never changed again, so it keeps who retracted it (rule 13). No new
   use has a retracted component.
-- A batch's days cover the days that are saved with each of its steps, and never shrink. A step
-  that's saved without days isn't compared, as those of older builds are. The compiler checks that
-  only `save_steps` gets the steps from `access.editable_steps`, and that function always has them.
+- A batch's days cover the days that are saved with each of its steps, and never shrink. Older builds
+  saved steps without days, and those aren't compared. No route saves such a step now.
 - The day that's saved with a use is among the days of both of its batches, which are one branch's.
 - When a step or a use is saved, the saved days and the day of sale of each batch that it touches are
   within 180 days of each other (rule 7).
 - A step or a cleaning is on its own branch's equipment, and a step doesn't end before it starts.
 
 ### Only tested
-- The statements: which batches are for sale, their ingredients and declarations, the excerpts, and
-  the lists of products and other branches. So are time zones, that a search ends and how long it
-  takes, and that the verdicts come back unchanged from the thread that works them out.
+- Gathering the records, as above, and the lists of products and other branches. So are time zones,
+  the time and memory that a search takes, and that the verdicts come back unchanged from the thread
+  that works them out.
 - Reading the customer's allergens from the query. The proofs start from the list that was read.
   src/search.tests damages each character of a question, and expects a refusal or the same answer.
 - That a warning names the first batch to bring a hazard, that no ingredient is named twice for one
-  thing, and that no branch with a suitable batch is left out.
-
-  src/main.tests compares the replies with a plain model of three branches, after each of 1,400
-  random batches, additions, uses, changes of status, cleanings, declarations, and retractions of
-  batches and cleanings.
+  thing, and that no branch with a suitable batch is left out. src/main.tests compares the replies with
+  a plain model of three branches, after each of 1,400 random batches, additions, uses, changes of
+  status, cleanings, declarations, and retractions of batches and cleanings.
 - That a retracted batch is in no answer and affects none (rule 12). The compiler checks that searches
   and offers only reach batches, steps and uses through the functions that are meant to leave it out.
-- That its page is whole, that it takes no additions, and that a batch isn't retracted while it's in one
-  that isn't (rule 9), also when a baker uses it at the same time. Those are in src/retractions.tests,
-  and test/years.py runs that race 200 times on the built server.
+- That a retracted batch's page is whole, and that it takes no additions (rule 13).
+- That a component can't be retracted before the batches that it went into, even if a baker uses it at
+  the same moment. Rule 9 depends on that. It's in src/retractions.tests, and test/years.py runs that
+  race 200 times on the built server.
 - That a use is refused exactly when it should be, also when two bakers would make a loop together.
 - That steps are refused for their dates only past the limit, and what the refusal says.
   src/batches.tests draws batches and additions on both sides of it.
