@@ -96,3 +96,52 @@ README.md or NOTES.md names each of these, and each was tried. The last two can 
   slicer with sesame on it at 09:00. The next day's leftovers are logged with those buns as their only
   component, used at 07:00 on the first day. They pass for sesame. A batch that has nothing but one
   component could be refused if the use is before that component's last step.
+
+## 2027-01-07: second review, of what the last one left out
+The program is as the last review found it, so its two bugs are still open. These all held:
+- Upgrading from four older builds, the first included, with the old build still logging beside the
+  new. Every search, offer and batch page matched a database that only today's build had written.
+  Old rows that today's rules refuse behave as NOTES.md says, and no old build would start again.
+- A dump and restore, and README.md's example on the build from `stet release`.
+- Two copies on one database, racing names, retries, loops and additions, and sharing a revoked token.
+  With the database's connections cut 14 times, 3,000 retried batches were each saved once, and whole.
+- Times finer than a microsecond, batches centuries old, repeated JSON keys, odd time zones, paging,
+  and one idempotency key from two accounts. No allergen that was asked about was in the server's log.
+- Five years with 20 leftovers a day, or with a new lot of flour in a starter each week: under 5 s.
+
+### Bug, not yet fixed
+1. **A search fails on the day that a starter turns 1,024 days old, because of records from before it.**
+   A branch has twelve years of 60 batches a day, loaded by SQL as `fill` in test/years.py does, and
+   fully cleans those 12 pieces of equipment each night. Its starter is logged through the API, daily
+   from 2024-03-18, in a jar of its own, and goes into 6 loaves a day.
+   `GET B/search?avoid=sesame&day=2027-01-05` is answered in 1.5 s. For `day=2027-01-06` it should take
+   about as long. README.md says that a search "reads back only as far as residue could reach", and that
+   a starter takes it back "to the starter's first day", so the nine earlier years shouldn't matter.
+   It gets 507, "this needs more than a request's memory limit".
+   - The same starter is answered if the branch has three or ten years of records, in 2.8 s and 4.7 s.
+   - At 150 batches a day, six years of records are enough. A starter of 1,023 days takes 3 s, and one of
+     1,024 or 1,040 gets 507. Another branch's `alternatives` then get 507 too.
+   - There's a smaller jump earlier. At that branch, a starter of 100 days takes 0.7 s, and one of 130
+     days takes 2.7 s, which is about as long as one of 1,023.
+   - The error is that of the last review's first bug. But there the starter was as old as the records,
+     and here the part that matters is under three years, which that review found to be answered.
+
+### For the owner to decide
+Each was tried. The first three can pass a batch that has the allergen.
+- **A new recipe clears batches that were made from old stock.** Sesame bagels and a roll are logged in
+  the morning. The buyer then records that the seeds have no sesame from that day, for a delivery that
+  came later. It gets 201, and both move to `no_recorded_contact`. NOTES.md tells the buyer to record
+  two ingredients, but README.md's advice to staff doesn't. The reply could list the batches that lose a
+  warning, or a declaration that drops an allergen could need confirming.
+- **A declaration that's recorded for the wrong ingredient can't be taken back.** An undeclared topping
+  is given the flour's declaration by mistake, and its batch passes for sesame. Nothing makes it
+  undeclared again, and README.md's advice, to record "what really holds", needs a declaration that the
+  buyer hasn't got. Recording that it may contain all 14 brings a warning back, as if the supplier had
+  said so. A declaration could be retractable, as a cleaning or a batch is.
+- **Two names that look the same can still be two things.** `mixer` with a Cyrillic `е` is added beside
+  `mixer`, and a loaf on one passes after sesame on the other. README.md only warns of names that are
+  visibly different. A name that mixes alphabets could be refused.
+- **Slow searches hold up every branch.** Three branches had three years of records and ovens that were
+  never fully cleaned. While 16 callers asked for alternatives at once, logging a cleaning at a fourth,
+  clean branch took 12 s, and so did its own search. With 30 they took 26 s, and with 8, under 0.2 s. All
+  were answered. The number of long searches that run at once could be limited.
