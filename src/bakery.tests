@@ -58,12 +58,15 @@ pub fn declaration_json(
   may_contain: [Str] = [],
   from: Str = "2020-01-01",
   backdated: Bool? = none,
+  drops: Bool? = none,
 ) -> Text {
-  body = json.object()
+  var body = json.object()
     .put("effective_from", from)
     .put("contains", contains)
     .put("may_contain", may_contain)
-  if backdated is some(said) { body.put("backdated", said).finish() } else { body.finish() }
+  if backdated is some(said) { body = body.put("backdated", said) }
+  if drops is some(said) { body = body.put("drops_allergens", said) }
+  body.finish()
 }
 
 pub fn add_undeclared(name: Str) -> Int {

@@ -1,6 +1,6 @@
 import random
 import tasks
-import server/scenarios { move_clock }
+import server/scenarios { Reply, move_clock }
 import ./bakery {
   add_branch, add_undeclared, admin, declaration_json, hire, ingredient_json, with_server,
   open_shop, step, stock_pantry, today,
@@ -142,5 +142,59 @@ test "of two declarations that are sent at once, neither is saved behind the oth
       ["2026-06-01"] => expect earlier == 409
       dates => expect earlier == 201 and dates == ["2026-01-06", "2026-06-01"]
     }
+  })
+}
+
+// ## Dropping an allergen
+
+// The allergens that the refusal names.
+fn said_to_drop(reply: Reply) -> List<Allergen> {
+  expect reply.status() == 409 and reply.text_at("code") == "drops_allergens"
+  expect reply.text_at("error").contains("separate ingredient")
+  Allergen.all.filter(it => reply.text_at("error").contains(it.name))
+}
+
+test "a new recipe doesn't clear what was made from old stock, unless the buyer confirms it" {
+  with_server(() => {
+    (quay, has, buyer, day) = (open_shop("Quay"), stock_pantry(), hire("buyer"), "2027-01-06")
+    _ = quay.bake(
+      has.bagel,
+      [has.seeds],
+      [step(quay.mixer, "{day}T05:00:00Z", "{day}T05:10:00Z")],
+      day,
+    )
+    _ = quay.bake(
+      has.bun,
+      [has.flour],
+      [step(quay.mixer, "{day}T05:30:00Z", "{day}T05:40:00Z")],
+      day,
+    )
+    (path, question) = ("/ingredients/{has.seeds}/declarations", "avoid=sesame&day={day}")
+
+    expect said_to_drop(buyer.post(path, declaration_json([], from: day))) == [:sesame]
+    expect buyer.get(path).int_at("items.size") == 1
+    expect quay.sorted(question) == "bagel | bun | -"
+
+    expect buyer.post(path, declaration_json([], from: day, drops: true)).status() == 201
+    expect quay.sorted(question) == "- | - | bagel bun"
+  })
+}
+
+test "what's dropped goes by both lists of the declaration in force, once the date has passed its checks" {
+  with_server(() => {
+    (buyer, path) = (hire("buyer"), "/ingredients/{stock_pantry().seeds}/declarations")
+    expect buyer.post(path, declaration_json([], ["sesame", "milk"], "2027-01-06")).status() == 201
+    expect said_to_drop(buyer.post(path, declaration_json(["milk"], from: "2027-01-06")))
+      == [:sesame]
+
+    expect buyer.post(path, declaration_json([], from: "2028-01-06")).status() == 400
+    behind = buyer.post(path, declaration_json([], from: "2026-06-01"))
+    expect behind.status() == 409 and behind.text_at("field") == "effective_from"
+    expect said_to_drop(buyer.post(path, declaration_json([], [], "2026-06-01", backdated: true)))
+      == [:sesame]
+    confirmed = declaration_json([], from: "2026-06-01", backdated: true, drops: true)
+    expect buyer.post(path, confirmed).status() == 201
+
+    expect buyer.post(path, declaration_json([], [], "2009-01-01", backdated: true)).status() == 201
   })
 }
