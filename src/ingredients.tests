@@ -2,8 +2,8 @@ import random
 import tasks
 import server/scenarios { Reply, move_clock }
 import ./bakery {
-  add_branch, add_undeclared, admin, declaration_json, hire, ingredient_json, with_server,
-  open_shop, step, stock_pantry, today,
+  Shop, add_branch, add_product, add_undeclared, admin, declaration_json, hire, ingredient_json,
+  with_server, open_shop, step, stock_pantry, today,
 }
 
 with scenarios
@@ -196,5 +196,67 @@ test "what's dropped goes by both lists of the declaration in force, once the da
     expect buyer.post(path, confirmed).status() == 201
 
     expect buyer.post(path, declaration_json([], [], "2009-01-01", backdated: true)).status() == 201
+  })
+}
+
+const some_allergens: List<Allergen> = [:milk, :sesame, :tree_nuts]
+
+// Those that a customer is warned of, in anything that's for sale on the day.
+fn warned_of(shop: Shop, day: Str) -> List<Allergen> {
+  reply = shop.search("day={day}" + some_allergens.map(it => "&avoid={it.name}").join(""))
+  some_allergens.filter(it => reply.body.contains("\"allergen\":\"{it.name}\""))
+}
+
+test "a declaration needs confirming exactly if it takes a warning off what's made on its date" {
+  set_time_limit(120s)
+  with_server(() => {
+    var rng = random.new(1), refusals = 0
+    bun = add_product("bun")
+    for round in 0..20 {
+      (shop, mix) = (open_shop("branch {round}"), add_undeclared("mix {round}"))
+      days = List.filled_by(4, n => date_after(n - 4))
+      for day in days {
+        _ = shop.bake(bun, [mix], [step(shop.mixer, "{day}T05:00:00Z", "{day}T05:10:00Z")], day)
+        _ = shop.clean(shop.mixer, "{day}T20:00:00Z")
+      }
+
+      path = "/ingredients/{mix}/declarations"
+      for _ in 0..8 {
+        contains = some_allergens.filter(_ => rng.below(3) == 0).map(it => it.name)
+        traces = some_allergens.filter(_ => rng.below(3) == 0).map(it => it.name)
+        (day, unsaid) = (days[rng.below(4)], if round < 10 { none } else { some(false) })
+        (before, saved) = (warned_of(shop, day), saved_dates(path))
+        reply = admin().post(path, declaration_json(contains, traces, day, true, drops: unsaid))
+        if reply.status() != 201 {
+          expect saved_dates(path) == saved
+          confirmed = declaration_json(contains, traces, day, true, drops: true)
+          expect admin().post(path, confirmed).status() == 201
+          refusals += 1
+        }
+
+        after = warned_of(shop, day)
+        lost = before.filter(it => not after.has(it))
+        expect if lost.is_empty() { reply.status() == 201 } else { said_to_drop(reply) == lost }
+      }
+    }
+
+    expect 40 <= refusals <= 120
+  })
+}
+
+test "of two declarations that are sent at once, the second doesn't drop what the first added" {
+  with_server(() => {
+    flour = add_undeclared("flour")
+    bakery.declare(flour, [])
+    path = "/ingredients/{flour}/declarations"
+    statuses = simulate(
+      only: [],
+      () => tasks.all(
+        () => admin().post(path, declaration_json(["milk"], from: today)).status(),
+        () => admin().post(path, declaration_json(["sesame"], from: today)).status(),
+      ),
+    )
+    expect statuses == (201, 409) or statuses == (409, 201)
+    expect saved_dates(path) == ["2020-01-01", today]
   })
 }
