@@ -27,6 +27,7 @@
 11. No batch is ever inside itself, even when two bakers write at once.
 12. A retracted batch is never listed in a search, or offered at another branch.
 13. I can always see what a retracted batch said, and who retracted it.
+14. No new declaration drops an allergen unless the buyer said so, even when two buyers write at once.
 
 ## Other rules
 - The allergens are the 14 of UK and EU law. Any other name is refused.
@@ -53,6 +54,8 @@
 - A declaration is in force from its date until the next one's. One with a past date changes the
   answers for batches already made. A later one for the same date replaces it. While old stock is in
   use beside a new recipe, the buyer has to record the two as separate ingredients.
+- What a declaration drops is only checked against the one in force on its own date, as it's saved.
+  So a later-dated one that's already saved still ends an allergen that a backdated one adds.
 - A declaration can't be dated more than 180 days after today, by UTC. One that's already saved with
   such a date stays, and counts as its ingredient's latest.
 - A batch gets the declarations of every day from its start through the last of its dates. That holds

@@ -56,7 +56,7 @@ do everything. Bakers and counter staff write only at their own branch. B is `/b
 | `GET /allergens`, `/branches`, `/products`, `/ingredients`, `/ingredients/:id/declarations` | any staff | |
 | `GET B/equipment`, `B/cleanings`, `B/batches`, `B/batches/:id` | any staff | `day`, to narrow the batches |
 | `POST /ingredients` | buyer | `name`, `supplier` |
-| `POST /ingredients/:id/declarations` | buyer | `effective_from`, `contains`, `may_contain`, and if need be `backdated` |
+| `POST /ingredients/:id/declarations` | buyer | `effective_from`, `contains`, `may_contain`, and if need be `backdated` and `drops_allergens` |
 | `POST B/equipment` | baker | `name` |
 | `POST B/batches` | baker | `product_id`, `day` (when it's for sale), `ingredient_ids`, `steps`, and if need be `components` and `status` |
 | `POST B/batches/:id/additions` | baker | more `ingredient_ids`, `steps` or `components` |
@@ -96,6 +96,10 @@ A declaration that's dated before its ingredient's latest gets 409, with that da
 the date is right, send it again with `"backdated": true`. It's then in force only until the next
 one's date. One that's dated more than 180 days after today, by UTC, gets 400 either way.
 
+A declaration drops an allergen if the one in force on its `effective_from` has it in either list, and
+the new one has it in neither. Once its date has passed those checks, it gets 409, with the `code`
+`drops_allergens` and each such allergen in the `error`. To confirm it, send `"drops_allergens": true`.
+
 A warning has a `message`, a `reason` (`contains`, `may_contain` or `undeclared`), the `allergen`
 unless it's undeclared, and the `ingredient`. If it came in with a component, `component` has
 `used_at`, that `batch` and the `source_batch`. If equipment was on the way, `via` has the last such
@@ -134,10 +138,13 @@ A starter takes it back to the starter's first day: about 1 s for one year, and 
   clean it fully and log that, and add steps under the agreed name to the batches that used the other
   and may still be on sale, or have touched or gone into one that is. For an ingredient, keep both declared until
   no batch on sale has the other.
+- **The records can't tell old stock from new.** A declaration that drops an allergen clears every
+  batch that's started from its date on, even one made from an earlier delivery. While any old stock is
+  in use, add the new recipe as a separate ingredient, and don't confirm the drop.
 - **A wrong date that passes the checks is believed.** Read dates back before sending them. If a batch
   has a wrong one, log it again and then retract the wrong batch. If a declaration has a wrong date,
   record it again from the right one, and replace the wrong one with another for the same date that
-  says what really holds then. Either may need `"backdated": true`.
+  says what really holds then. Either may need `"backdated": true` or `"drops_allergens": true`.
 - **Asking for other branches is slow where many never fully clean some equipment.** With 13 such
   branches and three years of records it took 15 to 23 s, and it gives up at 60 s. Fully clean every
   piece regularly, ovens included, and log it. Meanwhile, search one branch at a time. A starter
@@ -183,7 +190,7 @@ Of the replies (rules 4 and 5), for the batches that were judged:
 - Another branch is only offered on its own verdicts, for this customer's allergens. An offer has
   exactly the product's batches that have no warnings, and says truly whether there are others.
 
-Of saving (rules 1, 3, 6 and 8):
+Of saving (rules 1, 3, 6, 8 and 14):
 - Apart from managers, the check for buyers lets in only buyers, and the check for a branch's bakers
   only its own bakers. The check for setting a status also lets in its counter staff. That each route
   has the right check is only tested.
@@ -191,6 +198,8 @@ Of saving (rules 1, 3, 6 and 8):
   Which day a time falls on is only tested, and Postgres checks what's saved, as below.
 - Unless the buyer said that it's backdated, a declaration is only saved if it's on or after the
   latest date that was found for its ingredient. The compiler checks that no other route saves one.
+- Unless the buyer confirmed a drop, it's only saved if it lists every allergen of the one that was
+  found in force on its date.
 
 ### Checked by Postgres, at each commit
 - A new batch has a component, or else an ingredient and a step. Nothing is ever taken out of a batch,
@@ -226,6 +235,8 @@ Of saving (rules 1, 3, 6 and 8):
   src/batches.tests draws batches and additions on both sides of it.
 - Finding an ingredient's latest date, also when two buyers write at once, the limit on dating ahead,
   and that no other declaration is refused for its date. src/ingredients.tests draws such dates.
+- Finding the declaration that's in force, also when two buyers write at once, and that no other is
+  refused as a drop. src/ingredients.tests compares what a customer is told before and after each.
 - The wording of a warning's `message`.
 - That a token finds the right account, and that each route takes the right caller. src/access.tests
   finds every route, including new ones, and tries it as each role and as another branch's staff. It

@@ -34,7 +34,9 @@ fn work_at(branch_id: Int) -> List<Sql> {
 // Opens a shop that has one of everything, and returns it with a buyer.
 fn working_shop(name: Str) -> (Shop, TestClient) {
   (shop, buyer, flour) = (open_shop(name), hire("buyer"), add_undeclared("{name} flour"))
-  declaration = declaration_json(["gluten"], ["sesame", "soya"])
+
+  // The test sends this again with other allergens, which drops these.
+  declaration = declaration_json(["gluten"], ["sesame", "soya"], drops: true)
   expect buyer.post("/ingredients/{flour}/declarations", declaration).status() == 201
   (bun, mixed) = (add_product("{name} bun"), [step(shop.mixer, "05:00", "05:10")])
   dough = shop.bake(bun, [flour], mixed)

@@ -187,9 +187,10 @@ pub fn declare(
   contains: [Str],
   from: Str = "2020-01-01",
   backdated: Bool? = none,
+  drops: Bool? = none,
 ) {
   path = "/ingredients/{ingredient}/declarations"
-  expect admin().post(path, declaration_json(contains, [], from, backdated)).status() == 201
+  expect admin().post(path, declaration_json(contains, [], from, backdated, drops)).status() == 201
 }
 
 pub fn stock(name: Str, allergen: Str) -> Int {

@@ -98,8 +98,8 @@ test "a step or an ingredient that's added later counts like any other" {
 test "a step on another day brings in that day's declarations" {
   with_server(() => {
     (quay, has) = (open_shop("Quay"), stock_pantry())
-    declare(has.flour, ["milk"], from: "2027-02-27")
-    declare(has.flour, [], from: "2027-02-28")
+    declare(has.flour, ["milk"], from: "2027-02-27", drops: true)
+    declare(has.flour, [], from: "2027-02-28", drops: true)
     declare(has.flour, ["eggs"], from: "2027-03-01")
     id = quay.bake(
       has.bun,

@@ -66,14 +66,21 @@ fn Business.declare(edit self, ingredient_id: Int, day: Int) {
   may_contain = @some_allergens(12)
   (names, traces) = (contains.map(it => it.name), may_contain.map(it => it.name))
   path = "/ingredients/{ingredient_id}/declarations"
-  var reply = admin().post(path, declaration_json(names, traces, january(day)))
+  declared = Declared { ingredient_id, day, contains, may_contain }
+  var reply = admin().post(path, declaration_json(names, traces, january(day))), backdated = false
   if @ledger.declared.any(it => it.ingredient_id == ingredient_id and it.day > day) {
     expect reply.status() == 409
-    reply = admin().post(path, declaration_json(names, traces, january(day), backdated: true))
+    backdated = true
+    reply = admin().post(path, declaration_json(names, traces, january(day), backdated))
+  }
+
+  if @ledger.drops_any(declared) {
+    expect reply.status() == 409 and reply.text_at("code") == "drops_allergens"
+    reply = admin().post(path, declaration_json(names, traces, january(day), backdated, true))
   }
 
   expect reply.status() == 201
-  @ledger.declared.push(Declared { ingredient_id, day, contains, may_contain })
+  @ledger.declared.push(declared)
 }
 
 fn Business.bake(edit self, town: Town) {

@@ -58,6 +58,21 @@ data NewDeclaration is Json {
   contains: Set<Allergen>,
   may_contain: Set<Allergen>,
   backdated: Bool = false,
+  drops_allergens: Bool = false,
+}
+
+fn NewDeclaration.dropped_from(self, before: Declaration) -> List<Allergen> {
+  Allergen.all.filter(allergen => {
+    was_listed = before.contains.has(allergen) or before.may_contain.has(allergen)
+    was_listed and not @contains.has(allergen) and not @may_contain.has(allergen)
+  })
+}
+
+// Whatever the other warned of, this one warns of too.
+spec fn NewDeclaration.keeps_all_of(self, other: Declaration) -> Bool {
+  every allergen in other.contains + other.may_contain {
+    @contains.has(allergen) or @may_contain.has(allergen)
+  }
 }
 
 const max_days_ahead = 180
@@ -70,6 +85,15 @@ fn declare(buyer: Buyer, edit tx: Tx, id: Int, new: NewDeclaration) -> Created<A
     }
   }
 
+  // Nor does it take a warning off old stock.
+  claim before access.editable_declarations(_) {
+    new.drops_allergens or any in_force(_, asked_about, day) returned found {
+      asked_about == id
+        and day == new.effective_from
+        and (if found is some(other) { new.keeps_all_of(other) } else { true })
+    }
+  }
+
   _ = error.found(tx.find<Ingredient>(access.ingredients(), id))
   if time.days_between(time.date(Clock.now()), new.effective_from) > max_days_ahead {
     fail api.invalid("effective_from", "is more than {max_days_ahead} days after today")
@@ -79,6 +103,13 @@ fn declare(buyer: Buyer, edit tx: Tx, id: Int, new: NewDeclaration) -> Created<A
       and latest_date(edit tx, id) is some(latest)
       and new.effective_from < latest {
     fail behind(latest)
+  }
+
+  // The records can't tell old stock from new. Transactions are serializable, so another buyer
+  // can't add an allergen between this check and the commit.
+  if not new.drops_allergens and in_force(edit tx, id, new.effective_from) is some(before) {
+    dropped = new.dropped_from(before)
+    if not dropped.is_empty() { fail unconfirmed(dropped) }
   }
 
   Created(row.required(tx.execute_one<Added>("""
@@ -101,4 +132,24 @@ fn behind(latest: Date) -> error.Error {
   advice: error.Sentence = `If the date is right, send it again with "backdated": true.`
   refusal = error.conflict("is before the latest declaration, from {api.spelled(latest)}. {advice}")
   error.with_field(refusal, "effective_from")
+}
+
+fn in_force(edit tx: Tx, ingredient_id: Int, day: Date) -> Declaration? {
+  tx.one<Declaration>("""
+    select * from {access.declarations()}
+    where ingredient_id = {ingredient_id} and effective_from <= {day}
+    order by effective_from desc, id desc limit 1
+    """)
+}
+
+fn unconfirmed(dropped: [Allergen]) -> error.Error {
+  require not dropped.is_empty()
+
+  var names: error.Sentence = "{dropped[0]}"
+  for allergen in dropped[1..] { names = "{names}, {allergen}" }
+  advice: error.Sentence = `Otherwise, send it again with "drops_allergens": true.`
+  error.conflict(
+    "That drops {names}. While old stock is in use, add a separate ingredient for the new recipe. {advice}",
+    code: "drops_allergens",
+  )
 }

@@ -66,6 +66,11 @@ fn Ledger.in_force(self, ingredient_id: Int, day: Int) -> Declared? {
   none
 }
 
+pub fn Ledger.drops_any(self, new: Declared) -> Bool {
+  before = @in_force(new.ingredient_id, new.day) else return false
+  not Set.of(new.contains + new.may_contain).has_all(Set.of(before.contains + before.may_contain))
+}
+
 // The batch's ingredients that bring the hazard on any day from its start through its day of sale,
 // or through its last step's or use's if that's later. A use by a retracted batch still counts
 // here.

@@ -24,7 +24,7 @@ claim never uses access.editable_steps except [batches.save_steps]
 // Nor does any save a use without adding its day to its component's.
 claim never uses access.editable_uses except [batches.save_uses]
 
-// Every declaration is saved by the one handler, which is where its date is checked.
+// Every declaration is saved by the one handler, which checks its date and what it drops.
 claim never uses access.editable_declarations except [ingredients.declare]
 
 fn add_routes(edit router: http.Router<Text>) {

@@ -85,7 +85,7 @@ test "a product goes with its worst batch, and each batch keeps its own verdict"
 test "days go by the branch's own clock" {
   with_server(() => {
     (tokyo, has) = (open_shop("Ginza", "Asia/Tokyo"), stock_pantry())
-    declare(has.flour, ["sesame"], from: "2027-03-01")
+    declare(has.flour, ["sesame"], from: "2027-03-01", drops: true)
     dawn = step(tokyo.mixer, "2027-02-28T20:00:00Z", "2027-02-28T20:10:00Z")
     _ = tokyo.bake(has.bun, [has.flour], [dawn])
     expect tokyo.sorted() == "bun | - | -"
