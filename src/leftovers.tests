@@ -1,9 +1,13 @@
 // A batch that's put on sale again on a later day, with nothing of its own.
+import json { Json }
 import server/scenarios { Reply }
 import server/test_db
 import ./bakery {
   Shop, Step, Use, batch_json, leftovers_json, open_shop, stock_pantry, with_server,
 }
+import ./business { open_business }
+import ./ledger { january, time_for }
+import ./model { minute }
 
 with scenarios
 
@@ -86,5 +90,50 @@ test "only a new batch with nothing of its own is checked, and only against earl
 
     empty_lists = batch_json(has.bun, [], [], next_day, [early])
     expect is_too_early(quay.baker.post("/branches/{quay.id}/batches", empty_lists), "T06:00:00")
+  })
+}
+
+data Cause { reason: Text, allergen: Text? }
+data ShownBatch { id: Int, verdict: Text, warnings: List<Cause> }
+data ShownProduct is Json { batches: List<ShownBatch> }
+
+fn Shop.shown(self, batch_id: Int, sold_on: Str) -> ShownBatch {
+  reply = @search("day={sold_on}" + business.allergens.map(it => "&avoid={it.name}").join(""))
+  ["contains", "possibly_exposed", "no_recorded_contact"]
+      .flat_map(group => json.decode<List<ShownProduct>>(reply.json_at(group)))
+      .flat_map(product => product.batches)
+      .first_where(batch => batch.id == batch_id)
+    else panic("it's on sale")
+}
+
+test "however early they're logged as taken, leftovers get every warning that their batch had" {
+  set_time_limit(120s)
+  with_server(() => {
+    var firm = open_business(u64(each(0..3))), warned = 0
+    for _ in 0..100 { firm.change_something() }
+    for batch in firm.ledger.baked.filter(it => it.status == "on_sale" and not it.is_retracted) {
+      shop = firm.shops[Int(batch.town)]
+      had = shop.shown(batch.id, january(batch.day))
+      var refusals = List<Reply>()
+      for n in 0..20 {
+        time = time_for(minute(n))
+        reply = shop.log_again([bakery.used(batch.id, time)], sold_on: january(28))
+        if reply.status() != 201 {
+          refusals.push(reply)
+          continue
+        }
+
+        got = shop.shown(reply.int_at("id"), january(28))
+        expect had.warnings.all(it => got.warnings.has(it))
+        expect got.verdict == "contains" or had.verdict != "contains"
+        expect refusals.all(it => is_too_early(it, time))
+        break
+      }
+
+      expect refusals.size < 20
+      if not had.warnings.is_empty() { warned += 1 }
+    }
+
+    expect warned >= 10
   })
 }
