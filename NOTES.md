@@ -28,6 +28,7 @@
 12. A retracted batch is never listed in a search, or offered at another branch.
 13. I can always see what a retracted batch said, and who retracted it.
 14. No new declaration drops an allergen unless the buyer said so, even when two buyers write at once.
+15. Leftovers get everything that their batch was known to have when they were logged.
 
 ## Other rules
 - The allergens are the 14 of UK and EU law. Any other name is refused.

@@ -82,6 +82,10 @@ search or offered. One batch's page has its `components`, and the batches that i
 A use gets 400, with `field` `components`, if the component isn't this branch's batch, was retracted
 or hadn't started, if the time is in the future, or if it would put a batch inside itself.
 
+A new batch is *leftovers* if it has no ingredients or steps of its own, and its `day` is after a
+component's. If it uses that component before the component's last step ended, or before that took its
+own last component, it gets the same 400, with the earliest time allowed in the `error`. A tie is allowed.
+
 Once a batch is retracted, searches and offers answer as if it had never been logged, except that the
 days which it added to its components' dates stay. It's still in the list of batches, and its page has
 all that was logged. Both show `retracted_by`. That can't be undone, and adding to the batch or setting
@@ -122,6 +126,10 @@ A starter takes it back to the starter's first day: about 1 s for one year, and 
 - **A search covers only batches whose `day` is the day asked about.** It says nothing of leftovers
   until they're logged again. Before selling them, log a new batch for today, with the old one as its
   only component.
+- **Too early a `used_at` is only refused for new leftovers.** Additions and batches that are already
+  saved aren't checked, and nor is a batch with an ingredient or a step of its own. So if you add a step
+  or a component to a batch whose leftovers are logged, and it ends after their `used_at`, add another
+  use to them, at the time that they were really taken.
 - **A component passes on only what it had by `used_at`.** Log a use for each time that some goes in.
   A use can't be taken out, so if one is wrong, correct the batch that it went into. The wrong use's
   day stays among the component's dates, and may add that day's declarations.
@@ -231,6 +239,8 @@ Of saving (rules 1, 3, 6, 8 and 14):
   the same moment. Rule 9 depends on that. It's in src/retractions.tests, and test/years.py runs that
   race 200 times on the built server.
 - That a use is refused exactly when it should be, also when two bakers would make a loop together.
+- That leftovers get all that their batch had (rule 15). src/leftovers.tests logs those of random
+  batches at the earliest time that's accepted, and compares their warnings.
 - That steps are refused for their dates only past the limit, and what the refusal says.
   src/batches.tests draws batches and additions on both sides of it.
 - Finding an ingredient's latest date, also when two buyers write at once, the limit on dating ahead,

@@ -121,6 +121,7 @@ fn log_batch(baker: Baker, edit tx: Tx, new: NewBatch) -> Created<Added> {
   step_days = steps.map(each => each.days)
   if not steps.is_empty() { check_dates("steps", new.day, days_of(step_days)) }
   check_times(sent_steps)
+  if ingredient_ids.is_empty() and steps.is_empty() { check_leftovers(edit tx, baker, new) }
   uses = checked_uses(edit tx, baker, new.components)
   days = days_of(step_days + uses.map(each => each.days()))
   check_dates("components", new.day, days)
@@ -324,6 +325,31 @@ fn checked_uses(edit tx: Tx, baker: Baker, components: [BatchUse]) -> List<Dated
 
     DatedUse { component_id, used_at, day: zone.to_local(used_at).date }
   })
+}
+
+data Finish is Row { id: Int, finished_at: Moment }
+
+// A batch with nothing of its own is the leftovers of any component from an earlier day. That only
+// passes on what it had by its use, so too early a time would lose what it picked up later.
+fn check_leftovers(edit tx: Tx, baker: Baker, new: NewBatch) {
+  (branch_id, ids) = (baker.branch_id(), new.components.map(each => each.batch_id))
+  found = tx.all<Finish>("""
+    select id, max(at) as finished_at from (
+      select batch_id, ended_at from {access.logged_steps(branch_id)} where batch_id = any({ids})
+      union all
+      select batch_id, used_at from {access.logged_uses(branch_id)} where batch_id = any({ids})
+    ) as work (id, at) join {access.batches(branch_id)} using (id)
+    where batch.day < {new.day} group by id
+    """)
+  finishes = Map.of(found, each => (each.id, each.finished_at))
+  for use in new.components {
+    if finishes.get(use.batch_id) is some(earliest) and use.used_at < earliest {
+      fail api.invalid(
+        "components",
+        "leftovers of batch {use.batch_id} can't be taken before it was finished, at {earliest}",
+      )
+    }
+  }
 }
 
 // Transactions are serializable, so two bakers can't each add half of a loop. A new batch isn't in

@@ -1,7 +1,9 @@
 // Staff who log and correct things at random, both on the server and in the ledger.
 import json
 import random { Rng }
-import ./bakery { Shop, add_product, add_undeclared, admin, declaration_json, name_json, open_shop }
+import ./bakery {
+  Shop, add_product, add_undeclared, admin, batch_json, declaration_json, name_json, open_shop,
+}
 import ./hazards { Allergen }
 import ./ledger { Baked, Cleaned, Declared, Ledger, Town, january, time_for }
 import ./model
@@ -97,8 +99,15 @@ fn Business.bake(edit self, town: Town) {
   day = town.day_at(steps.first()?.started_at else uses[0].used_at).round_up(4)
   product_id = @a_product()
   shop = @shops[Int(town)]
-  expect shop.bake(product_id, ingredient_ids, as_sent(steps), january(day), uses_as_sent(uses))
-    == id
+  body = batch_json(product_id, ingredient_ids, as_sent(steps), january(day), uses_as_sent(uses))
+  reply = shop.baker.post("/branches/{shop.id}/batches", body)
+  is_bare = ingredient_ids.is_empty() and steps.is_empty()
+  if is_bare and not uses.all(it => @ledger.accepts_leftovers(day, it)) {
+    expect reply.status() == 400 and reply.text_at("field") == "components"
+    return
+  }
+
+  expect reply.int_at("id") == id
   @ledger.used.append(uses)
   @ledger.baked.push(Baked {
     id,

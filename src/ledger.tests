@@ -123,6 +123,14 @@ pub fn Ledger.accepts(self, town: Town, use: Use) -> Bool {
   @standing(town).has(component) and had_started and not @is_ever_in(use.batch_id, component.id)
 }
 
+// A batch that's for sale on `day`, and has nothing of its own, may have this use.
+pub fn Ledger.accepts_leftovers(self, day: Int, use: Use) -> Bool {
+  component = @batch(use.component_id)
+  is_finished = component.steps.all(it => it.ended_at <= use.used_at)
+    and @used.all(it => it.batch_id != component.id or it.used_at <= use.used_at)
+  is_finished or day <= component.day
+}
+
 // The branch's batches, as if the retracted ones had never been logged.
 pub fn Ledger.standing(self, town: Town) -> List<Baked> {
   @baked.filter(batch => batch.town == town and not batch.is_retracted)
