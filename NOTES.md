@@ -1,11 +1,7 @@
 # Notes
 
 ## Open questions about the spec
-- What should retracting a batch do to the batches that it went into? If a custard counted as never
-  logged, its tarts would pass for milk, against rule 9. So today that retraction gets 409 until the
-  tarts have been retracted, and a retracted batch can't be used. The cost is that correcting an old
-  starter means logging again all that came from it. Instead, a retraction could name the right
-  batch, which would take over the wrong one's uses.
+None.
 
 ## What must always hold
 1. I'm never told that a batch suits me if an ingredient that it lists was declared to have, or
@@ -29,6 +25,8 @@
 13. I can always see what a retracted batch said, and who retracted it.
 14. No new declaration drops an allergen unless the buyer said so, even when two buyers write at once.
 15. Leftovers get everything that their batch was known to have when they were logged.
+16. A batch that's in a standing one, which is one that isn't retracted, can't be retracted. A retracted
+    one can't be used.
 
 ## Other rules
 - The allergens are the 14 of UK and EU law. Any other name is refused.
@@ -80,9 +78,9 @@
 - Searches and offers answer as if a retracted batch had never been logged, on every day and whatever
   its status. It leaves nothing on equipment, carries nothing from one piece to another, and doesn't
   stop a cleaning from counting. Only the days that it added to its components' dates stay.
-- Whoever may retract a cleaning may retract a batch, unless it's a component of one that isn't
-  retracted. It can't be undone, and a repeat changes nothing. A retracted batch keeps its status,
-  takes no additions, and stays in the list of batches and in its components' `used_in`.
+- Whoever may retract a cleaning may retract a batch. It can't be undone, and a repeat changes nothing.
+  A retracted batch keeps its status, takes no additions, and stays in the list of batches and in its
+  components' `used_in`.
 - A retracted cleaning stays in the log, and doesn't count.
 - If several earlier batches brought the same hazard, the warning names the first to reach the batch.
   That exposure is left out if an ingredient inside the batch brings the same hazard.

@@ -214,7 +214,7 @@ Of saving (rules 1, 3, 6, 8 and 14):
   and no step or use is changed.
 - No batch is inside itself (rule 11). To check that, all requests that save uses take turns to commit.
 - A retracted batch's own row is never changed again, so it keeps who retracted it (rule 13). No new
-  use has a retracted component.
+  use has a retracted component (rule 16).
 - A batch's days cover the days that are saved with each of its steps, and never shrink. Older builds
   saved steps without days, and those aren't compared. No route saves such a step now.
 - The day that's saved with a use is among the days of both of its batches, which are one branch's.
@@ -236,8 +236,8 @@ Of saving (rules 1, 3, 6, 8 and 14):
   and offers only reach batches, steps and uses through the functions that are meant to leave it out.
 - That a retracted batch's page is whole, and that it takes no additions (rule 13).
 - That a component can't be retracted before the batches that it went into, even if a baker uses it at
-  the same moment. Rule 9 depends on that. It's in src/retractions.tests, and test/years.py runs that
-  race 200 times on the built server.
+  the same moment (rule 16). Rule 9 depends on that. It's in src/retractions.tests, and test/years.py
+  runs that race 200 times on the built server.
 - That a use is refused exactly when it should be, also when two bakers would make a loop together.
 - That leftovers get all that their batch had (rule 15). src/leftovers.tests logs those of random
   batches at the earliest time that's accepted, and compares their warnings.
