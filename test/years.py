@@ -4,37 +4,12 @@
 One branch cleans everything every night. The others never clean their ovens, so a search has to
 read all of their records, as it does once the first keeps a starter. YEARS and BRANCHES set the size.
 """
-import concurrent.futures, datetime, json, os, subprocess, time, urllib.error, urllib.request
+import concurrent.futures, datetime, os, time, urllib.error
+from harness import call, every_allergen, psql, serving, timed
 
 YEARS, BRANCHES = int(os.environ.get("YEARS", 1)), int(os.environ.get("BRANCHES", 3))
-TOKEN = "a token for this script only"
 DAY = datetime.date.today() - datetime.timedelta(days=2)
 FIRST_DAY = DAY - datetime.timedelta(days=365 * YEARS)
-
-
-def call(path, body=None):
-    headers = {"authorization": f"Bearer {TOKEN}", "content-type": "application/json"}
-    data = None if body is None else json.dumps(body, separators=(",", ":")).encode()
-    with urllib.request.urlopen(urllib.request.Request(os.environ["URL"] + path, data, headers)) as reply:
-        return None if reply.status == 204 else json.load(reply)
-
-
-def timed(label, path, body=None, limit=60):
-    start = time.monotonic()
-    reply = call(path, body)
-    seconds = time.monotonic() - start
-    print(f"{label}: {seconds:.2f} s", flush=True)
-    assert seconds < limit
-    return reply
-
-
-def wait_until_up():
-    for _ in range(600):
-        try:
-            return call("/branches")
-        except OSError:
-            time.sleep(0.1)
-    raise SystemExit("the server didn't start")
 
 
 def fill():
@@ -43,7 +18,7 @@ def fill():
     # ingredient 201, which is the only one with peanuts.
     # The rules about batches are off until it's loaded, since they'd need it all in one
     # transaction, and years of it are too much for that.
-    subprocess.run(["psql", "-q", "-v", "ON_ERROR_STOP=1", os.environ["DATABASE_URL"]], check=True, text=True, input=f"""
+    psql(f"""
         set time zone 'UTC';
         alter table batch disable trigger user;
         alter table step disable trigger user;
@@ -77,10 +52,6 @@ def fill():
         alter table batch enable trigger user;
         alter table step enable trigger user;
         analyze batch, batch_ingredient, step, cleaning""")
-
-
-def every_allergen():
-    return "&".join(f"avoid={name}" for name in call("/allergens")["items"])
 
 
 def check_searches():
@@ -222,9 +193,7 @@ def check_use_during_retraction():
             assert outcome in [("saved", 409), (400, "saved")], outcome
 
 
-server = subprocess.Popen([os.environ["PROGRAM"]], env=os.environ | {"ADMIN_TOKEN": TOKEN})
-try:
-    wait_until_up()
+with serving():
     fill()
     check_searches()
     check_largest_batch()
@@ -232,6 +201,3 @@ try:
     check_most_components(check_starter())
     check_many_retractions()
     check_use_during_retraction()
-finally:
-    server.terminate()
-    server.wait()
