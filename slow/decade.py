@@ -11,7 +11,7 @@ os.environ.setdefault("PROGRAM", str(TOP / "tmp/main"))
 os.environ.setdefault("URL", "http://127.0.0.1:" + os.environ.setdefault("PORT", "8080"))
 
 from busy import DAY, add_branch, batches_in, first_batch, sizes, sources, stock_pantry, years_ago
-from harness import serving, timed
+from harness import every_allergen, psql, serving, timed
 
 
 def check_starter(small):
@@ -40,8 +40,32 @@ def check_ovens():
     return branch
 
 
+def check_hardest_question(label, branch):
+    assert sizes(timed(f"{label}, 14 allergens", f"/branches/{branch}/search?day={DAY}&{every_allergen()}"))[0] >= 150
+
+
+def check_other_ways_back(branch):
+    # Here the ovens are cleaned after all, but each day's last batch goes back on a mixer next morning.
+    psql(f"""
+        insert into cleaning (branch_id, equipment_id, kind, finished_at, logged_by)
+          select branch_id, equipment_id + 3, kind, finished_at, 1 from cleaning where branch_id = {branch};
+        insert into step (branch_id, batch_id, equipment_id, started_at, ended_at)
+          select {branch}, max(id), (select min(id) from equipment where branch_id = {branch}),
+            (day + interval '26 hours') at time zone 'UTC', (day + interval '26 hours') at time zone 'UTC'
+          from batch where branch_id = {branch} group by day""")
+    for label in ["a dough kept each night", "nothing ever cleaned"]:
+        reply = timed(label, f"/branches/{branch}/search?day={DAY}&avoid=sesame")
+        exposed = batches_in(reply, "possibly_exposed")
+        assert len(exposed) > 140 and all(sources(batch) == [first_batch(branch)] for batch in exposed)
+        check_hardest_question(label, branch)
+        psql(f"update cleaning set retracted_by = 1 where branch_id = {branch}")
+
+
 with serving():
     stock_pantry()
     small = add_branch("small", DAY, 1)
-    check_starter(small)
-    check_ovens()
+    with_starter, with_ovens = check_starter(small), check_ovens()
+    check_hardest_question("a starter", with_starter)
+    check_hardest_question("ovens not cleaned", with_ovens)
+    timed("both, from another branch, 14 allergens", f"/branches/{small}/alternatives?day={DAY}&{every_allergen()}")
+    check_other_ways_back(with_ovens)
