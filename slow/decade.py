@@ -34,8 +34,8 @@ def check_ovens():
         question = f"avoid=sesame&day={DAY - datetime.timedelta(days=365 * (10 - years))}"
         reply = timed(f"ovens not cleaned for {years} years", f"/branches/{branch}/search?{question}")
 
-        # Nothing is used after the oven, so the other two ovens never get sesame.
-        assert sizes(reply) == [0, 52, 98]
+        # On the first day, the batches that followed it on the mixer took sesame to the other ovens.
+        assert sizes(reply) == [0, 150, 0]
         assert all(sources(batch) == [first_batch(branch)] for batch in batches_in(reply, "possibly_exposed"))
     return branch
 

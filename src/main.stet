@@ -56,7 +56,7 @@ fn main() {
   // Transactions behave as if they ran one at a time, across all copies of the server. So what a
   // handler has checked is still true when it commits.
   var opened = db.open_from_settings(db.all_serializable())
-  opened.idle_transaction_timeout = 30s  // A long search computes between its statements.
+  opened.idle_transaction_timeout = 60s  // A search may compute for that long between statements.
   opened.migrate<database.Migrations>()
 
   // Up to four cores serve requests. They share what's created above, and the database's

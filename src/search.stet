@@ -21,7 +21,8 @@ pub fn add_routes(edit router: http.Router<Text>) {
   claim never uses access.logged_uses except [access.uses]
 
   // Where some equipment is never fully cleaned, a search has to go through years of records.
-  router.with(http.Options { cpu: 10s, time_limit: 60s }, group => {
+  // Ten years of 150 batches a day take about 500 MB.
+  router.with(http.Options { cpu: 10s, time_limit: 60s, memory: 1 << 30 }, group => {
     group.query("GET /branches/:branch_id/search", search)
     group.query("GET /branches/:branch_id/alternatives", find_alternatives)
   })
