@@ -11,7 +11,7 @@ os.environ.setdefault("PROGRAM", str(TOP / "tmp/main"))
 os.environ.setdefault("URL", "http://127.0.0.1:" + os.environ.setdefault("PORT", "8080"))
 
 from busy import DAY, add_branch, batches_in, first_batch, sizes, sources, stock_pantry, years_ago
-from harness import every_allergen, psql, serving, timed
+from harness import best_time, every_allergen, psql, serving, timed
 
 
 def check_starter(small):
@@ -61,6 +61,16 @@ def check_other_ways_back(branch):
         psql(f"update cleaning set retracted_by = 1 where branch_id = {branch}")
 
 
+def check_records_before_the_starter():
+    branch = add_branch("twelve years", years_ago(12), 60, starter_since=datetime.date(2024, 3, 18))
+    seconds = []
+    for day in ["2027-01-05", "2027-01-06"]:
+        reply, best = best_time(f"a starter after nine years, on {day}", f"/branches/{branch}/search?avoid=sesame&day={day}")
+        assert sizes(reply) == [6, 0, 60]
+        seconds.append(best)
+    assert seconds[1] < 2 * seconds[0]
+
+
 with serving():
     stock_pantry()
     small = add_branch("small", DAY, 1)
@@ -69,3 +79,4 @@ with serving():
     check_hardest_question("ovens not cleaned", with_ovens)
     timed("both, from another branch, 14 allergens", f"/branches/{small}/alternatives?day={DAY}&{every_allergen()}")
     check_other_ways_back(with_ovens)
+    check_records_before_the_starter()

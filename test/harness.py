@@ -20,6 +20,17 @@ def timed(label, path, body=None, limit=60):
     return reply
 
 
+def best_time(label, path):
+    """Returns the reply, and the shortest time of five, which the machine's other work affects least."""
+    seconds = []
+    for _ in range(5):
+        start = time.monotonic()
+        reply = call(path)
+        seconds.append(time.monotonic() - start)
+    print(f"{label}: {min(seconds):.2f} s", flush=True)
+    return reply, min(seconds)
+
+
 def wait_until_up():
     for _ in range(600):
         try:
