@@ -122,3 +122,61 @@ test "the statements return what the look-back's proof takes for granted" {
     }
   })
 }
+
+// ## How much is read
+
+// What could carry a hazard from one day to the next, and so takes a search back.
+type Carrier = starter_in_a_jar | starter_on_the_mixer | sold_out_loaves | uncleaned_oven | dough
+
+fn nth_day(n: Int) -> Text { "{time.date(Moment.from_seconds(1_780_000_000) + 24h * n)}" }
+
+fn on(equipment: Int, day: Int, time: Str) -> bakery.Step {
+  bakery.step(equipment, "{nth_day(day)}T{time}:00Z", "{nth_day(day)}T{time}:30Z")
+}
+
+// Logs a day's work and the night's cleaning, and returns the batch that's on sale. The carrier is
+// kept from day 0.
+fn work_a_day(shop: Shop, has: Pantry, carrier: Carrier, day: Int, edit kept: Int?) -> Int {
+  (date, jar) = (nth_day(day), shop.oven + 1)
+  steps = [on(shop.mixer, day, "05:00"), on(shop.oven, day, "07:00")]
+  bun = shop.bake(has.bun, [has.flour], steps, date)
+  if day >= 0 and carrier is :dough {
+    _ = shop.add(bun, steps: [on(shop.mixer, day + 1, "04:00")])
+  } else if day >= 0 and carrier is not :uncleaned_oven {
+    fed = on(if carrier is :starter_on_the_mixer { shop.mixer } else { jar }, day, "05:30")
+    last: List<bakery.Use> = if kept is some(id) { [bakery.used(id, fed.started_at)] } else { [] }
+    starter = shop.bake(has.loaf, [has.flour], [fed], date, last)
+    raised = [bakery.used(starter, fed.ended_at)]
+    if carrier is :sold_out_loaves {
+      _ = shop.bake(has.loaf, [has.flour], [on(shop.oven, day, "06:00")], date, raised)
+    } else {
+      _ = shop.add(bun, components: raised)
+    }
+
+    kept = starter
+  }
+
+  _ = shop.clean(shop.mixer, "{date}T20:00:00Z")
+  if day < 0 or carrier is not :uncleaned_oven { _ = shop.clean(shop.oven, "{date}T20:00:00Z") }
+  bun
+}
+
+test "one more day of anything that's kept at most about doubles what a search reads" {
+  set_time_limit(120s)
+  with_server(() => {
+    (shop, has, carrier) = (open_shop("Quay"), stock_pantry(), each(Carrier.all))
+    _ = shop.buy("jar")
+    var kept: Int? = none
+    buns = List.filled_by(100, n => work_a_day(shop, has, carrier, n - 60, edit kept))[60..]
+    with db.Pool = db.new_pool(), db.Db = test_db.of_scene() {
+      sizes =
+        buns.map(id => db.snapshot(tx => load_work(edit tx, shop.id, [id])).excerpt.work.steps.size)
+
+      // No day has more than four steps.
+      for age, size in sizes {
+        expect size <= 2 * 4 * (age + 1)
+        if age > 0 { expect size <= 2 * sizes[age - 1] + 4 }
+      }
+    }
+  })
+}
