@@ -69,33 +69,42 @@ pub type Enough { pub readonly excerpt: Excerpt, pub readonly wanted: List<Int> 
     if @excerpt.is_of(whole, @wanted) { has_same_paths(@excerpt.work, whole, @wanted) }
   }
 
-pub fn Enough.of(excerpt: Excerpt, wanted: [Int]) -> Enough? {
-  if excerpt.is_far_enough(wanted) { Enough { excerpt, wanted } } else { none }
+// If it isn't enough, this has some of the unread work that could reach the wanted batches.
+pub type Outcome = enough(Enough) | cut_short(Unread)
+
+pub fn Excerpt.check(self, wanted: [Int]) -> Outcome {
+  if @loose_ends(wanted) is some(unread) { return :cut_short(unread) }
+  :enough(Enough { excerpt: self, wanted })
 }
 
-// This stands for every batch before the cut. Real ids start at 1.
-const unread_batch = 0
-
+// This stands for every batch that was on the equipment before the cut. Real ids are positive.
 fn LastUse.stand_in(self) -> Step {
   Step {
-    batch_id: unread_batch,
+    batch_id: -@equipment_id,
     equipment_id: @equipment_id,
     started_at: @ended_at,
     ended_at: @ended_at,
   }
 }
 
-// Supposes that all that's unread had a hazard, and returns true if that would reach none of the
-// `wanted` batches.
-fn Excerpt.is_far_enough(self, wanted: [Int]) -> Bool {
+// Supposes that all that's unread had a hazard, and returns what it would first come from in each
+// of the `wanted` batches. Returns none if it would reach none of them.
+fn Excerpt.loose_ends(self, wanted: [Int]) -> Unread? {
   claim every whole: Work {
-    if result and @is_of(whole, wanted) { has_same_paths(@work, whole, wanted) }
+    if result is none and @is_of(whole, wanted) { has_same_paths(@work, whole, wanted) }
   }
 
-  padded = Work { ..@work, steps: @unread.last_uses.map(last => last.stand_in()) + @work.steps }
-  sources = Set.of(@unread.batch_ids + [unread_batch])
+  stand_ins = @unread.last_uses.map(last => last.stand_in())
+  padded = Work { ..@work, steps: stand_ins + @work.steps }
+  sources = Set.of(@unread.batch_ids + stand_ins.map(step => step.batch_id))
   reached = residue.spread(residue.arrange(padded), sources)
-  if wanted.any(id => sources.has(id) or reached.has(id)) { return false }
+  if wanted.any(id => sources.has(id) or reached.has(id)) {
+    blamed = Set.of(wanted.map(id => reached.get(id)?.source else id))
+    return Unread {
+      last_uses: @unread.last_uses.filter(last => blamed.has(last.stand_in().batch_id)),
+      batch_ids: @unread.batch_ids.filter(id => blamed.has(id)),
+    }
+  }
 
   spec worst = Worst { padded, sources, reached }
   prove every whole: Work {
@@ -104,5 +113,5 @@ fn Excerpt.is_far_enough(self, wanted: [Int]) -> Bool {
     no_path_is_cut(self, whole, wanted, worst)
   }
 
-  true
+  none
 }

@@ -11,6 +11,8 @@ fn excerpt_of(
   Excerpt { cut, until: minute(20), work: Work { steps, cleanings, uses }, unread }
 }
 
+fn Excerpt.is_far_enough(self, wanted: [Int]) -> Bool { @check(wanted) is :enough(_) }
+
 test "a cleaning since the equipment's last use ends the search, and only that" {
   (steps, unread) = (
     [step(5, 1, 10, 12)],
@@ -30,6 +32,13 @@ test "so could a component, but not a batch that the wanted one went into" {
   unread = Unread { last_uses: [], batch_ids: [4] }
   excerpt = excerpt_of([], [], unread, uses: [used(4, 5, 12), used(6, 5, 12)])
   expect not excerpt.is_far_enough([5]) and excerpt.is_far_enough([6])
+}
+
+test "only the unread work that could reach a wanted batch is a loose end" {
+  last_uses = [1, 2].map(id => LastUse { equipment_id: id, ended_at: minute(3) })
+  steps = [step(5, 1, 10, 12), step(7, 2, 10, 12)]
+  excerpt = excerpt_of(steps, [], Unread { last_uses, batch_ids: [4, 7] }, uses: [used(4, 6, 12)])
+  expect excerpt.loose_ends([5, 6]) == Unread { last_uses: [last_uses[0]], batch_ids: [4] }
 }
 
 test "when it's far enough, what was left out makes no difference" (

@@ -68,10 +68,39 @@ fn load_work(edit tx: Tx, branch_id: Int, wanted: [Int]) -> Enough {
   loop {
     cut = max(span.started_at - reach, oldest)
     excerpt = load_excerpt(edit tx, branch_id, cut, span.ended_at)
-    outcome = cores.compute(() => Enough.of(excerpt, wanted)) else fail too_busy()
-    if outcome is some(enough) { return enough }
-    reach = max(reach * 8, 48h)
+    outcome = cores.compute(() => excerpt.check(wanted)) else fail too_busy()
+    match take outcome {
+      :enough(enough) => return enough
+      :cut_short(loose_ends) => {
+        // An eighth more usually takes in what came just before those. Doubling keeps the rounds
+        // few where each day only leads back to the last.
+        needed = span.started_at - cut_before(edit tx, branch_id, loose_ends)
+        reach = max(needed + needed / 8, reach * 2)
+      }
+    }
   }
+}
+
+// A cut that takes in these batches, and this equipment back to the full cleaning before its last
+// use.
+fn cut_before(edit tx: Tx, branch_id: Int, unread: Unread) -> Moment {
+  equipment_ids = unread.last_uses.map(last => last.equipment_id)
+  ends = unread.last_uses.map(last => last.ended_at)
+  row.required(tx.one<Moment>("""
+    select min(at) from (
+      select ended_at from {access.steps(branch_id)} where batch_id = any({unread.batch_ids})
+      union all
+      select used_at from {access.uses(branch_id)} where batch_id = any({unread.batch_ids})
+      union all
+      select first.ended_at
+      from unnest({equipment_ids}::bigint[], {ends}::timestamptz[]) as last (id, ended_at), lateral (
+        select ended_at from {access.steps(branch_id)} where equipment_id = last.id and ended_at > coalesce(
+          (select max(finished_at) from {access.cleanings(branch_id)}
+            where equipment_id = last.id and kind = 'full' and finished_at < last.ended_at),
+          '-infinity')
+        order by ended_at limit 1) as first
+    ) as work (at) having count(*) > 0
+    """))
 }
 
 fn load_excerpt(edit tx: Tx, branch_id: Int, cut: Moment, until: Moment) -> Excerpt {

@@ -2,7 +2,7 @@
 // stand-in or an unread batch sends a hazard down the rest of it, and that would have been noticed.
 part of lookback
 
-// What `is_far_enough` works out.
+// What `loose_ends` works out.
 spec data Worst { padded: Work, sources: Set<Int>, reached: Map<Int, Trace> }
 
 spec fn Excerpt.is_feared(self, worst: Worst) -> Bool {
@@ -10,7 +10,7 @@ spec fn Excerpt.is_feared(self, worst: Worst) -> Bool {
     and worst.padded.uses == @work.uses
     and every step in @work.steps { worst.padded.steps.has(step) }
     and every last in @unread.last_uses { worst.padded.steps.has(last.stand_in()) }
-    and worst.sources.has(unread_batch)
+    and every last in @unread.last_uses { worst.sources.has(last.stand_in().batch_id) }
     and every id in @unread.batch_ids { worst.sources.has(id) }
     and every link: Link {
       if worst.padded.has_link(link) { link.is_followed(worst.sources, worst.reached) }
