@@ -5,40 +5,47 @@ part proofs/lookback
 import sql { Row }
 import ./residue { Hop, Link, Path, Step, Trace, Use, Work }
 
-// When a piece of equipment was last used before the cut.
+// When a piece of equipment was last used before its cut.
 pub data LastUse is Row { equipment_id: Int, ended_at: Moment }
 
-// What was left out: the equipment and the batches that also have steps before the cut, and the
-// batches that took a component before it.
+// What was left out: the equipment and the batches that also have steps before their cuts, and the
+// batches that took a component in a use that wasn't read.
 pub data Unread { last_uses: List<LastUse>, batch_ids: List<Int> }
 
-// The part of a branch's work that was read.
-pub data Excerpt { cut: Moment, until: Moment, work: Work, unread: Unread }
+// Where the reading starts. Some equipment, such as a starter's jar, has an earlier cut of its own.
+pub data Cuts { usual: Moment, earlier: Map<Int, Moment> = Map() }
 
-fn Excerpt.spans(self, step: Step) -> Bool { @cut <= step.ended_at and step.started_at <= @until }
-fn Excerpt.spans_use(self, use: Use) -> Bool { @cut <= use.used_at <= @until }
+pub fn Cuts.on(self, equipment_id: Int) -> Moment { @earlier.get(equipment_id) else @usual }
+
+// The part of a branch's work that was read.
+pub data Excerpt { cuts: Cuts, until: Moment, work: Work, unread: Unread }
+
+fn Excerpt.is_early(self, step: Step) -> Bool { step.ended_at < @cuts.on(step.equipment_id) }
+fn Excerpt.spans(self, step: Step) -> Bool { not @is_early(step) and step.started_at <= @until }
 
 // This is all that the proof takes for granted about the statements that read an excerpt. The
 // server never runs it, but records.tests does, on what they return.
 pub fn Excerpt.is_of(self, whole: Work, wanted: [Int]) -> Bool {
   is_part = @work.steps.all(step => whole.steps.has(step) and @spans(step))
     and @work.cleanings.all(each => whole.cleanings.has(each))
-    and @work.uses.all(use => whole.uses.has(use) and @spans_use(use))
+    and @work.uses.all(use => whole.uses.has(use) and use.used_at <= @until)
   has_span = whole.steps.all(step => @work.steps.has(step) or not @spans(step))
     and whole.cleanings.all(
-      each => @work.cleanings.has(each) or not (@cut <= each.finished_at <= @until)
+      each => @work.cleanings.has(each)
+        or not (@cuts.on(each.equipment_id) <= each.finished_at <= @until)
     )
-    and whole.uses.all(use => @work.uses.has(use) or not @spans_use(use))
   has_wanted = whole.steps.all(
-    step => @cut <= step.ended_at <= @until or not wanted.has(step.batch_id)
-  ) and whole.uses.all(use => @spans_use(use) or not wanted.has(use.batch_id))
-  has_unread = @unread.last_uses.all(last => last.ended_at < @cut)
-    and whole.steps.all(step => step.ended_at >= @cut or @tells_of(step))
-    and whole.uses.all(use => use.used_at >= @cut or @tells_of_batch(use.batch_id))
+    step => (not @is_early(step) and step.ended_at <= @until) or not wanted.has(step.batch_id)
+  ) and whole.uses.all(use => @work.uses.has(use) or not wanted.has(use.batch_id))
+  has_unread = @unread.last_uses.all(last => last.ended_at < @cuts.on(last.equipment_id))
+    and whole.steps.all(step => not @is_early(step) or @tells_of(step))
+    and whole.uses.all(
+      use => @work.uses.has(use) or use.used_at > @until or @tells_of_batch(use.batch_id)
+    )
   is_part and has_span and has_wanted and has_unread
 }
 
-// `unread` has this early step's batch and equipment, if they come up again after the cut.
+// `unread` has this early step's batch and equipment, if they come up again in what was read.
 fn Excerpt.tells_of(self, early: Step) -> Bool {
   (id, last_uses) = (early.equipment_id, @unread.last_uses)
   has_equipment = last_uses.any(last => last.equipment_id == id)
@@ -48,7 +55,7 @@ fn Excerpt.tells_of(self, early: Step) -> Bool {
     and last_uses.all(last => last.equipment_id != id or early.ended_at <= last.ended_at)
 }
 
-// `unread` has this batch, if it could pass anything on after the cut.
+// `unread` has this batch, if it could pass anything on in what was read.
 fn Excerpt.tells_of_batch(self, id: Int) -> Bool {
   @unread.batch_ids.has(id)
     or (@work.steps.all(step => step.batch_id != id)
@@ -77,12 +84,14 @@ pub fn Excerpt.check(self, wanted: [Int]) -> Outcome {
   :enough(Enough { excerpt: self, wanted })
 }
 
-// This stands for every batch that was on the equipment before the cut. Real ids are positive.
+const dawn_of_time = Moment.epoch() - Duration.from_ms(Int.max_value())
+
+// This stands for every batch that was on the equipment before its cut. Real ids are positive.
 fn LastUse.stand_in(self) -> Step {
   Step {
     batch_id: -@equipment_id,
     equipment_id: @equipment_id,
-    started_at: @ended_at,
+    started_at: dawn_of_time,
     ended_at: @ended_at,
   }
 }

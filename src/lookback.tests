@@ -5,10 +5,14 @@ fn excerpt_of(
   steps: List<Step>,
   cleanings: List<Cleaning>,
   unread: Unread,
-  cut: Moment = minute(10),
   uses: List<Use> = [],
 ) -> Excerpt {
-  Excerpt { cut, until: minute(20), work: Work { steps, cleanings, uses }, unread }
+  Excerpt {
+    cuts: Cuts { usual: minute(10) },
+    until: minute(20),
+    work: Work { steps, cleanings, uses },
+    unread,
+  }
 }
 
 fn Excerpt.is_far_enough(self, wanted: [Int]) -> Bool { @check(wanted) is :enough(_) }
@@ -45,22 +49,29 @@ test "when it's far enough, what was left out makes no difference" (
   log: List<Logged>,
   wanted: SmallBatch,
   at: SmallMinute,
+  sooner: [SmallMinute; 3],
+  followed: SmallBatch,
 ) {
   Work { steps, cleanings, uses } = work_in(log)
   starts = steps.filter(each => each.batch_id == wanted).map(each => each.started_at)
     + uses.filter(each => each.batch_id == wanted).map(each => each.used_at)
   cut = (starts + [minute(at)]).min() else return
-  (before, after) =
-    (steps.filter(each => each.ended_at < cut), steps.filter(each => each.ended_at >= cut))
+  cuts = Cuts { usual: cut, earlier: Map.of([1, 2, 3], id => (id, cut - 1m * sooner[id - 1])) }
+  before = steps.filter(each => each.ended_at < cuts.on(each.equipment_id))
+  after = steps.filter(each => not before.has(each))
   last_uses = [1, 2, 3].filter_map(id => {
     last = try before.filter(each => each.equipment_id == id).max_by(each => each.ended_at)
     LastUse { equipment_id: id, ended_at: last.ended_at }
   })
 
+  later_uses = uses.filter(each => each.used_at >= cut or each.batch_id == followed)
   batch_ids = before.map(each => each.batch_id)
-    + uses.filter(each => each.used_at < cut).map(each => each.batch_id)
-  later_uses = uses.filter(each => each.used_at >= cut)
-  excerpt = excerpt_of(after, cleanings, Unread { last_uses, batch_ids }, cut, later_uses)
+    + uses.filter(each => not later_uses.has(each)).map(each => each.batch_id)
+  excerpt = Excerpt {
+    ..excerpt_of(after, cleanings, Unread { last_uses, batch_ids }, uses: later_uses),
+    cuts,
+  }
+
   expect excerpt.is_of(work_in(log), [wanted])
   if not excerpt.is_far_enough([wanted]) { return }
 

@@ -7,7 +7,7 @@ import server/db { Tx }
 import server/row
 import ./access
 import ./hazards { Allergen, Declaration }
-import ./lookback { Enough, Excerpt, LastUse, Unread }
+import ./lookback { Cuts, Enough, Excerpt, LastUse, Unread }
 import ./residue { Cleaning, Step, Use, Work }
 import ./verdicts { Batch, History, Judged }
 
@@ -64,10 +64,10 @@ fn load_work(edit tx: Tx, branch_id: Int, wanted: [Int]) -> Enough {
     order by at limit 1
     """))
 
-  var reach = 0h
+  var reach = 0h, followed = copy wanted
   loop {
     cut = max(span.started_at - reach, oldest)
-    excerpt = load_excerpt(edit tx, branch_id, cut, span.ended_at)
+    excerpt = load_excerpt(edit tx, branch_id, cut, span.ended_at, followed)
     outcome = cores.compute(() => excerpt.check(wanted)) else fail too_busy()
     match take outcome {
       :enough(enough) => return enough
@@ -76,6 +76,7 @@ fn load_work(edit tx: Tx, branch_id: Int, wanted: [Int]) -> Enough {
         // few where each day only leads back to the last.
         needed = span.started_at - cut_before(edit tx, branch_id, loose_ends)
         reach = max(needed + needed / 8, reach * 2)
+        followed.extend(loose_ends.batch_ids)
       }
     }
   }
@@ -103,38 +104,81 @@ fn cut_before(edit tx: Tx, branch_id: Int, unread: Unread) -> Moment {
     """))
 }
 
-fn load_excerpt(edit tx: Tx, branch_id: Int, cut: Moment, until: Moment) -> Excerpt {
+// Reads all that was done from `cut` on. From before that, it reads what went into the `followed`
+// batches, and the equipment that any of it was on. So a starter that has a jar of its own doesn't
+// bring in years of other work.
+fn load_excerpt(
+  edit tx: Tx,
+  branch_id: Int,
+  cut: Moment,
+  until: Moment,
+  followed: [Int],
+) -> Excerpt {
+  lineage = tx.all<Int>("""
+    with recursive held (id) as (
+      select unnest({followed}::bigint[])
+      union select component_id from {access.uses(branch_id)} join held on batch_id = held.id)
+    select id from held
+    """)
+  earliest = tx.all<FirstUse>("""
+    select equipment_id, min(ended_at) as ended_at from {access.steps(branch_id)}
+    where batch_id = any({lineage}) and ended_at < {cut} group by equipment_id
+    """)
+  cuts = Cuts { usual: cut, earlier: Map.of(earliest, each => (each.equipment_id, each.ended_at)) }
   steps = tx.all<Step>("""
-    select batch_id, equipment_id, started_at, ended_at from {access.steps(branch_id)}
-    where ended_at >= {cut} and started_at <= {until} order by id
+    select batch_id, equipment_id, started_at, ended_at from (
+      select * from {access.steps(branch_id)} where ended_at >= {cut} and started_at <= {until}
+      union all
+      select step.* from {access.steps(branch_id)} join {earlier_cuts(cuts)} using (equipment_id)
+      where ended_at >= own.cut and ended_at < {cut}
+    ) as step order by id
     """)
   uses = tx.all<Use>("""
     select batch_id, component_id, used_at from {access.uses(branch_id)}
-    where used_at between {cut} and {until} order by used_at, batch_id, component_id
+    where used_at between {cut} and {until} or (used_at < {cut} and batch_id = any({lineage}))
+    order by used_at, batch_id, component_id
     """)
-  unread = load_unread(edit tx, branch_id, steps, uses, cut)
-  since = unread.last_uses.map(last => last.ended_at).min() else cut
+  unread = load_unread(edit tx, branch_id, steps, uses, cuts, Set.of(lineage))
+  since = (unread.last_uses.map(last => last.ended_at) + cuts.earlier.values()).min() else cut
   cleanings = tx.all<Cleaning>("""
     select equipment_id, kind, finished_at from {access.cleanings(branch_id)}
     where finished_at between {since} and {until}
     """)
-  Excerpt { cut, until, work: Work { steps, cleanings, uses }, unread }
+  Excerpt { cuts, until, work: Work { steps, cleanings, uses }, unread }
 }
 
-fn load_unread(edit tx: Tx, branch_id: Int, steps: [Step], uses: [Use], cut: Moment) -> Unread {
+data FirstUse is Row { equipment_id: Int, ended_at: Moment }
+
+fn earlier_cuts(cuts: Cuts) -> sql.Fragment<Cuts> {
+  "unnest({cuts.earlier.keys()}::bigint[], {cuts.earlier.values()}::timestamptz[]) as own (equipment_id, cut)"
+}
+
+fn load_unread(
+  edit tx: Tx,
+  branch_id: Int,
+  steps: [Step],
+  uses: [Use],
+  cuts: Cuts,
+  lineage: Set<Int>,
+) -> Unread {
   equipment_ids = Set.of(steps.map(step => step.equipment_id)).keys()
-  batch_ids = Set.of(steps.map(step => step.batch_id) + uses.map(use => use.component_id)).keys()
-  earlier = access.steps(branch_id).where("ended_at < {cut}")
+  their_cuts = equipment_ids.map(id => cuts.on(id))
+
+  // Nothing that the lineage did before the cut was left out.
+  batch_ids = Set.of(steps.map(step => step.batch_id) + uses.map(use => use.component_id))
+    .difference(lineage)
+    .keys()
   Unread {
     last_uses: tx.all<LastUse>("""
-      select last.* from unnest({equipment_ids}::bigint[]) as used (id), lateral (
-        select equipment_id, ended_at from {earlier} where equipment_id = used.id
-        order by ended_at desc limit 1) as last
+      select last.* from unnest({equipment_ids}::bigint[], {their_cuts}::timestamptz[]) as used (id, cut), lateral (
+        select equipment_id, ended_at from {access.steps(branch_id)}
+        where equipment_id = used.id and ended_at < used.cut order by ended_at desc limit 1) as last
       """),
     batch_ids: tx.all<Int>("""
-      select batch_id from {earlier} where batch_id = any({batch_ids})
+      select batch_id from {access.steps(branch_id)} left join {earlier_cuts(cuts)} using (equipment_id)
+      where ended_at < {cuts.usual} and (own.cut is null or ended_at < own.cut) and batch_id = any({batch_ids})
       union
-      select batch_id from {access.uses(branch_id)} where used_at < {cut} and batch_id = any({batch_ids})
+      select batch_id from {access.uses(branch_id)} where used_at < {cuts.usual} and batch_id = any({batch_ids})
       """),
   }
 }

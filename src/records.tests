@@ -4,7 +4,7 @@ import random
 import server/scenarios
 import server/test_db
 import ./bakery { Pantry, Shop, name_json, open_shop, stock_pantry, with_server }
-import ./business { open_business }
+import ./business { allergens, open_business }
 import ./ledger { Ledger, Town }
 import ./model { cleaned, minute, played }
 
@@ -108,15 +108,41 @@ test "the statements return what the look-back's proof takes for granted" {
     with db.Pool = db.new_pool(), db.Db = test_db.of_scene() {
       for town in Town.all {
         whole = whole_log(firm.ledger, town)
+        ids = firm.ledger.standing(town).map(it => it.id)
         for n in 0..20 {
+          followed = ids.filter(_ => firm.rng.below(8) == 0)
           (cut, until) = (on_server(minute(n)), on_server(minute(n + 3)))
-          expect db.snapshot(tx => load_excerpt(edit tx, town.id(), cut, until)).is_of(whole, [])
+          expect db
+            .snapshot(tx => load_excerpt(edit tx, town.id(), cut, until, followed))
+            .is_of(whole, [])
         }
 
-        ids = firm.ledger.standing(town).map(it => it.id)
         for wanted in ids.chunks(1).map(it => copy it) + ids.chunks(3).map(it => copy it) {
           enough = db.snapshot(tx => load_work(edit tx, town.id(), wanted))
           expect enough.wanted == wanted and enough.excerpt.is_of(whole, wanted)
+        }
+      }
+    }
+  })
+}
+
+test "a search gives the very warnings that it would from the whole log, however they tie" {
+  set_time_limit(120s)
+  with_server(() => {
+    var firm = open_business(u64(each(3..6)))
+    for _ in 0..200 { firm.change_something() }
+    with db.Pool = db.new_pool(), db.Db = test_db.of_scene() {
+      for town in Town.all {
+        whole = db.snapshot(tx => {
+          (first, last) = (on_server(minute(0)), on_server(minute(20)))
+          load_history(edit tx, town.id(), load_excerpt(edit tx, town.id(), first, last, []).work)
+        })
+
+        expect whole.work.steps.size == firm.ledger.steps(town).size
+        for id, batch in whole.batches {
+          [judged] = db.snapshot(tx => judge(edit tx, town.id(), [batch], allergens))
+            else panic("one was asked for")
+          expect judged.warnings == verdicts.judge(whole, [id], allergens)[0].warnings
         }
       }
     }
@@ -175,6 +201,7 @@ test "one more day of anything that's kept at most about doubles what a search r
       // No day has more than four steps.
       for age, size in sizes {
         expect size <= 2 * 4 * (age + 1)
+        if carrier is :starter_in_a_jar { expect size == age + 3 }
         if age > 0 { expect size <= 2 * sizes[age - 1] + 4 }
       }
     }

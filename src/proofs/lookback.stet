@@ -24,15 +24,15 @@ spec fn Worst.reaches(self, batch_id: Int, time: Moment) -> Bool {
 spec fn Excerpt.covers(self, link: Link) -> Bool {
   match link {
     :by_equipment(hop) => @spans(hop.from) and @spans(hop.to)
-    :by_use(use) => @cut <= use.used_at <= @until
+    :by_use(use) => @work.uses.has(use)
   }
 }
 
-// When the taker's part in it is over.
-spec fn ends_at(link: Link) -> Moment {
+// The taker's part in it was read.
+spec fn Excerpt.covers_end(self, link: Link) -> Bool {
   match link {
-    :by_equipment(hop) => hop.to.ended_at
-    :by_use(use) => use.used_at
+    :by_equipment(hop) => @spans(hop.to)
+    :by_use(use) => @work.uses.has(use)
   }
 }
 
@@ -73,20 +73,20 @@ proof fn read_or_noticed(
   require every link in links { whole.has_link(link) }
   require residue.are_joined(links)
   require 0 <= at < links.size,
-    excerpt.cut <= ends_at(links[at]),
+    excerpt.covers_end(links[at]),
     links[at].arrives_at() <= excerpt.until
-  claim worst.reaches(links[at].taker(), max(links[at].arrives_at(), excerpt.cut))
+  claim worst.reaches(links[at].taker(), links[at].arrives_at())
     or every i in 0..=at { excerpt.covers(links[i]) }
 
   link = links[at]
-  if link is :by_equipment(hop) and hop.from.ended_at < excerpt.cut {
+  if link is :by_equipment(hop) and excerpt.is_early(hop.from) {
     from_before_the_cut(excerpt, whole, wanted, worst, hop)
   } else if at > 0 {
     from_after_the_cut(excerpt, whole, wanted, worst, link)
-    if ends_at(links[at - 1]) >= excerpt.cut {
+    if excerpt.covers_end(links[at - 1]) {
       read_or_noticed(excerpt, whole, wanted, worst, links, at - 1)
     } else {
-      // This batch took something before the cut, so it's one of the supposed sources.
+      // This batch took something that wasn't read, so it's one of the supposed sources.
       prove excerpt.unread.batch_ids.has(link.giver())
     }
   }
@@ -94,13 +94,13 @@ proof fn read_or_noticed(
 
 proof fn from_before_the_cut(excerpt: Excerpt, whole: Work, wanted: [Int], worst: Worst, hop: Hop) {
   require excerpt.is_of(whole, wanted), excerpt.is_feared(worst), whole.allows(hop)
-  require hop.from.ended_at < excerpt.cut, excerpt.spans(hop.to)
-  claim worst.reaches(hop.to.batch_id, max(hop.arrives_at(), excerpt.cut))
+  require excerpt.is_early(hop.from), excerpt.spans(hop.to)
+  claim worst.reaches(hop.to.batch_id, hop.arrives_at())
 
   // The equipment's last use is no earlier than this step, so its stand-in makes the same hop.
   id = hop.from.equipment_id
   if excerpt.unread.last_uses.first_where(each => each.equipment_id == id) is some(last) {
-    supposed = Hop { from: last.stand_in(), to: hop.to, left_at: last.ended_at }
+    supposed = Hop { from: last.stand_in(), to: hop.to, left_at: dawn_of_time }
     prove worst.padded.has_link(:by_equipment(supposed))
   }
 }
@@ -114,14 +114,5 @@ proof fn from_after_the_cut(
 ) {
   require excerpt.is_of(whole, wanted), excerpt.is_feared(worst), whole.has_link(link)
   require excerpt.covers(link)
-  claim if worst.reaches(link.giver(), max(link.leaves_at(), excerpt.cut)) {
-    worst.reaches(link.taker(), max(link.arrives_at(), excerpt.cut))
-  }
-
-  // The supposed hazard may be as late as the cut, but both steps last until then.
-  prove match link {
-    :by_equipment(hop) =>
-      worst.padded.has_link(:by_equipment(Hop { ..hop, left_at: max(hop.left_at, excerpt.cut) }))
-    :by_use(_) => worst.padded.has_link(link)
-  }
+  claim worst.padded.has_link(link)
 }
