@@ -10,8 +10,8 @@ sys.path.append(str(TOP / "test"))
 os.environ.setdefault("PROGRAM", str(TOP / "tmp/main"))
 os.environ.setdefault("URL", "http://127.0.0.1:" + os.environ.setdefault("PORT", "8080"))
 
-from busy import DAY, add_branch, batches_in, first_batch, sizes, sources, stock_pantry, years_ago
-from harness import best_time, every_allergen, psql, serving, timed
+from busy import DAY, FLOUR, add_branch, batches_in, first_batch, sizes, sources, stock_pantry, years_ago
+from harness import best_time, call, every_allergen, psql, serving, timed
 
 
 def check_starter(small):
@@ -71,6 +71,24 @@ def check_records_before_the_starter():
     assert seconds[1] < 2 * seconds[0]
 
 
+def check_repeated_declarations():
+    branch = add_branch("five years", years_ago(5), 60, starter_since=years_ago(5))
+    search = f"/branches/{branch}/search?avoid=gluten&day={DAY}"
+    reply, before = best_time("flour declared once", search)
+    assert sizes(reply) == [66, 0, 0]
+
+    path = f"/ingredients/{FLOUR}/declarations"
+    for n in range(1825):
+        call(path, {"effective_from": str(years_ago(5) + datetime.timedelta(days=n)), "contains": ["gluten"], "may_contain": []})
+    same_reply, after = best_time("flour declared daily", search)
+    assert same_reply == reply and after < 2 * before
+
+    pages = [call(path)]
+    while pages[-1].get("next"):
+        pages.append(call(f"{path}?after={pages[-1]['next']}"))
+    assert sum(len(page["items"]) for page in pages) == 1826
+
+
 with serving():
     stock_pantry()
     small = add_branch("small", DAY, 1)
@@ -80,3 +98,4 @@ with serving():
     timed("both, from another branch, 14 allergens", f"/branches/{small}/alternatives?day={DAY}&{every_allergen()}")
     check_other_ways_back(with_ovens)
     check_records_before_the_starter()
+    check_repeated_declarations()
