@@ -87,6 +87,21 @@ def check_repeated_declarations():
     while pages[-1].get("next"):
         pages.append(call(f"{path}?after={pages[-1]['next']}"))
     assert sum(len(page["items"]) for page in pages) == 1826
+    return branch
+
+
+def check_weekly_declarations(branches):
+    searches = {label: f"/branches/{id}/search?day={DAY}&{every_allergen()}" for label, id in branches.items()}
+    once = {label: best_time(f"{label}, 14 allergens", search) for label, search in searches.items()}
+    psql(f"""
+        insert into declaration (ingredient_id, effective_from, contains, may_contain, recorded_by)
+          select ingredient_id, week, contains, may_contain, 1
+          from declaration, generate_series(date '{years_ago(10)}', '{DAY}', '7 days') week
+          where ingredient_id < {FLOUR} order by week;
+        analyze declaration""")
+    for label, (reply, before) in once.items():
+        same_reply, after = best_time(f"{label}, 200 ingredients declared weekly", searches[label])
+        assert same_reply == reply and after < 2 * before
 
 
 with serving():
@@ -98,4 +113,5 @@ with serving():
     timed("both, from another branch, 14 allergens", f"/branches/{small}/alternatives?day={DAY}&{every_allergen()}")
     check_other_ways_back(with_ovens)
     check_records_before_the_starter()
-    check_repeated_declarations()
+    five_years = check_repeated_declarations()
+    check_weekly_declarations({"one day": small, "a starter": five_years, "nothing ever cleaned": with_ovens})

@@ -207,3 +207,24 @@ test "one more day of anything that's kept at most about doubles what a search r
     }
   })
 }
+
+test "a search reads no more declarations than were in force on its ingredients' days" {
+  with_server(() => {
+    (shop, has) = (open_shop("Quay"), stock_pantry())
+    for day in -20..20 {
+      bakery.declare(has.flour, ["gluten"], nth_day(day))
+      bakery.declare(has.seeds, ["sesame"], nth_day(day))
+    }
+
+    dough = shop.bake(has.loaf, [has.flour], [on(shop.oven, -9, "05:00")], nth_day(-9))
+    mixed = on(shop.mixer, 0, "05:00")
+    bun = shop.bake(has.bun, [has.seeds], [mixed], nth_day(1), [bakery.used(dough, mixed.ended_at)])
+    with db.Pool = db.new_pool(), db.Db = test_db.of_scene() {
+      history = db.snapshot(
+        tx => load_history(edit tx, shop.id, load_work(edit tx, shop.id, [bun]).excerpt.work)
+      )
+      expect history.declarations[has.flour].size == 10
+        and history.declarations[has.seeds].size == 2
+    }
+  })
+}

@@ -106,3 +106,35 @@ test "what a component picked up is only exposure, and doesn't hide an ingredien
   expect seeded.verdict() == :contains
   expect seeded.warnings.map(warning => warning.trace?.since) == [minute(9)]
 }
+
+type Habit = same_each_day | same_date_again | changed_each_day | all_in_advance
+
+test "years of batches are judged quickly, however many declarations their ingredient has" {
+  set_time_limit(30s)
+  (days, habit) = (30_000, each(Habit.all))
+  dates = List.filled_by(2 * days, n => monday().plus_days(n) else panic("it's a date"))
+  var history = history_of(
+    List.filled_by(days, n => Batch {
+      ..batch_of(n, [flour]),
+      day: dates[n],
+      days: Days { first_day: dates[n], last_day: dates[n] },
+    }),
+    [],
+  )
+
+  again = List.filled_by(days, n => Declaration {
+    id: 2 + n,
+    effective_from: match habit {
+      :same_each_day | :changed_each_day => dates[n]
+      :same_date_again => dates[0]
+      :all_in_advance => dates[days + n]
+    },
+    contains: if habit is :changed_each_day and n % 2 == 1 { [] } else { [:gluten] },
+    may_contain: [],
+  })
+
+  history.declarations[flour] = declared([:gluten]) + again
+  for n, one in judge(history, List.filled_by(days, n => n), [:gluten, :milk]) {
+    expect (one.verdict() is :contains) == (habit is not :changed_each_day or n % 2 == 0)
+  }
+}
