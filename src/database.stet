@@ -273,5 +273,9 @@ pub Migrations is db.Schema {
       "batch_component",
       "exists (select 1 from batch where batch.id = new.component_id and batch.retracted_by is null)",
     ),
+    db.step(
+      "index_declaration_by_date",
+      "create index concurrently if not exists declaration_by_date on declaration (ingredient_id, effective_from, id)",
+    ),
   ]
 }

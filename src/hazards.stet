@@ -74,17 +74,40 @@ pub fn Days.widened_to(self, other: Days) -> Days {
   Days { first_day: min(@first_day, other.first_day), last_day: max(@last_day, other.last_day) }
 }
 
+// An ingredient's declarations, each after those that it replaces. There may be one for every
+// delivery, so a batch's are found without going through them all. `ever_listed` saves looking for
+// a hazard that none of them has.
+pub type Timeline { pub readonly declarations: List<Declaration>, ever_listed: List<Hazard> }
+  where every i in 1..declarations.size { declarations[i].replaces(declarations[i - 1]) }
+  claim every j in 0..@declarations.size, i in 0..j {
+    (@declarations[i].effective_from, @declarations[i].id)
+      <= (@declarations[j].effective_from, @declarations[j].id)
+  }
+  claim every each in @declarations, hazard: Hazard {
+    if is_listed(hazard, each) { @ever_listed.has(hazard) }
+  }
+
+pub fn Timeline.of(declarations: [Declaration]) -> Timeline {
+  claim every each: Declaration { result.declarations.has(each) == declarations.has(each) }
+
+  Timeline {
+    declarations: declarations.sorted_by(each => (each.effective_from, each.id)),
+    ever_listed: for_customer(Allergen.all)
+      .filter(hazard => declarations.any(each => each.lists(hazard))),
+  }
+}
+
 // We don't know on which of its days an ingredient went into a batch, so each of them counts.
-pub fn brings(declarations: [Declaration], days: Days, hazard: Hazard) -> Bool {
+pub fn brings(timeline: Timeline, days: Days, hazard: Hazard) -> Bool {
   // It's undeclared exactly when no declaration had begun by the batch's first day.
   claim if hazard is :undeclared {
-    result == every each in declarations { each.effective_from > days.first_day }
+    result == every each in timeline.declarations { each.effective_from > days.first_day }
   }
 
   // Whatever was declared on any of the batch's days counts.
   claim every day: Date {
-    every each in declarations {
-      if days.first_day <= day <= days.last_day and is_in_force(each, declarations, day) {
+    every each in timeline.declarations {
+      if days.first_day <= day <= days.last_day and is_in_force(each, timeline.declarations, day) {
         if is_listed(hazard, each) { result }
       }
     }
@@ -92,23 +115,30 @@ pub fn brings(declarations: [Declaration], days: Days, hazard: Hazard) -> Bool {
 
   // Nothing else does.
   claim if result and hazard is not :undeclared {
-    any each in declarations {
+    any each in timeline.declarations {
       spec day = max(each.effective_from, days.first_day)
-      is_listed(hazard, each) and day <= days.last_day and is_in_force(each, declarations, day)
+      is_listed(hazard, each)
+        and day <= days.last_day
+        and is_in_force(each, timeline.declarations, day)
     }
   }
 
+  all = timeline.declarations
   if hazard is :undeclared {
-    return not declarations.any(each => each.effective_from <= days.first_day)
+    return all.is_empty() or all[0].effective_from > days.first_day
   }
 
-  declarations.any(each => each.lists(hazard) and applies(each, declarations, days))
-}
+  if not timeline.ever_listed.has(hazard) { return false }
 
-fn applies(declaration: Declaration, declarations: [Declaration], days: Days) -> Bool {
-  day = max(declaration.effective_from, days.first_day)
-  day <= days.last_day
-    and not declarations.any(other => other.effective_from <= day and other.replaces(declaration))
+  begun = all.partition_point(each => each.effective_from <= days.first_day)
+  for at in max(begun - 1, 0)..all.size {
+    day = max(all[at].effective_from, days.first_day)
+    if day > days.last_day { break }
+    is_replaced = all.get(at + 1) is some(next) and next.effective_from <= day
+    if all[at].lists(hazard) and not is_replaced { return true }
+  }
+
+  false
 }
 
 // The hazards that matter to someone who avoids these allergens, worst first.

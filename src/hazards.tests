@@ -6,14 +6,14 @@ fn declared(id: Int, day: Int, contains: List<Allergen>) -> Declaration {
 }
 
 test "an ingredient is undeclared until its first declaration's day" {
-  expect brings([], days(5, 5), :undeclared)
-  expect brings([declared(1, 6, [])], days(5, 5), :undeclared)
-  expect brings([declared(1, 6, [])], days(5, 6), :undeclared)
-  expect not brings([declared(1, 6, [])], days(6, 6), :undeclared)
+  expect brings(Timeline.of([]), days(5, 5), :undeclared)
+  expect brings(Timeline.of([declared(1, 6, [])]), days(5, 5), :undeclared)
+  expect brings(Timeline.of([declared(1, 6, [])]), days(5, 6), :undeclared)
+  expect not brings(Timeline.of([declared(1, 6, [])]), days(6, 6), :undeclared)
 }
 
 test "a batch goes by the declaration for its day, in whichever order they were recorded" {
-  history = [declared(1, 10, [:soya]), declared(2, 1, [:milk])]
+  history = Timeline.of([declared(1, 10, [:soya]), declared(2, 1, [:milk])])
   expect brings(history, days(9, 9), :contains(:milk))
   expect not brings(history, days(9, 9), :contains(:soya))
   expect brings(history, days(10, 10), :contains(:soya))
@@ -21,18 +21,18 @@ test "a batch goes by the declaration for its day, in whichever order they were 
 }
 
 test "a batch that's made overnight gets both days' declarations" {
-  history = [declared(1, 1, [:milk]), declared(2, 10, [:soya])]
+  history = Timeline.of([declared(1, 1, [:milk]), declared(2, 10, [:soya])])
   expect brings(history, days(9, 10), :contains(each(:milk, :soya)))
 }
 
 test "a second declaration for the same day corrects the first" {
-  history = [declared(2, 1, [:soya]), declared(1, 1, [:milk])]
+  history = Timeline.of([declared(2, 1, [:soya]), declared(1, 1, [:milk])])
   expect brings(history, days(1, 2), :contains(:soya))
   expect not brings(history, days(1, 2), :contains(:milk))
 }
 
 test "a trace isn't an ingredient" {
-  history = [Declaration { ..declared(1, 1, []), may_contain: [:sesame] }]
+  history = Timeline.of([Declaration { ..declared(1, 1, []), may_contain: [:sesame] }])
   expect brings(history, days(1, 1), :may_contain(:sesame))
   expect not brings(history, days(1, 1), :contains(:sesame))
 }

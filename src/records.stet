@@ -6,7 +6,7 @@ import time { Date }
 import server/db { Tx }
 import server/row
 import ./access
-import ./hazards { Allergen, Declaration }
+import ./hazards { Allergen, Days, Declaration, Timeline }
 import ./lookback { Cuts, Enough, Excerpt, LastUse, Unread }
 import ./residue { Cleaning, Step, Use, Work }
 import ./verdicts { Batch, History, Judged }
@@ -183,8 +183,6 @@ fn load_unread(
   }
 }
 
-data Declared is Row { ingredient_id: Int, declaration: Declaration }
-
 fn load_history(edit tx: Tx, branch_id: Int, take work: Work) -> History {
   claim if succeeds { result.work == old work }
 
@@ -192,13 +190,35 @@ fn load_history(edit tx: Tx, branch_id: Int, take work: Work) -> History {
   batch_ids = Set.of(work.steps.map(step => step.batch_id) + in_uses).keys()
   batches = load_batches(edit tx, branch_id, "id = any({batch_ids})")
 
-  ingredient_ids = Set.of(batches.flat_map(batch => batch.ingredient_ids)).keys()
-  var declarations = Map<Int, List<Declaration>>()
-  for found in tx.all<Declared>(
-    "select * from {access.declarations()} where ingredient_id = any({ingredient_ids})"
-  ) {
-    declarations.get_or_insert(found.ingredient_id, []).push(found.declaration)
+  declarations = load_declarations(edit tx, batches)
+  History { batches: Map.of(batches, batch => (batch.id, batch)), work, declarations }
+}
+
+data Declared is Row { ingredient_id: Int, declaration: Declaration }
+
+// For each ingredient, reads those from the first day of any batch that lists it through the last.
+fn load_declarations(edit tx: Tx, batches: [Batch]) -> Map<Int, Timeline> {
+  var needed = Map<Int, Days>()
+  for batch in batches {
+    days = batch.counted_days()
+    for id in batch.ingredient_ids { needed[id] = (needed.get(id) else days).widened_to(days) }
   }
 
-  History { batches: Map.of(batches, batch => (batch.id, batch)), work, declarations }
+  (firsts, lasts) =
+    (needed.map((_, days) => days.first_day), needed.map((_, days) => days.last_day))
+  found = tx.all<Declared>("""
+    select found.* from unnest({needed.keys()}::bigint[], {firsts}::date[], {lasts}::date[])
+      as needed (id, first_day, last_day), lateral (
+      (select * from {access.declarations()}
+        where ingredient_id = needed.id and effective_from <= needed.first_day
+        order by effective_from desc, id desc limit 1)
+      union all
+      select * from {access.declarations()} where ingredient_id = needed.id
+        and effective_from > needed.first_day and effective_from <= needed.last_day) as found
+    """)
+  Map.of_pairs(
+    found
+      .group_by(each => each.ingredient_id)
+      .map((id, rows) => (id, Timeline.of(rows.map(each => each.declaration))))
+  )
 }

@@ -4,7 +4,7 @@ part proofs/verdicts
 import json { Json }
 import sql { Row }
 import time { Date }
-import ./hazards { Allergen, Days, Declaration, Hazard }
+import ./hazards { Allergen, Days, Hazard, Timeline }
 import ./residue { Arranged, Link, Path, Trace, Use, Work }
 
 // It's for sale on `day`. Its steps, and the uses that it's on either side of, are on `days`.
@@ -12,7 +12,7 @@ pub data Batch is Row { id: Int, product_id: Int, day: Date, days: Days, ingredi
 
 // The days whose declarations it gets. An ingredient can go in by hand, with no step, right up to
 // the sale.
-fn Batch.counted_days(self) -> Days {
+pub fn Batch.counted_days(self) -> Days {
   claim every day: Date {
     (result.first_day <= day <= result.last_day)
       == (@days.first_day <= day and (day <= @day or day <= @days.last_day))
@@ -22,7 +22,7 @@ fn Batch.counted_days(self) -> Days {
 }
 
 // A branch's records. `declarations` has them by ingredient, and lacks one that has none.
-pub data History { batches: Map<Int, Batch>, work: Work, declarations: Map<Int, List<Declaration>> }
+pub data History { batches: Map<Int, Batch>, work: Work, declarations: Map<Int, Timeline> }
 
 fn History.brings(self, batch: Batch, ingredient_id: Int, hazard: Hazard) -> Bool {
   claim if not @declarations.has(ingredient_id) { result == (hazard is :undeclared) }
@@ -43,8 +43,8 @@ spec fn History.is_source(self, batch_id: Int, hazard: Hazard) -> Bool {
 spec fn History.is_declared_by_sale(self, batch_id: Int, hazard: Hazard) -> Bool {
   @batches.get(batch_id) is some(batch) and any id in batch.ingredient_ids, day: Date {
     batch.days.first_day <= day <= batch.day
-      and @declarations.get(id) is some(all)
-      and hazards.is_declared(hazard, all, day)
+      and @declarations.get(id) is some(timeline)
+      and hazards.is_declared(hazard, timeline.declarations, day)
   }
 }
 

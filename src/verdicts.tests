@@ -1,4 +1,5 @@
 import time { Date }
+import ./hazards { Declaration }
 import ./model { minute, step, used }
 import ./residue { Cleaning, Step }
 
@@ -25,9 +26,9 @@ fn batch_of(id: Int, ingredient_ids: List<Int>) -> Batch {
 
 fn history_of(batches: [Batch], steps: List<Step>, cleanings: List<Cleaning> = []) -> History {
   declarations = Map.of_pairs([
-    (flour, declared([:gluten])),
-    (seeds, declared([:sesame])),
-    (chocolate, declared([:milk], may_contain: [:sesame])),
+    (flour, Timeline.of(declared([:gluten]))),
+    (seeds, Timeline.of(declared([:sesame]))),
+    (chocolate, Timeline.of(declared([:milk], may_contain: [:sesame]))),
   ])
   History {
     batches: Map.of(batches, batch => (batch.id, batch)),
@@ -133,7 +134,7 @@ test "years of batches are judged quickly, however many declarations their ingre
     may_contain: [],
   })
 
-  history.declarations[flour] = declared([:gluten]) + again
+  history.declarations[flour] = Timeline.of(declared([:gluten]) + again)
   for n, one in judge(history, List.filled_by(days, n => n), [:gluten, :milk]) {
     expect (one.verdict() is :contains) == (habit is not :changed_each_day or n % 2 == 0)
   }
