@@ -114,10 +114,15 @@ fn load_excerpt(
   until: Moment,
   followed: [Int],
 ) -> Excerpt {
+  // With a join, Postgres goes through all the uses for each batch, whenever its statistics are
+  // behind.
   lineage = tx.all<Int>("""
     with recursive held (id) as (
       select unnest({followed}::bigint[])
-      union select component_id from {access.uses(branch_id)} join held on batch_id = held.id)
+      union
+      select unnest(array(
+        select component_id from {access.uses(branch_id)} where batch_id = held.id order by component_id))
+      from held)
     select id from held
     """)
   earliest = tx.all<FirstUse>("""
