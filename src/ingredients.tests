@@ -199,6 +199,15 @@ test "what's dropped goes by both lists of the declaration in force, once the da
   })
 }
 
+test "a refusal names all that are dropped" {
+  with_server(() => {
+    mix = add_undeclared("mix")
+    bakery.declare(mix, Allergen.all.map(it => it.name))
+    reply = admin().post("/ingredients/{mix}/declarations", declaration_json([]))
+    expect said_to_drop(reply).size == 14
+  })
+}
+
 const some_allergens: List<Allergen> = [:milk, :sesame, :tree_nuts]
 
 // Those that a customer is warned of, in anything that's for sale on the day.

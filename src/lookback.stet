@@ -84,9 +84,11 @@ pub fn Excerpt.check(self, wanted: [Int]) -> Outcome {
   :enough(Enough { excerpt: self, wanted })
 }
 
+// Arithmetic on a Moment is clamped, so there's none earlier.
 const dawn_of_time = Moment.epoch() - Duration.from_ms(Int.max_value())
 
-// This stands for every batch that was on the equipment before its cut. Real ids are positive.
+// This stands for every batch that was on the equipment before its cut, however early. Real
+// batches' ids are positive.
 fn LastUse.stand_in(self) -> Step {
   Step {
     batch_id: -@equipment_id,

@@ -48,7 +48,8 @@ fn load_batches(edit tx: Tx, branch_id: Int, wanted: sql.Fragment<Batch>) -> Lis
 data Span is Row { started_at: Moment, ended_at: Moment }
 
 // Reads back from the wanted batches' own steps and uses until nothing earlier could reach them. If
-// the equipment is cleaned every night, and nothing is kept overnight, the first round is enough.
+// the equipment is cleaned every night, and nothing but a starter on equipment of its own is kept
+// overnight, the first round is enough.
 fn load_work(edit tx: Tx, branch_id: Int, wanted: [Int]) -> Enough {
   span = row.required(tx.one<Span>("""
     select min(started_at) as started_at, max(ended_at) as ended_at from (
