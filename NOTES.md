@@ -27,6 +27,7 @@ None.
 15. Leftovers get everything that their batch was known to have when they were logged.
 16. A batch that's in a standing one, which is one that isn't retracted, can't be retracted. A retracted
     one can't be used.
+17. Making a search quicker or smaller never changes a verdict or a warning.
 
 ## Other rules
 - The allergens are the 14 of UK and EU law. Any other name is refused.

@@ -110,9 +110,17 @@ unless it's undeclared, and the `ingredient`. If it came in with a component, `c
 contact: the `equipment`, the time, the `earlier_batch` that left it there and the `source_batch`.
 In both, `source_batch` is the one that lists the ingredient.
 
-A search reads back only as far as residue could reach. With ten years of 60 batches a day, that took
-under 0.05 s at a branch that's cleaned every night, and 5 s at one that never cleaned its ovens.
-A starter takes it back to the starter's first day: about 1 s for one year, and 6 s for ten.
+A search reads back only about as far as residue could reach. These were timed on four cores, with
+ten years of 150 batches a day. An ingredient may be declared again with every delivery, which adds little.
+
+| The branch | One allergen | All 14 | Memory |
+|-|-|-|-|
+| Cleans everything every night, and keeps a starter in a jar of its own | 0.2 s | 0.2 s | 25 MB |
+| Never fully cleans its ovens | 7 s | 12 s | 500 MB |
+| Carries a dough from each day to the next, on shared equipment | 10 s | 17 s | 500 MB |
+
+With nothing kept overnight, a search takes under 0.1 s. A starter on shared equipment can cost as much
+as the dough. One more day of any of these costs at most about twice the time.
 
 ## Limits, and what staff should do
 
@@ -134,9 +142,10 @@ A starter takes it back to the starter's first day: about 1 s for one year, and 
   A use can't be taken out, so if one is wrong, correct the batch that it went into. The wrong use's
   day stays among the component's dates, and may add that day's declarations.
 - **A starter keeps whatever it has ever picked up.** No cleaning or refreshing removes anything from
-  it, and every loaf that it raises is warned. Keep it on equipment of its own. To be rid of a warning,
-  begin a new starter from ingredients alone. Log each refreshment as a new `kitchen` batch that uses
-  the last, since one batch's dates can't be over 180 days apart.
+  it, and every loaf that it raises is warned. Keep it on equipment of its own, and log that
+  equipment's cleanings too, which keeps searches quick. To be rid of a warning, begin a new starter
+  from ingredients alone. Log each refreshment as a new `kitchen` batch that uses the last, since one
+  batch's dates can't be over 180 days apart.
 - **Unfinished work exposes nothing until it's logged.** Bagels that are still in the oven don't
   affect the buns that have come out. Log the step so far before anything that shared its equipment
   goes on sale, and add the rest later, as a step that starts when that one ended.
@@ -146,6 +155,13 @@ A starter takes it back to the starter's first day: about 1 s for one year, and 
   clean it fully and log that, and add steps under the agreed name to the batches that used the other
   and may still be on sale, or have touched or gone into one that is. For an ingredient, keep both declared until
   no batch on sale has the other.
+- **Look-alike letters from another alphabet make a new name too.** `mixer` with a Cyrillic `е` is
+  accepted beside `mixer`, and batches on the two have no recorded contact. Choose from the list, and
+  type a new name yourself instead of pasting it. If one seems to be listed twice, treat it as above.
+- **A declaration for the wrong ingredient can't be taken back,** and may pass batches that have the
+  allergen. Check the name and the supplier before sending one. To mend it, record another for the same
+  date that says what really holds. If the ingredient had no declaration, nothing makes it undeclared
+  again. So record, for that date, that it may contain all 14, until its supplier's own replaces that.
 - **The records can't tell old stock from new.** A declaration that drops an allergen clears every
   batch that's started from its date on, even one made from an earlier delivery. While any old stock is
   in use, add the new recipe as a separate ingredient, and don't confirm the drop.
@@ -153,10 +169,18 @@ A starter takes it back to the starter's first day: about 1 s for one year, and 
   has a wrong one, log it again and then retract the wrong batch. If a declaration has a wrong date,
   record it again from the right one, and replace the wrong one with another for the same date that
   says what really holds then. Either may need `"backdated": true` or `"drops_allergens": true`.
-- **Asking for other branches is slow where many never fully clean some equipment.** With 13 such
-  branches and three years of records it took 15 to 23 s, and it gives up at 60 s. Fully clean every
-  piece regularly, ovens included, and log it. Meanwhile, search one branch at a time. A starter
-  that's years old slows its branch's searches in the same way, however well that branch is cleaned.
+- **A search that has to go back over 21 years of 150 batches a day gets 507,** and so do the other
+  branches' alternatives. That's about 1.2 million batches of four steps, and the 1 GiB that a search
+  may use. It fails sooner if the server is short of memory, so allow 500 MB for each ten-year search
+  that may run at once. Fully clean every piece of equipment, with nothing carried over, and log it.
+- **Asking for other branches takes as long as searching each in turn,** and gives up at 60 s. With 13
+  that never cleaned their ovens, and three years of 60 batches a day, it took 9 to 13 s. By the times
+  above, five with ten years of 150 a day would be too many for all 14 allergens, and nine for one. Fully
+  clean every piece regularly, ovens included, and log it. Meanwhile, search one branch at a time.
+- **Many slow searches at once hold up every other request,** at every branch, logging included. Each
+  keeps one of the server's 16 database connections until it's done, and `SQL_POOL` sets that number.
+  Wait for a slow answer, and don't ask again meanwhile. If logging is held up, note the real times and
+  send them afterwards, before anything that shared the equipment goes on sale.
 
 ## What's proved, and what's tested
 
@@ -186,7 +210,7 @@ Of judging a batch (rules 1 to 4, 9 and 10 in NOTES.md):
 - A batch's verdict is `contains` exactly if an ingredient inside it contains an avoided allergen,
   and `no_recorded_contact` exactly if it has no warnings.
 
-Of looking back (rules 2 and 9):
+Of looking back (rules 2, 9 and 17):
 - A search may read only the recent part of the log, but never stops too soon. That part has exactly
   the same paths to the batches being judged as the whole log has, however long ago they began. That the
   database returns all of that part, and says truly what came before it, is only tested.
@@ -226,6 +250,10 @@ Of saving (rules 1, 3, 6, 8 and 14):
 - Gathering the records, as above, and the lists of products and other branches. So are time zones,
   the time and memory that a search takes, and that the verdicts come back unchanged from the thread
   that works them out.
+- That reading less changes no warning, even where two causes tie (rule 17), and that only the
+  declarations for the batches' days need reading. src/records.tests compares searches with ones on the
+  whole log, and counts what's read as a starter ages. slow/decade.py, which the gate doesn't run, times
+  the built server on ten years of 150 batches a day.
 - Reading the customer's allergens from the query. The proofs start from the list that was read.
   src/search.tests damages each character of a question, and expects a refusal or the same answer.
 - That a warning names the first batch to bring a hazard, that no ingredient is named twice for one

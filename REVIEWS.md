@@ -60,7 +60,7 @@ warning was wrong, and nothing was lost. Both bugs are searches that get no answ
 Their batches were loaded by SQL, as `fill` in test/years.py does: 8 ingredients and 4 steps each, on
 12 pieces of equipment. A starter is a daily `kitchen` batch that uses the last, and goes into 6 loaves.
 
-### Bugs, worst first, not yet fixed
+### Bugs, worst first, both fixed since
 1. **With enough history at one branch, its searches fail, and so do all the others' alternatives.**
    A branch logs 150 batches a day for five years, keeps a starter, and fully cleans everything each
    night. `GET B/search?avoid=sesame` should be answered, since README.md only says that a starter slows
@@ -98,7 +98,7 @@ README.md or NOTES.md names each of these, and each was tried. The last two can 
   component could be refused if the use is before that component's last step.
 
 ## 2027-01-07: second review, of what the last one left out
-The program is as the last review found it, so its two bugs are still open. These all held:
+The program is as the last review found it, so its two bugs were still open. These all held:
 - Upgrading from four older builds, the first included, with the old build still logging beside the
   new. Every search, offer and batch page matched a database that only today's build had written.
   Old rows that today's rules refuse behave as NOTES.md says, and no old build would start again.
@@ -109,7 +109,7 @@ The program is as the last review found it, so its two bugs are still open. Thes
   and one idempotency key from two accounts. No allergen that was asked about was in the server's log.
 - Five years with 20 leftovers a day, or with a new lot of flour in a starter each week: under 5 s.
 
-### Bug, not yet fixed
+### Bug, fixed since
 1. **A search fails on the day that a starter turns 1,024 days old, because of records from before it.**
    A branch has twelve years of 60 batches a day, loaded by SQL as `fill` in test/years.py does, and
    fully cleans those 12 pieces of equipment each night. Its starter is logged through the API, daily
@@ -145,3 +145,7 @@ Each was tried. The first three can pass a batch that has the allergen.
   never fully cleaned. While 16 callers asked for alternatives at once, logging a cleaning at a fourth,
   clean branch took 12 s, and so did its own search. With 30 they took 26 s, and with 8, under 0.2 s. All
   were answered. The number of long searches that run at once could be limited.
+
+The owner decided on both reviews on 2027-01-07. A declaration that drops an allergen has to be
+confirmed, and leftovers can't be taken before their batch was finished. The rest stays, and README.md
+lists it under its limits.
