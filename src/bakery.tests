@@ -92,9 +92,13 @@ pub fn Shop.buy(self, equipment: Str) -> Int {
 
 pub const today: Str = "2027-03-01"
 
-// Takes "05:30" for today, or a whole time.
-fn moment(time: Str) -> Text {
-  if time.size == 5 { "{today}T{time}:00Z" } else { time }
+// These days are over, so work can be logged for any time on them.
+pub const jan_6: Str = "2027-01-06"
+pub const jan_7: Str = "2027-01-07"
+
+// Takes a time of day by UTC, such as "05:30", or else a whole time, which has its own day.
+fn moment(time: Str, day: Str = today) -> Text {
+  if time.size == 5 { "{day}T{time}:00Z" } else { time }
 }
 
 pub fn cleaning_json(equipment: Int, time: Str, kind: Str = "full") -> Text {
@@ -113,13 +117,15 @@ pub fn add_product(name: Str) -> Int { admin().post("/products", name_json(name)
 
 pub data Step is Json { equipment_id: Int, started_at: Text, ended_at: Text }
 
-pub fn step(equipment_id: Int, from: Str, until: Str) -> Step {
-  Step { equipment_id, started_at: moment(from), ended_at: moment(until) }
+pub fn step(equipment_id: Int, from: Str, until: Str, day: Str = today) -> Step {
+  Step { equipment_id, started_at: moment(from, day), ended_at: moment(until, day) }
 }
 
 pub data Use is Json { batch_id: Int, used_at: Text }
 
-pub fn used(batch_id: Int, time: Str) -> Use { Use { batch_id, used_at: moment(time) } }
+pub fn used(batch_id: Int, time: Str, day: Str = today) -> Use {
+  Use { batch_id, used_at: moment(time, day) }
+}
 
 pub fn batch_json(
   product: Int,

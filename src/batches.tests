@@ -72,25 +72,18 @@ test "a retry doesn't log a batch twice, even if a reply is lost" {
   })
 }
 
-fn additions(ingredients: [Int], steps: [Step] = []) -> Text {
-  json.object().put("ingredient_ids", ingredients).put("steps", steps).finish()
-}
-
 test "a step or an ingredient that's added later counts like any other" {
   with_server(() => {
     (quay, hill, has) = (open_shop("Quay"), open_shop("Hill"), stock_pantry())
     bagels = quay.bake(has.bagel, [has.flour], [step(quay.mixer, "05:00", "05:10")])
     _ = quay.bake(has.bun, [has.flour], [step(quay.oven, "07:00", "07:10")])
-    path = "/branches/{quay.id}/batches/{bagels}/additions"
-    expect hill.baker.post(path, additions([has.seeds])).status() == 403
+    expect Shop { ..quay, baker: hill.baker }.add(bagels, [has.seeds]).status() == 403
     expect hill.baker.post("/branches/{hill.id}/batches/{bagels}/additions", "\{}").status() == 404
-    expect quay.baker.post(path, additions([], [step(hill.oven, "06:00", "06:30")]))
-        .text_at("field")
-      == "steps"
+    expect quay.add(bagels, steps: [step(hill.oven, "06:00", "06:30")]).text_at("field") == "steps"
 
-    expect quay.baker.post(path, additions([has.flour, has.seeds])).status() == 204
+    expect quay.add(bagels, [has.flour, has.seeds]).status() == 204
     expect quay.sorted() == "bagel | - | bun"
-    expect quay.baker.post(path, additions([], [step(quay.oven, "06:00", "06:30")])).status() == 204
+    expect quay.add(bagels, steps: [step(quay.oven, "06:00", "06:30")]).status() == 204
     expect quay.sorted() == "bagel | bun | -"
   })
 }
@@ -113,7 +106,7 @@ test "a step on another day brings in that day's declarations" {
       step(quay.mixer, "2027-02-27T18:00:00Z", "2027-02-27T18:10:00Z"),
       step(quay.oven, "06:00", "06:30"),
     ]
-    _ = quay.baker.post("/branches/{quay.id}/batches/{id}/additions", additions([], steps))
+    _ = quay.add(id, steps: steps)
     expect quay.sorted("avoid=milk&day=2027-02-28") == "bun | - | -"
     expect quay.sorted("avoid=eggs&day=2027-02-28") == "bun | - | -"
   })
@@ -130,8 +123,7 @@ fn glaze_buns(shop: Shop, has: Pantry, eggs_from: Str, is_added_later: Bool) -> 
   }
 
   id = shop.bake(has.bun, [has.flour], [mixed], "2027-01-06")
-  path = "/branches/{shop.id}/batches/{id}/additions"
-  expect shop.baker.post(path, additions([glaze])).status() == 204
+  expect shop.add(id, [glaze]).status() == 204
   id
 }
 
@@ -283,17 +275,16 @@ test "added steps are checked with the whole batch, by the branch's clock" {
   with_server(() => {
     (quay, has) = (open_shop("Quay"), stock_pantry())
     id = quay.bake(has.bun, [has.flour], [mixed_on(quay, "2027-01-06")], day: "2027-01-06")
-    path = "/branches/{quay.id}/batches/{id}"
-    before = quay.baker.get(path).body
+    before = quay.page(id).body
 
     too_early = step(quay.mixer, "2026-07-09T22:30:00Z", "2026-07-09T22:40:00Z")
-    reply = quay.baker.post("{path}/additions", additions([has.seeds], [too_early]))
+    reply = quay.add(id, [has.seeds], [too_early])
     expect_too_far_apart(reply, "2026-07-09", "2027-01-06")
-    expect quay.baker.get(path).body == before
+    expect quay.page(id).body == before
 
     next_day = step(quay.mixer, "2026-07-09T23:30:00Z", "2026-07-09T23:40:00Z")
-    expect quay.baker.post("{path}/additions", additions([has.seeds], [next_day])).status() == 204
-    after = quay.baker.get(path)
+    expect quay.add(id, [has.seeds], [next_day]).status() == 204
+    after = quay.page(id)
     expect after.int_at("ingredients.size") == 2 and after.int_at("steps.size") == 2
   })
 }
@@ -302,12 +293,11 @@ test "of two additions at once that are too far apart together, one is saved" {
   with_server(() => {
     (quay, has) = (open_shop("Quay"), stock_pantry())
     id = quay.bake(has.bun, [has.flour], [mixed_on(quay, "2026-10-01")], day: "2026-10-01")
-    path = "/branches/{quay.id}/batches/{id}/additions"
     (a, b) = simulate(
       only: [],
       () => tasks.all(
-        () => quay.baker.post(path, additions([], [mixed_on(quay, "2026-06-01")])).status(),
-        () => quay.baker.post(path, additions([], [mixed_on(quay, "2027-02-01")])).status(),
+        () => quay.add(id, steps: [mixed_on(quay, "2026-06-01")]).status(),
+        () => quay.add(id, steps: [mixed_on(quay, "2027-02-01")]).status(),
       ),
     )
     expect min(a, b) == 204 and max(a, b) == 400
@@ -320,7 +310,7 @@ test "an added step can't end before it starts, or in the future" {
     (quay, has) = (open_shop("Quay"), stock_pantry())
     id = quay.bake(has.bun, [has.flour], [step(quay.mixer, "05:00", "05:10")])
     for wrong in [step(quay.oven, "06:10", "06:00"), step(quay.oven, "08:50", "09:30")] {
-      reply = quay.baker.post("/branches/{quay.id}/batches/{id}/additions", additions([], [wrong]))
+      reply = quay.add(id, steps: [wrong])
       expect reply.status() == 400 and reply.text_at("field") == "steps"
     }
   })
@@ -341,16 +331,16 @@ test "a batch that was saved with a mistyped year still counts, and takes ingred
     """
   with_old_rows([saved], () => {
     quay = Shop { id: 1, baker: hire("baker", 1), counter: hire("counter", 1), mixer: 1, oven: 2 }
-    (path, seeds) = ("/branches/1/batches/1/additions", add_undeclared("sesame seeds"))
+    seeds = add_undeclared("sesame seeds")
     declare(1, ["gluten"], from: "2026-01-01")
     declare(seeds, ["sesame"], from: "2026-01-01")
     expect quay.counter.get("/branches/1/batches?day=2027-01-06").int_at("items.size") == 1
     expect quay.sorted("avoid=sesame&day=2027-01-06") == "- | - | bun"
 
-    expect quay.baker.post(path, additions([seeds])).status() == 204
+    expect quay.add(1, [seeds]).status() == 204
     expect quay.sorted("avoid=sesame&day=2027-01-06") == "bun | - | -"
     for day in ["2026-01-06", "2027-01-06"] {
-      reply = quay.baker.post(path, additions([], [mixed_on(quay, day)]))
+      reply = quay.add(1, steps: [mixed_on(quay, day)])
       expect_too_far_apart(reply, "2026-01-06", "2027-01-06")
     }
 
@@ -393,7 +383,7 @@ test "steps are saved exactly if all of their batch's dates are then within 180 
         if id is none { dates = [max(an_hour(edit rng) / 24, days[0])] }
         path = "/branches/{shop.id}/batches"
         reply = match id {
-          some(batch) => shop.baker.post("{path}/{batch}/additions", additions([], steps))
+          some(batch) => shop.add(batch, steps: steps)
           none =>
             shop.baker.post(path, batch_json(has.bun, [has.flour], steps, date_text(dates[0])))
         }

@@ -2,7 +2,7 @@
 import json
 import random { Rng }
 import ./bakery {
-  Shop, add_product, add_undeclared, admin, batch_json, declaration_json, name_json, open_shop,
+  Shop, add_product, add_undeclared, admin, batch_json, declaration_json, open_shop,
 }
 import ./hazards { Allergen }
 import ./ledger { Baked, Cleaned, Declared, Ledger, Town, january, time_for }
@@ -20,7 +20,7 @@ pub fn open_business(seed: u64, logs_uses: Bool = true) -> Business {
   var business = Business { rng: random.new(seed), logs_uses }
   for town in Town.all {
     shop = open_shop(town.name, town.time_zone)
-    _ = shop.baker.post("/branches/{shop.id}/equipment", name_json("tray"))
+    _ = shop.buy("tray")
     business.shops.push(shop)
   }
 

@@ -3,7 +3,8 @@ import json { Json }
 import server/scenarios { Reply }
 import server/test_db
 import ./bakery {
-  Shop, Step, Use, batch_json, leftovers_json, open_shop, stock_pantry, with_server,
+  Shop, Use, batch_json, jan_6, jan_7, leftovers_json, open_shop, step, stock_pantry, used,
+  with_server,
 }
 import ./business { open_business }
 import ./ledger { january, time_for }
@@ -11,16 +12,7 @@ import ./model { minute }
 
 with scenarios
 
-const day: Str = "2027-01-06"
-const next_day: Str = "2027-01-07"
-
-fn on(equipment: Int, from: Str, until: Str) -> Step {
-  bakery.step(equipment, "{day}T{from}:00Z", "{day}T{until}:00Z")
-}
-
-fn used(batch: Int, time: Str) -> Use { bakery.used(batch, "{day}T{time}:00Z") }
-
-fn Shop.log_again(self, components: [Use], sold_on: Str = next_day) -> Reply {
+fn Shop.log_again(self, components: [Use], sold_on: Str = jan_7) -> Reply {
   @baker.post("/branches/{@id}/batches", leftovers_json(1, components, sold_on))
 }
 
@@ -34,22 +26,22 @@ test "leftovers can't be taken before their batch's last step ended" {
   with_server(() => {
     (quay, has) = (open_shop("Quay"), stock_pantry())
     slicer = quay.buy("slicer")
-    bagel = quay.bake(has.bagel, [has.seeds], [on(slicer, "08:00", "08:10")], day)
-    steps = [on(quay.mixer, "05:00", "05:10"), on(slicer, "09:00", "09:10")]
-    buns = quay.bake(has.bun, [has.flour], steps, day)
+    bagel = quay.bake(has.bagel, [has.seeds], [step(slicer, "08:00", "08:10", jan_6)], jan_6)
+    steps = [step(quay.mixer, "05:00", "05:10", jan_6), step(slicer, "09:00", "09:10", jan_6)]
+    buns = quay.bake(has.bun, [has.flour], steps, jan_6)
     for time in ["07:00", "09:09", "04:00"] {
-      expect is_too_early(quay.log_again([used(buns, time)]), "{day}T09:10:00")
+      expect is_too_early(quay.log_again([used(buns, time, jan_6)]), "{jan_6}T09:10:00")
     }
 
     expect test_db.rows("select id from batch").size == 2
-    expect quay.log_again([used(buns, "09:10")]).status() == 201
-    expect quay.sorted("avoid=sesame&day={next_day}") == "- | bun | -"
+    expect quay.log_again([used(buns, "09:10", jan_6)]).status() == 201
+    expect quay.sorted("avoid=sesame&day={jan_7}") == "- | bun | -"
     via = "possibly_exposed.0.batches.0.warnings.0.via"
-    expect quay.search("avoid=sesame&day={next_day}").int_at("{via}.source_batch.id") == bagel
+    expect quay.search("avoid=sesame&day={jan_7}").int_at("{via}.source_batch.id") == bagel
 
     // Some that are set aside for the same day aren't leftovers.
-    unsliced = quay.log_again([used(buns, "07:00")], sold_on: day).int_at("id")
-    reply = quay.search("avoid=sesame&day={day}")
+    unsliced = quay.log_again([used(buns, "07:00", jan_6)], sold_on: jan_6).int_at("id")
+    reply = quay.search("avoid=sesame&day={jan_6}")
     expect reply.int_at("possibly_exposed.0.batches.1.id") == unsliced
     expect reply.text_at("possibly_exposed.0.batches.1.verdict") == "no_recorded_contact"
   })
@@ -58,37 +50,41 @@ test "leftovers can't be taken before their batch's last step ended" {
 test "nor before it took its own last component" {
   with_server(() => {
     (quay, has) = (open_shop("Quay"), stock_pantry())
-    glaze = quay.bake(has.loaf, [has.seeds], [on(quay.buy("pan"), "06:00", "06:10")], day)
+    glaze =
+      quay.bake(has.loaf, [has.seeds], [step(quay.buy("pan"), "06:00", "06:10", jan_6)], jan_6)
     quay.set_status(glaze, "kitchen")
-    mixed = on(quay.mixer, "05:00", "05:10")
-    buns = quay.bake(has.bun, [has.flour], [mixed], day, [used(glaze, "10:00")])
-    expect is_too_early(quay.log_again([used(buns, "09:30")]), "{day}T10:00:00")
-    expect quay.log_again([used(buns, "10:00")]).status() == 201
-    expect quay.sorted("avoid=sesame&day={next_day}") == "bun | - | -"
+    mixed = step(quay.mixer, "05:00", "05:10", jan_6)
+    buns = quay.bake(has.bun, [has.flour], [mixed], jan_6, [used(glaze, "10:00", jan_6)])
+    expect is_too_early(quay.log_again([used(buns, "09:30", jan_6)]), "{jan_6}T10:00:00")
+    expect quay.log_again([used(buns, "10:00", jan_6)]).status() == 201
+    expect quay.sorted("avoid=sesame&day={jan_7}") == "bun | - | -"
   })
 }
 
 test "only a new batch with nothing of its own is checked, and only against earlier days' batches" {
   with_server(() => {
     (quay, has) = (open_shop("Quay"), stock_pantry())
-    baked = on(quay.oven, "05:00", "06:00")
+    baked = step(quay.oven, "05:00", "06:00", jan_6)
     (old_buns, new_buns) = (
-      quay.bake(has.bun, [has.flour], [baked], day),
-      quay.bake(has.bun, [has.flour], [baked], next_day),
+      quay.bake(has.bun, [has.flour], [baked], jan_6),
+      quay.bake(has.bun, [has.flour], [baked], jan_7),
     )
-    (early, late) = (used(old_buns, "05:30"), used(old_buns, "06:00"))
-    expect is_too_early(quay.log_again([late, used(new_buns, "06:00"), early]), "{day}T06:00:00")
-    leftovers = quay.log_again([late, used(new_buns, "05:30")]).int_at("id")
+    (early, late) = (used(old_buns, "05:30", jan_6), used(old_buns, "06:00", jan_6))
+    expect is_too_early(
+      quay.log_again([late, used(new_buns, "06:00", jan_6), early]),
+      "{jan_6}T06:00:00",
+    )
+    leftovers = quay.log_again([late, used(new_buns, "05:30", jan_6)]).int_at("id")
     expect quay.add(leftovers, components: [early]).status() == 204
 
     for body in [
-      batch_json(has.bun, [has.flour], [], next_day, [early]),
-      batch_json(has.bun, [], [on(quay.mixer, "07:00", "07:10")], next_day, [early]),
+      batch_json(has.bun, [has.flour], [], jan_7, [early]),
+      batch_json(has.bun, [], [step(quay.mixer, "07:00", "07:10", jan_6)], jan_7, [early]),
     ] {
       expect quay.baker.post("/branches/{quay.id}/batches", body).status() == 201
     }
 
-    empty_lists = batch_json(has.bun, [], [], next_day, [early])
+    empty_lists = batch_json(has.bun, [], [], jan_7, [early])
     expect is_too_early(quay.baker.post("/branches/{quay.id}/batches", empty_lists), "T06:00:00")
   })
 }
@@ -117,7 +113,7 @@ test "however early they're logged as taken, leftovers get every warning that th
       var refusals = List<Reply>()
       for n in 0..20 {
         time = time_for(minute(n))
-        reply = shop.log_again([bakery.used(batch.id, time)], sold_on: january(28))
+        reply = shop.log_again([used(batch.id, time)], sold_on: january(28))
         if reply.status() != 201 {
           refusals.push(reply)
           continue

@@ -3,7 +3,7 @@
 import random
 import server/scenarios
 import server/test_db
-import ./bakery { Pantry, Shop, name_json, open_shop, stock_pantry, with_server }
+import ./bakery { Pantry, Shop, open_shop, stock_pantry, with_server }
 import ./business { allergens, open_business }
 import ./ledger { Ledger, Town }
 import ./model { cleaned, minute, played }
@@ -11,14 +11,13 @@ import ./model { cleaned, minute, played }
 with scenarios
 
 fn day_for(moment: Moment) -> Text { "2027-01-{(moment.seconds() / 60 + 1).zero_pad(2)}" }
-fn time_for(moment: Moment) -> Text { "{day_for(moment)}T06:00:00Z" }
+fn morning_for(moment: Moment) -> Text { "{day_for(moment)}T06:00:00Z" }
 
 // Logs some random work at a new branch, and returns each batch's verdict and the model's.
 fn try_branch(seed: Int, has: Pantry) -> List<(Text, Str)> {
   var rng = random.new(u64(seed))
   shop = open_shop("branch {seed}")
-  tray = shop.baker.post("/branches/{shop.id}/equipment", name_json("tray")).int_at("id")
-  equipment = [shop.mixer, shop.oven, tray]
+  equipment = [shop.mixer, shop.oven, shop.buy("tray")]
 
   var steps = List<Step>(), days = Map<Int, Text>(), sources = Set<Int>()
   for n in 0..8 {
@@ -29,7 +28,11 @@ fn try_branch(seed: Int, has: Pantry) -> List<(Text, Str)> {
     })
 
     sent = own.map(
-      each => bakery.step(each.equipment_id, time_for(each.started_at), time_for(each.ended_at))
+      each => bakery.step(
+        each.equipment_id,
+        morning_for(each.started_at),
+        morning_for(each.ended_at),
+      )
     )
     day = day_for(own[own.size - 1].ended_at)
     id = shop.bake(has.bun, [if n < 2 { has.seeds } else { has.flour }], sent, day)
@@ -46,7 +49,8 @@ fn try_branch(seed: Int, has: Pantry) -> List<(Text, Str)> {
   })
 
   for each in cleanings {
-    expect shop.clean(each.equipment_id, time_for(each.finished_at), each.kind.name).status() == 201
+    expect shop.clean(each.equipment_id, morning_for(each.finished_at), each.kind.name).status()
+      == 201
   }
 
   exposed = played(steps, cleanings, sources)
@@ -156,7 +160,7 @@ type Carrier = starter_in_a_jar | starter_on_the_mixer | sold_out_loaves | uncle
 
 fn nth_day(n: Int) -> Text { "{time.date(Moment.from_seconds(1_780_000_000) + 24h * n)}" }
 
-fn on(equipment: Int, day: Int, time: Str) -> bakery.Step {
+fn brief_step(equipment: Int, day: Int, time: Str) -> bakery.Step {
   bakery.step(equipment, "{nth_day(day)}T{time}:00Z", "{nth_day(day)}T{time}:30Z")
 }
 
@@ -164,17 +168,17 @@ fn on(equipment: Int, day: Int, time: Str) -> bakery.Step {
 // kept from day 0.
 fn work_a_day(shop: Shop, has: Pantry, carrier: Carrier, day: Int, edit kept: Int?) -> Int {
   (date, jar) = (nth_day(day), shop.oven + 1)
-  steps = [on(shop.mixer, day, "05:00"), on(shop.oven, day, "07:00")]
+  steps = [brief_step(shop.mixer, day, "05:00"), brief_step(shop.oven, day, "07:00")]
   bun = shop.bake(has.bun, [has.flour], steps, date)
   if day >= 0 and carrier is :dough {
-    _ = shop.add(bun, steps: [on(shop.mixer, day + 1, "04:00")])
+    _ = shop.add(bun, steps: [brief_step(shop.mixer, day + 1, "04:00")])
   } else if day >= 0 and carrier is not :uncleaned_oven {
-    fed = on(if carrier is :starter_on_the_mixer { shop.mixer } else { jar }, day, "05:30")
+    fed = brief_step(if carrier is :starter_on_the_mixer { shop.mixer } else { jar }, day, "05:30")
     last: List<bakery.Use> = if kept is some(id) { [bakery.used(id, fed.started_at)] } else { [] }
     starter = shop.bake(has.loaf, [has.flour], [fed], date, last)
     raised = [bakery.used(starter, fed.ended_at)]
     if carrier is :sold_out_loaves {
-      _ = shop.bake(has.loaf, [has.flour], [on(shop.oven, day, "06:00")], date, raised)
+      _ = shop.bake(has.loaf, [has.flour], [brief_step(shop.oven, day, "06:00")], date, raised)
     } else {
       _ = shop.add(bun, components: raised)
     }
@@ -216,8 +220,8 @@ test "a search reads no more declarations than were in force on its ingredients'
       bakery.declare(has.seeds, ["sesame"], nth_day(day))
     }
 
-    dough = shop.bake(has.loaf, [has.flour], [on(shop.oven, -9, "05:00")], nth_day(-9))
-    mixed = on(shop.mixer, 0, "05:00")
+    dough = shop.bake(has.loaf, [has.flour], [brief_step(shop.oven, -9, "05:00")], nth_day(-9))
+    mixed = brief_step(shop.mixer, 0, "05:00")
     bun = shop.bake(has.bun, [has.seeds], [mixed], nth_day(1), [bakery.used(dough, mixed.ended_at)])
     with db.Pool = db.new_pool(), db.Db = test_db.of_scene() {
       history = db.snapshot(

@@ -3,18 +3,11 @@
 import tasks
 import server/scenarios
 import ./bakery {
-  Shop, Step, Use, add_product, admin, declare, hire, leftovers_json, open_shop, stock, with_server,
+  Shop, add_product, admin, declare, hire, jan_6, jan_7, leftovers_json, open_shop, step, stock,
+  used, with_server,
 }
 
 with scenarios
-
-const day: Str = "2027-01-06"
-
-fn on(equipment: Int, from: Str, until: Str) -> Step {
-  bakery.step(equipment, "{day}T{from}:00Z", "{day}T{until}:00Z")
-}
-
-fn used(batch: Int, time: Str) -> Use { bakery.used(batch, "{day}T{time}:00Z") }
 
 // The batches are numbered 1 to 4, and so are their products.
 const bagel = 1
@@ -29,29 +22,29 @@ fn morning() -> Morning {
   (tray, bowl) = (shop.buy("tray"), shop.buy("bowl"))
   (flour, milk, seeds) = (stock("flour", "gluten"), stock("milk", "milk"), stock("seeds", "sesame"))
   ids = [
-    shop.bake(add_product("bagel"), [seeds], [on(shop.mixer, "05:00", "05:10")], day),
+    shop.bake(add_product("bagel"), [seeds], [step(shop.mixer, "05:00", "05:10", jan_6)], jan_6),
     shop.bake(
       add_product("roll"),
       [flour],
-      [on(shop.mixer, "05:30", "05:40"), on(tray, "06:00", "06:10")],
-      day,
+      [step(shop.mixer, "05:30", "05:40", jan_6), step(tray, "06:00", "06:10", jan_6)],
+      jan_6,
     ),
-    shop.bake(add_product("scone"), [flour], [on(tray, "06:30", "06:40")], day),
-    shop.bake(add_product("loaf"), [flour], [on(bowl, "05:30", "05:40")], day),
+    shop.bake(add_product("scone"), [flour], [step(tray, "06:30", "06:40", jan_6)], jan_6),
+    shop.bake(add_product("loaf"), [flour], [step(bowl, "05:30", "05:40", jan_6)], jan_6),
   ]
   expect ids == [bagel, roll, scone, loaf]
   Morning { shop, hill: open_shop("Hill"), flour, milk, seeds, tray, bowl }
 }
 
 fn Morning.sorted(self, allergen: Str = "sesame") -> Text {
-  @shop.sorted("avoid={allergen}&day={day}")
+  @shop.sorted("avoid={allergen}&day={jan_6}")
 }
 
 fn Morning.path(self, batch: Int) -> Text { "/branches/{@shop.id}/batches/{batch}" }
 
 // The ids of the batches that the other branch is offered, in the order of their products' names.
 fn Morning.offered(self, allergen: Str) -> Text {
-  reply = @hill.counter.get("/branches/{@hill.id}/alternatives?avoid={allergen}&day={day}")
+  reply = @hill.counter.get("/branches/{@hill.id}/alternatives?avoid={allergen}&day={jan_6}")
   List
     .filled_by(
       reply.int_at("branches.0.products.size"),
@@ -65,14 +58,14 @@ fn Morning.offered(self, allergen: Str) -> Text {
 test "a bagel that's withdrawn still exposes what followed it, and one that's retracted doesn't" {
   with_server(() => {
     it = morning()
-    again = it.shop.bake(bagel, [it.seeds], [on(it.bowl, "05:00", "05:10")], day)
+    again = it.shop.bake(bagel, [it.seeds], [step(it.bowl, "05:00", "05:10", jan_6)], jan_6)
     it.shop.set_status(bagel, "withdrawn")
     expect it.sorted() == "bagel | loaf roll scone | -"
 
     expect it.shop.retract(bagel).status() == 204
     expect it.sorted() == "bagel | loaf | roll scone"
     expect it.offered("sesame") == "[{roll}][{scone}]"
-    reply = it.shop.search("avoid=sesame&day={day}")
+    reply = it.shop.search("avoid=sesame&day={jan_6}")
     expect reply.int_at("contains.0.batches.size") == 1
     expect reply.int_at("contains.0.batches.0.id") == again
     expect reply.int_at("possibly_exposed.0.batches.0.warnings.0.via.source_batch.id") == again
@@ -92,8 +85,13 @@ test "a retracted roll isn't listed or offered, and carries nothing from the mix
 test "a cleaning that fell inside a retracted batch's step counts again" {
   with_server(() => {
     it = morning()
-    expect it.shop.clean(it.shop.mixer, "{day}T05:20:00Z").status() == 201
-    bun = it.shop.bake(add_product("bun"), [it.flour], [on(it.shop.mixer, "04:00", "14:10")], day)
+    expect it.shop.clean(it.shop.mixer, "{jan_6}T05:20:00Z").status() == 201
+    bun = it.shop.bake(
+      add_product("bun"),
+      [it.flour],
+      [step(it.shop.mixer, "04:00", "14:10", jan_6)],
+      jan_6,
+    )
     expect it.sorted() == "bagel | bun roll scone | loaf"
     expect it.shop.retract(bun).status() == 204
     expect it.sorted() == "bagel | - | loaf roll scone"
@@ -104,12 +102,7 @@ test "the look-back goes past a retracted batch to the sesame before it, and end
   with_server(() => {
     it = morning()
     [first, second] = ["2026-02-01", "2026-09-01"].map(date => {
-      it.shop.bake(
-        bagel,
-        [it.seeds],
-        [bakery.step(it.bowl, "{date}T05:00:00Z", "{date}T05:10:00Z")],
-        date,
-      )
+      it.shop.bake(bagel, [it.seeds], [step(it.bowl, "05:00", "05:10", date)], date)
     }) else panic("there are two")
 
     expect it.shop.retract(second).status() == 204
@@ -142,8 +135,8 @@ test "a retracted batch keeps all that it said, names who was first to retract i
 
     for reply in [
       it.shop.add(roll, [it.milk]),
-      it.shop.add(roll, steps: [on(it.bowl, "07:00", "07:10")]),
-      it.shop.add(roll, components: [used(loaf, "07:00")]),
+      it.shop.add(roll, steps: [step(it.bowl, "07:00", "07:10", jan_6)]),
+      it.shop.add(roll, components: [used(loaf, "07:00", jan_6)]),
       it.shop.baker.put("{it.path(roll)}/status", `{"status":"withdrawn"}`),
       it.shop.counter.put("{it.path(roll)}/status", `{"status":"on_sale"}`),
     ] {
@@ -194,10 +187,17 @@ test "what's sent as a batch is retracted is either saved first, or refused" {
 
 // Custard goes into a tart, which is on the tray before the scone. Returns them both.
 fn Morning.fill_tart(self) -> (Int, Int) {
-  custard =
-    @shop.bake(add_product("custard"), [@milk], [on(@shop.buy("pan"), "05:00", "05:10")], day)
-  steps = [on(@tray, "06:15", "06:20")]
-  (custard, @shop.bake(add_product("tart"), [@flour], steps, day, [used(custard, "05:50")]))
+  custard = @shop.bake(
+    add_product("custard"),
+    [@milk],
+    [step(@shop.buy("pan"), "05:00", "05:10", jan_6)],
+    jan_6,
+  )
+  steps = [step(@tray, "06:15", "06:20", jan_6)]
+  (
+    custard,
+    @shop.bake(add_product("tart"), [@flour], steps, jan_6, [used(custard, "05:50", jan_6)]),
+  )
 }
 
 test "a retracted tart leaves no milk on the tray, and stays on its custard's page" {
@@ -213,13 +213,13 @@ test "a retracted tart leaves no milk on the tray, and stays on its custard's pa
 
 test "the days that retracted leftovers added to their component's dates stay" {
   with_server(() => {
-    (it, next_day) = (morning(), "2027-01-07")
-    declare(it.seeds, ["sesame", "eggs"], from: next_day)
+    it = morning()
+    declare(it.seeds, ["sesame", "eggs"], from: jan_7)
     expect it.sorted("eggs") == "- | - | bagel loaf roll scone"
-    leftovers = it.shop.bake(bagel, [], [], next_day, [bakery.used(bagel, "{next_day}T07:00:00Z")])
+    leftovers = it.shop.bake(bagel, [], [], jan_7, [used(bagel, "07:00", jan_7)])
     expect it.shop.retract(leftovers).status() == 204
     expect it.sorted("eggs") == "bagel | roll scone | loaf"
-    expect it.shop.sorted("avoid=eggs&day={next_day}") == "- | - | -"
+    expect it.shop.sorted("avoid=eggs&day={jan_7}") == "- | - | -"
   })
 }
 
@@ -227,9 +227,9 @@ test "a batch can't be retracted until all that it went into have been, whatever
   with_server(() => {
     it = morning()
     (custard, tart) = it.fill_tart()
-    slice = it.shop.bake(add_product("slice"), [], [], day, [used(tart, "07:00")])
+    slice = it.shop.bake(add_product("slice"), [], [], jan_6, [used(tart, "07:00", jan_6)])
     it.shop.set_status(tart, each("on_sale", "withdrawn", "kitchen"))
-    before = it.shop.search("avoid=milk&day={day}").body
+    before = it.shop.search("avoid=milk&day={jan_6}").body
     for (batch, holder) in [(custard, tart), (tart, slice)] {
       reply = it.shop.retract(batch)
       expect reply.status() == 409 and reply.text_at("code") == "in_use"
@@ -237,7 +237,7 @@ test "a batch can't be retracted until all that it went into have been, whatever
       expect not it.shop.page(batch).contains("retracted_by")
     }
 
-    expect it.shop.search("avoid=milk&day={day}").body == before
+    expect it.shop.search("avoid=milk&day={jan_6}").body == before
     for batch in [slice, tart, custard] { expect it.shop.retract(batch).status() == 204 }
     expect it.shop.page(tart).int_at("components.0.batch_id") == custard
     expect it.shop.page(tart).int_at("used_in.0.batch_id") == slice
@@ -248,9 +248,9 @@ test "a retracted batch can't be used, in a new batch or an addition" {
   with_server(() => {
     it = morning()
     expect it.shop.retract(bagel).status() == 204
-    uses = [used(loaf, "07:00"), used(bagel, "07:00")]
+    uses = [used(loaf, "07:00", jan_6), used(bagel, "07:00", jan_6)]
     for reply in [
-      it.shop.baker.post("/branches/{it.shop.id}/batches", leftovers_json(bagel, uses, day)),
+      it.shop.baker.post("/branches/{it.shop.id}/batches", leftovers_json(bagel, uses, jan_6)),
       it.shop.add(scone, components: uses),
     ] {
       expect reply.status() == 400 and reply.text_at("field") == "components"
@@ -268,7 +268,7 @@ test "of a use and its component's retraction at once, one is saved" {
     outcome = simulate(
       only: [],
       () => tasks.all(
-        () => it.shop.add(loaf, components: [used(bagel, "05:35")]).status(),
+        () => it.shop.add(loaf, components: [used(bagel, "05:35", jan_6)]).status(),
         () => it.shop.retract(bagel).status(),
       ),
     )

@@ -1,19 +1,11 @@
 // Custard goes into a tart, which shares the mixer with a roll and the tray with a scone.
 import server/scenarios { Reply }
 import ./bakery {
-  Shop, Step, Use, add_product, add_undeclared, declaration_json, admin, declare, leftovers_json,
-  name_json, open_shop, stock, with_server,
+  Shop, add_product, add_undeclared, declaration_json, admin, declare, leftovers_json, jan_6,
+  open_shop, step, stock, used, with_server,
 }
 
 with scenarios
-
-const day: Str = "2027-01-06"
-
-fn on(equipment: Int, from: Str, until: Str, date: Str = day) -> Step {
-  bakery.step(equipment, "{date}T{from}:00Z", "{date}T{until}:00Z")
-}
-
-fn used(batch: Int, time: Str) -> Use { bakery.used(batch, "{day}T{time}:00Z") }
 
 // The batches are numbered 1 to 4, in this order.
 data Morning {
@@ -33,17 +25,17 @@ fn morning() -> Morning {
   (flour, milk) = (stock("flour", "gluten"), stock("milk", "milk"))
   (almonds, seeds) = (stock("almonds", "tree_nuts"), stock("seeds", "sesame"))
 
-  custard = shop.bake(add_product("custard"), [milk], [on(pan, "05:00", "05:10")], day)
+  custard = shop.bake(add_product("custard"), [milk], [step(pan, "05:00", "05:10", jan_6)], jan_6)
   shop.set_status(custard, "kitchen")
-  steps = [on(shop.mixer, "05:30", "05:40"), on(tray, "06:30", "06:40")]
-  tart = shop.bake(add_product("tart"), [flour], steps, day, [used(custard, "06:00")])
-  roll = shop.bake(add_product("roll"), [flour], [on(shop.mixer, "05:45", "05:50")], day)
-  _ = shop.bake(add_product("scone"), [flour], [on(tray, "07:00", "07:10")], day)
+  steps = [step(shop.mixer, "05:30", "05:40", jan_6), step(tray, "06:30", "06:40", jan_6)]
+  tart = shop.bake(add_product("tart"), [flour], steps, jan_6, [used(custard, "06:00", jan_6)])
+  roll = shop.bake(add_product("roll"), [flour], [step(shop.mixer, "05:45", "05:50", jan_6)], jan_6)
+  _ = shop.bake(add_product("scone"), [flour], [step(tray, "07:00", "07:10", jan_6)], jan_6)
   Morning { shop, flour, almonds, seeds, pan, custard, tart, roll }
 }
 
-fn Morning.sorted(self, allergen: Str) -> Text { @shop.sorted("avoid={allergen}&day={day}") }
-fn Morning.search(self, allergen: Str) -> Reply { @shop.search("avoid={allergen}&day={day}") }
+fn Morning.sorted(self, allergen: Str) -> Text { @shop.sorted("avoid={allergen}&day={jan_6}") }
+fn Morning.search(self, allergen: Str) -> Reply { @shop.search("avoid={allergen}&day={jan_6}") }
 
 // Where the only warning of a product's first batch is in a reply.
 fn only_warning(reply: Reply, group: Str, product: Int) -> Text {
@@ -87,7 +79,7 @@ test "nothing passes back into the custard, and a correction to it follows throu
     expect it.shop.add(it.tart, [it.almonds]).status() == 204
     it.shop.set_status(it.custard, "on_sale")
     expect it.sorted("tree_nuts") == "tart | roll scone | custard"
-    elsewhere = "/branches/{hill.id}/alternatives?avoid=eggs&day={day}"
+    elsewhere = "/branches/{hill.id}/alternatives?avoid=eggs&day={jan_6}"
     expect hill.counter.get(elsewhere).contains(`"name":"tart"`)
 
     expect it.shop.add(it.custard, [add_undeclared("vanilla")]).status() == 204
@@ -107,7 +99,8 @@ test "nothing passes back into the custard, and a correction to it follows throu
 test "what the custard picked up from the pan exposes the tart, unless the pan was cleaned" {
   with_server(() => {
     it = morning()
-    bagel = it.shop.bake(add_product("bagel"), [it.seeds], [on(it.pan, "04:00", "04:10")], day)
+    bagel =
+      it.shop.bake(add_product("bagel"), [it.seeds], [step(it.pan, "04:00", "04:10", jan_6)], jan_6)
     expect it.sorted("sesame") == "bagel | scone tart | roll"
 
     reply = it.search("sesame")
@@ -123,7 +116,7 @@ test "what the custard picked up from the pan exposes the tart, unless the pan w
       == "Made with batch 1 (custard), which shared the pan with batch 5 (bagel), "
         + "made with seeds from Mill & Co, which contains sesame."
 
-    cleaning = it.shop.clean(it.pan, "{day}T04:30:00Z").int_at("id")
+    cleaning = it.shop.clean(it.pan, "{jan_6}T04:30:00Z").int_at("id")
     expect it.sorted("sesame") == "bagel | - | roll scone tart"
     _ = it.shop.baker.post("/branches/{it.shop.id}/cleanings/{cleaning}/retract", "")
     expect it.search("sesame").body == reply.body
@@ -136,15 +129,16 @@ test "what reaches the custard as it's used passes on, and what comes a minute l
   with_server(() => {
     it = morning()
     bowl = it.shop.buy("bowl")
-    _ = it.shop.bake(add_product("bagel"), [it.seeds], [on(bowl, "05:50", "05:55")], day)
-    expect it.shop.add(it.custard, steps: [on(bowl, from, "06:10")]).status() == 204
+    _ = it.shop.bake(add_product("bagel"), [it.seeds], [step(bowl, "05:50", "05:55", jan_6)], jan_6)
+    expect it.shop.add(it.custard, steps: [step(bowl, from, "06:10", jan_6)]).status() == 204
     expect it.sorted("sesame") == expected
   })
 }
 
 fn Morning.add_praline(self, grinder: Int, time: Str) -> Int {
-  praline = @shop.bake(add_product("praline"), [@almonds], [on(grinder, "04:00", "04:10")], day)
-  expect @shop.add(@custard, components: [used(praline, time)]).status() == 204
+  praline =
+    @shop.bake(add_product("praline"), [@almonds], [step(grinder, "04:00", "04:10", jan_6)], jan_6)
+  expect @shop.add(@custard, components: [used(praline, time, jan_6)]).status() == 204
   praline
 }
 
@@ -162,7 +156,12 @@ test "praline in the custard is inside the tart, and what it picked up is only e
       == "Made with batch 1 (custard), which held some of batch 5 (praline), "
         + "made with almonds from Mill & Co, which contains tree nuts."
 
-    _ = it.shop.bake(add_product("tahini"), [it.seeds], [on(grinder, "03:00", "03:10")], day)
+    _ = it.shop.bake(
+      add_product("tahini"),
+      [it.seeds],
+      [step(grinder, "03:00", "03:10", jan_6)],
+      jan_6,
+    )
     expect it.search("sesame").text_at("possibly_exposed.2.batches.0.warnings.0.message")
       == "Made with batch 1 (custard), which held some of batch 5 (praline), which shared the "
         + "grinder with batch 6 (tahini), made with seeds from Mill & Co, which contains sesame."
@@ -180,13 +179,13 @@ test "praline that goes into the custard after the tart was filled isn't in the 
 test "yesterday's rolls go on sale again, with the declarations of both days" {
   with_server(() => {
     (it, roll, yesterday) = (morning(), 3, "2027-01-05")
-    baked = on(it.shop.oven, "05:00", "05:10", yesterday)
+    baked = step(it.shop.oven, "05:00", "05:10", yesterday)
     seeded = it.shop.bake(roll, [it.flour, it.seeds], [baked], yesterday)
-    traces = declaration_json(["sesame"], ["peanuts"], from: day)
+    traces = declaration_json(["sesame"], ["peanuts"], from: jan_6)
     expect admin().post("/ingredients/{it.seeds}/declarations", traces).status() == 201
     expect it.shop.sorted("avoid=peanuts&day={yesterday}") == "- | - | roll"
 
-    leftovers = leftovers_json(roll, [used(seeded, "07:30")], day)
+    leftovers = leftovers_json(roll, [used(seeded, "07:30", jan_6)], jan_6)
     expect it.shop.baker.post("/branches/{it.shop.id}/batches", leftovers).status() == 201
     expect it.sorted("sesame") == "roll | - | scone tart"
     expect it.search("sesame").int_at("contains.0.batches.0.id") == it.roll
@@ -199,18 +198,18 @@ test "yesterday's rolls go on sale again, with the declarations of both days" {
 test "an addition with a use that can't be true is refused whole" {
   with_server(() => {
     (it, hill, dough) = (morning(), open_shop("Hill"), add_product("dough"))
-    elsewhere = hill.bake(dough, [it.flour], [on(hill.mixer, "05:00", "05:10")], day)
+    elsewhere = hill.bake(dough, [it.flour], [step(hill.mixer, "05:00", "05:10", jan_6)], jan_6)
     [too_old, old_enough] = ["2026-07-09", "2026-07-10"].map(date => {
-      it.shop.bake(dough, [it.flour], [on(it.shop.oven, "12:00", "12:00", date)], date)
+      it.shop.bake(dough, [it.flour], [step(it.shop.oven, "12:00", "12:00", date)], date)
     }) else panic("there are two")
 
     for (batch, use) in [
-      (it.custard, used(it.tart, "06:30")),
-      (it.tart, used(it.tart, "06:30")),
-      (it.roll, used(elsewhere, "05:45")),
-      (it.roll, used(it.custard, "04:59")),
-      (it.roll, bakery.used(it.custard, "2027-03-01T09:30:00Z")),
-      (it.roll, used(too_old, "05:45")),
+      (it.custard, used(it.tart, "06:30", jan_6)),
+      (it.tart, used(it.tart, "06:30", jan_6)),
+      (it.roll, used(elsewhere, "05:45", jan_6)),
+      (it.roll, used(it.custard, "04:59", jan_6)),
+      (it.roll, used(it.custard, "09:30", bakery.today)),
+      (it.roll, used(too_old, "05:45", jan_6)),
     ] {
       before = it.shop.page(batch).body
       reply = it.shop.add(batch, [it.almonds], components: [use])
@@ -218,9 +217,9 @@ test "an addition with a use that can't be true is refused whole" {
       expect it.shop.page(batch).body == before
     }
 
-    no_steps = bakery.batch_json(dough, [it.flour], [], day)
+    no_steps = bakery.batch_json(dough, [it.flour], [], jan_6)
     expect it.shop.baker.post("/branches/{it.shop.id}/batches", no_steps).status() == 400
-    for use in [used(it.custard, "05:00"), used(old_enough, "05:45")] {
+    for use in [used(it.custard, "05:00", jan_6), used(old_enough, "05:45", jan_6)] {
       expect it.shop.add(it.roll, [it.almonds], components: [use]).status() == 204
     }
   })
