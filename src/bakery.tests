@@ -7,6 +7,7 @@ import server/scenarios { Reply, TestClient, as_user }
 import server/test_db
 import ./database
 import ./main
+import ./replies
 
 const admin_token: Str = "the admin's token for tests"
 
@@ -225,7 +226,7 @@ pub fn Shop.search(self, query: Str = "avoid=sesame") -> Reply {
 // The products' names, as "those that contain it | those possibly exposed | the rest".
 pub fn Shop.sorted(self, query: Str = "avoid=sesame") -> Text {
   reply = @search(query)
-  ["contains", "possibly_exposed", "no_recorded_contact"]
+  replies.groups
     .map(
       group => List
         .filled_by(reply.int_at("{group}.size"), i => reply.text_at("{group}.{i}.product.name"))

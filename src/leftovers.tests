@@ -1,5 +1,4 @@
 // A batch that's put on sale again on a later day, with nothing of its own.
-import json { Json }
 import server/scenarios { Reply }
 import server/test_db
 import ./bakery {
@@ -7,8 +6,10 @@ import ./bakery {
   with_server,
 }
 import ./business { open_business }
+import ./hazards { Allergen }
 import ./ledger { january, time_for }
 import ./model { minute }
+import ./replies { ShownBatch, batch_in }
 
 with scenarios
 
@@ -89,17 +90,13 @@ test "only a new batch with nothing of its own is checked, and only against earl
   })
 }
 
-data Cause { reason: Text, allergen: Text? }
-data ShownBatch { id: Int, verdict: Text, warnings: List<Cause> }
-data ShownProduct is Json { batches: List<ShownBatch> }
-
 fn Shop.shown(self, batch_id: Int, sold_on: Str) -> ShownBatch {
-  reply = @search("day={sold_on}" + business.allergens.map(it => "&avoid={it.name}").join(""))
-  ["contains", "possibly_exposed", "no_recorded_contact"]
-      .flat_map(group => json.decode<List<ShownProduct>>(reply.json_at(group)))
-      .flat_map(product => product.batches)
-      .first_where(batch => batch.id == batch_id)
-    else panic("it's on sale")
+  avoided = business.allergens.map(it => "&avoid={it.name}").join("")
+  batch_in(@search("day={sold_on}{avoided}"), batch_id)
+}
+
+fn hazards_of(batch: ShownBatch) -> Set<(Text, Allergen?)> {
+  Set.of(batch.warnings.map(it => (it.reason, it.allergen)))
 }
 
 test "however early they're logged as taken, leftovers get every warning that their batch had" {
@@ -120,7 +117,7 @@ test "however early they're logged as taken, leftovers get every warning that th
         }
 
         got = shop.shown(reply.int_at("id"), january(28))
-        expect had.warnings.all(it => got.warnings.has(it))
+        expect hazards_of(got).has_all(hazards_of(had))
         expect got.verdict == "contains" or had.verdict != "contains"
         expect refusals.all(it => is_too_early(it, time))
         break

@@ -7,25 +7,9 @@ import ./business { Business, allergens, open_business, product_count }
 import ./hazards { Allergen, Hazard }
 import ./ledger { Baked, Ledger, Town, feared, january, time_for }
 import ./model { minute, played }
+import ./replies { Component, Named, ShownBatch, Via, Warning, groups, products_under }
 
 with scenarios
-
-data Named { id: Int }
-data Via { equipment: Named, at: Text, earlier_batch: Named, source_batch: Named }
-data Component { used_at: Text, batch: Named, source_batch: Named }
-
-data Warning {
-  reason: Text,
-  allergen: Allergen?,
-  ingredient: Named,
-  component: Component?,
-  via: Via?,
-}
-
-data ShownBatch { id: Int, verdict: Text, warnings: List<Warning> }
-data ShownProduct is Json { product: Named, batches: List<ShownBatch> }
-
-const groups: [Str] = ["contains", "possibly_exposed", "no_recorded_contact"]
 
 fn Warning.is_about(self, hazard: Hazard) -> Bool {
   match hazard {
@@ -45,7 +29,7 @@ fn Business.check_search(self, town: Town, day: Int, avoided: [Allergen]) -> Lis
   for_sale = @ledger.for_sale(town, day)
   var seen = List<ShownBatch>()
   for group in groups {
-    for shown in json.decode<List<ShownProduct>>(reply.json_at(group)) {
+    for shown in products_under(reply, group) {
       batches = for_sale.filter(batch => batch.product_id == shown.product.id)
       verdicts = batches.map(batch => @ledger.verdict(batch, avoided))
       expect shown.batches.map(it => it.id) == batches.map(it => it.id)

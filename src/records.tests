@@ -7,6 +7,7 @@ import ./bakery { Pantry, Shop, open_shop, stock_pantry, with_server }
 import ./business { allergens, open_business }
 import ./ledger { Ledger, Town }
 import ./model { cleaned, minute, played }
+import ./replies { batch_in }
 
 with scenarios
 
@@ -56,23 +57,10 @@ fn try_branch(seed: Int, has: Pantry) -> List<(Text, Str)> {
   exposed = played(steps, cleanings, sources)
   days.map((id, day) => {
     (
-      verdict_of(shop, id, day),
+      batch_in(shop.search("avoid=sesame&day={day}"), id).verdict,
       if exposed.has(id) { "possibly_exposed" } else { "no_recorded_contact" },
     )
   })
-}
-
-fn verdict_of(shop: Shop, batch_id: Int, day: Str) -> Text {
-  reply = shop.search("avoid=sesame&day={day}")
-  for group in ["contains", "possibly_exposed", "no_recorded_contact"] {
-    if reply.int_at("{group}.size") == 0 { continue }
-    for i in 0..reply.int_at("{group}.0.batches.size") {
-      batch = "{group}.0.batches.{i}"
-      if reply.int_at("{batch}.id") == batch_id { return reply.text_at("{batch}.verdict") }
-    }
-  }
-
-  "missing"
 }
 
 test "the server's verdicts agree with the model's" {
