@@ -15,9 +15,12 @@ pub fn with_server(scene: fn()) {
   test_db.run(main.main, database.Migrations.steps, settings: ["ADMIN_TOKEN={admin_token}"], scene)
 }
 
+// The migrations through admin_has_no_stored_token. The next one is batch_dates_stay_close.
+const migrations_before_date_limit = 21
+
 // Starts the server on rows that were saved before a batch's dates had a limit.
 pub fn with_old_rows(inserts: [Sql], scene: fn()) {
-  old_steps = database.Migrations.steps[..21]
+  old_steps = database.Migrations.steps[..migrations_before_date_limit]
   test_db.run(
     main.main,
     old_steps,

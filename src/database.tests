@@ -15,6 +15,9 @@ fn refusal_of(statements: [sql.Statement]) -> Text {
   "saved"
 }
 
+// The whole refusal, since one rule's name can begin with another's.
+fn broke(rule: Str) -> Text { "it broke the rule {rule}" }
+
 fn with_a_batch(scene: fn()) {
   with_server(() => {
     (quay, has) = (open_shop("Quay"), stock_pantry())
@@ -38,8 +41,8 @@ test "a batch can't be saved without a component, or else an ingredient and a st
     values (1, 2, 1, '2027-03-01T07:00Z', '2027-03-01T07:10Z')
     """
   with_a_batch(() => {
-    expect refusal_of([batch, mixed]).contains("batch_has_an_ingredient")
-    expect refusal_of([batch, flour]).contains("batch_has_a_step")
+    expect refusal_of([batch, mixed]) == broke("batch_has_an_ingredient_or_component")
+    expect refusal_of([batch, flour]) == broke("batch_has_a_step_or_component")
     expect refusal_of(each([batch, flour, mixed], [batch, use_of(1, 2)])) == "saved"
   })
 }
@@ -47,11 +50,11 @@ test "a batch can't be saved without a component, or else an ingredient and a st
 test "nothing can be taken out of a batch" {
   with_a_batch(() => {
     expect refusal_of(["delete from batch_ingredient where ingredient_id = 2"])
-      .contains("batch_ingredient_stays")
+      == broke("batch_ingredient_stays")
     expect refusal_of(["update batch_ingredient set ingredient_id = 2 where ingredient_id = 2"])
-      .contains("batch_ingredient_is_final")
-    expect refusal_of(["delete from step where id = 2"]).contains("step_stays")
-    expect refusal_of(["update step set equipment_id = 1"]).contains("step_is_final")
+      == broke("batch_ingredient_is_final")
+    expect refusal_of(["delete from step where id = 2"]) == broke("step_stays")
+    expect refusal_of(["update step set equipment_id = 1"]) == broke("step_is_final")
   })
 }
 
@@ -65,12 +68,12 @@ test "a batch's days have to cover its steps, and never shrink" {
     values (1, 1, 1, '2027-03-01T23:00Z', '2027-03-02T01:00Z', '2027-03-01', '2027-03-02')
     """
   with_a_batch(() => {
-    expect refusal_of([early]).contains("batch_days_cover_its_steps")
-    expect refusal_of([late]).contains("batch_days_cover_its_steps")
+    expect refusal_of([early]) == broke("batch_days_cover_its_steps")
+    expect refusal_of([late]) == broke("batch_days_cover_its_steps")
     expect refusal_of([early, "update batch set first_day = '2027-02-28'"]) == "saved"
     expect refusal_of([late, "update batch set last_day = '2027-03-02'"]) == "saved"
-    expect refusal_of(["update batch set first_day = day"]).contains("batch_days_never_shrink")
-    expect refusal_of(["update batch set last_day = day"]).contains("batch_days_never_shrink")
+    expect refusal_of(["update batch set first_day = day"]) == broke("batch_days_never_shrink")
+    expect refusal_of(["update batch set last_day = day"]) == broke("batch_days_never_shrink")
   })
 }
 
@@ -86,7 +89,7 @@ test "a step can't be saved if its batch's dates are then more than 180 days apa
   }
 
   with_a_batch(() => {
-    expect refusal_of([mixed, too_far]).contains("batch_dates_stay_close")
+    expect refusal_of([mixed, too_far]) == broke("batch_dates_stay_close")
     expect refusal_of([mixed, furthest]) == "saved"
   })
 }
@@ -113,8 +116,8 @@ test "a use is of its own branch's batch, and can't be changed or taken out" {
   with_four_batches(() => {
     expect refusal_of([use_of(4, 1)]).contains("a link to another record")
     expect refusal_of([use_of(1, 2)]) == "saved"
-    expect refusal_of(["update batch_component set component_id = 3"]).contains("use_is_final")
-    expect refusal_of(["delete from batch_component"]).contains("use_stays")
+    expect refusal_of(["update batch_component set component_id = 3"]) == broke("use_is_final")
+    expect refusal_of(["delete from batch_component"]) == broke("use_stays")
   })
 }
 
@@ -123,9 +126,9 @@ test "a use's day is among the dates of both batches, which stay within 180 days
   with_four_batches(() => {
     late = use_of(1, 2, "2027-03-02")
     expect refusal_of(["update batch set last_day = day + 180 where id = {other}"]) == "saved"
-    expect refusal_of([late]).contains(rule)
+    expect refusal_of([late]) == broke(rule)
     expect refusal_of([late, "update batch set last_day = day + 181 where id = {id}"])
-      .contains(rule)
+      == broke(rule)
     expect refusal_of([late, "update batch set last_day = day + 180 where id = {id}"]) == "saved"
   })
 }
@@ -133,7 +136,7 @@ test "a use's day is among the dates of both batches, which stay within 180 days
 test "no batch can be put inside itself" {
   with_four_batches(() => {
     expect refusal_of([use_of(1, 2), use_of(2, 3), use_of(1, 3)]) == "saved"
-    expect refusal_of([use_of(each(1, 2, 3), 1)]).contains("no_batch_is_inside_itself")
+    expect refusal_of([use_of(each(1, 2, 3), 1)]) == broke("no_batch_is_inside_itself")
   })
 }
 
@@ -152,7 +155,7 @@ test "a retracted batch can't be changed, brought back or removed" {
       "update batch set status = 'withdrawn'",
     ]
     for change in changes {
-      expect refusal_of([change]).contains("retracted_batch_is_final")
+      expect refusal_of([change]) == broke("retracted_batch_is_final")
     }
 
     expect refusal_of(["delete from batch"]).contains("a link to another record")
@@ -162,7 +165,7 @@ test "a retracted batch can't be changed, brought back or removed" {
 test "a retracted batch can't be used" {
   with_four_batches(() => {
     expect refusal_of([retraction_of(1)]) == "saved"
-    expect refusal_of([use_of(1, 2)]).contains("component_is_not_retracted")
+    expect refusal_of([use_of(1, 2)]) == broke("component_is_not_retracted")
     expect refusal_of([use_of(3, 2)]) == "saved"
   })
 }
