@@ -125,6 +125,8 @@ pub fn step(equipment_id: Int, from: Str, until: Str, day: Str = today) -> Step 
   Step { equipment_id, started_at: moment(from, day), ended_at: moment(until, day) }
 }
 
+pub fn mixed_on(shop: Shop, day: Str) -> Step { step(shop.mixer, "05:00", "05:10", day) }
+
 pub data Use is Json { batch_id: Int, used_at: Text }
 
 pub fn used(batch_id: Int, time: Str, day: Str = today) -> Use {
@@ -188,6 +190,11 @@ pub fn Shop.retract(self, batch: Int) -> Reply {
 }
 
 pub fn Shop.page(self, batch: Int) -> Reply { @counter.get("/branches/{@id}/batches/{batch}") }
+
+pub fn expect_too_far_apart(reply: Reply, earliest: Str, latest: Str, field: Str = "steps") {
+  expect reply.status() == 400 and reply.text_at("field") == field
+  expect reply.text_at("error").contains(earliest) and reply.text_at("error").contains(latest)
+}
 
 // The products, and ingredients of which only the seeds have sesame.
 pub data Pantry { bun: Int, bagel: Int, loaf: Int, flour: Int, seeds: Int }

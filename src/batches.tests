@@ -1,11 +1,11 @@
 import json
 import random { Rng }
 import tasks
-import server/scenarios { Reply }
+import server/scenarios
 import server/test_db
 import ./bakery {
-  Pantry, Shop, Step, admin, with_old_rows, declare, stock_pantry, add_product, add_undeclared,
-  batch_json, hire, leftovers_json, open_shop, step, used, with_server,
+  Pantry, Shop, with_old_rows, declare, stock_pantry, add_product, add_undeclared, batch_json,
+  expect_too_far_apart, hire, mixed_on, open_shop, step, used, with_server,
 }
 import ./ledger { Town }
 
@@ -238,13 +238,6 @@ test "a step that spans the clocks going back past midnight is on both days" {
 
 // ## Dates that are too far apart
 
-fn mixed_on(shop: Shop, day: Str) -> Step { step(shop.mixer, "{day}T05:00:00Z", "{day}T05:10:00Z") }
-
-fn expect_too_far_apart(reply: Reply, earliest: Str, latest: Str, field: Str = "steps") {
-  expect reply.status() == 400 and reply.text_at("field") == field
-  expect reply.text_at("error").contains(earliest) and reply.text_at("error").contains(latest)
-}
-
 test "a batch is refused if its dates are more than 180 days apart" {
   with_server(() => {
     (quay, has) = (open_shop("Quay"), stock_pantry())
@@ -405,162 +398,5 @@ test "steps are saved exactly if all of their batch's dates are then within 180 
 
     expect test_db.rows("select id from step").size == steps_saved
     expect spans.count(it => it == 180) >= 20 and spans.count(it => it == 181) >= 20
-  })
-}
-
-// ## Components
-
-fn Shop.knead(self, has: Pantry, day: Str = "2027-03-01") -> Int {
-  @bake(has.bun, [has.flour], [mixed_on(self, day)], day)
-}
-
-fn is_refused(reply: Reply) -> Bool {
-  reply.status() == 400 and reply.text_at("field") == "components"
-}
-
-test "a page has a batch's uses both ways, by time and then id, and an exact repeat once" {
-  with_server(() => {
-    (quay, has) = (open_shop("Quay"), stock_pantry())
-    (a, b, c) = (quay.knead(has), quay.knead(has), quay.knead(has))
-    sent = [used(b, "07:00"), used(a, "07:00"), used(b, "06:00"), used(b, "07:00")]
-    d = quay.bake(has.loaf, [has.flour], [step(quay.oven, "08:00", "08:10")], components: sent)
-    expect quay.add(d, components: [used(a, "2027-03-01T08:00:00+01:00")]).status() == 204
-    expect quay.add(c, components: [used(b, "07:00")]).status() == 204
-
-    (six, seven) = ("2027-03-01T06:00:00.000Z", "2027-03-01T07:00:00.000Z")
-    expect quay.page(d).json_at("components")
-      == json.encode([used(b, six), used(a, seven), used(b, seven)])
-    expect quay.page(b).json_at("used_in")
-      == json.encode([used(d, six), used(c, seven), used(d, seven)])
-    expect quay.page(d).json_at("used_in") == "[]" and quay.page(b).json_at("components") == "[]"
-  })
-}
-
-test "a new batch is refused whole if one of its components wasn't there to be used" {
-  with_server(() => {
-    (quay, hill, has) = (open_shop("Quay"), open_shop("Hill"), stock_pantry())
-    (dough, elsewhere) = (quay.knead(has), hill.knead(has))
-    for wrong in [
-      used(elsewhere, "06:00"),
-      used(elsewhere + 1, "06:00"),  // This is the id that the new batch would get.
-      used(dough, "04:59"),
-      used(dough, "09:30"),
-      used(dough, "0000-01-01T00:00:00Z"),
-      used(dough, "9999-12-31T23:59:59Z"),
-    ] {
-      steps = [step(quay.oven, "08:00", "08:10")]
-      body = batch_json(has.loaf, [has.flour], steps, components: [used(dough, "06:00"), wrong])
-      expect is_refused(quay.baker.post("/branches/{quay.id}/batches", body))
-    }
-
-    expect test_db.rows("select id from batch").size == 2
-  })
-}
-
-test "only a batch with a component may leave out its ingredients or its steps" {
-  with_server(() => {
-    (quay, has) = (open_shop("Quay"), stock_pantry())
-    (path, dough) = ("/branches/{quay.id}/batches", used(quay.knead(has), "06:00"))
-    mixed = mixed_on(quay, "2027-03-01")
-    bare = json.object().put("product_id", has.bun).put("day", "2027-03-01")
-    for (body, error) in [
-      (bare.put("steps", [mixed]), "ingredient_ids: is needed"),
-      (bare.put("ingredient_ids", [has.flour]), "steps: is needed"),
-      (
-        bare.put("ingredient_ids", List<Int>()).put("steps", [mixed]),
-        "ingredient_ids: can't be empty",
-      ),
-      (bare.put("ingredient_ids", [has.flour]).put("steps", List<Step>()), "steps: can't be empty"),
-    ] {
-      for without in [body, body.put("components", List<bakery.Use>())] {
-        expect quay.baker.post(path, without.finish()).text_at("error") == error
-      }
-
-      expect quay.baker.post(path, body.put("components", [dough]).finish()).status() == 201
-    }
-
-    expect quay.baker.post(path, leftovers_json(has.bun, [dough], "2027-02-28")).text_at("field")
-      == "day"
-    expect is_refused(quay.baker.post(path, leftovers_json(has.bun, [dough], "2028-03-01")))
-  })
-}
-
-test "a batch starts at its first component's use, if that's before its first step" {
-  with_server(() => {
-    (quay, has) = (open_shop("Quay"), stock_pantry())
-    (starter, bun) = (quay.knead(has, "2027-02-27"), quay.knead(has))
-    fed = used(starter, "2027-02-28T06:00:00Z")
-    dough = quay.bake(has.loaf, [has.flour], [mixed_on(quay, "2027-03-01")], "2027-02-28", [fed])
-    expect is_refused(quay.add(bun, components: [used(dough, "2027-02-28T05:59:59Z")]))
-    expect quay.add(bun, components: [used(dough, "2027-02-28T06:00:00Z")]).status() == 204
-  })
-}
-
-test "a use's day, by the branch's clock, has to be within 180 days of both batches' dates" {
-  with_server(() => {
-    (tokyo, has) = (open_shop("Ginza", "Asia/Tokyo"), stock_pantry())
-    (jam, bun) = (tokyo.knead(has, "2026-07-10"), tokyo.knead(has, "2027-01-06"))
-    (last, too_late) = (used(jam, "2027-01-06T14:59:00Z"), used(jam, "2027-01-06T15:00:00Z"))
-    var reply = tokyo.add(bun, components: [last, too_late])
-    expect_too_far_apart(reply, "2026-07-10", "2027-01-07", "components")
-    expect tokyo.add(bun, components: [last]).status() == 204
-
-    // The jam's dates now run through that use.
-    reply = tokyo.add(jam, steps: [mixed_on(tokyo, "2026-07-09")])
-    expect_too_far_apart(reply, "2026-07-09", "2027-01-06")
-
-    // Each of these fits the bun alone, but not with the other.
-    early = used(jam, "2026-07-10T06:00:00Z")
-    reply = tokyo.add(bun, steps: [mixed_on(tokyo, "2027-01-07")], components: [early])
-    expect_too_far_apart(reply, "2026-07-10", "2027-01-07", "components")
-
-    for (mixed, field) in [("2027-01-07", "components"), ("2026-07-10", "steps")] {
-      body = batch_json(has.bun, [has.flour], [mixed_on(tokyo, mixed)], "2027-01-07", [early])
-      reply = tokyo.baker.post("/branches/{tokyo.id}/batches", body)
-      expect_too_far_apart(reply, "2026-07-10", "2027-01-07", field)
-    }
-  })
-}
-
-test "of two uses at once that would make a loop together, one is saved" {
-  set_time_limit(120s)
-  with_server(() => {
-    (quay, has) = (open_shop("Quay"), stock_pantry())
-    (a, c) = (quay.knead(has), quay.knead(has))
-
-    // In the longer loop, the two requests have no batch in common.
-    var b = a, d = c
-    if each(false, true) {
-      mixed = [mixed_on(quay, "2027-03-01")]
-      b = quay.bake(has.bun, [has.flour], mixed, components: [used(a, "08:00")])
-      d = quay.bake(has.bun, [has.flour], mixed, components: [used(c, "08:00")])
-    }
-
-    (first, second) = simulate(
-      only: [],
-      () => tasks.all(
-        () => quay.add(c, components: [used(b, "06:00")]),
-        () => quay.add(a, components: [used(d, "07:00")]),
-      ),
-    )
-    expect (first.status() == 204 and is_refused(second))
-      or (second.status() == 204 and is_refused(first))
-  })
-}
-
-test "bakers who use one batch at the same time all count among its dates" {
-  set_time_limit(120s)
-  with_server(() => {
-    (quay, has) = (open_shop("Quay"), stock_pantry())
-    (jam, a, b) = (quay.knead(has, "2027-02-01"), quay.knead(has), quay.knead(has))
-    statuses = simulate(
-      only: [],
-      () => tasks.all(
-        () => quay.add(a, components: [used(jam, "06:00")]).status(),
-        () => quay.add(b, components: [used(jam, "2027-02-15T06:00:00Z")]).status(),
-      ),
-    )
-    expect statuses == (204, 204)
-    expect test_db.rows("select last_day from batch where id = {jam}") == [["2027-03-01"]]
   })
 }

@@ -1,13 +1,20 @@
-// Custard goes into a tart, which shares the mixer with a roll and the tray with a scone.
+// Batches that go into other batches. leftovers.tests and retractions.tests have those two rules.
+import json
+import tasks
 import server/scenarios { Reply }
+import server/test_db
 import ./bakery {
-  Shop, add_product, add_undeclared, declaration_json, admin, declare, leftovers_json, jan_6,
-  open_shop, step, stock, used, with_server,
+  Pantry, Shop, Step, add_product, add_undeclared, admin, batch_json, declaration_json,
+  expect_too_far_apart, jan_6, leftovers_json, mixed_on, open_shop, step, stock, stock_pantry, used,
+  with_server,
 }
 
 with scenarios
 
-// The batches are numbered 1 to 4, in this order.
+// ## What a component passes on
+
+// Custard goes into a tart, which shares the mixer with a roll and the tray with a scone. The
+// batches are numbered 1 to 4, in that order.
 data Morning {
   shop: Shop,
   flour: Int,
@@ -195,6 +202,55 @@ test "yesterday's rolls go on sale again, with the declarations of both days" {
   })
 }
 
+// ## Logging a use
+
+fn Shop.knead(self, has: Pantry, day: Str = "2027-03-01") -> Int {
+  @bake(has.bun, [has.flour], [mixed_on(self, day)], day)
+}
+
+fn is_refused(reply: Reply) -> Bool {
+  reply.status() == 400 and reply.text_at("field") == "components"
+}
+
+test "a page has a batch's uses both ways, by time and then id, and an exact repeat once" {
+  with_server(() => {
+    (quay, has) = (open_shop("Quay"), stock_pantry())
+    (a, b, c) = (quay.knead(has), quay.knead(has), quay.knead(has))
+    sent = [used(b, "07:00"), used(a, "07:00"), used(b, "06:00"), used(b, "07:00")]
+    d = quay.bake(has.loaf, [has.flour], [step(quay.oven, "08:00", "08:10")], components: sent)
+    expect quay.add(d, components: [used(a, "2027-03-01T08:00:00+01:00")]).status() == 204
+    expect quay.add(c, components: [used(b, "07:00")]).status() == 204
+
+    (six, seven) = ("2027-03-01T06:00:00.000Z", "2027-03-01T07:00:00.000Z")
+    expect quay.page(d).json_at("components")
+      == json.encode([used(b, six), used(a, seven), used(b, seven)])
+    expect quay.page(b).json_at("used_in")
+      == json.encode([used(d, six), used(c, seven), used(d, seven)])
+    expect quay.page(d).json_at("used_in") == "[]" and quay.page(b).json_at("components") == "[]"
+  })
+}
+
+test "a new batch is refused whole if one of its components wasn't there to be used" {
+  with_server(() => {
+    (quay, hill, has) = (open_shop("Quay"), open_shop("Hill"), stock_pantry())
+    (dough, elsewhere) = (quay.knead(has), hill.knead(has))
+    for wrong in [
+      used(elsewhere, "06:00"),
+      used(elsewhere + 1, "06:00"),  // This is the id that the new batch would get.
+      used(dough, "04:59"),
+      used(dough, "09:30"),
+      used(dough, "0000-01-01T00:00:00Z"),
+      used(dough, "9999-12-31T23:59:59Z"),
+    ] {
+      steps = [step(quay.oven, "08:00", "08:10")]
+      body = batch_json(has.loaf, [has.flour], steps, components: [used(dough, "06:00"), wrong])
+      expect is_refused(quay.baker.post("/branches/{quay.id}/batches", body))
+    }
+
+    expect test_db.rows("select id from batch").size == 2
+  })
+}
+
 test "an addition with a use that can't be true is refused whole" {
   with_server(() => {
     (it, hill, dough) = (morning(), open_shop("Hill"), add_product("dough"))
@@ -217,10 +273,118 @@ test "an addition with a use that can't be true is refused whole" {
       expect it.shop.page(batch).body == before
     }
 
-    no_steps = bakery.batch_json(dough, [it.flour], [], jan_6)
+    no_steps = batch_json(dough, [it.flour], [], jan_6)
     expect it.shop.baker.post("/branches/{it.shop.id}/batches", no_steps).status() == 400
     for use in [used(it.custard, "05:00", jan_6), used(old_enough, "05:45", jan_6)] {
       expect it.shop.add(it.roll, [it.almonds], components: [use]).status() == 204
     }
+  })
+}
+
+test "only a batch with a component may leave out its ingredients or its steps" {
+  with_server(() => {
+    (quay, has) = (open_shop("Quay"), stock_pantry())
+    (path, dough) = ("/branches/{quay.id}/batches", used(quay.knead(has), "06:00"))
+    mixed = mixed_on(quay, "2027-03-01")
+    bare = json.object().put("product_id", has.bun).put("day", "2027-03-01")
+    for (body, error) in [
+      (bare.put("steps", [mixed]), "ingredient_ids: is needed"),
+      (bare.put("ingredient_ids", [has.flour]), "steps: is needed"),
+      (
+        bare.put("ingredient_ids", List<Int>()).put("steps", [mixed]),
+        "ingredient_ids: can't be empty",
+      ),
+      (bare.put("ingredient_ids", [has.flour]).put("steps", List<Step>()), "steps: can't be empty"),
+    ] {
+      for without in [body, body.put("components", List<bakery.Use>())] {
+        expect quay.baker.post(path, without.finish()).text_at("error") == error
+      }
+
+      expect quay.baker.post(path, body.put("components", [dough]).finish()).status() == 201
+    }
+
+    expect quay.baker.post(path, leftovers_json(has.bun, [dough], "2027-02-28")).text_at("field")
+      == "day"
+    expect is_refused(quay.baker.post(path, leftovers_json(has.bun, [dough], "2028-03-01")))
+  })
+}
+
+test "a batch starts at its first component's use, if that's before its first step" {
+  with_server(() => {
+    (quay, has) = (open_shop("Quay"), stock_pantry())
+    (starter, bun) = (quay.knead(has, "2027-02-27"), quay.knead(has))
+    fed = used(starter, "2027-02-28T06:00:00Z")
+    dough = quay.bake(has.loaf, [has.flour], [mixed_on(quay, "2027-03-01")], "2027-02-28", [fed])
+    expect is_refused(quay.add(bun, components: [used(dough, "2027-02-28T05:59:59Z")]))
+    expect quay.add(bun, components: [used(dough, "2027-02-28T06:00:00Z")]).status() == 204
+  })
+}
+
+test "a use's day, by the branch's clock, has to be within 180 days of both batches' dates" {
+  with_server(() => {
+    (tokyo, has) = (open_shop("Ginza", "Asia/Tokyo"), stock_pantry())
+    (jam, bun) = (tokyo.knead(has, "2026-07-10"), tokyo.knead(has, "2027-01-06"))
+    (last, too_late) = (used(jam, "2027-01-06T14:59:00Z"), used(jam, "2027-01-06T15:00:00Z"))
+    var reply = tokyo.add(bun, components: [last, too_late])
+    expect_too_far_apart(reply, "2026-07-10", "2027-01-07", "components")
+    expect tokyo.add(bun, components: [last]).status() == 204
+
+    // The jam's dates now run through that use.
+    reply = tokyo.add(jam, steps: [mixed_on(tokyo, "2026-07-09")])
+    expect_too_far_apart(reply, "2026-07-09", "2027-01-06")
+
+    // Each of these fits the bun alone, but not with the other.
+    early = used(jam, "2026-07-10T06:00:00Z")
+    reply = tokyo.add(bun, steps: [mixed_on(tokyo, "2027-01-07")], components: [early])
+    expect_too_far_apart(reply, "2026-07-10", "2027-01-07", "components")
+
+    for (mixed, field) in [("2027-01-07", "components"), ("2026-07-10", "steps")] {
+      body = batch_json(has.bun, [has.flour], [mixed_on(tokyo, mixed)], "2027-01-07", [early])
+      reply = tokyo.baker.post("/branches/{tokyo.id}/batches", body)
+      expect_too_far_apart(reply, "2026-07-10", "2027-01-07", field)
+    }
+  })
+}
+
+test "of two uses at once that would make a loop together, one is saved" {
+  set_time_limit(120s)
+  with_server(() => {
+    (quay, has) = (open_shop("Quay"), stock_pantry())
+    (a, c) = (quay.knead(has), quay.knead(has))
+
+    // In the longer loop, the two requests have no batch in common.
+    var b = a, d = c
+    if each(false, true) {
+      mixed = [mixed_on(quay, "2027-03-01")]
+      b = quay.bake(has.bun, [has.flour], mixed, components: [used(a, "08:00")])
+      d = quay.bake(has.bun, [has.flour], mixed, components: [used(c, "08:00")])
+    }
+
+    (first, second) = simulate(
+      only: [],
+      () => tasks.all(
+        () => quay.add(c, components: [used(b, "06:00")]),
+        () => quay.add(a, components: [used(d, "07:00")]),
+      ),
+    )
+    expect (first.status() == 204 and is_refused(second))
+      or (second.status() == 204 and is_refused(first))
+  })
+}
+
+test "bakers who use one batch at the same time all count among its dates" {
+  set_time_limit(120s)
+  with_server(() => {
+    (quay, has) = (open_shop("Quay"), stock_pantry())
+    (jam, a, b) = (quay.knead(has, "2027-02-01"), quay.knead(has), quay.knead(has))
+    statuses = simulate(
+      only: [],
+      () => tasks.all(
+        () => quay.add(a, components: [used(jam, "06:00")]).status(),
+        () => quay.add(b, components: [used(jam, "2027-02-15T06:00:00Z")]).status(),
+      ),
+    )
+    expect statuses == (204, 204)
+    expect test_db.rows("select last_day from batch where id = {jam}") == [["2027-03-01"]]
   })
 }
