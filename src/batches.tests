@@ -5,7 +5,7 @@ import server/scenarios
 import server/test_db
 import ./bakery {
   Pantry, Shop, with_old_rows, declare, stock_pantry, add_product, add_undeclared, batch_json,
-  expect_too_far_apart, hire, mixed_on, open_shop, step, used, with_server,
+  expect_too_far_apart, hire, jan_6, jan_7, mixed_on, open_shop, step, used, with_server,
 }
 import ./ledger { Town }
 
@@ -54,6 +54,64 @@ test "a batch with a gap or a mistake in it is refused whole" {
     all_ancient = batch_json(bun, [flour], [mixed_on(quay, "0000-01-01")], day: "0000-01-01")
     expect quay.baker.post("/branches/{quay.id}/batches", all_ancient).status() == 400
     expect test_db.rows("select id from batch").is_empty()
+  })
+}
+
+test "a new batch with several mistakes is refused for them in a fixed order" {
+  with_server(() => {
+    (quay, hill, has) = (open_shop("Quay"), open_shop("Hill"), stock_pantry())
+    backwards = step(hill.mixer, "05:10", "05:00", jan_6)
+    (elsewhere, unknown) = (step(hill.mixer, "05:00", "05:10", jan_6), used(99, "05:00", jan_6))
+    for (field, body) in [
+      ("ingredient_ids", batch_json(99, [], [backwards], jan_6)),
+      ("product_id", batch_json(99, [99], [backwards], jan_6, [unknown])),
+      ("steps", batch_json(has.bun, [99], [backwards], jan_6, [unknown])),
+      ("components", batch_json(has.bun, [99], [elsewhere], jan_6, [unknown])),
+      ("day", batch_json(has.bun, [99], [elsewhere], "2027-01-05")),
+      ("ingredient_ids", batch_json(has.bun, [99], [elsewhere], jan_6)),
+      ("steps", batch_json(has.bun, [has.flour], [elsewhere], jan_6)),
+    ] {
+      reply = quay.baker.post("/branches/{quay.id}/batches", body)
+      expect reply.status() == 400 and reply.text_at("field") == field
+    }
+
+    expect test_db.rows("select id from batch").is_empty()
+  })
+}
+
+test "so is an addition" {
+  with_server(() => {
+    (quay, hill, has) = (open_shop("Quay"), open_shop("Hill"), stock_pantry())
+    roll = quay.bake(add_product("roll"), [has.flour], [mixed_on(quay, jan_6)], jan_6)
+    before = quay.page(roll).body
+    for (field, ingredient, mixer) in [
+      ("ingredient_ids", 99, hill.mixer),
+      ("steps", has.seeds, hill.mixer),
+      ("components", has.seeds, quay.mixer),
+    ] {
+      mixed = step(mixer, "06:00", "06:10", jan_6)
+      reply = quay.add(roll, [ingredient], [mixed], [used(99, "06:00", jan_6)])
+      expect reply.status() == 400 and reply.text_at("field") == field
+    }
+
+    expect quay.page(roll).body == before
+  })
+}
+
+test "a day's batches are listed a page at a time, the latest first" {
+  with_server(() => {
+    (quay, has) = (open_shop("Quay"), stock_pantry())
+    ids = [jan_6, jan_6, jan_6, jan_7].map(
+      day => quay.bake(has.bun, [has.flour], [mixed_on(quay, day)], day)
+    )
+    path = "/branches/{quay.id}/batches?day={jan_6}&limit=2"
+    first = quay.counter.get(path)
+    expect first.int_at("items.size") == 2
+    expect first.int_at("items.0.id") == ids[2] and first.int_at("items.1.id") == ids[1]
+
+    last = quay.counter.get("{path}&after={first.text_at("next")}")
+    expect last.int_at("items.size") == 1 and last.int_at("items.0.id") == ids[0]
+    expect not last.body.contains(`"next"`)
   })
 }
 

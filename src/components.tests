@@ -346,6 +346,25 @@ test "a use's day, by the branch's clock, has to be within 180 days of both batc
   })
 }
 
+test "of a retracted component and one that's too old, the first that was logged is blamed" {
+  with_server(() => {
+    (quay, has) = (open_shop("Quay"), stock_pantry())
+    (early_jam, dough, late_jam, bun) = (
+      quay.knead(has, "2026-07-01"),
+      quay.knead(has),
+      quay.knead(has, "2026-07-02"),
+      quay.knead(has),
+    )
+    expect quay.retract(dough).status() == 204
+
+    reply = quay.add(bun, components: [used(dough, "06:00"), used(early_jam, "06:00")])
+    expect_too_far_apart(reply, "2026-07-01", "2027-03-01", "components")
+    expect quay.add(bun, components: [used(late_jam, "06:00"), used(dough, "06:00")])
+        .text_at("error")
+      == "components: one was retracted"
+  })
+}
+
 test "of two uses at once that would make a loop together, one is saved" {
   set_time_limit(120s)
   with_server(() => {

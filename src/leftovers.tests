@@ -2,8 +2,8 @@
 import server/scenarios { Reply }
 import server/test_db
 import ./bakery {
-  Shop, Use, batch_json, jan_6, jan_7, leftovers_json, open_shop, step, stock_pantry, used,
-  with_server,
+  Shop, Use, batch_json, jan_6, jan_7, leftovers_json, mixed_on, open_shop, step, stock_pantry,
+  used, with_server,
 }
 import ./business { open_business }
 import ./hazards { Allergen }
@@ -87,6 +87,37 @@ test "only a new batch with nothing of its own is checked, and only against earl
 
     empty_lists = batch_json(has.bun, [], [], jan_7, [early])
     expect is_too_early(quay.baker.post("/branches/{quay.id}/batches", empty_lists), "T06:00:00")
+  })
+}
+
+test "a retracted batch has no leftovers, and is refused as any component would be" {
+  with_server(() => {
+    (quay, has) = (open_shop("Quay"), stock_pantry())
+    buns = quay.bake(has.bun, [has.flour], [mixed_on(quay, jan_6)], jan_6)
+    expect quay.retract(buns).status() == 204
+    for (time, error) in [
+      ("05:05", "components: one was retracted"),
+      ("04:00", "components: one is used before it was started"),
+    ] {
+      reply = quay.log_again([used(buns, time, jan_6)])
+      expect reply.status() == 400 and reply.text_at("error") == error
+    }
+  })
+}
+
+test "leftovers of leftovers can't be taken before the first were" {
+  with_server(() => {
+    (tokyo, has, jan_5) = (open_shop("Ginza", "Asia/Tokyo"), stock_pantry(), "2027-01-05")
+    bagel = tokyo.bake(has.bagel, [has.seeds], [mixed_on(tokyo, jan_5)], jan_5)
+    first = tokyo.log_again([used(bagel, "07:00", jan_6)], sold_on: jan_6).int_at("id")
+    expect is_too_early(tokyo.log_again([used(first, "06:59", jan_6)]), "2027-01-06T07:00:00.000Z")
+
+    second = tokyo.log_again([used(first, "07:00", jan_6)])
+    expect second.status() == 201
+    shown = batch_in(tokyo.search("avoid=sesame&day={jan_7}"), second.int_at("id"))
+    expect shown.verdict == "contains" and shown.warnings.size == 1
+    component = shown.warnings[0].component
+    expect component?.batch.id == first and component?.source_batch.id == bagel
   })
 }
 

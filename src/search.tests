@@ -1,6 +1,10 @@
 import tasks
 import server/scenarios { anonymous, checkpoint, move_clock }
-import ./bakery { add_undeclared, declare, open_shop, step, stock_pantry, with_server }
+import ./bakery {
+  add_product, add_undeclared, admin, declaration_json, declare, jan_6, mixed_on, open_shop, step,
+  stock_pantry, used, with_server,
+}
+import ./replies { batch_in }
 
 with scenarios
 
@@ -146,6 +150,61 @@ test "sesame is followed across the days, through a dough that rested and a clea
     _ = (quay.clean(quay.mixer, "2027-02-26T19:00:00Z"), quay.clean(quay.oven, "04:00"))
     _ = quay.bake(has.bun, [has.flour], [step(quay.oven, "06:30", "06:50")])
     expect quay.sorted() == "- | bun | -"
+  })
+}
+
+test "sesame is followed back through a starter, to what was in its jar before it" {
+  with_server(() => {
+    (quay, has, dec_1) = (open_shop("Quay"), stock_pantry(), "2026-12-01")
+    (jar, starter) = (quay.buy("jar"), add_product("starter"))
+    bagel = quay.bake(has.bagel, [has.seeds], [step(quay.mixer, "04:00", "04:10", dec_1)], dec_1)
+    steps = [step(quay.mixer, "04:30", "04:40", dec_1), step(jar, "05:00", "05:10", dec_1)]
+    paste = quay.bake(add_product("paste"), [has.flour], steps, dec_1)
+    first = quay.bake(starter, [has.flour], [step(jar, "06:00", "06:10", dec_1)], dec_1)
+    for piece in [quay.mixer, jar] {
+      expect quay.clean(piece, "{dec_1}T20:00:00Z").status() == 201
+    }
+
+    fed = step(jar, "06:00", "06:10", jan_6)
+    second = quay.bake(starter, [has.flour], [fed], jan_6, [used(first, "06:00", jan_6)])
+    for batch in [first, second] { quay.set_status(batch, "kitchen") }
+    loaf = quay.bake(has.loaf, [has.flour], [], jan_6, [used(second, "07:00", jan_6)])
+
+    question = "avoid=sesame&day={jan_6}"
+    expect quay.sorted(question) == "- | loaf | -"
+    expect batch_in(quay.search(question), loaf).warnings is [warning]
+      and warning.via is some(via)
+      and (via.equipment.id, via.earlier_batch.id, via.source_batch.id) == (jar, paste, bagel)
+
+    expect quay.clean(quay.mixer, "{dec_1}T04:20:00Z").status() == 201
+    expect quay.sorted(question) == "- | - | loaf"
+  })
+}
+
+test "what an ingredient contains is named before what it may contain, even for one allergen" {
+  with_server(() => {
+    (quay, praline) = (open_shop("Quay"), add_undeclared("praline"))
+    declared = declaration_json(["tree_nuts"], ["tree_nuts", "milk"])
+    expect admin().post("/ingredients/{praline}/declarations", declared).status() == 201
+    _ = quay.bake(add_product("tart"), [praline], [mixed_on(quay, jan_6)], jan_6)
+
+    reply = quay.search("avoid=tree_nuts&avoid=milk&day={jan_6}")
+    warnings = "contains.0.batches.0.warnings"
+    expect reply.int_at("{warnings}.size") == 3
+    for i, fact in ["contains tree nuts", "may contain milk", "may contain tree nuts"] {
+      expect reply.text_at("{warnings}.{i}.message").ends_with("which {fact}.")
+    }
+  })
+}
+
+test "other branches are searched for the asking branch's today, and not their own" {
+  with_server(() => {
+    (tokyo, honolulu) = (open_shop("Ginza", "Asia/Tokyo"), open_shop("Waikiki", "Pacific/Honolulu"))
+    (has, mixed) = (stock_pantry(), step(honolulu.mixer, "05:00", "05:10"))
+    ids = ["2027-02-28", "2027-03-01"].map(day => honolulu.bake(has.bun, [has.flour], [mixed], day))
+    reply = tokyo.counter.get("/branches/{tokyo.id}/alternatives?avoid=sesame")
+    expect reply.text_at("day") == "2027-03-01"
+    expect reply.json_at("branches.0.products.0.batch_ids") == "[{ids[1]}]"
   })
 }
 
