@@ -4,93 +4,31 @@ import error
 import json { Json }
 import sql { Row }
 import time { Date }
-import server/db { Page, Tx }
-import server/http { Created, SignedIn }
+import server/db { Tx }
+import server/http { Created }
 import server/row
 import server/verbs { Verbs }
 import ./access { Baker, Seller }
-import ./api { Added, Paging }
+import ./api { Added }
 import ./branches
 import ./hazards { Days }
-import ./ingredients { Ingredient }
 import ./products
 
 pub fn add_routes(edit router: http.Router<Text>) {
-  router.query("GET /branches/:branch_id/batches", list_batches)
-  router.query("GET /branches/:branch_id/batches/:id", show_batch)
   router.change("POST /branches/:branch_id/batches", log_batch)
   router.change("POST /branches/:branch_id/batches/:id/additions", add_to_batch)
   router.change("PUT /branches/:branch_id/batches/:id/status", set_status)
-  router.change("POST /branches/:branch_id/batches/:id/retract", retract_batch)
 }
-
-// ## Reading the log
 
 // A `kitchen` batch is made to go into others, as custard is. Only one that's `on_sale` is listed.
-type Status = on_sale | withdrawn | kitchen
-Status is Json
-Status is Row
+pub type Status = on_sale | withdrawn | kitchen
+pub Status is Json
+pub Status is Row
 
-data Batch is Json, Row {
-  id: Int,
-  product_id: Int,
-  day: Date,
-  status: Status,
-  logged_by: Int,
-  retracted_by: Int?,
-}
-
-data OnDay is http.Query { day: Date? = none }
-
-fn list_batches(
-  _: SignedIn<Text>,
-  edit tx: Tx,
-  branch_id: Int,
-  on: OnDay,
-  paging: Paging,
-) -> Page<Batch> {
-  _ = error.found(branches.find(edit tx, branch_id))
-  var rows = access.logged_batches(branch_id)
-  if on.day is some(day) { rows = rows.where("day = {day}") }
-  tx.page<Batch>(rows, "id desc", paging.page())
-}
-
-data BatchStep is Json, Row { equipment_id: Int, started_at: Moment, ended_at: Moment }
+pub data BatchStep is Json, Row { equipment_id: Int, started_at: Moment, ended_at: Moment }
 
 // A use as one of its two batches sees it. `batch_id` is the other.
-data BatchUse is Json, Row { batch_id: Int, used_at: Moment }
-
-data WholeBatch is Json {
-  batch: Batch,
-  ingredients: List<Ingredient>,
-  steps: List<BatchStep>,
-  components: List<BatchUse>,
-  used_in: List<BatchUse>,
-}
-
-fn show_batch(_: SignedIn<Text>, edit tx: Tx, branch_id: Int, id: Int) -> WholeBatch {
-  WholeBatch {
-    batch: error.found(tx.find<Batch>(access.logged_batches(branch_id), id)),
-    ingredients: tx.all<Ingredient>("""
-      select ingredient.* from {access.ingredients()}
-      join {access.batch_ingredients(branch_id)} on ingredient_id = ingredient.id
-      where batch_id = {id} order by ingredient.id
-      """),
-    steps: tx.all<BatchStep>(
-      "select * from {access.logged_steps(branch_id)} where batch_id = {id} order by started_at, id"
-    ),
-    components: tx.all<BatchUse>("""
-      select component_id as batch_id, used_at from {access.logged_uses(branch_id)}
-      where batch_id = {id} order by used_at, component_id
-      """),
-    used_in: tx.all<BatchUse>("""
-      select batch_id, used_at from {access.logged_uses(branch_id)}
-      where component_id = {id} order by used_at, batch_id
-      """),
-  }
-}
-
-// ## Writing it
+pub data BatchUse is Json, Row { batch_id: Int, used_at: Moment }
 
 // `day` is the day that it's for sale.
 data NewBatch {
@@ -146,7 +84,7 @@ data Additions is Json {
   components: List<BatchUse> = [],
 }
 
-data SavedBatch is Row { id: Int, day: Date, days: Days, retracted_by: Int? }
+pub data SavedBatch is Row { id: Int, day: Date, days: Days, retracted_by: Int? }
 
 fn find_to_change(edit tx: Tx, branch_id: Int, id: Int) -> SavedBatch {
   saved = error.found(tx.find<SavedBatch>(access.logged_batches(branch_id), id))
@@ -199,16 +137,6 @@ fn set_status(seller: Seller, edit tx: Tx, id: Int, new: NewStatus) {
   _ = find_to_change(edit tx, seller.branch_id(), id)
   tx.must_change(
     "update {access.batches_to_sell(seller)} set status = {new.status} where id = {id}"
-  )
-}
-
-// For one that was logged wrong. It stays in the log, but no longer counts.
-fn retract_batch(baker: Baker, edit tx: Tx, id: Int) {
-  saved = error.found(tx.find<SavedBatch>(access.logged_batches(baker.branch_id()), id))
-  if saved.retracted_by is not none { return }
-  check_not_in_use(edit tx, baker, id)
-  tx.must_change(
-    "update {access.editable_batches(baker)} set retracted_by = {baker.account_id()} where id = {id}"
   )
 }
 
@@ -365,20 +293,6 @@ fn check_no_loop(edit tx: Tx, baker: Baker, batch_id: Int, components: [BatchUse
   if looped is not none {
     fail api.invalid("components", "one would put a batch inside itself")
   }
-}
-
-// Without its custard, a tart would pass for milk. Transactions are serializable, so a batch can't
-// be used while it's being retracted.
-fn check_not_in_use(edit tx: Tx, baker: Baker, id: Int) {
-  holder = tx.one<Int>("""
-    select batch_id from {access.uses(baker.branch_id())} where component_id = {id}
-    order by batch_id limit 1
-    """)
-    else return
-  fail error.conflict(
-    "That batch went into batch {holder}. Log that one again with the right component, and retract it first.",
-    code: "in_use",
-  )
 }
 
 data UseRow is Row { branch_id: Int, batch_id: Int, use: DatedUse }

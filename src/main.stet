@@ -10,12 +10,14 @@ import server/db { Db, Tx }
 import server/http
 import ./access { Role }
 import ./accounts
+import ./batch_pages
 import ./batches
 import ./branches
 import ./database
 import ./equipment
 import ./ingredients
 import ./products
+import ./retractions
 import ./search
 
 // No route saves a step without its days, which Postgres compares with its batch's.
@@ -33,7 +35,9 @@ fn add_routes(edit router: http.Router<Text>) {
   ingredients.add_routes(edit router)
   equipment.add_routes(edit router)
   products.add_routes(edit router)
+  batch_pages.add_routes(edit router)
   batches.add_routes(edit router)
+  retractions.add_routes(edit router)
   search.add_routes(edit router)
   router.health("/healthz", () => true)
 }
