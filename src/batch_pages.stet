@@ -8,7 +8,8 @@ import server/http { SignedIn }
 import server/verbs { Verbs }
 import ./access
 import ./api { Paging }
-import ./batches { BatchStep, BatchUse, Status }
+import ./batch_steps { BatchStep }
+import ./batches { BatchUse, Status }
 import ./branches
 import ./ingredients { Ingredient }
 

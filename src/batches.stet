@@ -10,6 +10,8 @@ import server/row
 import server/verbs { Verbs }
 import ./access { Baker, Seller }
 import ./api { Added }
+import ./batch_dates { SavedBatch, days_of }
+import ./batch_steps { BatchStep }
 import ./branches
 import ./hazards { Days }
 import ./products
@@ -24,8 +26,6 @@ pub fn add_routes(edit router: http.Router<Text>) {
 pub type Status = on_sale | withdrawn | kitchen
 pub Status is Json
 pub Status is Row
-
-pub data BatchStep is Json, Row { equipment_id: Int, started_at: Moment, ended_at: Moment }
 
 // A use as one of its two batches sees it. `batch_id` is the other.
 pub data BatchUse is Json, Row { batch_id: Int, used_at: Moment }
@@ -55,14 +55,17 @@ fn log_batch(baker: Baker, edit tx: Tx, new: NewBatch) -> Created<Added> {
   ingredient_ids = new.listed("ingredient_ids", new.ingredient_ids)
   sent_steps = new.listed("steps", new.steps)
   _ = error.check_field("product_id", products.find(edit tx, new.product_id), "isn't a product")
-  steps = dated(edit tx, baker, sent_steps)
+  steps = batch_steps.dated(edit tx, baker, sent_steps)
   step_days = steps.map(each => each.days)
-  if not steps.is_empty() { check_dates("steps", new.day, days_of(step_days)) }
-  check_times(sent_steps)
+  if not steps.is_empty() {
+    batch_dates.check_close("steps", new.day, days_of(step_days))
+  }
+
+  batch_steps.check_times(steps)
   if ingredient_ids.is_empty() and steps.is_empty() { check_leftovers(edit tx, baker, new) }
   uses = checked_uses(edit tx, baker, new.components)
   days = days_of(step_days + uses.map(each => each.days()))
-  check_dates("components", new.day, days)
+  batch_dates.check_close("components", new.day, days)
   if new.day < days.first_day { fail api.invalid("day", "is before the batch was started") }
 
   added = row.required(tx.execute_one<Added>("""
@@ -73,7 +76,8 @@ fn log_batch(baker: Baker, edit tx: Tx, new: NewBatch) -> Created<Added> {
     returning id
     """))
   save_ingredients(edit tx, baker, added.id, ingredient_ids)
-  save_steps(edit tx, baker, added.id, steps)
+  batch_steps.check_equipment(edit tx, baker, steps)
+  batch_steps.save(edit tx, baker, added.id, steps)
   save_uses(edit tx, baker, added.id, uses)
   Created(added)
 }
@@ -83,8 +87,6 @@ data Additions is Json {
   steps: List<BatchStep> = [],
   components: List<BatchUse> = [],
 }
-
-pub data SavedBatch is Row { id: Int, day: Date, days: Days, retracted_by: Int? }
 
 fn find_to_change(edit tx: Tx, branch_id: Int, id: Int) -> SavedBatch {
   saved = error.found(tx.find<SavedBatch>(access.logged_batches(branch_id), id))
@@ -100,10 +102,11 @@ fn add_to_batch(baker: Baker, edit tx: Tx, id: Int, more: Additions) {
   var saved = find_to_change(edit tx, baker.branch_id(), id)
   save_ingredients(edit tx, baker, id, more.ingredient_ids)
   if not more.steps.is_empty() {
-    steps = dated(edit tx, baker, more.steps)
+    steps = batch_steps.dated(edit tx, baker, more.steps)
     saved.days = add_days(edit tx, baker, saved, steps.map(each => each.days), "steps")
-    check_times(more.steps)
-    save_steps(edit tx, baker, id, steps)
+    batch_steps.check_times(steps)
+    batch_steps.check_equipment(edit tx, baker, steps)
+    batch_steps.save(edit tx, baker, id, steps)
   }
 
   if not more.components.is_empty() {
@@ -116,17 +119,9 @@ fn add_to_batch(baker: Baker, edit tx: Tx, id: Int, more: Additions) {
 
 // Returns all of the batch's days. If they're too far apart, it blames `field`.
 fn add_days(edit tx: Tx, baker: Baker, saved: SavedBatch, more: [Days], field: Str) -> Days {
-  days = days_of([saved.days] + more)
-  check_dates(field, saved.day, days)
-
-  // Bakers who use one custard at the same time needn't take turns at its row.
-  if days != saved.days {
-    tx.must_change("""
-      update {access.editable_batches(baker)}
-      set first_day = {days.first_day}, last_day = {days.last_day} where id = {saved.id}
-      """)
-  }
-
+  days = saved.days_with(more)
+  batch_dates.check_close(field, saved.day, days)
+  batch_dates.save(edit tx, baker, saved, days)
   days
 }
 
@@ -138,54 +133,6 @@ fn set_status(seller: Seller, edit tx: Tx, id: Int, new: NewStatus) {
   tx.must_change(
     "update {access.batches_to_sell(seller)} set status = {new.status} where id = {id}"
   )
-}
-
-// Postgres has the same limit, in batch_dates_stay_close and the two rules that a use fits.
-const max_days_apart = 180
-
-// Takes a batch's day of sale, and the days of all of its steps and uses.
-fn check_dates(field: Str, day: Date, days: Days) {
-  (earliest, latest) = (min(day, days.first_day), max(day, days.last_day))
-  if time.days_between(earliest, latest) > max_days_apart {
-    span: error.Sentence = "from {api.spelled(earliest)} to {api.spelled(latest)}"
-    fail api.invalid(field, "the batch's dates run {span}, which is over {max_days_apart} days")
-  }
-}
-
-fn check_times(steps: [BatchStep]) {
-  now = Clock.now()
-  for step in steps {
-    if step.ended_at < step.started_at { fail api.invalid("steps", "one ends before it starts") }
-    if step.ended_at > now { fail api.invalid("steps", "one ends in the future") }
-  }
-}
-
-// A step, and the days that it's on by its branch's clock.
-data DatedStep is Row { step: BatchStep, days: Days }
-
-fn dated(edit tx: Tx, baker: Baker, steps: [BatchStep]) -> List<DatedStep> {
-  zone = row.required(branches.find(edit tx, baker.branch_id())).zone()
-  steps.map(step => {
-    // Where the clocks go back just after midnight, a step can end on the day before it started.
-    (start, end) = (zone.to_local(step.started_at).date, zone.to_local(step.ended_at).date)
-    DatedStep { step, days: Days { first_day: min(start, end), last_day: max(start, end) } }
-  })
-}
-
-fn days_of(parts: [Days]) -> Days {
-  require not parts.is_empty()
-
-  // They cover every part, and go no further.
-  claim every each in parts {
-    result.first_day <= each.first_day and each.last_day <= result.last_day
-  }
-
-  claim any each in parts { each.first_day == result.first_day }
-  claim any each in parts { each.last_day == result.last_day }
-
-  var days = parts[0]
-  for each in parts { days = days.widened_to(each) }
-  days
 }
 
 data BatchIngredient is Row { branch_id: Int, batch_id: Int, ingredient_id: Int }
@@ -203,19 +150,6 @@ fn save_ingredients(edit tx: Tx, baker: Baker, batch_id: Int, ids: [Int]) {
     rows,
     on_conflict: "(batch_id, ingredient_id) do nothing",
   )
-}
-
-data StepRow is Row { branch_id: Int, batch_id: Int, step: DatedStep }
-
-// Postgres refuses to commit these unless their batch's days cover them.
-fn save_steps(edit tx: Tx, baker: Baker, batch_id: Int, steps: [DatedStep]) {
-  known = Set.of(tx.all<Int>("select id from {access.equipment(baker.branch_id())}"))
-  if not steps.all(each => known.has(each.step.equipment_id)) {
-    fail api.invalid("steps", "one isn't on this branch's equipment")
-  }
-
-  rows = steps.map(step => StepRow { branch_id: baker.branch_id(), batch_id, step })
-  _ = tx.insert_all(access.editable_steps(baker), rows)
 }
 
 // ## Components

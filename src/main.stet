@@ -11,6 +11,7 @@ import server/http
 import ./access { Role }
 import ./accounts
 import ./batch_pages
+import ./batch_steps
 import ./batches
 import ./branches
 import ./database
@@ -21,7 +22,7 @@ import ./retractions
 import ./search
 
 // No route saves a step without its days, which Postgres compares with its batch's.
-claim never uses access.editable_steps except [batches.save_steps]
+claim never uses access.editable_steps except [batch_steps.save]
 
 // Nor does any save a use without adding its day to its component's.
 claim never uses access.editable_uses except [batches.save_uses]

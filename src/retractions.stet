@@ -4,7 +4,7 @@ import server/db { Tx }
 import server/http
 import server/verbs { Verbs }
 import ./access { Baker }
-import ./batches { SavedBatch }
+import ./batch_dates { SavedBatch }
 
 pub fn add_routes(edit router: http.Router<Text>) {
   router.change("POST /branches/:branch_id/batches/:id/retract", retract_batch)
