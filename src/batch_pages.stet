@@ -9,8 +9,9 @@ import server/verbs { Verbs }
 import ./access
 import ./api { Paging }
 import ./batch_steps { BatchStep }
-import ./batches { BatchUse, Status }
+import ./batches { Status }
 import ./branches
+import ./components { BatchUse }
 import ./ingredients { Ingredient }
 
 pub fn add_routes(edit router: http.Router<Text>) {

@@ -12,7 +12,7 @@ import ./access { Baker, Seller }
 import ./api { Added }
 import ./batch_dates { SavedBatch, days_of }
 import ./batch_steps { BatchStep }
-import ./branches
+import ./components { BatchUse }
 import ./hazards { Days }
 import ./products
 
@@ -26,9 +26,6 @@ pub fn add_routes(edit router: http.Router<Text>) {
 pub type Status = on_sale | withdrawn | kitchen
 pub Status is Json
 pub Status is Row
-
-// A use as one of its two batches sees it. `batch_id` is the other.
-pub data BatchUse is Json, Row { batch_id: Int, used_at: Moment }
 
 // `day` is the day that it's for sale.
 data NewBatch {
@@ -51,6 +48,16 @@ fn NewBatch.listed<T: Copy>(self, field: Str, items: List<T>?) -> List<T> {
   given
 }
 
+// A batch with no ingredients or steps of its own is the leftovers of each of its components that
+// was for an earlier day, and hasn't been retracted. Returns their ids.
+fn NewBatch.leftovers_of(self, edit tx: Tx, branch_id: Int) -> Set<Int> {
+  if not (@ingredient_ids else []).is_empty() or not (@steps else []).is_empty() { return Set() }
+  ids = @components.map(use => use.batch_id)
+  Set.of(
+    tx.all<Int>("select id from {access.batches(branch_id)} where id = any({ids}) and day < {@day}")
+  )
+}
+
 fn log_batch(baker: Baker, edit tx: Tx, new: NewBatch) -> Created<Added> {
   ingredient_ids = new.listed("ingredient_ids", new.ingredient_ids)
   sent_steps = new.listed("steps", new.steps)
@@ -62,9 +69,10 @@ fn log_batch(baker: Baker, edit tx: Tx, new: NewBatch) -> Created<Added> {
   }
 
   batch_steps.check_times(steps)
-  if ingredient_ids.is_empty() and steps.is_empty() { check_leftovers(edit tx, baker, new) }
-  uses = checked_uses(edit tx, baker, new.components)
-  days = days_of(step_days + uses.map(each => each.days()))
+  uses = components.load(edit tx, baker, new.components)
+  uses.check_leftovers(new.leftovers_of(edit tx, baker.branch_id()))
+  uses.check_were_there()
+  days = days_of(step_days + uses.days())
   batch_dates.check_close("components", new.day, days)
   if new.day < days.first_day { fail api.invalid("day", "is before the batch was started") }
 
@@ -78,7 +86,8 @@ fn log_batch(baker: Baker, edit tx: Tx, new: NewBatch) -> Created<Added> {
   save_ingredients(edit tx, baker, added.id, ingredient_ids)
   batch_steps.check_equipment(edit tx, baker, steps)
   batch_steps.save(edit tx, baker, added.id, steps)
-  save_uses(edit tx, baker, added.id, uses)
+  uses.check_components_can_change()
+  uses.save(edit tx, baker, added.id)
   Created(added)
 }
 
@@ -110,10 +119,12 @@ fn add_to_batch(baker: Baker, edit tx: Tx, id: Int, more: Additions) {
   }
 
   if not more.components.is_empty() {
-    uses = checked_uses(edit tx, baker, more.components)
-    check_no_loop(edit tx, baker, id, more.components)
-    _ = add_days(edit tx, baker, saved, uses.map(each => each.days()), "components")
-    save_uses(edit tx, baker, id, uses)
+    uses = components.load(edit tx, baker, more.components)
+    uses.check_were_there()
+    uses.check_no_loop(edit tx, baker, id)
+    _ = add_days(edit tx, baker, saved, uses.days(), "components")
+    uses.check_components_can_change()
+    uses.save(edit tx, baker, id)
   }
 }
 
@@ -149,105 +160,5 @@ fn save_ingredients(edit tx: Tx, baker: Baker, batch_id: Int, ids: [Int]) {
     access.editable_batch_ingredients(baker),
     rows,
     on_conflict: "(batch_id, ingredient_id) do nothing",
-  )
-}
-
-// ## Components
-
-// `day` is by the branch's clock.
-data DatedUse is Row { component_id: Int, used_at: Moment, day: Date }
-
-fn DatedUse.days(self) -> Days { Days { first_day: @day, last_day: @day } }
-
-data Start is Row { id: Int, started_at: Moment }
-
-// Refuses a use whose component wasn't there at the time.
-fn checked_uses(edit tx: Tx, baker: Baker, components: [BatchUse]) -> List<DatedUse> {
-  if components.is_empty() { return [] }
-  (branch_id, ids) = (baker.branch_id(), components.map(each => each.batch_id))
-  found = tx.all<Start>("""
-    select id, min(at) as started_at from (
-      select batch_id, started_at from {access.logged_steps(branch_id)} where batch_id = any({ids})
-      union all
-      select batch_id, used_at from {access.logged_uses(branch_id)} where batch_id = any({ids})
-    ) as work (id, at) group by id
-    """)
-  starts = Map.of(found, each => (each.id, each.started_at))
-
-  now = Clock.now()
-  zone = row.required(branches.find(edit tx, branch_id)).zone()
-  components.map(each => {
-    (component_id, used_at) = (each.batch_id, each.used_at)
-    started_at =
-      starts.get(component_id) else fail api.invalid("components", "one isn't this branch's batch")
-    if used_at > now { fail api.invalid("components", "one is used in the future") }
-    if used_at < started_at {
-      fail api.invalid("components", "one is used before it was started")
-    }
-
-    DatedUse { component_id, used_at, day: zone.to_local(used_at).date }
-  })
-}
-
-data Finish is Row { id: Int, finished_at: Moment }
-
-// A batch with nothing of its own is the leftovers of any component from an earlier day. That only
-// passes on what it had by its use, so too early a time would lose what it picked up later.
-fn check_leftovers(edit tx: Tx, baker: Baker, new: NewBatch) {
-  (branch_id, ids) = (baker.branch_id(), new.components.map(each => each.batch_id))
-  found = tx.all<Finish>("""
-    select id, max(at) as finished_at from (
-      select batch_id, ended_at from {access.logged_steps(branch_id)} where batch_id = any({ids})
-      union all
-      select batch_id, used_at from {access.logged_uses(branch_id)} where batch_id = any({ids})
-    ) as work (id, at) join {access.batches(branch_id)} using (id)
-    where batch.day < {new.day} group by id
-    """)
-  finishes = Map.of(found, each => (each.id, each.finished_at))
-  for use in new.components {
-    if finishes.get(use.batch_id) is some(earliest) and use.used_at < earliest {
-      fail api.invalid(
-        "components",
-        "leftovers of batch {use.batch_id} can't be taken before it was finished, at {earliest}",
-      )
-    }
-  }
-}
-
-// Transactions are serializable, so two bakers can't each add half of a loop. A new batch isn't in
-// any other yet, and needs no check.
-fn check_no_loop(edit tx: Tx, baker: Baker, batch_id: Int, components: [BatchUse]) {
-  ids = components.map(each => each.batch_id)
-  looped = tx.one<Int>("""
-    with recursive holder (id) as (
-      select {batch_id}::bigint
-      union select batch_id from {access.logged_uses(baker.branch_id())} join holder on component_id = holder.id)
-    select id from holder where id = any({ids}) limit 1
-    """)
-  if looped is not none {
-    fail api.invalid("components", "one would put a batch inside itself")
-  }
-}
-
-data UseRow is Row { branch_id: Int, batch_id: Int, use: DatedUse }
-
-// Also adds their days to their components'. Postgres refuses to commit them unless the batch's own
-// days cover them too.
-fn save_uses(edit tx: Tx, baker: Baker, batch_id: Int, uses: [DatedUse]) {
-  if uses.is_empty() { return }
-  by_component = uses.group_by(each => each.component_id)
-  for component in tx.all<SavedBatch>(
-    "select * from {access.logged_batches(baker.branch_id())} where id = any({by_component.keys()}) order by id"
-  ) {
-    if component.retracted_by is not none { fail api.invalid("components", "one was retracted") }
-    days = by_component[component.id].map(each => each.days())
-    _ = add_days(edit tx, baker, component, days, "components")
-  }
-
-  rows = uses.map(use => UseRow { branch_id: baker.branch_id(), batch_id, use })
-  _ = tx.insert_all(
-    access.editable_uses(baker),
-    rows,
-    on_conflict: "(batch_id, component_id, used_at) do nothing",
   )
 }

@@ -14,6 +14,7 @@ import ./batch_pages
 import ./batch_steps
 import ./batches
 import ./branches
+import ./components
 import ./database
 import ./equipment
 import ./ingredients
@@ -25,7 +26,7 @@ import ./search
 claim never uses access.editable_steps except [batch_steps.save]
 
 // Nor does any save a use without adding its day to its component's.
-claim never uses access.editable_uses except [batches.save_uses]
+claim never uses access.editable_uses except [components.Uses.save]
 
 // Every declaration is saved by the one handler, which checks its date and what it drops.
 claim never uses access.editable_declarations except [ingredients.declare]
