@@ -11,7 +11,7 @@ import server/verbs { Verbs }
 import ./access { Baker, Seller }
 import ./api { Added }
 import ./batch_dates { SavedBatch, days_of }
-import ./batch_steps { BatchStep }
+import ./batch_steps { BatchStep, DatedStep }
 import ./components { BatchUse }
 import ./hazards { Days }
 import ./products
@@ -26,6 +26,8 @@ pub fn add_routes(edit router: http.Router<Text>) {
 pub type Status = on_sale | withdrawn | kitchen
 pub Status is Json
 pub Status is Row
+
+// ## Logging a batch
 
 // `day` is the day that it's for sale.
 data NewBatch {
@@ -58,38 +60,55 @@ fn NewBatch.leftovers_of(self, edit tx: Tx, branch_id: Int) -> Set<Int> {
   )
 }
 
+// A batch with several mistakes is refused for the first that's checked. Callers see which that is,
+// so the order stays as it is, here and in `add_to_batch`.
 fn log_batch(baker: Baker, edit tx: Tx, new: NewBatch) -> Created<Added> {
   ingredient_ids = new.listed("ingredient_ids", new.ingredient_ids)
   sent_steps = new.listed("steps", new.steps)
   _ = error.check_field("product_id", products.find(edit tx, new.product_id), "isn't a product")
-  steps = batch_steps.dated(edit tx, baker, sent_steps)
-  step_days = steps.map(each => each.days)
-  if not steps.is_empty() {
-    batch_dates.check_close("steps", new.day, days_of(step_days))
-  }
 
-  batch_steps.check_times(steps)
+  steps = batch_steps.dated(edit tx, baker, sent_steps)
   uses = components.load(edit tx, baker, new.components)
-  uses.check_leftovers(new.leftovers_of(edit tx, baker.branch_id()))
+  leftovers_of = new.leftovers_of(edit tx, baker.branch_id())
+  days = days_of(steps.map(step => step.days) + uses.days())
+
+  check_steps(new.day, steps)
+  uses.check_leftovers(leftovers_of)  // It comes first, since it says which time would do.
   uses.check_were_there()
-  days = days_of(step_days + uses.days())
-  batch_dates.check_close("components", new.day, days)
+  batch_dates.check_close("components", new.day, days)  // The steps alone have passed this.
   if new.day < days.first_day { fail api.invalid("day", "is before the batch was started") }
 
-  added = row.required(tx.execute_one<Added>("""
+  // This refuses a date that Postgres can't hold. A later refusal rolls it back.
+  added = insert(edit tx, baker, new, days)
+  check_ingredients(edit tx, ingredient_ids)
+  batch_steps.check_equipment(edit tx, baker, steps)
+  uses.check_components_can_change()
+
+  save_ingredients(edit tx, baker, added.id, ingredient_ids)
+  batch_steps.save(edit tx, baker, added.id, steps)
+  uses.save(edit tx, baker, added.id)
+  Created(added)
+}
+
+// A mistyped year often puts a step backwards or in the future too. The dates are checked first,
+// since their refusal shows the slip.
+fn check_steps(day: Date, steps: [DatedStep]) {
+  if steps.is_empty() { return }
+  batch_dates.check_close("steps", day, days_of(steps.map(step => step.days)))
+  batch_steps.check_times(steps)
+}
+
+fn insert(edit tx: Tx, baker: Baker, new: NewBatch, days: Days) -> Added {
+  row.required(tx.execute_one<Added>("""
     insert into {access.editable_batches(baker)}
       (branch_id, product_id, day, status, first_day, last_day, logged_by)
     values ({baker.branch_id()}, {new.product_id}, {new.day}, {new.status}, {days.first_day},
       {days.last_day}, {baker.account_id()})
     returning id
     """))
-  save_ingredients(edit tx, baker, added.id, ingredient_ids)
-  batch_steps.check_equipment(edit tx, baker, steps)
-  batch_steps.save(edit tx, baker, added.id, steps)
-  uses.check_components_can_change()
-  uses.save(edit tx, baker, added.id)
-  Created(added)
 }
+
+// ## Changing one
 
 data Additions is Json {
   ingredient_ids: List<Int> = [],
@@ -109,10 +128,11 @@ fn find_to_change(edit tx: Tx, branch_id: Int, id: Int) -> SavedBatch {
 // For later work, such as slicing or glazing, and for what was forgotten. Nothing can be taken out.
 fn add_to_batch(baker: Baker, edit tx: Tx, id: Int, more: Additions) {
   var saved = find_to_change(edit tx, baker.branch_id(), id)
+  check_ingredients(edit tx, more.ingredient_ids)
   save_ingredients(edit tx, baker, id, more.ingredient_ids)
   if not more.steps.is_empty() {
     steps = batch_steps.dated(edit tx, baker, more.steps)
-    saved.days = add_days(edit tx, baker, saved, steps.map(each => each.days), "steps")
+    saved.days = add_days(edit tx, baker, saved, steps.map(step => step.days), "steps")
     batch_steps.check_times(steps)
     batch_steps.check_equipment(edit tx, baker, steps)
     batch_steps.save(edit tx, baker, id, steps)
@@ -146,16 +166,24 @@ fn set_status(seller: Seller, edit tx: Tx, id: Int, new: NewStatus) {
   )
 }
 
-data BatchIngredient is Row { branch_id: Int, batch_id: Int, ingredient_id: Int }
+// ## Its ingredients
 
-fn save_ingredients(edit tx: Tx, baker: Baker, batch_id: Int, ids: [Int]) {
+fn check_ingredients(edit tx: Tx, ids: [Int]) {
   known = tx.all<Int>("select id from {access.ingredients()} where id = any({ids})")
   if known.size != Set.of(ids).size {
     fail api.invalid("ingredient_ids", "one isn't an ingredient")
   }
+}
 
-  rows =
-    known.map(id => BatchIngredient { branch_id: baker.branch_id(), batch_id, ingredient_id: id })
+data BatchIngredient is Row { branch_id: Int, batch_id: Int, ingredient_id: Int }
+
+// They're sorted so that two additions to one batch can't deadlock.
+fn save_ingredients(edit tx: Tx, baker: Baker, batch_id: Int, ids: [Int]) {
+  rows = Set.of(ids)
+    .keys()
+    .sorted()
+    .map(id => BatchIngredient { branch_id: baker.branch_id(), batch_id, ingredient_id: id })
+
   _ = tx.insert_all(
     access.editable_batch_ingredients(baker),
     rows,
