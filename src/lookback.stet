@@ -1,5 +1,6 @@
-// Residue can be any age, but a search shouldn't read years of records. So it reads the steps and
-// uses after some cut, and asks here whether anything before the cut could still matter.
+// Residue can be any age, but a search shouldn't read years of records. So it reads an excerpt of
+// the log, and asks here whether anything that was left out could still matter. Each piece of
+// equipment is read from its cut on. Most share the usual cut, and some have an earlier one.
 part proofs/lookback
 
 import sql { Row }
@@ -8,8 +9,8 @@ import ./residue { Hop, Link, Path, Step, Trace, Use, Work }
 // When a piece of equipment was last used before its cut.
 pub data LastUse is Row { equipment_id: Int, ended_at: Moment }
 
-// What was left out: the equipment and the batches that also have steps before their cuts, and the
-// batches that took a component in a use that wasn't read.
+// All that was left out: the equipment and the batches that also have steps before their cuts, and
+// the batches that took a component in a use that wasn't read.
 pub data Unread { last_uses: List<LastUse>, batch_ids: List<Int> }
 
 // Where the reading starts. Some equipment, such as a starter's jar, has an earlier cut of its own.
@@ -76,11 +77,13 @@ pub type Enough { pub readonly excerpt: Excerpt, pub readonly wanted: List<Int> 
     if @excerpt.is_of(whole, @wanted) { has_same_paths(@excerpt.work, whole, @wanted) }
   }
 
-// If it isn't enough, this has some of the unread work that could reach the wanted batches.
-pub type Outcome = enough(Enough) | cut_short(Unread)
+// Some of the unread work that could reach the wanted batches, which is where to read next.
+pub data LooseEnds { last_uses: List<LastUse>, batch_ids: List<Int> }
+
+pub type Outcome = enough(Enough) | cut_short(LooseEnds)
 
 pub fn Excerpt.check(self, wanted: [Int]) -> Outcome {
-  if @loose_ends(wanted) is some(unread) { return :cut_short(unread) }
+  if @loose_ends(wanted) is some(loose_ends) { return :cut_short(loose_ends) }
   :enough(Enough { excerpt: self, wanted })
 }
 
@@ -100,7 +103,7 @@ fn LastUse.stand_in(self) -> Step {
 
 // Supposes that all that's unread had a hazard, and returns what it would first come from in each
 // of the `wanted` batches. Returns none if it would reach none of them.
-fn Excerpt.loose_ends(self, wanted: [Int]) -> Unread? {
+fn Excerpt.loose_ends(self, wanted: [Int]) -> LooseEnds? {
   claim every whole: Work {
     if result is none and @is_of(whole, wanted) { has_same_paths(@work, whole, wanted) }
   }
@@ -111,7 +114,7 @@ fn Excerpt.loose_ends(self, wanted: [Int]) -> Unread? {
   reached = residue.spread(residue.arrange(padded), sources)
   if wanted.any(id => sources.has(id) or reached.has(id)) {
     blamed = Set.of(wanted.map(id => reached.get(id)?.source else id))
-    return Unread {
+    return LooseEnds {
       last_uses: @unread.last_uses.filter(last => blamed.has(last.stand_in().batch_id)),
       batch_ids: @unread.batch_ids.filter(id => blamed.has(id)),
     }

@@ -42,7 +42,7 @@ test "only the unread work that could reach a wanted batch is a loose end" {
   last_uses = [1, 2].map(id => LastUse { equipment_id: id, ended_at: minute(3) })
   steps = [step(5, 1, 10, 12), step(7, 2, 10, 12)]
   excerpt = excerpt_of(steps, [], Unread { last_uses, batch_ids: [4, 7] }, uses: [used(4, 6, 12)])
-  expect excerpt.loose_ends([5, 6]) == Unread { last_uses: [last_uses[0]], batch_ids: [4] }
+  expect excerpt.loose_ends([5, 6]) == LooseEnds { last_uses: [last_uses[0]], batch_ids: [4] }
 }
 
 test "when it's far enough, what was left out makes no difference" (
@@ -50,7 +50,7 @@ test "when it's far enough, what was left out makes no difference" (
   wanted: SmallBatch,
   at: SmallMinute,
   sooner: [SmallMinute; 3],
-  followed: SmallBatch,
+  in_lineage: SmallBatch,
 ) {
   Work { steps, cleanings, uses } = work_in(log)
   starts = steps.filter(each => each.batch_id == wanted).map(each => each.started_at)
@@ -64,7 +64,7 @@ test "when it's far enough, what was left out makes no difference" (
     LastUse { equipment_id: id, ended_at: last.ended_at }
   })
 
-  later_uses = uses.filter(each => each.used_at >= cut or each.batch_id == followed)
+  later_uses = uses.filter(each => each.used_at >= cut or each.batch_id == in_lineage)
   batch_ids = before.map(each => each.batch_id)
     + uses.filter(each => not later_uses.has(each)).map(each => each.batch_id)
   excerpt = Excerpt {

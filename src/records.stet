@@ -7,7 +7,7 @@ import server/db { Tx }
 import server/row
 import ./access
 import ./hazards { Allergen, Days, Declaration, Timeline }
-import ./lookback { Cuts, Enough, Excerpt, LastUse, Unread }
+import ./lookback { Cuts, Enough, Excerpt, LastUse, LooseEnds, Unread }
 import ./residue { Cleaning, Step, Use, Work }
 import ./verdicts { Batch, History, Judged }
 
@@ -36,14 +36,16 @@ fn too_busy() -> error.Error {
   error.unavailable("the search was given up, or too many are waiting")
 }
 
-fn load_batches(edit tx: Tx, branch_id: Int, wanted: sql.Fragment<Batch>) -> List<Batch> {
+fn load_batches(edit tx: Tx, branch_id: Int, condition: sql.Fragment<Batch>) -> List<Batch> {
   tx.all<Batch>("""
     select id, product_id, day, first_day, last_day, array(
       select ingredient_id from {access.batch_ingredients(branch_id)}
       where batch_id = batch.id order by ingredient_id) as ingredient_ids
-    from {access.batches(branch_id)} where {wanted} order by id
+    from {access.batches(branch_id)} where {condition} order by id
     """)
 }
+
+// ## How far back to read
 
 data Span is Row { started_at: Moment, ended_at: Moment }
 
@@ -65,10 +67,10 @@ fn load_work(edit tx: Tx, branch_id: Int, wanted: [Int]) -> Enough {
     order by at limit 1
     """))
 
-  var reach = 0h, followed = copy wanted
+  var reach = 0h, lineage = load_lineage(edit tx, branch_id, wanted)
   loop {
     cut = max(span.started_at - reach, oldest)
-    excerpt = load_excerpt(edit tx, branch_id, cut, span.ended_at, followed)
+    excerpt = load_excerpt(edit tx, branch_id, cut, span.ended_at, lineage)
     outcome = cores.compute(() => excerpt.check(wanted)) else fail too_busy()
     match take outcome {
       :enough(enough) => return enough
@@ -77,7 +79,7 @@ fn load_work(edit tx: Tx, branch_id: Int, wanted: [Int]) -> Enough {
         // few where each day only leads back to the last.
         needed = span.started_at - cut_before(edit tx, branch_id, loose_ends)
         reach = max(needed + needed / 8, reach * 2)
-        followed.extend(loose_ends.batch_ids)
+        lineage.add_all(load_lineage(edit tx, branch_id, loose_ends.batch_ids))
       }
     }
   }
@@ -85,14 +87,14 @@ fn load_work(edit tx: Tx, branch_id: Int, wanted: [Int]) -> Enough {
 
 // A cut that takes in these batches, and this equipment back to the full cleaning before its last
 // use.
-fn cut_before(edit tx: Tx, branch_id: Int, unread: Unread) -> Moment {
-  equipment_ids = unread.last_uses.map(last => last.equipment_id)
-  ends = unread.last_uses.map(last => last.ended_at)
+fn cut_before(edit tx: Tx, branch_id: Int, loose_ends: LooseEnds) -> Moment {
+  equipment_ids = loose_ends.last_uses.map(last => last.equipment_id)
+  ends = loose_ends.last_uses.map(last => last.ended_at)
   row.required(tx.one<Moment>("""
     select min(at) from (
-      select ended_at from {access.steps(branch_id)} where batch_id = any({unread.batch_ids})
+      select ended_at from {access.steps(branch_id)} where batch_id = any({loose_ends.batch_ids})
       union all
-      select used_at from {access.uses(branch_id)} where batch_id = any({unread.batch_ids})
+      select used_at from {access.uses(branch_id)} where batch_id = any({loose_ends.batch_ids})
       union all
       select first.ended_at
       from unnest({equipment_ids}::bigint[], {ends}::timestamptz[]) as last (id, ended_at), lateral (
@@ -105,58 +107,79 @@ fn cut_before(edit tx: Tx, branch_id: Int, unread: Unread) -> Moment {
     """))
 }
 
-// Reads all that was done from `cut` on. From before that, it reads what went into the `followed`
-// batches, and the equipment that any of it was on. So a starter that has a jar of its own doesn't
+// These batches, and all that went into them at any depth.
+fn load_lineage(edit tx: Tx, branch_id: Int, batch_ids: [Int]) -> Set<Int> {
+  // With a join, Postgres goes through all the uses for each batch, whenever its statistics are
+  // behind.
+  Set.of(tx.all<Int>("""
+    with recursive lineage (id) as (
+      select unnest({batch_ids}::bigint[])
+      union
+      select unnest(array(
+        select component_id from {access.uses(branch_id)} where batch_id = lineage.id order by component_id))
+      from lineage)
+    select id from lineage
+    """))
+}
+
+// ## Reading one excerpt
+
+// Reads all that was done from `cut` on. From before that, it reads all of the lineage's own work,
+// and what came after it on the same equipment. So a starter that has a jar of its own doesn't
 // bring in years of other work.
 fn load_excerpt(
   edit tx: Tx,
   branch_id: Int,
   cut: Moment,
   until: Moment,
-  followed: [Int],
+  lineage: Set<Int>,
 ) -> Excerpt {
-  // With a join, Postgres goes through all the uses for each batch, whenever its statistics are
-  // behind.
-  lineage = tx.all<Int>("""
-    with recursive held (id) as (
-      select unnest({followed}::bigint[])
-      union
-      select unnest(array(
-        select component_id from {access.uses(branch_id)} where batch_id = held.id order by component_id))
-      from held)
-    select id from held
-    """)
-  earliest = tx.all<FirstUse>("""
-    select equipment_id, min(ended_at) as ended_at from {access.steps(branch_id)}
-    where batch_id = any({lineage}) and ended_at < {cut} group by equipment_id
-    """)
-  cuts = Cuts { usual: cut, earlier: Map.of(earliest, each => (each.equipment_id, each.ended_at)) }
-  steps = tx.all<Step>("""
-    select batch_id, equipment_id, started_at, ended_at from (
-      select * from {access.steps(branch_id)} where ended_at >= {cut} and started_at <= {until}
-      union all
-      select step.* from {access.steps(branch_id)} join {earlier_cuts(cuts)} using (equipment_id)
-      where ended_at >= own.cut and ended_at < {cut}
-    ) as step order by id
-    """)
-  uses = tx.all<Use>("""
-    select batch_id, component_id, used_at from {access.uses(branch_id)}
-    where used_at between {cut} and {until} or (used_at < {cut} and batch_id = any({lineage}))
-    order by used_at, batch_id, component_id
-    """)
-  unread = load_unread(edit tx, branch_id, steps, uses, cuts, Set.of(lineage))
-  since = (unread.last_uses.map(last => last.ended_at) + cuts.earlier.values()).min() else cut
-  cleanings = tx.all<Cleaning>("""
-    select equipment_id, kind, finished_at from {access.cleanings(branch_id)}
-    where finished_at between {since} and {until}
-    """)
+  cuts = load_cuts(edit tx, branch_id, cut, lineage)
+  steps = load_steps(edit tx, branch_id, cuts, until)
+  uses = load_uses(edit tx, branch_id, cut, until, lineage)
+  unread = load_unread(edit tx, branch_id, steps, uses, cuts, lineage)
+  cleanings = load_cleanings(edit tx, branch_id, cuts, until, unread)
   Excerpt { cuts, until, work: Work { steps, cleanings, uses }, unread }
 }
 
 data FirstUse is Row { equipment_id: Int, ended_at: Moment }
 
+// Equipment that the lineage was on before the usual cut is read from its first step there.
+fn load_cuts(edit tx: Tx, branch_id: Int, usual: Moment, lineage: Set<Int>) -> Cuts {
+  earliest = tx.all<FirstUse>("""
+    select equipment_id, min(ended_at) as ended_at from {access.steps(branch_id)}
+    where batch_id = any({lineage}) and ended_at < {usual} group by equipment_id
+    """)
+  Cuts { usual, earlier: Map.of(earliest, each => (each.equipment_id, each.ended_at)) }
+}
+
 fn earlier_cuts(cuts: Cuts) -> sql.Fragment<Cuts> {
   "unnest({cuts.earlier.keys()}::bigint[], {cuts.earlier.values()}::timestamptz[]) as own (equipment_id, cut)"
+}
+
+fn load_steps(edit tx: Tx, branch_id: Int, cuts: Cuts, until: Moment) -> List<Step> {
+  tx.all<Step>("""
+    select batch_id, equipment_id, started_at, ended_at from (
+      select * from {access.steps(branch_id)} where ended_at >= {cuts.usual} and started_at <= {until}
+      union all
+      select step.* from {access.steps(branch_id)} join {earlier_cuts(cuts)} using (equipment_id)
+      where ended_at >= own.cut and ended_at < {cuts.usual}
+    ) as step order by id
+    """)
+}
+
+fn load_uses(
+  edit tx: Tx,
+  branch_id: Int,
+  cut: Moment,
+  until: Moment,
+  lineage: Set<Int>,
+) -> List<Use> {
+  tx.all<Use>("""
+    select batch_id, component_id, used_at from {access.uses(branch_id)}
+    where used_at between {cut} and {until} or (used_at < {cut} and batch_id = any({lineage}))
+    order by used_at, batch_id, component_id
+    """)
 }
 
 fn load_unread(
@@ -189,6 +212,24 @@ fn load_unread(
   }
 }
 
+// These go back to the last unread step on each piece, since a cleaning after that cuts it off.
+fn load_cleanings(
+  edit tx: Tx,
+  branch_id: Int,
+  cuts: Cuts,
+  until: Moment,
+  unread: Unread,
+) -> List<Cleaning> {
+  since =
+    (unread.last_uses.map(last => last.ended_at) + cuts.earlier.values()).min() else cuts.usual
+  tx.all<Cleaning>("""
+    select equipment_id, kind, finished_at from {access.cleanings(branch_id)}
+    where finished_at between {since} and {until}
+    """)
+}
+
+// ## The batches in the work, and their declarations
+
 fn load_history(edit tx: Tx, branch_id: Int, take work: Work) -> History {
   claim if succeeds { result.work == old work }
 
@@ -202,7 +243,9 @@ fn load_history(edit tx: Tx, branch_id: Int, take work: Work) -> History {
 
 data Declared is Row { ingredient_id: Int, declaration: Declaration }
 
-// For each ingredient, reads those from the first day of any batch that lists it through the last.
+// An ingredient is needed from the first day of any batch that lists it through the last. This
+// reads the declarations that begin on those days, and the earlier one that's still in force on the
+// first.
 fn load_declarations(edit tx: Tx, batches: [Batch]) -> Map<Int, Timeline> {
   var needed = Map<Int, Days>()
   for batch in batches {

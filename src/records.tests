@@ -102,10 +102,11 @@ test "the statements return what the look-back's proof takes for granted" {
         whole = whole_log(firm.ledger, town)
         ids = firm.ledger.standing(town).map(it => it.id)
         for n in 0..20 {
-          followed = ids.filter(_ => firm.rng.below(8) == 0)
+          picked = ids.filter(_ => firm.rng.below(8) == 0)
+          lineage = db.snapshot(tx => load_lineage(edit tx, town.id(), picked))
           (cut, until) = (on_server(minute(n)), on_server(minute(n + 3)))
           expect db
-            .snapshot(tx => load_excerpt(edit tx, town.id(), cut, until, followed))
+            .snapshot(tx => load_excerpt(edit tx, town.id(), cut, until, lineage))
             .is_of(whole, [])
         }
 
@@ -127,7 +128,11 @@ test "a search gives the very warnings that it would from the whole log, however
       for town in Town.all {
         whole = db.snapshot(tx => {
           (first, last) = (on_server(minute(0)), on_server(minute(20)))
-          load_history(edit tx, town.id(), load_excerpt(edit tx, town.id(), first, last, []).work)
+          load_history(
+            edit tx,
+            town.id(),
+            load_excerpt(edit tx, town.id(), first, last, Set()).work,
+          )
         })
 
         expect whole.work.steps.size == firm.ledger.steps(town).size

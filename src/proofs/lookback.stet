@@ -1,4 +1,4 @@
-// Why an excerpt that goes back far enough has every path. If a path has a step before the cut, a
+// Why an excerpt that goes back far enough has every path. If a path has a step before its cut, a
 // stand-in or an unread batch sends a hazard down the rest of it, and that would have been noticed.
 part of lookback
 
