@@ -92,7 +92,7 @@ pub fn Timeline.of(declarations: [Declaration]) -> Timeline {
 
   Timeline {
     declarations: declarations.sorted_by(each => (each.effective_from, each.id)),
-    ever_listed: for_customer(Allergen.all)
+    ever_listed: concerning(Allergen.all)
       .filter(hazard => declarations.any(each => each.lists(hazard))),
   }
 }
@@ -130,6 +130,8 @@ pub fn brings(timeline: Timeline, days: Days, hazard: Hazard) -> Bool {
 
   if not timeline.ever_listed.has(hazard) { return false }
 
+  // The last one to have begun by the first day is still in force then, so the loop starts with it.
+  // One that's corrected by another for the same date is never in force, so that's skipped.
   begun = all.partition_point(each => each.effective_from <= days.first_day)
   for at in max(begun - 1, 0)..all.size {
     day = max(all[at].effective_from, days.first_day)
@@ -141,16 +143,16 @@ pub fn brings(timeline: Timeline, days: Days, hazard: Hazard) -> Bool {
   false
 }
 
-// The hazards that matter to someone who avoids these allergens, worst first.
-pub fn for_customer(avoided: [Allergen]) -> List<Hazard> {
+// The hazards that could mean one of these allergens, worst first.
+pub fn concerning(allergens: [Allergen]) -> List<Hazard> {
   claim result.has(:undeclared)
   claim every allergen: Allergen {
-    result.has(:contains(allergen)) == avoided.has(allergen)
-      and result.has(:may_contain(allergen)) == avoided.has(allergen)
+    result.has(:contains(allergen)) == allergens.has(allergen)
+      and result.has(:may_contain(allergen)) == allergens.has(allergen)
   }
 
-  allergens = Allergen.all.filter(allergen => avoided.has(allergen))
-  allergens.map(allergen => Hazard.contains(allergen))
-    + allergens.map(allergen => Hazard.may_contain(allergen))
+  in_order = Allergen.all.filter(allergen => allergens.has(allergen))
+  in_order.map(allergen => Hazard.contains(allergen))
+    + in_order.map(allergen => Hazard.may_contain(allergen))
     + [Hazard.undeclared]
 }

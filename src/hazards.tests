@@ -13,28 +13,28 @@ test "an ingredient is undeclared until its first declaration's day" {
 }
 
 test "a batch goes by the declaration for its day, in whichever order they were recorded" {
-  history = Timeline.of([declared(1, 10, [:soya]), declared(2, 1, [:milk])])
-  expect brings(history, days(9, 9), :contains(:milk))
-  expect not brings(history, days(9, 9), :contains(:soya))
-  expect brings(history, days(10, 10), :contains(:soya))
-  expect not brings(history, days(10, 10), :contains(:milk))
+  timeline = Timeline.of([declared(1, 10, [:soya]), declared(2, 1, [:milk])])
+  expect brings(timeline, days(9, 9), :contains(:milk))
+  expect not brings(timeline, days(9, 9), :contains(:soya))
+  expect brings(timeline, days(10, 10), :contains(:soya))
+  expect not brings(timeline, days(10, 10), :contains(:milk))
 }
 
 test "a batch that's made overnight gets both days' declarations" {
-  history = Timeline.of([declared(1, 1, [:milk]), declared(2, 10, [:soya])])
-  expect brings(history, days(9, 10), :contains(each(:milk, :soya)))
+  timeline = Timeline.of([declared(1, 1, [:milk]), declared(2, 10, [:soya])])
+  expect brings(timeline, days(9, 10), :contains(each(:milk, :soya)))
 }
 
 test "a second declaration for the same day corrects the first" {
-  history = Timeline.of([declared(2, 1, [:soya]), declared(1, 1, [:milk])])
-  expect brings(history, days(1, 2), :contains(:soya))
-  expect not brings(history, days(1, 2), :contains(:milk))
+  timeline = Timeline.of([declared(2, 1, [:soya]), declared(1, 1, [:milk])])
+  expect brings(timeline, days(1, 2), :contains(:soya))
+  expect not brings(timeline, days(1, 2), :contains(:milk))
 }
 
 test "a trace isn't an ingredient" {
-  history = Timeline.of([Declaration { ..declared(1, 1, []), may_contain: [:sesame] }])
-  expect brings(history, days(1, 1), :may_contain(:sesame))
-  expect not brings(history, days(1, 1), :contains(:sesame))
+  timeline = Timeline.of([Declaration { ..declared(1, 1, []), may_contain: [:sesame] }])
+  expect brings(timeline, days(1, 1), :may_contain(:sesame))
+  expect not brings(timeline, days(1, 1), :contains(:sesame))
 }
 
-expect for_customer([:milk, :milk]) == [:contains(:milk), :may_contain(:milk), :undeclared]
+expect concerning([:milk, :milk]) == [:contains(:milk), :may_contain(:milk), :undeclared]

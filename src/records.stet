@@ -237,8 +237,8 @@ fn load_history(edit tx: Tx, branch_id: Int, take work: Work) -> History {
   batch_ids = Set.of(work.steps.map(step => step.batch_id) + in_uses).keys()
   batches = load_batches(edit tx, branch_id, "id = any({batch_ids})")
 
-  declarations = load_declarations(edit tx, batches)
-  History { batches: Map.of(batches, batch => (batch.id, batch)), work, declarations }
+  timelines = load_declarations(edit tx, batches)
+  History { batches: Map.of(batches, batch => (batch.id, batch)), work, timelines }
 }
 
 data Declared is Row { ingredient_id: Int, declaration: Declaration }

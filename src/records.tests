@@ -220,8 +220,8 @@ test "a search reads no more declarations than were in force on its ingredients'
       history = db.snapshot(
         tx => load_history(edit tx, shop.id, load_work(edit tx, shop.id, [bun]).excerpt.work)
       )
-      expect history.declarations[has.flour].declarations.size == 10
-        and history.declarations[has.seeds].declarations.size == 2
+      expect history.timelines[has.flour].declarations.size == 10
+        and history.timelines[has.seeds].declarations.size == 2
     }
   })
 }

@@ -21,17 +21,17 @@ pub fn Batch.counted_days(self) -> Days {
   Days { ..@days, last_day: max(@days.last_day, @day) }
 }
 
-// A branch's records. `declarations` has them by ingredient, and lacks one that has none.
-pub data History { batches: Map<Int, Batch>, work: Work, declarations: Map<Int, Timeline> }
+// A branch's records. `timelines` is by ingredient, and lacks one that has no declarations.
+pub data History { batches: Map<Int, Batch>, work: Work, timelines: Map<Int, Timeline> }
 
 fn History.brings(self, batch: Batch, ingredient_id: Int, hazard: Hazard) -> Bool {
-  claim if not @declarations.has(ingredient_id) { result == (hazard is :undeclared) }
-  claim if @declarations.get(ingredient_id) is some(all) {
-    result == hazards.brings(all, batch.counted_days(), hazard)
+  claim if not @timelines.has(ingredient_id) { result == (hazard is :undeclared) }
+  claim if @timelines.get(ingredient_id) is some(timeline) {
+    result == hazards.brings(timeline, batch.counted_days(), hazard)
   }
 
-  declarations = @declarations.get(ingredient_id) else return hazard is :undeclared
-  hazards.brings(declarations, batch.counted_days(), hazard)
+  timeline = @timelines.get(ingredient_id) else return hazard is :undeclared
+  hazards.brings(timeline, batch.counted_days(), hazard)
 }
 
 spec fn History.is_source(self, batch_id: Int, hazard: Hazard) -> Bool {
@@ -43,7 +43,7 @@ spec fn History.is_source(self, batch_id: Int, hazard: Hazard) -> Bool {
 spec fn History.is_declared_by_sale(self, batch_id: Int, hazard: Hazard) -> Bool {
   @batches.get(batch_id) is some(batch) and any id in batch.ingredient_ids, day: Date {
     batch.days.first_day <= day <= batch.day
-      and @declarations.get(id) is some(timeline)
+      and @timelines.get(id) is some(timeline)
       and hazards.is_declared(hazard, timeline.declarations, day)
   }
 }
@@ -80,15 +80,15 @@ fn History.batch(self, id: Int) -> read Batch {
   @batches.get(id) else panic("a history has the wanted batches, and all that its work names")
 }
 
-// The batch lists the ingredient, and it brings the hazard on that batch's days.
-fn History.lists(self, batch_id: Int, ingredient_id: Int, hazard: Hazard) -> Bool {
+// A culprit is an ingredient that brings the hazard, on the days of the batch that lists it.
+fn History.lists_culprit(self, batch_id: Int, ingredient_id: Int, hazard: Hazard) -> Bool {
   @batches.get(batch_id) is some(batch)
     and batch.ingredient_ids.has(ingredient_id)
     and @brings(batch, ingredient_id, hazard)
 }
 
 fn History.culprits(self, batch_id: Int, hazard: Hazard) -> List<Int> {
-  claim every id: Int { result.has(id) == @lists(batch_id, id, hazard) }
+  claim every id: Int { result.has(id) == @lists_culprit(batch_id, id, hazard) }
 
   batch = @batch(batch_id)
   batch.ingredient_ids.filter(id => @brings(batch, id, hazard))
@@ -96,13 +96,13 @@ fn History.culprits(self, batch_id: Int, hazard: Hazard) -> List<Int> {
 
 fn History.culprits_in(self, batch_ids: [Int], hazard: Hazard) -> List<Int> {
   claim every batch_id in batch_ids, id: Int {
-    if @lists(batch_id, id, hazard) { result.has(id) }
+    if @lists_culprit(batch_id, id, hazard) { result.has(id) }
   }
 
   var ids = Set<Int>()
   for at, batch_id in batch_ids {
     invariant every done in batch_ids[..at], id: Int {
-      if @lists(done, id, hazard) { ids.has(id) }
+      if @lists_culprit(done, id, hazard) { ids.has(id) }
     }
 
     ids.extend(@culprits(batch_id, hazard))
@@ -113,8 +113,8 @@ fn History.culprits_in(self, batch_ids: [Int], hazard: Hazard) -> List<Int> {
 
 // The batch lists the ingredient, or some of a batch that does went into it, at any depth.
 spec fn History.has_inside(self, batch_id: Int, ingredient_id: Int, hazard: Hazard) -> Bool {
-  @lists(batch_id, ingredient_id, hazard) or any path: Path, source: Int, time: Moment {
-    @lists(source, ingredient_id, hazard)
+  @lists_culprit(batch_id, ingredient_id, hazard) or any path: Path, source: Int, time: Moment {
+    @lists_culprit(source, ingredient_id, hazard)
       and path.is_all_uses()
       and @work.leads(path, source, batch_id, time)
   }
@@ -123,71 +123,78 @@ spec fn History.has_inside(self, batch_id: Int, ingredient_id: Int, hazard: Haza
 // The batches that got an ingredient from their components, and don't list it themselves.
 data Inherited { ingredient_id: Int, traces: Map<Int, Trace> }
 
-spec fn History.is_true(self, inherited: Inherited, hazard: Hazard) -> Bool {
+// Each trace comes by components alone, from a batch that lists the ingredient as a culprit.
+spec fn History.bears_out_inherited(self, inherited: Inherited, hazard: Hazard) -> Bool {
   opaque
   every id, trace in inherited.traces {
     trace.pickup is none
-      and @lists(trace.source, inherited.ingredient_id, hazard)
+      and @lists_culprit(trace.source, inherited.ingredient_id, hazard)
       and @work.bears_out(trace, id)
   }
 }
 
 // No ingredient that brings the hazard is left out, however deep inside the batch it is.
-spec fn History.is_complete(self, inherited: [Inherited], batch_id: Int, hazard: Hazard) -> Bool {
+spec fn History.finds_all_inherited(
+  self,
+  inherited: [Inherited],
+  batch_id: Int,
+  hazard: Hazard,
+) -> Bool {
   opaque
   every id: Int {
-    if @has_inside(batch_id, id, hazard) and not @lists(batch_id, id, hazard) {
+    if @has_inside(batch_id, id, hazard) and not @lists_culprit(batch_id, id, hazard) {
       any each in inherited { each.ingredient_id == id and each.traces.has(batch_id) }
     }
   }
 }
 
 // Follows each of the components' ingredients that brings the hazard into the wanted batches.
-fn History.inherited(self, nested: Arranged, wanted: [Int], hazard: Hazard) -> List<Inherited> {
-  proved require nested.work == @work.without_equipment()
-  claim every each in result { @is_true(each, hazard) }
-  claim every id in wanted { @is_complete(result, id, hazard) }
+// `uses_alone` is the work without its equipment.
+fn History.inherited(self, uses_alone: Arranged, wanted: [Int], hazard: Hazard) -> List<Inherited> {
+  proved require uses_alone.work == @work.without_equipment()
+  claim every each in result { @bears_out_inherited(each, hazard) }
+  claim every id in wanted { @finds_all_inherited(result, id, hazard) }
 
   components = Set.of(@work.uses.map(use => use.component_id)).keys()
   ingredient_ids = @culprits_in(components, hazard)
   prove every use in @work.uses { components.has(use.component_id) }
   prove every batch_id in wanted, id: Int {
-    if @has_inside(batch_id, id, hazard) and not @lists(batch_id, id, hazard) {
+    if @has_inside(batch_id, id, hazard) and not @lists_culprit(batch_id, id, hazard) {
       ingredient_ids.has(id)
     }
   } by {
     some_component_lists(self, batch_id, id, hazard)
   }
 
-  ingredient_ids.map(id => @followed(nested, components, wanted, id, hazard))
+  ingredient_ids.map(id => @follow_ingredient(uses_alone, components, wanted, id, hazard))
 }
 
-fn History.followed(
+fn History.follow_ingredient(
   self,
-  nested: Arranged,
+  uses_alone: Arranged,
   components: [Int],
   wanted: [Int],
   ingredient_id: Int,
   hazard: Hazard,
 ) -> Inherited {
-  proved require nested.work == @work.without_equipment()
+  proved require uses_alone.work == @work.without_equipment()
   proved require every use in @work.uses { components.has(use.component_id) }
-  claim result.ingredient_id == ingredient_id and @is_true(result, hazard)
+  claim result.ingredient_id == ingredient_id and @bears_out_inherited(result, hazard)
   claim every id in wanted {
     if @has_inside(id, ingredient_id, hazard) {
-      @lists(id, ingredient_id, hazard) or result.traces.has(id)
+      @lists_culprit(id, ingredient_id, hazard) or result.traces.has(id)
     }
   }
 
-  sources = Set.of((components + wanted).filter(id => @lists(id, ingredient_id, hazard)))
-  reached = residue.spread(nested, sources)
+  sources = Set.of((components + wanted).filter(id => @lists_culprit(id, ingredient_id, hazard)))
+  reached = residue.spread(uses_alone, sources)
   prove every id, trace in reached { trace.pickup is none and @work.bears_out(trace, id) } by {
     true_without_equipment(@work, trace, id)
   }
 
   prove every id in wanted {
     if @has_inside(id, ingredient_id, hazard) {
-      @lists(id, ingredient_id, hazard) or reached.has(id)
+      @lists_culprit(id, ingredient_id, hazard) or reached.has(id)
     }
   } by {
     inside_is_reached(self, sources, reached, id, ingredient_id, hazard)
@@ -206,8 +213,8 @@ fn History.warnings(
   inherited: [Inherited],
   first: Trace?,
 ) -> List<Warning> {
-  proved require every each in inherited { @is_true(each, hazard) }
-  proved require @is_complete(inherited, batch_id, hazard)
+  proved require every each in inherited { @bears_out_inherited(each, hazard) }
+  proved require @finds_all_inherited(inherited, batch_id, hazard)
   proved require if first is some(trace) { @work.bears_out(trace, batch_id) }
   claim every warning in result { warning.hazard == hazard and @bears_out(warning, batch_id) }
   claim every id: Int {
@@ -303,8 +310,8 @@ fn Judged.warned(
   inherited: [Inherited],
   exposed: Map<Int, Trace>,
 ) -> Judged {
-  proved require every each in inherited { history.is_true(each, hazard) }
-  proved require history.is_complete(inherited, @batch_id, hazard)
+  proved require every each in inherited { history.bears_out_inherited(each, hazard) }
+  proved require history.finds_all_inherited(inherited, @batch_id, hazard)
   proved require every id, trace in exposed { history.work.bears_out(trace, id) }
   claim result.batch_id == @batch_id and result.product_id == @product_id
   claim every id: Int, other: Hazard {
@@ -347,20 +354,20 @@ pub fn judge(history: History, batch_ids: [Int], avoided: [Allergen]) -> List<Ju
   }
 
   // Each ingredient inside it is named, for each thing that it brings.
-  claim every one in result, hazard in hazards.for_customer(avoided), id: Int {
+  claim every one in result, hazard in hazards.concerning(avoided), id: Int {
     if history.has_inside(one.batch_id, id, hazard) { one.names_inside(id, hazard) }
   }
 
   // The harm that must never happen: a customer isn't warned of something that's in a batch, or
   // that could have reached it from another, through any number of batches in between.
-  claim every one in result, hazard in hazards.for_customer(avoided) {
+  claim every one in result, hazard in hazards.concerning(avoided) {
     if history.is_source(one.batch_id, hazard) or history.follows_source(one.batch_id, hazard) {
       one.warns_of(hazard)
     }
   }
 
   // Nor is a batch passed if one of its components was unsuitable by the time that it went in.
-  claim every one in result, hazard in hazards.for_customer(avoided), use in history.work.uses {
+  claim every one in result, hazard in hazards.concerning(avoided), use in history.work.uses {
     if use.batch_id == one.batch_id and history.had_by(use.used_at, use.component_id, hazard) {
       one.warns_of(hazard)
     }
@@ -369,7 +376,7 @@ pub fn judge(history: History, batch_ids: [Int], avoided: [Allergen]) -> List<Ju
   }
 
   // Nor does a date hide it, however late before the sale an ingredient went in.
-  claim every one in result, hazard in hazards.for_customer(avoided) {
+  claim every one in result, hazard in hazards.concerning(avoided) {
     if history.is_declared_by_sale(one.batch_id, hazard) { one.warns_of(hazard) }
   } by {
     declared_is_brought(history, one.batch_id, hazard)
@@ -377,7 +384,7 @@ pub fn judge(history: History, batch_ids: [Int], avoided: [Allergen]) -> List<Ju
 
   // Each warning names a real cause, and is about something that the customer avoids.
   claim every one in result, warning in one.warnings {
-    history.bears_out(warning, one.batch_id) and hazards.for_customer(avoided).has(warning.hazard)
+    history.bears_out(warning, one.batch_id) and hazards.concerning(avoided).has(warning.hazard)
   }
 
   // The other harm: a customer is warned of something that couldn't have reached the batch.
@@ -389,14 +396,14 @@ pub fn judge(history: History, batch_ids: [Int], avoided: [Allergen]) -> List<Ju
   }
 
   arranged = residue.arrange(history.work)
-  nested = residue.arrange(history.work.without_equipment())
+  uses_alone = residue.arrange(history.work.without_equipment())
   var judged = batch_ids.map(id => Judged {
     batch_id: id,
     product_id: history.batch(id).product_id,
     warnings: [],
   })
 
-  feared = hazards.for_customer(avoided)
+  feared = hazards.concerning(avoided)
   for at, hazard in feared {
     invariant judged.size == batch_ids.size
       and every i, one in judged { one.batch_id == batch_ids[i] }
@@ -416,9 +423,9 @@ pub fn judge(history: History, batch_ids: [Int], avoided: [Allergen]) -> List<Ju
     }
 
     exposed = history.exposed(arranged, hazard)
-    inherited = history.inherited(nested, batch_ids, hazard)
+    inherited = history.inherited(uses_alone, batch_ids, hazard)
     judged = judged.map(one => {
-      prove history.is_complete(inherited, one.batch_id, hazard)
+      prove history.finds_all_inherited(inherited, one.batch_id, hazard)
       one.warned(history, hazard, inherited, exposed)
     })
   }

@@ -25,7 +25,7 @@ fn batch_of(id: Int, ingredient_ids: List<Int>) -> Batch {
 }
 
 fn history_of(batches: [Batch], steps: List<Step>, cleanings: List<Cleaning> = []) -> History {
-  declarations = Map.of_pairs([
+  timelines = Map.of_pairs([
     (flour, Timeline.of(declared([:gluten]))),
     (seeds, Timeline.of(declared([:sesame]))),
     (chocolate, Timeline.of(declared([:milk], may_contain: [:sesame]))),
@@ -33,7 +33,7 @@ fn history_of(batches: [Batch], steps: List<Step>, cleanings: List<Cleaning> = [
   History {
     batches: Map.of(batches, batch => (batch.id, batch)),
     work: Work { steps, cleanings },
-    declarations,
+    timelines,
   }
 }
 
@@ -134,7 +134,7 @@ test "years of batches are judged quickly, however many declarations their ingre
     may_contain: [],
   })
 
-  history.declarations[flour] = Timeline.of(declared([:gluten]) + again)
+  history.timelines[flour] = Timeline.of(declared([:gluten]) + again)
   for n, one in judge(history, List.filled_by(days, n => n), [:gluten, :milk]) {
     expect (one.verdict() is :contains) == (habit is not :changed_each_day or n % 2 == 0)
   }

@@ -32,8 +32,10 @@ proof fn cause_is_contact(history: History, warning: Warning, batch_id: Int) {
 
 proof fn some_component_lists(history: History, batch_id: Int, ingredient_id: Int, hazard: Hazard) {
   require history.has_inside(batch_id, ingredient_id, hazard)
-  require not history.lists(batch_id, ingredient_id, hazard)
-  claim any use in history.work.uses { history.lists(use.component_id, ingredient_id, hazard) }
+  require not history.lists_culprit(batch_id, ingredient_id, hazard)
+  claim any use in history.work.uses {
+    history.lists_culprit(use.component_id, ingredient_id, hazard)
+  }
 }
 
 proof fn true_without_equipment(work: Work, trace: Trace, batch_id: Int) {
@@ -51,22 +53,24 @@ proof fn inside_is_reached(
 ) {
   require history.work.without_equipment().is_covered_by(reached, sources)
   require every use in history.work.uses {
-    if history.lists(use.component_id, ingredient_id, hazard) { sources.has(use.component_id) }
+    if history.lists_culprit(use.component_id, ingredient_id, hazard) {
+      sources.has(use.component_id)
+    }
   }
 
   require history.has_inside(batch_id, ingredient_id, hazard)
-  claim history.lists(batch_id, ingredient_id, hazard)
+  claim history.lists_culprit(batch_id, ingredient_id, hazard)
     or sources.has(batch_id)
     or reached.has(batch_id)
 }
 
 proof fn contains_what_is_inside(history: History, one: Judged, avoided: [Allergen]) {
-  require every hazard in hazards.for_customer(avoided), id: Int {
+  require every hazard in hazards.concerning(avoided), id: Int {
     if history.has_inside(one.batch_id, id, hazard) { one.names_inside(id, hazard) }
   }
 
   require every warning in one.warnings {
-    history.bears_out(warning, one.batch_id) and hazards.for_customer(avoided).has(warning.hazard)
+    history.bears_out(warning, one.batch_id) and hazards.concerning(avoided).has(warning.hazard)
   }
 
   claim (one.verdict() is :contains) == any allergen in avoided, id: Int {
