@@ -4,6 +4,8 @@ import json { Json }
 import sql { Row }
 import time { Date }
 import unicode
+import server/db { Tx }
+import server/http { Created }
 import server/owned
 
 pub type Name = Text
@@ -27,8 +29,23 @@ pub fn spelled(date: Date) -> error.Sentence {
 
 fn two_digits(n: Int) -> error.Sentence { "{n / 10}{n % 10}" }
 
+// Runs `insert` unless the name is one of those `taken`. Postgres can't tell which names read the
+// same, so they're compared here, which is safe because transactions are serializable. But a unique
+// index may still refuse one that passed, as when the database's locale makes `İ` a capital `i`. So
+// `insert` has to say `on conflict do nothing`, and that gets the same refusal.
+pub fn add_named(
+  edit tx: Tx,
+  name: Str,
+  taken: [Text],
+  insert: sql.Statement<sql.Returning<Added>>,
+) -> Created<Added> {
+  if taken.any(other => is_same_name(other, name)) { fail name_taken() }
+  Created(tx.execute_one<Added>(insert) else fail name_taken())
+}
+
+fn name_taken() -> error.Error { error.conflict("That name is taken.", code: "name_taken") }
+
 // One thing under two spellings would have its records split between them, which hides contact.
-// Postgres can't compare names this way, but transactions are serializable, so a handler can.
 pub fn is_same_name(a: Str, b: Str) -> Bool { as_read(a) == as_read(b) }
 
 // `name_key` keeps the spaces inside a name, and the invisible characters that pasted text has.
@@ -40,5 +57,3 @@ fn as_read(name: Str) -> Text {
 fn is_invisible(char: Char) -> Bool {
   unicode.is_default_ignorable(char) or (unicode.category(char) is :control and not char.is_space())
 }
-
-pub fn name_taken() -> error.Error { error.conflict("That name is taken.", code: "name_taken") }

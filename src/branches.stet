@@ -40,11 +40,8 @@ data NewBranch is Json { name: Name, time_zone: Text }
 fn add_branch(manager: Manager, edit tx: Tx, new: NewBranch) -> Created<Added> {
   _ = error.check_field("time_zone", tzdata.load(new.time_zone), "must be like Europe/London")
   taken = tx.all<Text>("select name from {access.branches()}")
-  if taken.any(name => api.is_same_name(name, new.name)) { fail api.name_taken() }
-
-  added = tx.execute_one<Added>("""
+  api.add_named(edit tx, new.name, taken, """
     insert into {access.editable_branches(manager)} (name, time_zone)
     values ({new.name}, {new.time_zone}) on conflict (name) do nothing returning id
     """)
-  Created(added else fail api.name_taken())
 }

@@ -35,13 +35,10 @@ data NewEquipment is Json { name: Name }
 
 fn add_equipment(baker: Baker, edit tx: Tx, new: NewEquipment) -> Created<Added> {
   taken = tx.all<Text>("select name from {access.equipment(baker.branch_id())}")
-  if taken.any(name => api.is_same_name(name, new.name)) { fail api.name_taken() }
-
-  added = tx.execute_one<Added>("""
+  api.add_named(edit tx, new.name, taken, """
     insert into {access.editable_equipment(baker)} (branch_id, name)
     values ({baker.branch_id()}, {new.name}) on conflict do nothing returning id
     """)
-  Created(added else fail api.name_taken())
 }
 
 data LoggedCleaning is Json, Row {

@@ -32,19 +32,20 @@ fn list_ingredients(_: SignedIn<Text>, paging: Paging) -> Page<Ingredient> {
 }
 
 data NewIngredient is Json { name: Name, supplier: Name }
+data Supplier is Row { name: Text, ingredients: List<Text> }
 
 fn add_ingredient(buyer: Buyer, edit tx: Tx, new: NewIngredient) -> Created<Added> {
-  is_taken = tx.all<Ingredient>("select * from {access.ingredients()}").any(each => {
-    api.is_same_name(each.name, new.name) and api.is_same_name(each.supplier, new.supplier)
-  })
-
-  if is_taken { fail api.name_taken() }
-
-  added = tx.execute_one<Added>("""
+  suppliers = tx.all<Supplier>("""
+    select supplier as name, array_agg(name) as ingredients from {access.ingredients()}
+    group by supplier
+    """)
+  taken = suppliers
+    .filter(supplier => api.is_same_name(supplier.name, new.supplier))
+    .flat_map(supplier => supplier.ingredients)
+  api.add_named(edit tx, new.name, taken, """
     insert into {access.editable_ingredients(buyer)} (name, supplier)
     values ({new.name}, {new.supplier}) on conflict (supplier, name) do nothing returning id
     """)
-  Created(added else fail api.name_taken())
 }
 
 fn list_declarations(_: SignedIn<Text>, edit tx: Tx, id: Int, paging: Paging) -> Page<Declaration> {

@@ -28,11 +28,8 @@ data NewProduct is Json { name: Name }
 
 fn add_product(manager: Manager, edit tx: Tx, new: NewProduct) -> Created<Added> {
   taken = tx.all<Text>("select name from {access.products()}")
-  if taken.any(name => api.is_same_name(name, new.name)) { fail api.name_taken() }
-
-  added = tx.execute_one<Added>("""
+  api.add_named(edit tx, new.name, taken, """
     insert into {access.editable_products(manager)} (name) values ({new.name})
     on conflict (name) do nothing returning id
     """)
-  Created(added else fail api.name_taken())
 }
