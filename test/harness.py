@@ -21,9 +21,12 @@ def timed(label, path, body=None, limit=60):
 
 
 def best_time(label, path):
-    """Returns the reply, and the shortest time of five, which the machine's other work affects least."""
+    """Returns the reply, and the shortest time of five, which the machine's other work affects least.
+
+    A slow request varies less, so it stops early once its tries have taken 20 s in all.
+    """
     seconds = []
-    for _ in range(5):
+    while len(seconds) < 5 and sum(seconds) < 20:
         start = time.monotonic()
         reply = call(path)
         seconds.append(time.monotonic() - start)
